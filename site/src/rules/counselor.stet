@@ -1,0 +1,93 @@
+// One counselor's night: what they've done, what they're doing, and when they were protected.
+import json { Json }
+import ./period { Period, minute }
+
+// How draining a call was. With its times, this is all that's known about a call.
+pub table Drain | label: Str  | points: Int | recovery: Int {
+  light         | "Light"     | 4           | 0
+  steady        | "Steady"    | 10          | 0
+  heavy         | "Heavy"     | 25          | 10 * minute
+  harrowing     | "Harrowing" | 45          | 20 * minute
+}
+
+Drain is Json
+
+pub fn Drain.is_hard(self) -> Bool { self is :heavy | :harrowing }
+
+// The ways to be off the phones, apart from recovery.
+pub type Absence = on_break | away
+Absence is Json
+
+pub type Activity = call | absent(Absence)
+Activity is Json
+
+pub data Ongoing { activity: Activity, since: Int }
+Ongoing is Json
+
+pub type SpellKind = call(Drain) | absent(Absence)
+SpellKind is Json
+
+// A call or an absence that's over.
+pub data Spell { kind: SpellKind, period: Period }
+Spell is Json
+
+pub fn Spell.drain(self) -> Drain? {
+  if @kind is :call(drain) { drain } else { none }
+}
+
+// Recovery is kept apart from what the counselor does, so that starting or ending something else,
+// such as a break, can't cut it short.
+pub data Counselor {
+  name: Text,
+  ongoing: Ongoing? = none,
+  spells: List<Spell> = [],
+  recoveries: List<Period> = [],
+}
+
+Counselor is Json
+
+pub fn Counselor.is_occupied(self, time: Int) -> Bool {
+  if @ongoing is some(ongoing) and ongoing.since <= time { return true }
+  @spells.any(spell => spell.period.has(time))
+}
+
+pub fn Counselor.is_protected(self, time: Int) -> Bool {
+  @recoveries.any(recovery => recovery.has(time))
+}
+
+pub fn Counselor.is_available(self, time: Int) -> Bool {
+  spec has_begun = @ongoing is some(ongoing) and time >= ongoing.since
+  spec is_in_spell = any spell in @spells { spell.period.from <= time < spell.period.to }
+  spec is_recovering = any recovery in @recoveries { recovery.from <= time < recovery.to }
+  claim result == not (has_begun or is_in_spell or is_recovering)
+
+  not @is_occupied(time) and not @is_protected(time)
+}
+
+// When the last of their recovery is over, which is `now` if none is left.
+pub fn Counselor.recovered_at(self, now: Int) -> Int {
+  claim result >= now and every recovery in @recoveries { recovery.to <= result }
+  claim result == now or any recovery in @recoveries { recovery.to == result }
+
+  max(now, @recoveries.map(recovery => recovery.to).max() else now)
+}
+
+// Adds whatever recovery is missing between `now` and `until`.
+pub fn Counselor.protect(edit self, now: Int, until: Int) {
+  from = @recovered_at(now)
+  if from < until { @recoveries.push(Period { from, to: until }) }
+}
+
+pub fn Counselor.calls(self) -> List<Spell> { @spells.filter(spell => spell.kind is :call(_)) }
+
+pub fn Counselor.has_room_for(self, period: Period) -> Bool {
+  if @ongoing is some(ongoing) and ongoing.since < period.to { return false }
+  not @spells.any(spell => spell.period.overlaps(period))
+}
+
+// A call earns recovery from its end. If it's recorded late, only what's left of that is given,
+// since the counselor wasn't protected in the meantime.
+pub fn Counselor.record(edit self, spell: Spell, now: Int) {
+  @spells.push(spell)
+  if spell.kind is :call(drain) { @protect(now, spell.period.to + drain.recovery) }
+}
