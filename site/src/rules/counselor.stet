@@ -46,6 +46,8 @@ pub data Counselor {
 
 Counselor is Json
 
+pub fn Counselor.is_on_call(self) -> Bool { @ongoing?.activity is some(:call) }
+
 pub fn Counselor.is_occupied(self, time: Int) -> Bool {
   if @ongoing is some(ongoing) and ongoing.since <= time { return true }
   @spells.any(spell => spell.period.has(time))

@@ -8,6 +8,9 @@ pub const hour = 60 * minute
 pub data Period { from: Int, to: Int } where from <= to
 Period is Json
 
+// It's empty if `to` is too early, as it can be after the device's clock is put back.
+pub fn Period.until(from: Int, to: Int) -> Period { Period { from, to: max(from, to) } }
+
 pub fn Period.length(self) -> Int { @to - @from }
 
 pub fn Period.has(self, time: Int) -> Bool { @from <= time < @to }

@@ -1,0 +1,84 @@
+// What the shift lead can record about one counselor.
+import ./counselor { Activity, Counselor, Drain, Ongoing, Spell }
+import ./period { Period, minute }
+
+pub const extra_recovery = 10 * minute
+
+pub type Entry =
+  | start(Activity)
+  | end_call(Drain)
+  | come_back
+  | give_recovery
+  | ask_for_support
+  // With no `wrong` this adds a spell that was missed, and with no `right` it removes one.
+  | correct(wrong: Spell?, right: Spell?)
+
+pub table Refusal   | message: Str {
+  no_shift          | "No shift is running."
+  shift_running     | "A shift is already running."
+  calls_in_progress | "End the calls in progress first."
+  on_call           | "They’re on a call."
+  not_on_call       | "They aren’t on a call."
+  not_absent        | "They’re already back."
+  changed_meanwhile | "That entry has been changed since you opened it."
+  outside_shift     | "Those times aren’t within the shift so far."
+  overlap           | "That overlaps another call or break of theirs."
+}
+
+pub fn enter(edit counselor: Counselor, entry: Entry, now: Int) {
+  // Nothing that the lead records takes protected time away.
+  claim every recovery in old counselor.recoveries { counselor.recoveries.has(recovery) }
+  claim if succeeds and entry is :start(activity) {
+    counselor.ongoing == Ongoing { activity, since: now }
+  }
+
+  // A call goes on until the lead ends it.
+  claim if old counselor.is_on_call() and entry is not :end_call(_) { counselor.is_on_call() }
+  claim if succeeds and entry is :end_call(drain) and drain.is_hard() {
+    any recovery in counselor.recoveries { recovery.to >= now + drain.recovery }
+  }
+
+  match entry {
+    :start(activity) => {
+      if counselor.is_on_call() { fail Refusal.on_call }
+      end_absence(edit counselor, now)
+      counselor.ongoing = Ongoing { activity, since: now }
+    }
+    :end_call(drain) => {
+      some(Ongoing { activity: :call, since }) = counselor.ongoing else fail Refusal.not_on_call
+      counselor.ongoing = none
+      counselor.record(Spell { kind: :call(drain), period: Period.until(since, now) }, now)
+    }
+    :come_back => {
+      if counselor.ongoing?.activity is not some(:absent(_)) { fail Refusal.not_absent }
+      end_absence(edit counselor, now)
+    }
+    :give_recovery => {
+      if counselor.is_on_call() { fail Refusal.on_call }
+      counselor.protect(now, counselor.recovered_at(now) + extra_recovery)
+    }
+    :ask_for_support => {}  // This changes only the list of debriefs.
+    :correct(wrong, right) => correct(edit counselor, wrong, right, now)
+  }
+}
+
+pub fn end_absence(edit counselor: Counselor, now: Int) {
+  some(Ongoing { activity: :absent(absence), since }) = counselor.ongoing else return
+  counselor.ongoing = none
+  counselor.record(Spell { kind: :absent(absence), period: Period.until(since, now) }, now)
+}
+
+fn correct(edit counselor: Counselor, wrong: Spell?, right: Spell?, now: Int) {
+  // The work is done on a copy, so that a refusal changes nothing.
+  var corrected = counselor
+  if wrong is some(spell) {
+    _ = corrected.spells.remove(corrected.spells.find(spell) else fail Refusal.changed_meanwhile)
+  }
+
+  if right is some(spell) {
+    if not corrected.has_room_for(spell.period) { fail Refusal.overlap }
+    corrected.record(spell, now)
+  }
+
+  counselor = corrected
+}
