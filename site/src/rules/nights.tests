@@ -1,0 +1,49 @@
+// Builds shifts for the rules' tests. Each starts at time 0.
+import ./counselor { Drain, Spell }
+import ./entry { Entry }
+import ./period { Period, minute }
+import ./shift { Names, Seat, Shift }
+
+pub const names: Names = ["Ann", "Bo", "Cy", "Di"]
+
+pub data Step { minutes: Int, seat: Seat, entry: Entry }
+
+pub fn step(seat: Seat, minutes: Int, entry: Entry) -> List<Step> {
+  [Step { minutes, seat, entry }]
+}
+
+pub fn call(seat: Seat, from: Int, to: Int, drain: Drain) -> List<Step> {
+  step(seat, from, :start(:call)) + step(seat, to, :end_call(drain))
+}
+
+pub fn rest(seat: Seat, from: Int, to: Int) -> List<Step> {
+  step(seat, from, :start(:absent(:on_break))) + step(seat, to, :come_back)
+}
+
+pub fn minutes(from: Int, to: Int) -> Period { Period { from: from * minute, to: to * minute } }
+
+pub fn past_call(from: Int, to: Int, drain: Drain) -> Spell {
+  Spell { kind: :call(drain), period: minutes(from, to) }
+}
+
+pub fn night(steps: [List<Step>]) -> Shift {
+  var shift = Shift(names, 0)
+  for next in steps.flat_map(it => it).sorted_by(it => it.minutes) {
+    shift.enter(next.seat, next.entry, next.minutes * minute)
+  }
+
+  shift
+}
+
+pub type Pause = Int where 0 <= it <= 200
+
+// For generated entries, of which those that are refused are skipped.
+pub fn any_night(entries: [(Pause, Seat, Entry)]) -> Shift {
+  var shift = Shift(names, 0), now = 0
+  for (pause, seat, entry) in entries {
+    now += pause
+    shift.enter(seat, entry, now) catch _ {}
+  }
+
+  shift
+}

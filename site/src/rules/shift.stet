@@ -1,0 +1,56 @@
+// One night, with its four counselors.
+import json { Json }
+import ./counselor { Counselor }
+import ./entry { Entry, Refusal, end_absence, enter }
+import ./period { Period }
+
+pub const team_size = 4
+
+// A counselor's place on the board.
+pub type Seat = Int where 0 <= it < team_size
+
+pub type Names = List<Text> where it.size == team_size
+pub type Team = List<Counselor> where it.size == team_size
+
+pub type Shift {
+  pub readonly team: Team,
+  pub readonly started_at: Int,
+  pub readonly changed_at: Int,
+  pub readonly is_over: Bool = false,
+}
+
+pub Shift is Json
+
+pub fn Shift.new(names: Names, now: Int) -> Shift {
+  Shift { team: names.map(name => Counselor { name }), started_at: now, changed_at: now }
+}
+
+// The shift's own time. It stops when the shift ends, and it never goes back past something that's
+// recorded, even if the device's clock does.
+pub fn Shift.now(self, clock: Int) -> Int {
+  if @is_over { @changed_at } else { max(clock, @changed_at) }
+}
+
+pub fn Shift.so_far(self, now: Int) -> Period { Period.until(@started_at, now) }
+
+pub fn Shift.enter(edit self, seat: Seat, entry: Entry, now: Int) {
+  claim every other in 0..team_size { other == seat or @team[other] == old @team[other] }
+
+  if @is_over and entry is not :correct(_, _) { fail Refusal.no_shift }
+  if entry is :correct(_, some(spell)) {
+    if spell.period.from < @started_at or spell.period.to > now { fail Refusal.outside_shift }
+  }
+
+  enter(edit @team[seat], entry, now)
+  @changed_at = now
+}
+
+pub fn Shift.end(edit self, now: Int) {
+  if @is_over { fail Refusal.no_shift }
+
+  // Only the lead can say how draining a call was, and that may decide whether a debrief is owed.
+  if @team.any(counselor => counselor.is_on_call()) { fail Refusal.calls_in_progress }
+  for edit counselor in @team { end_absence(edit counselor, now) }
+  @changed_at = now
+  @is_over = true
+}

@@ -1,0 +1,28 @@
+import ./nights { call, minutes, night, past_call, step }
+
+test "a shift can't end during a call" {
+  var shift = night([step(2, 5, :start(:call))])
+  expect shift.end(600) fails Refusal.calls_in_progress
+}
+
+test "ending a shift ends its breaks and stops its clock" {
+  var shift = night([step(2, 5, :start(:absent(:on_break)))])
+  shift.end(600)
+  expect shift.team[2].spells.map(spell => spell.period) == [minutes(5, 10)]
+  expect shift.now(9999) == 600
+}
+
+test "a shift that's over takes only corrections, and only within its hours" {
+  var shift = night([])
+  shift.end(600)
+  expect shift.enter(0, :start(:call), 600) fails Refusal.no_shift
+  expect shift.enter(0, :correct(none, past_call(5, 11, :light)), 600) fails Refusal.outside_shift
+  expect shift.enter(0, :correct(none, past_call(-1, 5, :light)), 600) fails Refusal.outside_shift
+  shift.enter(0, :correct(none, past_call(0, 10, :light)), 600)
+  expect shift.team[0].calls().size == 1
+}
+
+test "a clock that's put back doesn't take the shift back with it" {
+  shift = night([call(0, 1, 10, :light)])
+  expect shift.now(300) == 600 and shift.now(700) == 700
+}
