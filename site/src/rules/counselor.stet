@@ -93,3 +93,8 @@ pub fn Counselor.record(edit self, spell: Spell, now: Int) {
   @spells.push(spell)
   if spell.kind is :call(drain) { @protect(now, spell.period.to + drain.recovery) }
 }
+
+// Whether they're available now, and would stay so if nothing more were recorded.
+pub fn Counselor.is_free(self, now: Int) -> Bool {
+  @ongoing is none and @recovered_at(now) == now and @spells.all(spell => spell.period.to <= now)
+}

@@ -9,6 +9,8 @@ pub const team_size = 4
 // A counselor's place on the board.
 pub type Seat = Int where 0 <= it < team_size
 
+pub const seats: List<Seat> = [0, 1, 2, 3]
+
 pub type Names = List<Text> where it.size == team_size
 pub type Team = List<Counselor> where it.size == team_size
 
