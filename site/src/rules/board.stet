@@ -1,0 +1,66 @@
+// All that the page saves. Only `apply` and `go_back_to` can change it, so their claims cover
+// everything that the lead can do.
+import json { Json }
+import ./debriefs { Debrief, Ledger }
+import ./entry { Entry, Refusal }
+import ./shift { Names, Seat, Shift }
+
+pub type Change =
+  | start_shift(Names)
+  | end_shift
+  | enter(Seat, Entry)
+  | mark_done(Debrief)
+  | reopen(Debrief)
+
+pub type Board { pub readonly shift: Shift? = none, pub readonly debriefs: Ledger = Ledger() }
+pub Board is Json
+
+pub fn Board.new() -> Board { Board {} }
+
+pub fn Board.is_running(self) -> Bool { @shift is some(shift) and not shift.is_over }
+
+pub fn Board.apply(edit self, change: Change, clock: Int) {
+  // An owed debrief stays listed until it's marked done.
+  claim every debrief in old @debriefs.owed {
+    @debriefs.owed.has(debrief) == (change != :mark_done(debrief))
+  }
+
+  // Nobody asks for support, or ends a harrowing call, without being owed a debrief.
+  claim if succeeds and change is :enter(seat, :ask_for_support | :end_call(:harrowing)) {
+    old @shift is some(shift)
+      and any debrief in @debriefs.owed { debrief.name == shift.team[seat].name }
+  }
+
+  match change {
+    :start_shift(names) => {
+      if @is_running() { fail Refusal.shift_running }
+      @shift = Shift(names, clock)
+      @debriefs.forget_done()
+    }
+    :end_shift => {
+      edit shift = @shift else fail Refusal.no_shift
+      shift.end(shift.now(clock))
+    }
+    :enter(seat, entry) => {
+      edit shift = @shift else fail Refusal.no_shift
+      now = shift.now(clock)
+      needed = debriefs.called_for(shift.team[seat], entry, now)
+      shift.enter(seat, entry, now)
+      if needed is some(debrief) { @debriefs.owe(debrief) }
+    }
+    :mark_done(debrief) => @debriefs.mark_done(debrief, clock)
+    :reopen(debrief) => @debriefs.owe(debrief)
+  }
+}
+
+// This is Undo. Even that can't take a debrief off the list.
+pub fn Board.go_back_to(edit self, earlier: Board) {
+  claim @shift == earlier.shift
+  claim every debrief in old @debriefs.owed { @debriefs.owed.has(debrief) }
+  claim every debrief in earlier.debriefs.owed { @debriefs.owed.has(debrief) }
+
+  var ledger = earlier.debriefs
+  for debrief in @debriefs.owed { ledger.owe(debrief) }
+  @shift = earlier.shift
+  @debriefs = ledger
+}

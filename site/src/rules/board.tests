@@ -1,0 +1,66 @@
+import ./debriefs { Reason }
+import ./nights { Step, call, names, past_call, step }
+import ./period { minute }
+
+fn board_after(steps: [List<Step>]) -> Board {
+  var board = Board()
+  board.apply(:start_shift(names), 0)
+  for next in steps.flat_map(it => it) {
+    board.apply(:enter(next.seat, next.entry), next.minutes * minute)
+  }
+
+  board
+}
+
+fn reasons(steps: [List<Step>]) -> List<Reason> {
+  board_after(steps).debriefs.owed.map(debrief => debrief.reason)
+}
+
+test "a harrowing call and a request each call for a debrief, but one heavy call doesn't" {
+  board =
+    board_after([call(0, 1, 5, :heavy), call(1, 6, 9, :harrowing), step(2, 10, :ask_for_support)])
+  expect board.debriefs.owed == [
+    Debrief { name: "Bo", reason: :harrowing_call, at: 360 },
+    Debrief { name: "Cy", reason: :asked, at: 600 },
+  ]
+}
+
+test "two hard calls count if they're one person's, and at most 90 minutes apart" {
+  expect reasons([call(0, 0, 10, :heavy), call(0, 100, 130, :heavy)]) == [:hard_calls]
+  expect reasons([call(0, 0, 10, :heavy), call(0, 101, 130, :heavy)]).is_empty()
+  expect reasons([call(0, 0, 10, :heavy), call(1, 30, 40, :heavy)]).is_empty()
+  expect reasons([call(0, 0, 10, :steady), call(0, 30, 40, :heavy)]).is_empty()
+}
+
+test "answering during recovery calls for a debrief" {
+  expect reasons([call(0, 0, 10, :heavy), step(0, 19, :start(:call))]) == [:recovery_broken]
+  expect reasons([call(0, 0, 10, :heavy), step(0, 20, :start(:call))]).is_empty()
+}
+
+test "a correction can add a debrief, but never repeats or removes one" {
+  (light, harrowing) = (past_call(5, 9, :light), past_call(5, 9, :harrowing))
+  expect reasons([call(0, 5, 9, :light), step(0, 50, :correct(light, harrowing))])
+    == [:harrowing_call]
+
+  right = each(none, some(light), some(past_call(2, 9, :harrowing)))
+  expect reasons([call(0, 5, 9, :harrowing), step(0, 50, :correct(harrowing, right))])
+    == [:harrowing_call]
+}
+
+test "a new shift keeps the debriefs that are owed, and forgets those that were done" {
+  var board = board_after([step(0, 1, :ask_for_support), step(1, 2, :ask_for_support)])
+  board.apply(:mark_done(board.debriefs.owed[0]), 200)
+  expect board.apply(:start_shift(names), 250) fails Refusal.shift_running
+  board.apply(:end_shift, 300)
+  board.apply(:start_shift(["Ed", "Flo", "Gus", "Hal"]), 400)
+  expect board.debriefs.owed.map(debrief => debrief.name) == ["Bo"]
+  expect board.debriefs.done.is_empty()
+}
+
+test "going back brings back a debrief that was marked done" {
+  earlier = board_after([step(0, 1, :ask_for_support)])
+  var board = copy earlier
+  board.apply(:mark_done(earlier.debriefs.owed[0]), 200)
+  board.go_back_to(earlier)
+  expect board == earlier
+}

@@ -1,0 +1,88 @@
+// Notices when someone needs a debrief, and keeps the list of those that are owed.
+import json { Json }
+import ./counselor { Counselor, Spell }
+import ./entry { Entry }
+import ./period { Period, minute }
+
+pub const hard_run = 90 * minute
+
+pub table Reason  | label: Str {
+  asked           | "Asked for support"
+  harrowing_call  | "Harrowing call"
+  hard_calls      | "Two hard calls close together"
+  recovery_broken | "Answered during recovery"
+}
+
+Reason is Json
+
+// It has a name and not a seat, since it may outlast the shift.
+pub data Debrief { name: Text, reason: Reason, at: Int }
+Debrief is Json
+
+pub data Done { debrief: Debrief, at: Int }
+Done is Json
+
+pub type Ledger { pub readonly owed: List<Debrief> = [], pub readonly done: List<Done> = [] }
+pub Ledger is Json
+
+pub fn Ledger.new() -> Ledger { Ledger {} }
+
+pub fn Ledger.owe(edit self, debrief: Debrief) {
+  claim @owed.has(debrief) and every other in old @owed { @owed.has(other) }
+
+  @done.retain(done => done.debrief != debrief)
+  if not @owed.has(debrief) { @owed.push(debrief) }
+}
+
+pub fn Ledger.mark_done(edit self, debrief: Debrief, now: Int) {
+  claim every other: Debrief {
+    @owed.has(other) == ((old @owed).has(other) and other != debrief)
+  }
+
+  if not @owed.has(debrief) { return }
+  @owed.retain(other => other != debrief)
+  @done.push(Done { debrief, at: now })
+}
+
+pub fn Ledger.forget_done(edit self) { @done.clear() }
+
+// The debrief that an entry calls for. `counselor` is as they were before it.
+pub fn called_for(counselor: Counselor, entry: Entry, now: Int) -> Debrief? {
+  name = counselor.name
+  match entry {
+    :ask_for_support => Debrief { name, reason: :asked, at: now }
+    :start(:call) if counselor.is_protected(now) => Debrief {
+      name,
+      reason: :recovery_broken,
+      at: now,
+    }
+    :end_call(drain) => {
+      since = (try counselor.ongoing).since
+      call = Spell { kind: :call(drain), period: Period.until(since, now) }
+      Debrief { name, reason: try reason_for(call, counselor.spells), at: since }
+    }
+    :correct(wrong, some(right)) => {
+      others = counselor.spells.filter(spell => spell != wrong)
+      reason = try reason_for(right, others)
+
+      // Mending a call's times shouldn't ask for its debrief a second time.
+      if wrong is some(spell) and reason_for(spell, others) == reason { return none }
+      Debrief { name, reason, at: right.period.from }
+    }
+    else => none
+  }
+}
+
+fn reason_for(call: Spell, others: [Spell]) -> Reason? {
+  match try call.drain() {
+    :harrowing => :harrowing_call
+    :heavy if others.any(other => is_hard(other) and are_close(call, other)) => :hard_calls
+    else => none
+  }
+}
+
+fn is_hard(spell: Spell) -> Bool { spell.drain()?.is_hard() else false }
+
+fn are_close(a: Spell, b: Spell) -> Bool {
+  max(a.period.from - b.period.to, b.period.from - a.period.to) <= hard_run
+}
