@@ -96,5 +96,9 @@ pub fn Counselor.record(edit self, spell: Spell, now: Int) {
 
 // Whether they're available now, and would stay so if nothing more were recorded.
 pub fn Counselor.is_free(self, now: Int) -> Bool {
+  spec has_recovered = every recovery in @recoveries { recovery.to <= now }
+  spec has_finished = every spell in @spells { spell.period.to <= now }
+  claim result == (@ongoing is none and has_recovered and has_finished)
+
   @ongoing is none and @recovered_at(now) == now and @spells.all(spell => spell.period.to <= now)
 }

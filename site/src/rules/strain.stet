@@ -1,0 +1,40 @@
+// Weighs what the night has taken out of each counselor.
+import ./breaks
+import ./counselor { Counselor, Spell }
+import ./period { hour, minute }
+import ./shift { Seat, Shift }
+
+pub const fade_time = 3 * hour
+pub const time_per_point = 5 * minute
+pub const overdue_points = 15
+
+pub fn points(spell: Spell) -> Int {
+  drain = spell.drain() else return 0
+  drain.points + spell.period.length() / time_per_point
+}
+
+// The whole night's points, which don't fade.
+pub fn load(counselor: Counselor) -> Int { counselor.spells.sum(points) }
+
+// What's left of the calls that had ended by `time`. Each one's points fade evenly to nothing.
+pub fn from_calls(counselor: Counselor, time: Int) -> Int {
+  weighted = counselor.spells.sum(spell => {
+    age = time - spell.period.to
+    if 0 <= age < fade_time { points(spell) * (fade_time - age) } else { 0 }
+  })
+
+  weighted.ceil_div(fade_time)
+}
+
+pub fn of(shift: Shift, seat: Seat, now: Int) -> Int {
+  tiredness = if breaks.is_overdue(shift, seat, now) { overdue_points } else { 0 }
+  from_calls(shift.team[seat], now) + tiredness
+}
+
+pub type Level = low | raised | high
+
+pub table level(strain: Int) -> Level {
+  0..=19  => :low
+  20..=44 => :raised
+  else    => :high
+}
