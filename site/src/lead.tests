@@ -1,0 +1,45 @@
+// What a shift lead does, for the page tests to share.
+import test_tabs { BrowserTab, css, open_blank_tab, wait }
+import time
+
+pub const team: List<Text> = ["Ann", "Bo", "Cy", "Di"]
+
+// By default it's 22:00 on March 1, in a zone that isn't UTC.
+pub fn open_board(at: Str = "2027-03-02T03:00:00Z") -> BrowserTab {
+  tab = open_blank_tab()
+  tab.set_time_zone("America/New_York")
+  wait((time.parse(at) else panic("not a time")) - Clock.now().round_down(1s))
+  tab.visit("/")
+  tab
+}
+
+pub fn name_team(tab: BrowserTab, names: [Text]) {
+  for i, name in names { tab.type("Counselor {i + 1}", name) }
+  tab.click("Start the shift")
+}
+
+pub fn start_shift() -> BrowserTab {
+  tab = open_board()
+  name_team(tab, team)
+  tab
+}
+
+// Lets time pass with the page hidden, which is quicker than drawing every second of it.
+pub fn come_back_after(tab: BrowserTab, length: Duration) {
+  tab.hide()
+  wait(length)
+  tab.show()
+}
+
+pub fn take_call(tab: BrowserTab, name: Str, length: Duration, drain: Str) {
+  tab.click("Start call, {name}")
+  come_back_after(tab, length)
+  tab.click("End call as {drain}, {name}")
+}
+
+pub fn choose(tab: BrowserTab, name: Str, item: Str) {
+  tab.click("More for {name}")
+  tab.click(item)
+}
+
+pub fn doing(tab: BrowserTab) -> List<Text> { tab.texts(css(".doing")) }

@@ -1,0 +1,36 @@
+import test_tabs { css, wait }
+import ../lead { choose, come_back_after, doing, start_shift, take_call }
+
+with test_tabs
+
+test "each card shows what its counselor is doing, and for how long" {
+  tab = start_shift()
+  choose(tab, "Di", "Mark as away")
+  take_call(tab, "Ann", 25m, "Heavy")
+  tab.click("Start call, Bo")
+  wait(5s)
+  tab.click("Start break, Cy")
+  wait(60s)
+  expect doing(tab) == ["Recovering", "On a call", "On a break", "Away"]
+  expect tab.texts(css(".timer"))
+    == ["8:55 until 22:35", "1:05 since 22:25", "1:00 since 22:25", "26:05 since 22:00"]
+  expect tab.texts(css(".points")) == ["Strain 30", "Strain 0", "Strain 0", "Strain 0"]
+  expect tab.texts(css(".strain .muted")) == ["1 call", "0 calls", "0 calls", "0 calls"]
+}
+
+test "recovery can be lengthened, and ends by itself" {
+  tab = start_shift()
+  take_call(tab, "Bo", 5m, "Harrowing")
+  tab.click("Add 10 min, Bo")
+  come_back_after(tab, 30m - 1s)
+  expect doing(tab)[1] == "Recovering"
+  wait(1s)
+  expect doing(tab)[1] == "Free"
+}
+
+test "a double tap counts once" {
+  tab = start_shift()
+  choose(tab, "Ann", "Give 10 min of recovery")
+  tab.double_click("Add 10 min, Ann")
+  expect tab.texts(css(".timer"))[0] == "20:00 until 22:20"
+}

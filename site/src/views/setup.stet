@@ -1,0 +1,43 @@
+// The form that starts a shift.
+import unicode
+import ../desk
+import ../rules/shift { Names, team_size }
+
+pub view Setup() {
+  var typed =
+    desk.current.shift?.team.map(counselor => counselor.name) else List.filled(team_size, Text(""))
+  var has_tried = false
+
+  live names = @typed.map(name => Text(unicode.trim(name)))
+  live problem = problem_with(@names)
+
+  fn start() {
+    @has_tried = true
+    if @problem is none and Names.of(@names) is some(team) { desk.apply(:start_shift(team)) }
+  }
+
+  <form class="panel" on.submit={start()}>
+    <h2>"Who’s on tonight?"</h2>
+    <div class="names">
+      for seat in 0..team_size {
+        <label>
+          "Counselor {seat + 1}"
+          <input autocomplete="off" maxlength="24" value={edit @typed[seat]}/>
+        </label>
+      }
+    </div>
+    if @has_tried and @problem is some(problem) { <p class="danger" role="alert">{problem}</p> }
+    <button class="primary">"Start the shift"</button>
+    <small class="muted">"If someone’s missing, list them anyway and mark them as away."</small>
+  </form>
+}
+
+// Debriefs are owed by name, so two people can't share one.
+fn problem_with(names: [Text]) -> Text? {
+  if names.any(name => name.is_empty()) { return "Give all four counselors a name." }
+  if Set.of(names.map(name => unicode.name_key(name))).size < names.size {
+    return "Two names are the same. Add an initial to tell them apart."
+  }
+
+  none
+}

@@ -1,0 +1,32 @@
+// What the page shows while no shift is running.
+import icons { Icon }
+import ./setup { Setup }
+
+pub view Welcome() {
+  <div class="welcome">
+    <section class="pitch">
+      <h2>"Hard calls don’t fall evenly."</h2>
+      <p>
+        "Tap calls as they start and end. The board keeps track of who’s carrying the night, so that you can share it out."
+      </p>
+      <ul>
+        <li data-tone="free">
+          <Icon name={icons.phone_incoming}/>"Suggests who should answer next"
+        </li>
+        <li data-tone="recovery">
+          <Icon name={icons.shield}/>"Protects recovery after a hard call"
+        </li>
+        <li data-tone="on_break"><Icon name={icons.coffee}/>"Finds openings for overdue breaks"</li>
+        <li data-tone="heavy">
+          <Icon name={icons.heart_handshake}/>"Lists each debrief until it’s done"
+        </li>
+      </ul>
+      <small class="muted">
+        "Nothing about callers is recorded, and nothing leaves this browser."
+      </small>
+    </section>
+    <div class="stack">
+      <Setup/>
+    </div>
+  </div>
+}
