@@ -9,6 +9,8 @@
   transition: border-color 0.3s;
 }
 
+.next { border-color: var(--primary); box-shadow: 0 0 0 1px var(--primary) }
+
 header { display: flex; align-items: center; justify-content: space-between }
 h2 { overflow: hidden; font-size: 1.45rem; text-overflow: ellipsis; white-space: nowrap }
 

@@ -18,13 +18,13 @@ table describe(doing: Status) -> (Literal, Literal) {
   :absent(:away, _)     => ("away", "Away")
 }
 
-pub view Card(shift: Shift, seat: Seat) {
+pub view Card(shift: Shift, seat: Seat, is_next: Bool) {
   live name = shift.team[seat].name
   live doing = status.of(shift, seat, desk.now)
 
   (tone, label) = describe(@doing)
 
-  <article class="counselor" aria-label={@name} data-tone={tone} tabindex="-1">
+  <article class="counselor" class.next={is_next} aria-label={@name} data-tone={tone} tabindex="-1">
     <header>
       <h2>{@name}</h2>
       <MoreMenu name={@name} seat={seat} doing={@doing}/>
