@@ -50,6 +50,9 @@ button { touch-action: manipulation; user-select: none }
 
 .panel h2 { display: flex; align-items: center; gap: 0.5rem; font-size: 1.2rem }
 
+.panel h2 svg { color: var(--muted-foreground) }
+.badge { font-family: var(--font-sans) }
+
 .swatch {
   display: inline-block;
   flex: none;
@@ -58,3 +61,11 @@ button { touch-action: manipulation; user-select: none }
   border-radius: 50%;
   background: var(--tone);
 }
+
+/* A list whose rows each have a few words and then a button. */
+.items { margin: 0; padding: 0; list-style: none }
+.items li { display: flex; align-items: center; gap: 0.6rem; padding-block: 0.55rem; border-top: 1px solid var(--border) }
+.items li:last-child { padding-bottom: 0 }
+.items li > div { flex: 1; min-width: 0; overflow-wrap: anywhere }
+.items small { display: block; color: var(--muted-foreground) }
+.items button { min-height: 2.4rem }

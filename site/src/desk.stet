@@ -26,8 +26,12 @@ task tick {
 // Makes a change, or returns why it can't be made.
 pub fn attempt(change: Change) -> Refusal? {
   @clock = Clock.now().seconds()
-  time = @clock
+  (time, before) = (@clock, @current)
   @saved.change(it => it.apply(change, time)) catch refusal { return refusal }
+  for debrief in @owed {
+    if not before.debriefs.owed.has(debrief) { toasts.show("{debrief.name} is owed a debrief.") }
+  }
+
   none
 }
 

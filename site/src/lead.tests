@@ -43,3 +43,5 @@ pub fn choose(tab: BrowserTab, name: Str, item: Str) {
 }
 
 pub fn doing(tab: BrowserTab) -> List<Text> { tab.texts(css(".doing")) }
+
+pub fn owed(tab: BrowserTab) -> List<Text> { tab.texts(css(".owed strong")) }

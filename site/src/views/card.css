@@ -38,6 +38,9 @@ button.main { min-height: 3.6rem; font-size: 1rem }
 .main:hover, .drain:hover { background: color-mix(in srgb, var(--tone) 24%, transparent) }
 .drain { padding-inline: 0; font-size: 0.85rem }
 
+.support { width: 100%; height: 2rem; min-height: 0; padding: 0; color: var(--muted-foreground); font-size: 0.85rem }
+.waiting { display: flex; align-items: center; justify-content: center; gap: 0.4rem; color: var(--caution) }
+
 @media (prefers-reduced-motion: no-preference) {
   [data-tone="on_call"] .swatch { animation: breathe 2.4s ease-in-out infinite }
 }

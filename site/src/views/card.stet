@@ -7,6 +7,7 @@ import ../rules/entry { extra_recovery }
 import ../rules/shift { Seat, Shift }
 import ../rules/status { Status }
 import ../rules/strain
+import ../rules/turns
 import ../words
 import ./tap { Tap }
 
@@ -35,6 +36,7 @@ pub view Card(shift: Shift, seat: Seat, is_next: Bool) {
     </div>
     <StrainMeter points={strain.of(shift, seat, desk.now)} calls={shift.team[seat].calls().size}/>
     <Buttons name={@name} seat={seat} doing={@doing}/>
+    <Support name={@name} seat={seat} is_waiting={turns.wants_support(shift, desk.owed, seat)}/>
   </article>
 }
 
@@ -128,4 +130,18 @@ view MoreMenu(name: Str, seat: Seat, doing: Status) {
       <MenuItem on.click={desk.enter(seat, :start(:call))}>"Answered a call anyway"</MenuItem>
     }
   </Menu>
+}
+
+view Support(name: Str, seat: Seat, is_waiting: Bool) {
+  if is_waiting {
+    <p class="support waiting"><Icon name={icons.hand}/>"Waiting for support"</p>
+  } else {
+    <Tap
+      class="support ghost"
+      aria-label="Request support, {name}"
+      on.tap={desk.enter(seat, :ask_for_support)}
+    >
+      <Icon name={icons.hand}/>"Request support"
+    </Tap>
+  }
 }

@@ -3,17 +3,23 @@ import ../desk
 import ../rules/shift { Shift, seats }
 import ../rules/turns
 import ./card { Card }
+import ./debrief_list { DebriefList }
 import ./next_up { NextUp }
 
 pub view Tonight(shift: Shift) {
   live order = turns.order(shift, desk.owed, desk.now)
 
   <div class="tonight">
-    <NextUp shift={shift} order={@order}/>
-    <div class="team">
-      for seat in seats {
-        <Card shift={shift} seat={seat} is_next={@order.first() == seat}/>
-      }
+    <div class="floor">
+      <NextUp shift={shift} order={@order}/>
+      <div class="team">
+        for seat in seats {
+          <Card shift={shift} seat={seat} is_next={@order.first() == seat}/>
+        }
+      </div>
     </div>
+    <aside>
+      <DebriefList/>
+    </aside>
   </div>
 }

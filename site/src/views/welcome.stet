@@ -1,5 +1,7 @@
 // What the page shows while no shift is running.
 import icons { Icon }
+import ../desk
+import ./debrief_list { DebriefList }
 import ./setup { Setup }
 
 pub view Welcome() {
@@ -27,6 +29,7 @@ pub view Welcome() {
     </section>
     <div class="stack">
       <Setup/>
+      if not desk.owed.is_empty() { <DebriefList/> }
     </div>
   </div>
 }

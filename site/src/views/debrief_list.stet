@@ -1,0 +1,72 @@
+// The debriefs that are owed, and those that have been done since the shift began.
+import icons { Icon }
+import ../desk
+import ../rules/debriefs { Debrief }
+import ../words
+import ./tap { Tap }
+
+pub view DebriefList() {
+  live done = desk.current.debriefs.done
+
+  <section class="panel debriefs" aria-label="Debriefs" tabindex="-1">
+    <h2>
+      <Icon name={icons.heart_handshake}/>"Debriefs owed"
+      if not desk.owed.is_empty() { <span class="badge warning">"{desk.owed.size}"</span> }
+    </h2>
+    if desk.owed.is_empty() {
+      <p class="muted">"None are owed."</p>
+    } else {
+      <ul class="items owed">
+        for debrief in desk.owed key row_key(debrief) { <Owed debrief={debrief}/> }
+      </ul>
+    }
+    if not @done.is_empty() {
+      <details class="screen-only">
+        <summary class="muted">"{@done.size} done"</summary>
+        <ul class="items done">
+          for finished in @done key row_key(finished.debrief) {
+            debrief = finished.debrief
+            <li>
+              <div>
+                {debrief.name}
+                <small>"{debrief.reason.label}, done at {words.clock(finished.at)}"</small>
+              </div>
+              <Tap
+                class="ghost"
+                aria-label="Reopen: {debrief.name}, {debrief.reason.label}"
+                on.tap={desk.apply(:reopen(debrief))}
+              >
+                "Reopen"
+              </Tap>
+            </li>
+          }
+        </ul>
+      </details>
+    }
+  </section>
+}
+
+view Owed(debrief: Debrief) {
+  <li>
+    <div>
+      <strong>{debrief.name}</strong>
+      <small>{cause(debrief)}</small>
+    </div>
+    <Tap
+      class="screen-only"
+      aria-label="Mark done: {debrief.name}, {debrief.reason.label}"
+      on.tap={desk.apply(:mark_done(debrief))}
+    >
+      "Mark done"
+    </Tap>
+  </li>
+}
+
+// A debrief from an earlier shift has its date too.
+pub fn cause(debrief: Debrief) -> Text {
+  is_recent = desk.current.shift is some(shift) and debrief.at >= shift.started_at
+  day = if is_recent { "" } else { " on {words.date(debrief.at)}" }
+  "{debrief.reason.label}, {words.clock(debrief.at)}{day}"
+}
+
+fn row_key(debrief: Debrief) -> Text { "{debrief.at} {debrief.reason.name} {debrief.name}" }
