@@ -27,6 +27,10 @@ pub fn is_overdue(shift: Shift, seat: Seat, now: Int) -> Bool {
   due_at(shift, seat) is some(due) and due <= now
 }
 
+pub fn due_soon(shift: Shift, now: Int) -> List<Seat> {
+  seats.filter(seat => is_overdue(shift, seat, now + planning_horizon))
+}
+
 fn is_rest(spell: Spell) -> Bool {
   match spell.kind {
     :absent(:on_break) => spell.period.length() >= shortest_break
@@ -69,7 +73,7 @@ pub fn plan(shift: Shift, now: Int) -> List<Opening> {
   claim every opening in result { is_safe(opening, shift, now) }
   claim every i in 1..result.size { result[i - 1].start + break_length <= result[i].start }
 
-  var waiting = seats.filter(seat => is_overdue(shift, seat, now + planning_horizon))
+  var waiting = due_soon(shift, now)
   var openings = List<Opening>(), earliest = breaks_over_at(shift, now)
   loop {
     choices = waiting.filter_map(seat => first_opening(shift, seat, earliest, now))

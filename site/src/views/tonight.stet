@@ -1,13 +1,16 @@
 // The board, as it is while a shift is running.
 import ../desk
+import ../rules/breaks
 import ../rules/shift { Shift, seats }
 import ../rules/turns
+import ./break_list { BreakList }
 import ./card { Card }
 import ./debrief_list { DebriefList }
 import ./next_up { NextUp }
 
 pub view Tonight(shift: Shift) {
   live order = turns.order(shift, desk.owed, desk.now)
+  live openings = breaks.plan(shift, desk.now)
 
   <div class="tonight">
     <div class="floor">
@@ -20,6 +23,7 @@ pub view Tonight(shift: Shift) {
     </div>
     <aside>
       <DebriefList/>
+      <BreakList shift={shift} openings={@openings}/>
     </aside>
   </div>
 }
