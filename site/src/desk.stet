@@ -1,16 +1,22 @@
-// The page's state: the board and the time.
+// The page's state: the board, the time and what can be undone.
 import storage
+import extra/undo
 import widgets/toasts
 import ./rules/board { Board, Change }
 import ./rules/entry { Entry, Refusal }
 import ./rules/shift { Seat }
+import ./steps { Step }
 
 // The area :unsent outlasts a browser that's killed, which could otherwise lose a debrief.
-live saved = storage.slot("night-line-board", Board(), area: :unsent)
+live saved =
+  storage.slot("night-line-board", Board(), area: :unsent, on.outside_change: @history.clear())
 
+var history = undo.History<Step>.new(max_steps: 100)
 pub var clock = Clock.now().seconds()
 
 pub live current = @saved.value
+pub live can_undo = @history.can_undo()
+pub live is_unreadable = @saved.is_unreadable
 pub live owed = @current.debriefs.owed
 pub live now = @current.shift?.now(@clock) else @clock
 
@@ -26,8 +32,10 @@ task tick {
 // Makes a change, or returns why it can't be made.
 pub fn attempt(change: Change) -> Refusal? {
   @clock = Clock.now().seconds()
+  @saved.read_again()
   (time, before) = (@clock, @current)
   @saved.change(it => it.apply(change, time)) catch refusal { return refusal }
+  @history.record(Step { before, change })
   for debrief in @owed {
     if not before.debriefs.owed.has(debrief) { toasts.show("{debrief.name} is owed a debrief.") }
   }
@@ -40,3 +48,18 @@ pub fn apply(change: Change) {
 }
 
 pub fn enter(seat: Seat, entry: Entry) { apply(:enter(seat, entry)) }
+
+pub fn take_back() {
+  // If another tab has just saved, this clears the history, so that its work isn't overwritten.
+  @saved.read_again()
+
+  // The history swaps its newest step for this one, which is never redone.
+  var step = Step { before: Board(), change: :end_shift }
+  if not @history.undo(edit step) { return }
+  earlier = step.before
+  @saved.change(it => it.go_back_to(earlier))
+
+  is_kept = @owed.size > earlier.debriefs.owed.size
+  caveat = if is_kept { " A debrief stays listed until it’s marked done." } else { "" }
+  toasts.show("Undid {step.describe()}.{caveat}")
+}
