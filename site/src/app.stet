@@ -1,6 +1,7 @@
 import icons { Icon }
 import widgets/toasts
 import ./desk
+import ./views/practice_bar { PracticeBar }
 import ./views/tonight { Tonight }
 import ./views/welcome { Welcome }
 import ./words
@@ -17,6 +18,7 @@ view Page() {
       </div>
     </header>
     <main>
+      if desk.is_practice { <PracticeBar/> }
       if desk.is_unreadable {
         <p class="alert danger" role="alert">
           "The saved board couldn’t be read. Check the last handover for debriefs that are still owed."

@@ -5,7 +5,9 @@ import widgets/toasts
 import ./rules/board { Board, Change }
 import ./rules/entry { Entry, Refusal }
 import ./rules/shift { Seat }
+import ./sample
 import ./steps { Step }
+import ./words
 
 // The area :unsent outlasts a browser that's killed, which could otherwise lose a debrief.
 live saved =
@@ -14,7 +16,12 @@ live saved =
 var history = undo.History<Step>.new(max_steps: 100)
 pub var clock = Clock.now().seconds()
 
-pub live current = @saved.value
+// A sample night stands in for the saved board, and keeps a time of its own.
+var practice: Board? = none
+var clock_offset = 0
+
+pub live current = @practice else @saved.value
+pub live is_practice = @practice is not none
 pub live can_undo = @history.can_undo()
 pub live is_unreadable = @saved.is_unreadable
 pub live owed = @current.debriefs.owed
@@ -25,16 +32,22 @@ task tick {
   loop {
     await sleep(Duration.from_ms(1000 - Clock.now().ms().floor_mod(1000)))
     while not Window.is_visible() { await Window.wait_for(["visibilitychange"]) }
-    @clock = Clock.now().seconds()
+    read_clock()
   }
+}
+
+fn read_clock() { @clock = Clock.now().seconds() + @clock_offset }
+
+fn update<E>(make_change: pure fn(edit Board) fails E) fails E {
+  if edit @practice is some(board) { make_change(edit board) } else { @saved.change(make_change) }
 }
 
 // Makes a change, or returns why it can't be made.
 pub fn attempt(change: Change) -> Refusal? {
-  @clock = Clock.now().seconds()
+  read_clock()
   @saved.read_again()
   (time, before) = (@clock, @current)
-  @saved.change(it => it.apply(change, time)) catch refusal { return refusal }
+  update(it => it.apply(change, time)) catch refusal { return refusal }
   @history.record(Step { before, change })
   for debrief in @owed {
     if not before.debriefs.owed.has(debrief) { toasts.show("{debrief.name} is owed a debrief.") }
@@ -57,9 +70,28 @@ pub fn take_back() {
   var step = Step { before: Board(), change: :end_shift }
   if not @history.undo(edit step) { return }
   earlier = step.before
-  @saved.change(it => it.go_back_to(earlier))
+  update(it => it.go_back_to(earlier))
 
   is_kept = @owed.size > earlier.debriefs.owed.size
   caveat = if is_kept { " A debrief stays listed until it’s marked done." } else { "" }
   toasts.show("Undid {step.describe()}.{caveat}")
+}
+
+pub fn start_practice() {
+  real_time = Clock.now().seconds()
+  start = real_time - words.time_of_day(real_time) - words.day + sample.starts_at
+  switch_to(sample.night(start), start + sample.elapsed - real_time)
+}
+
+pub fn leave_practice() { switch_to(none, 0) }
+
+pub fn skip_ahead(seconds: Int) {
+  @clock_offset += seconds
+  read_clock()
+}
+
+fn switch_to(board: Board?, offset: Int) {
+  (@practice, @clock_offset) = (board, offset)
+  @history.clear()
+  read_clock()
 }

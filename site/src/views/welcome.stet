@@ -23,6 +23,9 @@ pub view Welcome() {
           <Icon name={icons.heart_handshake}/>"Lists each debrief until it’s done"
         </li>
       </ul>
+      <button on.click={desk.start_practice()}>
+        <Icon name={icons.play}/>"Try a sample night"
+      </button>
       <small class="muted">
         "Nothing about callers is recorded, and nothing leaves this browser."
       </small>

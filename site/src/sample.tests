@@ -1,0 +1,31 @@
+import test_tabs { css, wait }
+import ./lead { doing, open_board, owed, start_shift }
+
+with test_tabs
+
+test "the sample opens in the small hours, and its time can be wound on" {
+  tab = open_board()
+  tab.click("Try a sample night")
+  expect tab.texts(css(".clock")) == ["03:40"]
+  expect doing(tab) == ["Recovering", "On a call", "Free", "Free"]
+  expect owed(tab) == ["Tom", "Maya"]
+  for _ in 0..3 { tab.click("Skip 5 min") }
+  wait(1s)
+  expect tab.texts(css(".clock")) == ["03:55"] and doing(tab)[0] == "Free"
+}
+
+test "nothing that's done in the sample reaches the real board" {
+  tab = start_shift()
+  tab.click("Request support, Cy")
+  for _ in 0..2 { tab.click("Undo") }
+  real = tab.stored(:unsent, "night-line-board")
+
+  tab.click("Try a sample night")
+  tab.click("Request support, Kofi")
+  tab.click("Start call, Kofi")
+  tab.click("Undo")
+  expect doing(tab)[3] == "Free"
+  tab.click("Leave the sample")
+  expect tab.stored(:unsent, "night-line-board") == real and owed(tab) == ["Cy"]
+  expect tab.texts(css(".clock")) == ["22:00"] and tab.is_disabled("Undo")
+}
