@@ -1,5 +1,6 @@
 import icons { Icon }
 import widgets/toasts
+import widgets/tooltips
 import ./desk
 import ./views/practice_bar { PracticeBar }
 import ./views/tonight { Tonight }
@@ -31,5 +32,6 @@ view Page() {
       }
     </main>
     <toasts.ToastList/>
+    <tooltips.Tooltips/>
   </div>
 }

@@ -7,6 +7,7 @@ import ./break_list { BreakList }
 import ./card { Card }
 import ./debrief_list { DebriefList }
 import ./next_up { NextUp }
+import ./timeline { Timeline }
 
 pub view Tonight(shift: Shift) {
   live order = turns.order(shift, desk.owed, desk.now)
@@ -26,4 +27,5 @@ pub view Tonight(shift: Shift) {
       <BreakList shift={shift} openings={@openings}/>
     </aside>
   </div>
+  <Timeline shift={shift} openings={@openings}/>
 }
