@@ -73,3 +73,8 @@ button { touch-action: manipulation; user-select: none }
 .items li > div { flex: 1; min-width: 0; overflow-wrap: anywhere }
 .items small { display: block; color: var(--muted-foreground) }
 .items button { min-height: 2.4rem }
+
+.screen-title { display: flex; flex-wrap: wrap; align-items: center; gap: 0.5rem; padding-block: 0.5rem }
+.screen-title hgroup { flex: 1 1 18rem; margin: 0 }
+.screen-title h2 { font-size: 2rem }
+.screen-title button { min-height: 2.5rem }

@@ -9,4 +9,10 @@ h1 { display: flex; align-items: center; gap: 0.5rem; font-size: 1.4rem }
 h1 :global(svg) { color: var(--primary-text) }
 .tools { display: flex; align-items: center; gap: 0.4rem; margin-inline-start: auto }
 .clock { margin-inline-start: 0.4rem; font-size: 1.4rem; font-variant-numeric: tabular-nums }
-main { display: grid; grid-template-columns: minmax(0, 1fr); gap: 0.85rem }
+main, .section { display: grid; grid-template-columns: minmax(0, 1fr); gap: 0.85rem; margin: 0; padding: 0 }
+.sections { margin: 0; font-size: 1rem }
+
+@media (width < 44rem) {
+  header { column-gap: 0.5rem }
+  .sections { order: 1; width: 100% }
+}

@@ -1,6 +1,7 @@
 // How the page writes times and lengths of time.
 import locale
 import ./rules/period { Period, hour, minute }
+import ./rules/shift { Shift }
 
 pub const day = 24 * hour
 
@@ -20,6 +21,11 @@ pub fn date(time: Int) -> Text {
 }
 
 pub fn span(period: Period) -> Text { "{clock(period.from)}–{clock(period.to)}" }
+
+pub fn shift_hours(shift: Shift, now: Int) -> Text {
+  hours = "{date(shift.started_at)}, {span(shift.so_far(now))}"
+  if shift.is_over { hours } else { "{hours}, still running" }
+}
 
 // Rounds down to whole minutes, unless that would make something look like nothing.
 pub fn length(seconds: Int) -> Text {

@@ -35,6 +35,8 @@ pub fn Spell.drain(self) -> Drain? {
   if @kind is :call(drain) { drain } else { none }
 }
 
+pub fn Spell.is_hard_call(self) -> Bool { @kind is :call(drain) and drain.is_hard() }
+
 // Recovery is kept apart from what the counselor does, so that starting or ending something else,
 // such as a break, can't cut it short.
 pub data Counselor {

@@ -76,12 +76,10 @@ pub fn called_for(counselor: Counselor, entry: Entry, now: Int) -> Debrief? {
 fn reason_for(call: Spell, others: [Spell]) -> Reason? {
   match try call.drain() {
     :harrowing => :harrowing_call
-    :heavy if others.any(other => is_hard(other) and are_close(call, other)) => :hard_calls
+    :heavy if others.any(other => other.is_hard_call() and are_close(call, other)) => :hard_calls
     else => none
   }
 }
-
-fn is_hard(spell: Spell) -> Bool { spell.drain()?.is_hard() else false }
 
 fn are_close(a: Spell, b: Spell) -> Bool {
   max(a.period.from - b.period.to, b.period.from - a.period.to) <= hard_run

@@ -1,0 +1,43 @@
+// Each person's load, for the handover.
+import icons { Icon }
+import extra/data_table { column }
+import ../rules/loads { Load }
+import ../words
+
+pub view LoadTable(rows: List<Load>) {
+  live columns = [
+    column("name", "Counselor"),
+    column("calls", "Calls", numeric: true),
+    column("hard_calls", "Hard", numeric: true),
+    column("call_time", "On calls", numeric: true),
+    column("recovery_time", "Recovery", numeric: true),
+    column("break_time", "Breaks", numeric: true),
+    column("points", "Load", numeric: true),
+  ]
+  live table = data_table.table(rows, load => load.name, @columns)
+  live most = max(1, rows.map(load => load.points).max() else 0)
+
+  <section class="panel loads">
+    <h2><Icon name={icons.scale}/>"Each person’s load"</h2>
+    <data_table.Table table={@table} label="Each person’s load">
+      view cell(load, field) {
+        match field {
+          "name" => <strong>{load.name}</strong>
+          "call_time" => "{words.length(load.call_time)}"
+          "recovery_time" => "{words.length(load.recovery_time)}"
+          "break_time" => "{words.length(load.break_time)}"
+          "points" => {
+            <span class="load">
+              <span class="track"><span style.width="{load.points * 100 / @most}%"></span></span>
+              <strong>"{load.points}"</strong>
+            </span>
+          }
+          else => "{@table.cell_text(load, field)}"
+        }
+      }
+    </data_table.Table>
+    <small class="muted">
+      "Load weighs each call by how draining and how long it was. A hard call is a heavy or harrowing one. Calls and breaks count once they’ve ended."
+    </small>
+  </section>
+}
