@@ -78,3 +78,8 @@ button { touch-action: manipulation; user-select: none }
 .screen-title hgroup { flex: 1 1 18rem; margin: 0 }
 .screen-title h2 { font-size: 2rem }
 .screen-title button { min-height: 2.5rem }
+
+@media print {
+  :root { print-color-adjust: exact }
+  .screen-only { display: none }
+}

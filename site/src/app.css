@@ -16,3 +16,7 @@ main, .section { display: grid; grid-template-columns: minmax(0, 1fr); gap: 0.85
   header { column-gap: 0.5rem }
   .sections { order: 1; width: 100% }
 }
+
+@media print {
+  .app { min-height: 0; padding: 0; background: none; zoom: 0.85 }
+}

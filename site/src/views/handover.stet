@@ -7,6 +7,7 @@ import ../rules/period { Period }
 import ../rules/shift { Shift }
 import ../words
 import ./debrief_list { DebriefList }
+import ./handover_buttons { HandoverButtons }
 import ./load_table { LoadTable }
 import ./timeline { Timeline }
 
@@ -19,6 +20,7 @@ pub view Handover(shift: Shift) {
       <h2>"Morning handover"</h2>
       <p class="muted">{words.shift_hours(shift, desk.now)}</p>
     </hgroup>
+    <HandoverButtons shift={shift}/>
   </header>
   <Totals gaps={@gaps} rows={@rows}/>
   <div class="findings">

@@ -1,5 +1,5 @@
-import test_tabs { BrowserTab, css, wait }
-import ../lead { choose, come_back_after, owed, start_shift, take_call }
+import test_tabs { BrowserTab, css }
+import ../lead { choose, come_back_after, open_board, owed, start_shift, take_call }
 
 with test_tabs
 
@@ -37,4 +37,68 @@ test "a night with nothing in it has a handover too" {
   tab.click("Handover")
   expect tab.texts(css(".totals dd")) == ["0", "0", "0 min", "0"]
   expect tab.is_visible("Someone was free the whole time.")
+}
+
+fn end_shift(tab: BrowserTab) {
+  tab.click("End the shift")
+  tab.click("End it")
+}
+
+test "ending the shift stops its figures, and they can be copied" {
+  tab = work_a_night()
+  end_shift(tab)
+  come_back_after(tab, 2h)
+  tab.click("Copy as text")
+  expect tab.copied() == """
+    Night Line handover: Mar 1, 22:00–23:05
+
+    Nobody free (21 min 35 s):
+    - 22:35–22:55 (20 min)
+    - 23:00–23:01 (1 min 35 s)
+
+    Load:
+    - Ann: 35, from 2 calls (1 hard) in 30 min
+    - Bo: 65, from 3 calls (1 hard) in 35 min
+    - Cy: 0, from 0 calls (0 hard) in 0 min
+    - Di: 0, from 0 calls (0 hard) in 0 min
+
+    Debriefs owed:
+    - Bo: Harrowing call, 22:05 on Mar 1
+    """
+}
+
+test "a shift doesn't end if the lead thinks better of it, or during a call" {
+  tab = start_shift()
+  tab.click("Handover")
+  tab.click("End the shift")
+  tab.press("escape")
+  tab.click("Board")
+  tab.click("Start call, Cy")
+  tab.click("Handover")
+  end_shift(tab)
+  expect tab.is_visible("End the calls in progress first.") and tab.is_visible("End the shift")
+}
+
+test "the next shift starts afresh, apart from the debriefs that are owed" {
+  tab = work_a_night()
+  end_shift(tab)
+  come_back_after(tab, 23h)
+  tab.click("Board")
+  expect owed(tab) == ["Bo"] and tab.value("Counselor 2") == "Bo"
+  tab.type("Counselor 2", "Ed")
+  tab.click("Start the shift")
+  expect tab.texts(css(".strain .muted")) == ["0 calls", "0 calls", "0 calls", "0 calls"]
+  expect owed(tab) == ["Bo"] and tab.is_visible("Harrowing call, 22:05 on Mar 1")
+}
+
+test "a real shift can't be started by mistake inside the sample, where it wouldn't be saved" {
+  tab = open_board()
+  tab.click("Try a sample night")
+  tab.click("End call as Light, Tom")
+  tab.click("Handover")
+  end_shift(tab)
+  tab.click("Board")
+  expect not tab.is_visible("Start the shift")
+  tab.click("Set up a real shift")
+  expect tab.is_visible("Start the shift") and tab.value("Counselor 1") == ""
 }

@@ -27,6 +27,9 @@ pub view Setup() {
       }
     </div>
     if @has_tried and @problem is some(problem) { <p class="danger" role="alert">{problem}</p> }
+    if desk.current.shift is not none {
+      <p class="warning">"This replaces the last shift’s handover, so copy or print that first."</p>
+    }
     <button class="primary">"Start the shift"</button>
     <small class="muted">"If someone’s missing, list them anyway and mark them as away."</small>
   </form>

@@ -31,7 +31,14 @@ pub view Welcome() {
       </small>
     </section>
     <div class="stack">
-      <Setup/>
+      if desk.is_practice {
+        <div class="panel">
+          <h2>"The sample night is over"</h2>
+          <button class="primary" on.click={desk.leave_practice()}>"Set up a real shift"</button>
+        </div>
+      } else {
+        <Setup/>
+      }
       if not desk.owed.is_empty() { <DebriefList/> }
     </div>
   </div>

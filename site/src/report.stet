@@ -1,0 +1,34 @@
+// The handover as plain text, to paste into a message.
+import ./rules/coverage
+import ./rules/debriefs { Debrief }
+import ./rules/loads { Load }
+import ./rules/shift { Shift }
+import ./words
+
+pub fn write(shift: Shift, owed: [Debrief], now: Int) -> Text {
+  gaps = coverage.gaps(shift, now)
+  uncovered = words.exact_length(gaps.sum(gap => gap.length()))
+  parts = [
+    "Night Line handover: {words.shift_hours(shift, now)}",
+    section(
+      "Nobody free ({uncovered})",
+      gaps.map(gap => "{words.span(gap)} ({words.exact_length(gap.length())})"),
+    ),
+    section("Load", loads.of(shift, now).map(load => load_line(load))),
+    section("Debriefs owed", owed.map(debrief => debrief_line(debrief))),
+  ]
+  parts.join("\n\n")
+}
+
+fn section(title: Str, lines: [Text]) -> Text {
+  if lines.is_empty() { "{title}: none" } else { "{title}:\n- {lines.join("\n- ")}" }
+}
+
+fn load_line(load: Load) -> Text {
+  calls = "{load.calls.with_noun("call", "calls")} ({load.hard_calls} hard)"
+  "{load.name}: {load.points}, from {calls} in {words.length(load.call_time)}"
+}
+
+fn debrief_line(debrief: Debrief) -> Text {
+  "{debrief.name}: {debrief.reason.label}, {words.clock(debrief.at)} on {words.date(debrief.at)}"
+}
