@@ -5,6 +5,7 @@ import widgets/toasts
 import widgets/tooltips
 import ./desk
 import ./views/handover { Handover }
+import ./views/log { ShiftLog }
 import ./views/practice_bar { PracticeBar }
 import ./views/tonight { Tonight }
 import ./views/welcome { Welcome }
@@ -12,6 +13,7 @@ import ./words
 
 table Section | label: Str {
   board       | "Board"
+  log         | "Log"
   handover    | "Handover"
 }
 
@@ -39,6 +41,7 @@ view Page() {
         <tabs.Panel id="sections" class="section">
           match @section {
             :board => if shift.is_over { <Welcome/> } else { <Tonight shift={shift}/> }
+            :log => <ShiftLog shift={shift}/>
             :handover => <Handover shift={shift}/>
           }
         </tabs.Panel>

@@ -45,3 +45,8 @@ pub fn choose(tab: BrowserTab, name: Str, item: Str) {
 pub fn doing(tab: BrowserTab) -> List<Text> { tab.texts(css(".doing")) }
 
 pub fn owed(tab: BrowserTab) -> List<Text> { tab.texts(css(".owed strong")) }
+
+// The log's rows, with a comma between the cells.
+pub fn log_lines(tab: BrowserTab) -> List<Text> {
+  tab.texts(css(".log tbody tr > *")).chunks(5).map(cells => cells.join(", "))
+}
