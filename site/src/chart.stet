@@ -7,11 +7,12 @@ import ./words
 pub data Bar { tone: Literal, label: Text, period: Period }
 
 pub fn bar_for(kind: SpellKind, period: Period) -> Bar {
-  match kind {
-    :call(drain) => Bar { tone: drain.name, label: "{drain.label} call", period }
-    :absent(:on_break) => Bar { tone: "on_break", label: "Break", period }
-    :absent(:away) => Bar { tone: "away", label: "Away", period }
+  tone: Literal = match kind {
+    :call(drain) => drain.name
+    :absent(absence) => absence.name
   }
+
+  Bar { tone, label: kind.label(), period }
 }
 
 pub fn recovery_bar(period: Period) -> Bar { Bar { tone: "recovery", label: "Recovery", period } }

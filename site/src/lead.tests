@@ -46,7 +46,7 @@ pub fn doing(tab: BrowserTab) -> List<Text> { tab.texts(css(".doing")) }
 
 pub fn owed(tab: BrowserTab) -> List<Text> { tab.texts(css(".owed strong")) }
 
-// The log's rows, with a comma between the cells.
+// The log's rows, with a comma between the cells and without the buttons.
 pub fn log_lines(tab: BrowserTab) -> List<Text> {
-  tab.texts(css(".log tbody tr > *")).chunks(5).map(cells => cells.join(", "))
+  tab.texts(css(".log tbody tr > *")).chunks(6).map(cells => cells[..5].join(", "))
 }

@@ -27,6 +27,14 @@ Ongoing is Json
 pub type SpellKind = call(Drain) | absent(Absence)
 SpellKind is Json
 
+pub fn SpellKind.label(self) -> Text {
+  match self {
+    :call(drain) => "{drain.label} call"
+    :absent(:on_break) => "Break"
+    :absent(:away) => "Away"
+  }
+}
+
 // A call or an absence that's over.
 pub data Spell { kind: SpellKind, period: Period }
 Spell is Json

@@ -1,0 +1,93 @@
+import test_tabs { BrowserTab, css, role }
+import ../lead {
+  choose, come_back_after, log_lines, name_team, open_board, owed, start_shift, take_call, team,
+}
+
+with test_tabs
+
+fn save_times(tab: BrowserTab, from: Str, to: Str) {
+  tab.type("Started", from)
+  tab.type("Ended", to)
+  tab.click("Save")
+}
+
+fn begin_adding(tab: BrowserTab) {
+  tab.click("Log")
+  tab.click("Add a missed entry")
+}
+
+test "a missed call across midnight changes the uncovered time" {
+  tab = start_shift()
+  for name in ["Ann", "Bo", "Di"] { choose(tab, name, "Mark as away") }
+  come_back_after(tab, 15h)
+  begin_adding(tab)
+  tab.type("Who", "Cy")
+  tab.type("What it was", "Steady call")
+  save_times(tab, "23:50", "00:15")
+  expect log_lines(tab) == ["Steady call, Cy, 23:50, 00:15, 25 min"]
+  tab.click("Handover")
+  expect tab.texts(css(".gaps li > *")) == ["23:50–00:15", "25 min"]
+}
+
+test "a call that was worse than it seemed earns the rest of its recovery, which removing it leaves" {
+  tab = start_shift()
+  take_call(tab, "Bo", 330s, "Light")
+  come_back_after(tab, 2m)
+  tab.click("Log")
+  tab.click("Correct: Light call, Bo, 22:00")
+  tab.type("What it was", "Harrowing call")
+  tab.click("Save")
+  tab.click("Correct: Harrowing call, Bo, 22:00")
+  tab.click("Remove")
+  expect log_lines(tab) == ["Recovery, Bo, 22:07, 22:25, 18 min"]
+  tab.click("Board")
+  expect owed(tab) == ["Bo"]
+}
+
+test "times that can't be right are explained, and canceling changes nothing" {
+  tab = start_shift()
+  take_call(tab, "Ann", 10m, "Light")
+  come_back_after(tab, 20m)
+  begin_adding(tab)
+  for (from, to, problem) in [
+    ("22:15", "", "Give the time that it started and the time that it ended."),
+    ("22:20", "22:15", "It has to end after it starts."),
+    ("22:20", "22:31", "Those times aren’t within the shift so far."),
+    ("22:09", "22:15", "That overlaps another call or break of theirs."),
+    ("21:50", "21:55", "Those times aren’t within the shift so far."),
+  ] {
+    save_times(tab, from, to)
+    expect tab.texts(css("dialog [role=alert]")) == [problem]
+  }
+
+  tab.click("Cancel")
+  expect log_lines(tab) == ["Light call, Ann, 22:00, 22:10, 10 min"]
+}
+
+test "an entry can start in the minute that the last one ended" {
+  tab = start_shift()
+  take_call(tab, "Ann", 10m + 40s, "Light")
+  come_back_after(tab, 20m)
+  begin_adding(tab)
+  save_times(tab, "22:10", "22:11")
+  expect log_lines(tab)[0] == "Light call, Ann, 22:10, 22:11, 20 s"
+}
+
+test "lengths are right on the night that the clocks go forward" {
+  tab = open_board(at: "2027-03-14T03:00:00Z")
+  name_team(tab, team)
+  come_back_after(tab, 6h)
+  begin_adding(tab)
+  save_times(tab, "01:50", "03:10")
+  expect log_lines(tab) == ["Light call, Ann, 01:50, 03:10, 20 min"]
+}
+
+test "a call can end before it starts, by the clock, on the night that the clocks go back" {
+  tab = open_board(at: "2027-11-07T05:50:00Z")
+  name_team(tab, team)
+  take_call(tab, "Ann", 30m, "Light")
+  tab.click("Log")
+  tab.click("Correct: Light call, Ann, 01:50")
+  save_times(tab, "01:55", "01:10")
+  expect log_lines(tab) == ["Light call, Ann, 01:55, 01:10, 15 min"]
+}
