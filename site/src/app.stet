@@ -1,10 +1,12 @@
 import icons { Icon }
 import widgets/dialog
+import widgets/shortcuts { Command }
 import widgets/tabs
 import widgets/toasts
 import widgets/tooltips
 import ./desk
 import ./views/handover { Handover }
+import ./views/help { Help }
 import ./views/log { ShiftLog }
 import ./views/practice_bar { PracticeBar }
 import ./views/tonight { Tonight }
@@ -17,7 +19,20 @@ table Section | label: Str {
   handover    | "Handover"
 }
 
+type Shortcut = pick_up | undo | show(Section) | help
+
+const commands: List<Command<Shortcut>> = [
+  Command { id: :pick_up, label: "The suggested counselor picked up", keys: "n" },
+  Command { id: :undo, label: "Undo", keys: "mod+z" },
+  Command { id: :show(:board), label: "Board", keys: "b" },
+  Command { id: :show(:log), label: "Log", keys: "l" },
+  Command { id: :show(:handover), label: "Handover", keys: "h" },
+  Command { id: :help, label: "This help", keys: "?" },
+]
+
 var section = Section.board
+var shows_help = false
+var listener = shortcuts.Listener()
 
 live shift_start = desk.current.shift?.started_at
 
@@ -27,8 +42,22 @@ task open_each_shift_on_its_board {
   @section = :board
 }
 
+fn run(shortcut: Shortcut) {
+  match shortcut {
+    :pick_up => if @section == :board and desk.order.first() is some(seat) {
+      desk.enter(seat, :start(:call))
+    }
+    :undo => desk.take_back()
+    :show(chosen) => @section = chosen
+    :help => @shows_help = true
+  }
+}
+
 view Page() {
-  <div class="app dark">
+  <div
+    class="app dark"
+    on.keydown={if not event.repeat and @listener.press(event, commands) is some(id) { run(id) }}
+  >
     <Header/>
     <main>
       if desk.is_practice { <PracticeBar/> }
@@ -49,6 +78,9 @@ view Page() {
         <Welcome/>
       }
     </main>
+    if @shows_help {
+      <Help on.close={@shows_help = false}><shortcuts.Sheet commands={commands}/></Help>
+    }
     <dialog.ConfirmDialog/>
     <toasts.ToastList/>
     <tooltips.Tooltips/>
@@ -73,6 +105,14 @@ view Header() {
     <div class="tools screen-only">
       <button class="ghost" disabled={not desk.can_undo} on.click={desk.take_back()}>
         <Icon name={icons.undo_2}/>"Undo"
+      </button>
+      <button
+        class="ghost icon"
+        aria-label="Help"
+        data-tip="How the board decides"
+        on.click={@shows_help = true}
+      >
+        <Icon name={icons.info}/>
       </button>
       <span class="clock">{words.clock(desk.clock)}</span>
     </div>

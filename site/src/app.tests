@@ -13,3 +13,21 @@ test "two tabs share one board, and a reload keeps it" {
   expect doing(second) == doing(first)
   expect first.texts(css(".clock")) == ["22:00"]
 }
+
+test "the keys start the suggested call once, undo it and change the section" {
+  tab = start_shift()
+  tab.key_down("n")
+  tab.key_repeat("n")
+  tab.key_up("n")
+  expect doing(tab) == ["On a call", "Free", "Free", "Free"]
+  tab.press("ctrl+z")
+  tab.press("h")
+  expect tab.is_visible("Morning handover")
+
+  // The lead can't see who's suggested from here, so this does nothing.
+  tab.press("n")
+  tab.press("b")
+  expect doing(tab) == ["Free", "Free", "Free", "Free"]
+  tab.press("?")
+  expect tab.has_text(css("dialog"), "light 4, steady 10, heavy 25, harrowing 45")
+}

@@ -2,7 +2,6 @@
 import ../desk
 import ../rules/breaks
 import ../rules/shift { Shift, seats }
-import ../rules/turns
 import ./break_list { BreakList }
 import ./card { Card }
 import ./debrief_list { DebriefList }
@@ -10,15 +9,14 @@ import ./next_up { NextUp }
 import ./timeline { Timeline }
 
 pub view Tonight(shift: Shift) {
-  live order = turns.order(shift, desk.owed, desk.now)
   live openings = breaks.plan(shift, desk.now)
 
   <div class="tonight">
     <div class="floor">
-      <NextUp shift={shift} order={@order}/>
+      <NextUp shift={shift} order={desk.order}/>
       <div class="team">
         for seat in seats {
-          <Card shift={shift} seat={seat} is_next={@order.first() == seat}/>
+          <Card shift={shift} seat={seat} is_next={desk.order.first() == seat}/>
         }
       </div>
     </div>

@@ -1,0 +1,46 @@
+// Explains how the board decides, from the same numbers that the rules use.
+import widgets/dialog
+import ../rules/breaks
+import ../rules/counselor { Drain }
+import ../rules/debriefs
+import ../rules/strain
+import ../words { length }
+
+// `children` is the list of keys.
+pub view Help(on.close, children: view()) {
+  weights = Drain.all.map(drain => "{drain.name} {drain.points}").join(", ")
+
+  <dialog.Sheet side={:right} class="help" aria-label="How the board decides" on.close={on.close()}>
+    <header>
+      <h2>"How the board decides"</h2>
+      <button on.click={on.close()}>"Close"</button>
+    </header>
+    <p class="muted">"These are rules of thumb. You know your team better than the board does."</p>
+    <h3 data-tone="free">"Who’s next"</h3>
+    <p>
+      "Of those who are free, it’s the least strained, and then whoever has been free the longest. Anyone who’s waiting for support goes last."
+    </p>
+    <h3 data-tone="heavy">"Strain"</h3>
+    <p>
+      "A call adds points for how draining it was ({weights}), and one for every {length(strain.time_per_point)}. "
+      "They fade over {length(strain.fade_time)}. An overdue break adds {strain.overdue_points}."
+    </p>
+    <h3 data-tone="recovery">"Recovery"</h3>
+    <p>
+      "A heavy call earns {length(Drain.heavy.recovery)}, and a harrowing one {length(Drain.harrowing.recovery)}. "
+      "They won’t be suggested during it, even if nobody else is free."
+    </p>
+    <h3 data-tone="on_break">"Breaks"</h3>
+    <p>
+      "One is due after {length(breaks.work_limit)}, and counts if it lasts {length(breaks.shortest_break)}. "
+      "Openings are {length(breaks.break_length)} long, one at a time, and begin with someone else free."
+    </p>
+    <h3 data-tone="harrowing">"Debriefs"</h3>
+    <p>
+      "One is owed after a harrowing call, two hard calls within {length(debriefs.hard_run)}, a call during recovery, or a request for support. "
+      "It stays listed, from shift to shift, until you mark it done."
+    </p>
+    <h3>"Keys"</h3>
+    children()
+  </dialog.Sheet>
+}
