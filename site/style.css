@@ -55,6 +55,10 @@ button { touch-action: manipulation; user-select: none }
 .panel h2 { display: flex; align-items: center; gap: 0.5rem; font-size: 1.2rem }
 
 .panel h2 svg { color: var(--muted-foreground) }
+.panel tr { --row-background: var(--card) }
+.panel thead th { background: var(--card) }
+.panel details { border: 0 }
+.panel summary { padding-block: 0.3rem }
 .badge { font-family: var(--font-sans) }
 
 .swatch {
@@ -81,5 +85,5 @@ button { touch-action: manipulation; user-select: none }
 
 @media print {
   :root { print-color-adjust: exact }
-  .screen-only { display: none }
+  .screen-only { display: none !important }
 }

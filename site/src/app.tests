@@ -1,5 +1,5 @@
 import test_tabs { css, open_tab }
-import ./lead { doing, start_shift }
+import ./lead { doing, open_board, start_shift }
 
 with test_tabs
 
@@ -30,4 +30,19 @@ test "the keys start the suggested call once, undo it and change the section" {
   expect doing(tab) == ["Free", "Free", "Free", "Free"]
   tab.press("?")
   expect tab.has_text(css("dialog"), "light 4, steady 10, heavy 25, harrowing 45")
+}
+
+test "nothing is cut off, on a phone, a tablet or a laptop" {
+  set_time_limit(120s)
+  tab = open_board()
+  tab.click("Try a sample night")
+  for width in [360, 820, 1280] {
+    tab.resize(width, 800)
+    for name in ["Board", "Log", "Handover"] {
+      tab.click(name)
+      expect not tab.overflows_horizontally(css("html"))
+    }
+
+    expect tab.bounding_box(css(".loads table")).width < tab.bounding_box(css(".loads")).width
+  }
 }

@@ -41,6 +41,12 @@ button.main { min-height: 3.6rem; font-size: 1rem }
 .support { width: 100%; height: 2rem; min-height: 0; padding: 0; color: var(--muted-foreground); font-size: 0.85rem }
 .waiting { display: flex; align-items: center; justify-content: center; gap: 0.4rem; color: var(--caution) }
 
+@media (width < 28rem) {
+  .counselor { padding-inline: 0.6rem }
+  .timer small { display: block }
+  .buttons small, .drain { font-size: 0.78rem }
+}
+
 @media (prefers-reduced-motion: no-preference) {
   [data-tone="on_call"] .swatch { animation: breathe 2.4s ease-in-out infinite }
 }

@@ -6,13 +6,13 @@ import ../words
 
 pub view LoadTable(rows: List<Load>) {
   live columns = [
-    column("name", "Counselor"),
-    column("calls", "Calls", numeric: true),
-    column("hard_calls", "Hard", numeric: true),
-    column("call_time", "On calls", numeric: true),
-    column("recovery_time", "Recovery", numeric: true),
-    column("break_time", "Breaks", numeric: true),
-    column("points", "Load", numeric: true),
+    column("name", "Counselor", sortable: false),
+    figure("calls", "Calls"),
+    figure("hard_calls", "Hard"),
+    figure("call_time", "On calls"),
+    figure("recovery_time", "Recovery"),
+    figure("break_time", "Breaks"),
+    figure("points", "Load"),
   ]
   live table = data_table.table(rows, load => load.name, @columns)
   live most = max(1, rows.map(load => load.points).max() else 0)
@@ -40,4 +40,8 @@ pub view LoadTable(rows: List<Load>) {
       "Load weighs each call by how draining and how long it was. A hard call is a heavy or harrowing one. Calls and breaks count once they’ve ended."
     </small>
   </section>
+}
+
+fn figure(field: Str, label: Str) -> data_table.Column {
+  column(field, label, sortable: false, numeric: true)
 }

@@ -1,2 +1,2 @@
-.log { --background: var(--card); font-variant-numeric: tabular-nums }
+.log { font-variant-numeric: tabular-nums }
 .swatch { margin-inline-end: 0.5rem }

@@ -20,7 +20,7 @@ pub view Timeline(shift: Shift, openings: List<Opening> = []) {
       <h2>
         <Icon name={icons.activity}/>if shift.is_over { "The night" } else { "The night so far" }
       </h2>
-      <Legend/>
+      <Legend is_live={not shift.is_over}/>
     </header>
     <div class="chart">
       <div class="names" aria-hidden="true">
@@ -96,9 +96,10 @@ view Block(bar: Bar, window: Period) {
   ></div>
 }
 
-view Legend() {
+view Legend(is_live: Bool) {
   <ul class="legend" aria-label="Legend">
     for drain in Drain.all { <Key tone={drain.name}>{drain.label}</Key> }
+    if is_live { <Key tone="on_call">"On a call"</Key> }
     <Key tone="recovery">"Recovery"</Key>
     <Key tone="on_break">"Break"</Key>
     <Key tone="away">"Away"</Key>
