@@ -37,6 +37,17 @@ test "answering during recovery calls for a debrief" {
   expect reasons([call(0, 0, 10, :heavy), step(0, 20, :start(:call))]).is_empty()
 }
 
+test "so does a call during recovery that's only added later" {
+  missed = past_call(12, 15, :light)
+  expect reasons([call(0, 0, 10, :heavy), step(0, 50, :correct(none, missed))])
+    == [:recovery_broken]
+}
+
+test "rating a call as milder doesn't add a debrief" {
+  milder = step(0, 70, :correct(past_call(30, 40, :harrowing), past_call(30, 40, :heavy)))
+  expect reasons([call(0, 0, 10, :heavy), call(0, 30, 40, :harrowing), milder]) == [:harrowing_call]
+}
+
 test "a correction can add a debrief, but never repeats or removes one" {
   (light, harrowing) = (past_call(5, 9, :light), past_call(5, 9, :harrowing))
   expect reasons([call(0, 5, 9, :light), step(0, 50, :correct(light, harrowing))])

@@ -57,28 +57,36 @@ pub fn called_for(counselor: Counselor, entry: Entry, now: Int) -> Debrief? {
       at: now,
     }
     :end_call(drain) => {
-      since = (try counselor.ongoing).since
-      call = Spell { kind: :call(drain), period: Period.until(since, now) }
-      Debrief { name, reason: try reason_for(call, counselor.spells), at: since }
-    }
-    :correct(wrong, some(right)) => {
-      others = counselor.spells.filter(spell => spell != wrong)
-      reason = try reason_for(right, others)
+      period = Period.until((try counselor.ongoing).since, now)
 
-      // Mending a call's times shouldn't ask for its debrief a second time.
-      if wrong is some(spell) and reason_for(spell, others) == reason { return none }
-      Debrief { name, reason, at: right.period.from }
+      // Until now, all that was known was when it began, as if it had been a light call.
+      unrated = Spell { kind: :call(:light), period }
+      newly_called_for(counselor, unrated, Spell { kind: :call(drain), period })
     }
+    :correct(wrong, some(right)) => newly_called_for(counselor, wrong, right)
     else => none
   }
 }
 
-fn reason_for(call: Spell, others: [Spell]) -> Reason? {
-  match try call.drain() {
-    :harrowing => :harrowing_call
-    :heavy if others.any(other => other.is_hard_call() and are_close(call, other)) => :hard_calls
-    else => none
+// Only a new reason counts, so that mending a call's times doesn't ask for its debrief again.
+fn newly_called_for(counselor: Counselor, earlier: Spell?, call: Spell) -> Debrief? {
+  others = counselor.spells.filter(spell => spell != earlier)
+  known = earlier.map(spell => reasons_for(spell, others, counselor)) else []
+  reason = try reasons_for(call, others, counselor).first_where(it => not known.has(it))
+  Debrief { name: counselor.name, reason, at: call.period.from }
+}
+
+// The gravest reason is first.
+fn reasons_for(call: Spell, others: [Spell], counselor: Counselor) -> List<Reason> {
+  drain = call.drain() else return []
+  var found = List<Reason>()
+  if drain == :harrowing { found.push(:harrowing_call) }
+  if drain.is_hard() and others.any(other => other.is_hard_call() and are_close(call, other)) {
+    found.push(:hard_calls)
   }
+
+  if counselor.is_protected(call.period.from) { found.push(:recovery_broken) }
+  found
 }
 
 fn are_close(a: Spell, b: Spell) -> Bool {
