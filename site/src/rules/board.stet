@@ -34,7 +34,9 @@ pub fn Board.apply(edit self, change: Change, clock: Int) {
   match change {
     :start_shift(names) => {
       if @is_running() { fail Refusal.shift_running }
-      @shift = Shift(names, clock)
+      var next = Shift(names, clock)
+      if @shift is some(last) { next.carry_recovery(last) }
+      @shift = next
       @debriefs.forget_done()
     }
     :end_shift => {

@@ -68,6 +68,14 @@ test "a new shift keeps the debriefs that are owed, and forgets those that were 
   expect board.debriefs.done.is_empty()
 }
 
+test "starting another shift doesn't cut anyone's recovery short" {
+  var board = board_after([call(0, 0, 10, :harrowing)])
+  board.apply(:end_shift, 11 * minute)
+  board.apply(:start_shift(["Ed", "Flo", "ann", "Hal"]), 12 * minute)
+  shift = board.shift else panic("no shift")
+  expect shift.team.map(it => it.recovered_at(12 * minute) / minute) == [12, 12, 30, 12]
+}
+
 test "going back brings back a debrief that was marked done" {
   earlier = board_after([step(0, 1, :ask_for_support)])
   var board = copy earlier

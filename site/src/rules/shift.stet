@@ -1,5 +1,6 @@
 // One night, with its four counselors.
 import json { Json }
+import unicode
 import ./counselor { Counselor }
 import ./entry { Entry, Refusal, end_absence, enter }
 import ./period { Period }
@@ -25,6 +26,15 @@ pub Shift is Json
 
 pub fn Shift.new(names: Names, now: Int) -> Shift {
   Shift { team: names.map(name => Counselor { name }), started_at: now, changed_at: now }
+}
+
+// Someone who stays on from the last shift keeps the recovery that they have left.
+pub fn Shift.carry_recovery(edit self, last: Shift) {
+  for edit counselor in @team {
+    name = unicode.name_key(counselor.name)
+    earlier = last.team.first_where(it => unicode.name_key(it.name) == name) else continue
+    counselor.protect(@started_at, earlier.recovered_at(@started_at))
+  }
 }
 
 // The shift's own time. It stops when the shift ends, and it never goes back past something that's
