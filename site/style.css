@@ -11,7 +11,7 @@
   --popover: light-dark(#fff, #1b2339);
   --secondary: light-dark(#eef0f5, #252f4b);
   --muted: light-dark(#eef0f5, #1f2840);
-  --accent: light-dark(#e6e9f0, #2a3555);
+  --accent: light-dark(#e6e9f0, #242e4a);
   --muted-foreground: light-dark(#565d6e, #a9b2c7);
   --border: light-dark(#d5d8e0, #2a3450);
 

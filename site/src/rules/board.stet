@@ -3,7 +3,7 @@
 import json { Json }
 import ./debriefs { Debrief, Ledger }
 import ./entry { Entry, Refusal }
-import ./shift { Names, Seat, Shift }
+import ./shift { Names, Seat, Shift, team_size }
 
 pub type Change =
   | start_shift(Names)
@@ -25,10 +25,11 @@ pub fn Board.apply(edit self, change: Change, clock: Int) {
     @debriefs.owed.has(debrief) == (change != :mark_done(debrief))
   }
 
-  // Nobody asks for support, or ends a harrowing call, without being owed a debrief.
-  claim if succeeds and change is :enter(seat, :ask_for_support | :end_call(:harrowing)) {
-    old @shift is some(shift)
-      and any debrief in @debriefs.owed { debrief.name == shift.team[seat].name }
+  // While a shift is running, no change takes protected time away.
+  claim if old @shift is some(before) and not before.is_over {
+    @shift is some(shift) and every seat in 0..team_size {
+      every recovery in before.team[seat].recoveries { shift.team[seat].recoveries.has(recovery) }
+    }
   }
 
   match change {
