@@ -1,5 +1,5 @@
 import test_tabs { css, open_tab }
-import ./lead { doing, open_board, start_shift }
+import ./lead { doing, open_board, start_shift, take_call }
 
 with test_tabs
 
@@ -44,5 +44,16 @@ test "nothing is cut off, on a phone, a tablet or a laptop" {
     }
 
     expect tab.bounding_box(css(".loads table")).width < tab.bounding_box(css(".loads")).width
+  }
+}
+
+test "whatever is tapped, the suggested counselor's card says that they're free" {
+  set_time_limit(120s)
+  tab = start_shift()
+  take_call(tab, "Ann", 5m, "Heavy")
+  tab.reload()  // After this, a random Undo can't take back the whole shift.
+  for _ in 0..60 {
+    tab.run_random_steps(2)
+    expect tab.texts(css(".counselor.next .doing")).all(text => text == "Free")
   }
 }

@@ -56,3 +56,15 @@ test "the page says so if what was saved can't be read" {
   tab.reload()
   expect tab.has_text(css(".alert"), "couldn’t be read")
 }
+
+test "the board keeps working while the browser can't save, and catches up afterward" {
+  tab = start_shift()
+  tab.set_storage_full(true)
+  tab.click("Request support, Bo")
+  tab.click("Start call, Ann")
+  expect lead.owed(tab) == ["Bo"] and doing(tab)[0] == "On a call"
+  tab.set_storage_full(false)
+  tab.click("Start call, Cy")
+  tab.reload()
+  expect lead.owed(tab) == ["Bo"] and doing(tab) == ["On a call", "Free", "On a call", "Free"]
+}

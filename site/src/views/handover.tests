@@ -1,5 +1,8 @@
+import json
 import test_tabs { BrowserTab, css }
 import ../lead { choose, come_back_after, open_board, owed, start_shift, take_call }
+import ../rules/board { Board }
+import ../rules/shift { seats }
 
 with test_tabs
 
@@ -101,4 +104,26 @@ test "a real shift can't be started by mistake inside the sample, where it would
   expect not tab.is_visible("Start the shift")
   tab.click("Set up a real shift")
   expect tab.is_visible("Start the shift") and tab.value("Counselor 1") == ""
+}
+
+test "a night of 400 calls adds up" {
+  tab = open_board()
+  start = Clock.now().seconds() - 100 * 360
+
+  // Every six minutes they each take a five-minute call, ten seconds apart.
+  var busy = Board()
+  busy.apply(:start_shift(["Ann", "Bo", "Cy", "Di"]), start)
+  for round in 0..100 {
+    for seat in seats {
+      busy.apply(:enter(seat, :start(:call)), start + round * 360 + seat * 10)
+    }
+
+    for seat in seats {
+      busy.apply(:enter(seat, :end_call(:light)), start + round * 360 + seat * 10 + 300)
+    }
+  }
+
+  tab.store(:unsent, "night-line-board", json.encode(busy))
+  tab.click("Handover")
+  expect tab.texts(css(".totals dd")) == ["400", "0", "7 h 30 min", "0"]
 }

@@ -27,7 +27,7 @@
 .verdict { flex: 1; min-width: 0 }
 h2 { color: var(--tone); font-size: clamp(1.6rem, 3vw, 2.2rem); line-height: 1.15; overflow-wrap: anywhere }
 p { font-variant-numeric: tabular-nums }
-button { min-height: 3.2rem; padding-inline: 1.4rem; font-size: 1.05rem; font-weight: 600 }
+button { min-height: 3.2rem; padding-inline: 1.4rem; font-size: 1.05rem; font-weight: 600; white-space: normal }
 
 @media (width < 40rem) {
   .next-up { flex-wrap: wrap; align-content: center; min-height: 10.8rem }

@@ -13,6 +13,7 @@ header { display: flex; flex-wrap: wrap; align-items: center; justify-content: s
   padding: 0 0.4rem 1.3rem 0;
 }
 
+.names { min-width: 0 }
 .names span { display: block; height: var(--lane); padding-top: 1.3rem; overflow: hidden; text-overflow: ellipsis; white-space: nowrap }
 .names span:last-child { height: 1.8rem; padding-top: 0.6rem }
 .lanes, .lane { position: relative }
