@@ -50,3 +50,8 @@ pub fn owed(tab: BrowserTab) -> List<Text> { tab.texts(css(".owed strong")) }
 pub fn log_lines(tab: BrowserTab) -> List<Text> {
   tab.texts(css(".log tbody tr > *")).chunks(6).map(cells => cells[..5].join(", "))
 }
+
+// The width in a bar's style, such as "30%".
+pub fn width_of(tab: BrowserTab, selector: Str) -> Text {
+  (tab.attribute(css(selector), "style") else "").replace("width:", "").replace(";", "").trim()
+}

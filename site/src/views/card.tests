@@ -1,5 +1,5 @@
 import test_tabs { css, wait }
-import ../lead { choose, come_back_after, doing, start_shift, take_call }
+import ../lead { choose, come_back_after, doing, start_shift, take_call, width_of }
 
 with test_tabs
 
@@ -16,6 +16,7 @@ test "each card shows what its counselor is doing, and for how long" {
     == ["8:55 until 22:35", "1:05 since 22:25", "1:00 since 22:25", "26:05 since 22:00"]
   expect tab.texts(css(".points")) == ["Strain 30", "Strain 0", "Strain 0", "Strain 0"]
   expect tab.texts(css(".strain .muted")) == ["1 call", "0 calls", "0 calls", "0 calls"]
+  expect width_of(tab, "[aria-label=Ann] .meter div") == "30%"
 }
 
 test "recovery can be lengthened, and ends by itself" {

@@ -40,9 +40,11 @@ test "the banner warns if the only people who are free have asked for support" {
 test "a double tap marks only one debrief done, and it can be reopened" {
   tab = start_shift()
   for name in ["Ann", "Bo", "Cy"] { tab.click("Request support, {name}") }
+  come_back_after(tab, 7m)
   tab.double_click("Mark done: Bo, Asked for support")
   expect owed(tab) == ["Ann", "Cy"]
   tab.click("1 done")
+  expect tab.is_visible("Asked for support, done at 22:07")
   tab.click("Reopen: Bo, Asked for support")
   expect owed(tab) == ["Ann", "Cy", "Bo"]
 }

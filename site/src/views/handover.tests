@@ -1,6 +1,6 @@
 import json
 import test_tabs { BrowserTab, css }
-import ../lead { choose, come_back_after, open_board, owed, start_shift, take_call }
+import ../lead { choose, come_back_after, open_board, owed, start_shift, take_call, width_of }
 import ../rules/board { Board }
 import ../rules/shift { seats }
 
@@ -27,6 +27,7 @@ test "the handover has the uncovered periods, the loads and the debriefs" {
   expect tab.texts(css(".totals dd")) == ["5", "2", "21 min 35 s", "1"]
   expect tab.texts(css(".gaps li > *")) == ["22:35–22:55", "20 min", "23:00–23:01", "1 min 35 s"]
   expect owed(tab) == ["Bo"]
+  expect width_of(tab, ".loads tbody tr:first-child .track span") == "53%"
   expect tab.texts(css(".loads tbody tr > *")).chunks(7).map(row => row.join("|")) == [
     "Ann|2|1|30 min|5 min|0 min|35",
     "Bo|3|1|35 min|20 min|0 min|65",
