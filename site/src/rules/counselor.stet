@@ -12,7 +12,11 @@ pub table Drain | label: Str  | points: Int | recovery: Int {
 
 Drain is Json
 
-pub fn Drain.is_hard(self) -> Bool { self is :heavy | :harrowing }
+pub fn Drain.is_hard(self) -> Bool {
+  claim result == (self != :light and self != :steady)
+
+  self is :heavy | :harrowing
+}
 
 // The ways to be off the phones, apart from recovery.
 pub type Absence = on_break | away
@@ -56,7 +60,11 @@ pub data Counselor {
 
 Counselor is Json
 
-pub fn Counselor.is_on_call(self) -> Bool { @ongoing?.activity is some(:call) }
+pub fn Counselor.is_on_call(self) -> Bool {
+  claim result == (@ongoing is some(ongoing) and ongoing.activity == :call)
+
+  @ongoing?.activity is some(:call)
+}
 
 pub fn Counselor.is_occupied(self, time: Int) -> Bool {
   if @ongoing is some(ongoing) and ongoing.since <= time { return true }
@@ -64,6 +72,8 @@ pub fn Counselor.is_occupied(self, time: Int) -> Bool {
 }
 
 pub fn Counselor.is_protected(self, time: Int) -> Bool {
+  claim result == any recovery in @recoveries { recovery.from <= time < recovery.to }
+
   @recoveries.any(recovery => recovery.has(time))
 }
 

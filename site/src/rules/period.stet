@@ -9,13 +9,29 @@ pub data Period { from: Int, to: Int } where from <= to
 Period is Json
 
 // It's empty if `to` is too early, as it can be after the device's clock is put back.
-pub fn Period.until(from: Int, to: Int) -> Period { Period { from, to: max(from, to) } }
+pub fn Period.until(from: Int, to: Int) -> Period {
+  claim result.from == from and result.to == if to < from { from } else { to }
+
+  Period { from, to: max(from, to) }
+}
 
 pub fn Period.length(self) -> Int { @to - @from }
 
-pub fn Period.has(self, time: Int) -> Bool { @from <= time < @to }
+pub fn Period.has(self, time: Int) -> Bool {
+  claim result == any second in @from..@to { second == time }
 
-pub fn Period.overlaps(self, other: Period) -> Bool { @from < other.to and other.from < @to }
+  @from <= time < @to
+}
+
+// An empty period overlaps one that it's in the middle of.
+pub fn Period.overlaps(self, other: Period) -> Bool {
+  claim result == not (@to <= other.from or other.to <= @from)
+  claim every time: Int {
+    if @has(time) and other.has(time) { result }
+  }
+
+  @from < other.to and other.from < @to
+}
 
 // The number of seconds that are in both periods.
 pub fn Period.shared_with(self, other: Period) -> Int {

@@ -40,6 +40,8 @@ pub fn Shift.carry_recovery(edit self, last: Shift) {
 // The shift's own time. It stops when the shift ends, and it never goes back past something that's
 // recorded, even if the device's clock does.
 pub fn Shift.now(self, clock: Int) -> Int {
+  claim if @is_over or clock < @changed_at { result == @changed_at } else { result == clock }
+
   if @is_over { @changed_at } else { max(clock, @changed_at) }
 }
 
