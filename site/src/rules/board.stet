@@ -19,7 +19,22 @@ pub fn Board.new() -> Board { Board {} }
 
 pub fn Board.is_running(self) -> Bool { @shift is some(shift) and not shift.is_over }
 
+pub spec fn Board.takes(self, change: Change, clock: Int) -> Bool {
+  match change {
+    :start_shift(_) => if @shift is some(shift) { shift.is_over } else { true }
+    :end_shift => @shift is some(shift)
+      and not shift.is_over
+      and every counselor in shift.team { not counselor.is_on_call() }
+    :enter(seat, entry) => @shift is some(shift) and shift.takes(seat, entry, shift.now(clock))
+    :mark_done(_) | :reopen(_) => true
+  }
+}
+
 pub fn Board.apply(edit self, change: Change, clock: Int) {
+  // Every change that makes sense is made, and one that's refused leaves the board as it was.
+  claim succeeds == (old self).takes(change, clock)
+  claim if fails { identical(self, old self) }
+
   // An owed debrief stays listed until it's marked done.
   claim every debrief in old @debriefs.owed {
     @debriefs.owed.has(debrief) == (change != :mark_done(debrief))

@@ -25,7 +25,35 @@ pub table Refusal   | message: Str {
   overlap           | "That overlaps another call or break of theirs."
 }
 
+// The spells that a correction leaves alone.
+pub spec fn without(spells: [Spell], wrong: Spell?) -> [Spell] {
+  if wrong is some(spell) and spells.find(spell) is some(at) {
+    spells[..at] + spells[at + 1..]
+  } else {
+    spells
+  }
+}
+
+// Whether an entry makes sense, given what the counselor is doing and has done.
+pub spec fn fits(counselor: Counselor, entry: Entry) -> Bool {
+  match entry {
+    :start(_) | :give_recovery => not counselor.is_on_call()
+    :end_call(_) => counselor.is_on_call()
+    :come_back => counselor.ongoing is not none and not counselor.is_on_call()
+    :ask_for_support => true
+    :correct(wrong, right) => {
+      if wrong is some(spell) and not counselor.spells.has(spell) { return false }
+      added = right else return true
+      if counselor.ongoing is some(ongoing) and added.period.to > ongoing.since { return false }
+      every other in without(counselor.spells, wrong) { not other.period.overlaps(added.period) }
+    }
+  }
+}
+
 pub fn enter(edit counselor: Counselor, entry: Entry, now: Int) {
+  claim succeeds == fits(old counselor, entry)
+  claim if fails { identical(counselor, old counselor) }
+
   // Nothing that the lead records takes protected time away.
   claim every recovery in old counselor.recoveries { counselor.recoveries.has(recovery) }
   claim if succeeds and entry is :start(activity) {

@@ -2,7 +2,7 @@
 import json { Json }
 import unicode
 import ./counselor { Counselor }
-import ./entry { Entry, Refusal, end_absence, enter }
+import ./entry { Entry, Refusal, end_absence, enter, fits }
 import ./period { Period }
 
 pub const team_size = 4
@@ -47,7 +47,18 @@ pub fn Shift.now(self, clock: Int) -> Int {
 
 pub fn Shift.so_far(self, now: Int) -> Period { Period.until(@started_at, now) }
 
+// A correction has to be within the shift so far, and anything else needs the shift to be running.
+pub spec fn Shift.takes(self, seat: Seat, entry: Entry, now: Int) -> Bool {
+  fits(@team[seat], entry) and match entry {
+    :correct(_, some(spell)) => @started_at <= spell.period.from and spell.period.to <= now
+    :correct(_, none) => true
+    else => not @is_over
+  }
+}
+
 pub fn Shift.enter(edit self, seat: Seat, entry: Entry, now: Int) {
+  claim succeeds == (old self).takes(seat, entry, now)
+  claim if fails { identical(self, old self) }
   claim every other in 0..team_size { other == seat or @team[other] == old @team[other] }
 
   if @is_over and entry is not :correct(_, _) { fail Refusal.no_shift }
