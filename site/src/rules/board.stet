@@ -57,13 +57,12 @@ pub fn Board.apply(edit self, change: Change, clock: Int) {
     }
     :end_shift => {
       edit shift = @shift else fail Refusal.no_shift
-      shift.end(shift.now(clock))
+      shift.end(clock)
     }
     :enter(seat, entry) => {
       edit shift = @shift else fail Refusal.no_shift
-      now = shift.now(clock)
-      needed = debriefs.called_for(shift.team[seat], entry, now)
-      shift.enter(seat, entry, now)
+      needed = debriefs.called_for(shift.team[seat], entry, shift.now(clock))
+      shift.enter(seat, entry, clock)
       if needed is some(debrief) { @debriefs.owe(debrief) }
     }
     :mark_done(debrief) => @debriefs.mark_done(debrief, clock)

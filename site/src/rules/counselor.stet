@@ -60,6 +60,30 @@ pub data Counselor {
 
 Counselor is Json
 
+// No two of their calls and absences overlap, counting the one that's going on.
+pub spec fn Counselor.does_one_thing_at_a_time(self) -> Bool {
+  are_apart = every later in 0..@spells.size {
+    every earlier in 0..later { not @spells[earlier].period.overlaps(@spells[later].period) }
+  }
+
+  ongoing = @ongoing else return are_apart
+  are_apart and every spell in @spells { spell.period.to <= ongoing.since }
+}
+
+// This leaves out recovery, which is the only thing that's recorded ahead of time.
+pub spec fn Counselor.is_recorded_within(self, from: Int, to: Int) -> Bool {
+  if @ongoing is some(ongoing) and not (from <= ongoing.since <= to) { return false }
+  every spell in @spells { from <= spell.period.from and spell.period.to <= to }
+}
+
+// Their recoveries are in order, and one that hasn't begun follows straight on from the last.
+pub spec fn Counselor.recovers_in_one_stretch(self, now: Int) -> Bool {
+  if @recoveries.first() is some(first) and first.from > now { return false }
+  every i in 1..@recoveries.size {
+    @recoveries[i - 1].to <= @recoveries[i].from <= max(now, @recoveries[i - 1].to)
+  }
+}
+
 pub fn Counselor.is_on_call(self) -> Bool {
   claim result == (@ongoing is some(ongoing) and ongoing.activity == :call)
 

@@ -21,6 +21,14 @@ pub type Shift {
   pub readonly changed_at: Int,
   pub readonly is_over: Bool = false,
 }
+  // These are also tested whenever a saved shift is read.
+  claim @started_at <= @changed_at
+  claim every counselor in @team { counselor.does_one_thing_at_a_time() }
+  claim every counselor in @team { counselor.is_recorded_within(@started_at, @changed_at) }
+  claim every counselor in @team { counselor.recovers_in_one_stretch(@changed_at) }
+  claim if @is_over {
+    every counselor in @team { counselor.ongoing is none }
+  }
 
 pub Shift is Json
 
@@ -56,11 +64,12 @@ pub spec fn Shift.takes(self, seat: Seat, entry: Entry, now: Int) -> Bool {
   }
 }
 
-pub fn Shift.enter(edit self, seat: Seat, entry: Entry, now: Int) {
-  claim succeeds == (old self).takes(seat, entry, now)
+pub fn Shift.enter(edit self, seat: Seat, entry: Entry, clock: Int) {
+  claim succeeds == (old self).takes(seat, entry, old @now(clock))
   claim if fails { identical(self, old self) }
   claim every other in 0..team_size { other == seat or @team[other] == old @team[other] }
 
+  now = @now(clock)
   if @is_over and entry is not :correct(_, _) { fail Refusal.no_shift }
   if entry is :correct(_, some(spell)) {
     if spell.period.from < @started_at or spell.period.to > now { fail Refusal.outside_shift }
@@ -70,7 +79,8 @@ pub fn Shift.enter(edit self, seat: Seat, entry: Entry, now: Int) {
   @changed_at = now
 }
 
-pub fn Shift.end(edit self, now: Int) {
+pub fn Shift.end(edit self, clock: Int) {
+  now = @now(clock)
   if @is_over { fail Refusal.no_shift }
 
   // Only the lead can say how draining a call was, and that may decide whether a debrief is owed.

@@ -26,3 +26,18 @@ test "a clock that's put back doesn't take the shift back with it" {
   shift = night([call(0, 1, 10, :light)])
   expect shift.now(300) == 600 and shift.now(700) == 700
 }
+
+test "a tap is recorded at the shift's own time, if the clock is behind that" {
+  var shift = night([call(0, 1, 10, :light)])
+  shift.enter(0, :start(:absent(:on_break)), 300)
+  shift.end(400)
+  expect shift.team[0].spells.map(spell => spell.period) == [minutes(1, 10), minutes(10, 10)]
+}
+
+test "a saved shift is read back, unless it has someone doing two things at once" {
+  shift = night([call(0, 1, 5, :heavy), step(0, 7, :start(:absent(:on_break)))])
+  saved = json.encode(shift)
+  expect json.try_decode<Shift>(saved) == shift
+  expect json.try_decode<Shift>(saved.replace(`"since":420`, `"since":300`)) is not none
+  expect json.try_decode<Shift>(saved.replace(`"since":420`, `"since":299`)) is none
+}
