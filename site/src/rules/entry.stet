@@ -25,6 +25,13 @@ pub table Refusal   | message: Str {
   overlap           | "That overlaps another call or break of theirs."
 }
 
+// Whether it's a correction of what was going on at that time.
+pub spec fn Entry.corrects(self, time: Int) -> Bool {
+  :correct(wrong, right) = self else return false
+  is_removed = wrong is some(removed) and removed.period.has(time)
+  is_removed or (right is some(added) and added.period.has(time))
+}
+
 // The spells that a correction leaves alone.
 pub spec fn without(spells: [Spell], wrong: Spell?) -> [Spell] {
   if wrong is some(spell) and spells.find(spell) is some(at) {
@@ -53,6 +60,19 @@ pub spec fn fits(counselor: Counselor, entry: Entry) -> Bool {
 pub fn enter(edit counselor: Counselor, entry: Entry, now: Int) {
   claim succeeds == fits(old counselor, entry)
   claim if fails { identical(counselor, old counselor) }
+
+  // The past stays as it was, apart from what a correction names.
+  claim every time: Int {
+    if time < now {
+      counselor.is_protected(time) == (old counselor).is_protected(time)
+    }
+  }
+
+  claim every time: Int {
+    if time < now and not entry.corrects(time) {
+      counselor.is_occupied(time) == (old counselor).is_occupied(time)
+    }
+  }
 
   // Nothing that the lead records takes protected time away.
   claim every recovery in old counselor.recoveries { counselor.recoveries.has(recovery) }

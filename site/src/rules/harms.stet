@@ -2,14 +2,11 @@
 // the way through the board, and spells out its own numbers, so that it doesn't share a rule's
 // mistake.
 import ./board { Board, Change }
+import ./coverage
 import ./debriefs { Debrief }
 import ./shift { Seat, Shift }
+import ./taps { after }
 import ./turns
-
-fn after(take board: Board, change: Change, clock: Int) -> Board {
-  board.apply(change, clock) catch _ {}
-  board
-}
 
 fn may_be_suggested(board: Board, seat: Seat, now: Int) -> Bool {
   board.shift is some(shift) and turns.order(shift, board.debriefs.owed, now).has(seat)
@@ -54,4 +51,33 @@ pub proof fn not_overlooked(board: Board, shift: Shift, seat: Seat, clock: Int) 
     after(board, :enter(seat, :end_call(:harrowing)), clock).debriefs.owed
       .has(Debrief { name, reason: :harrowing_call, at: ongoing.since })
   }
+}
+
+// Only a correction changes who was available earlier in the night, and only at the times it names.
+pub proof fn past_not_rewritten(
+  board: Board,
+  shift: Shift,
+  change: Change,
+  clock: Int,
+  changed: Shift,
+  seat: Seat,
+  earlier: Int,
+) {
+  require board.shift == shift and after(board, change, clock).shift == changed
+  require change is not :start_shift(_) and earlier < shift.now(clock)
+  claim (change is :enter(whose, entry) and whose == seat and entry.corrects(earlier))
+    or changed.team[seat].is_available(earlier) == shift.team[seat].is_available(earlier)
+
+  if change == :end_shift and board.takes(change, clock) {
+    taps.end_is_stored(board, shift, clock, seat)
+  }
+}
+
+// The banner says that nobody is free at just the seconds that the handover will call uncovered.
+pub proof fn no_gap_hidden(shift: Shift, owed: [Debrief], clock: Int, later: Int) {
+  require shift.now(clock) < later
+
+  spec now = shift.now(clock)
+  claim turns.order(shift, owed, now).is_empty()
+    == coverage.gaps(shift, later).any(gap => gap.has(now))
 }

@@ -38,6 +38,11 @@ pub fn Shift.new(names: Names, now: Int) -> Shift {
 
 // Someone who stays on from the last shift keeps the recovery that they have left.
 pub fn Shift.carry_recovery(edit self, last: Shift) {
+  claim identical(self, Shift { ..old self, team: @team })
+  claim every seat in 0..team_size {
+    @team[seat] == Counselor { ..old @team[seat], recoveries: @team[seat].recoveries }
+  }
+
   for edit counselor in @team {
     name = unicode.name_key(counselor.name)
     earlier = last.team.first_where(it => unicode.name_key(it.name) == name) else continue

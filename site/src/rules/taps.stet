@@ -1,0 +1,88 @@
+// What each tap writes down. coverage.stet is exact about what's stored, and these claims say that
+// what's stored is what happened. Each follows a tap all the way through the board.
+import ./board { Board, Change }
+import ./counselor { Counselor, Ongoing, Spell, SpellKind }
+import ./entry { Entry, without }
+import ./period { Period }
+import ./shift { Names, Seat, Shift, team_size }
+
+pub fn after(take board: Board, change: Change, clock: Int) -> Board {
+  board.apply(change, clock) catch _ {}
+  board
+}
+
+// `next` has one more spell, from the tap that began it until `now`.
+spec fn has_logged(was: Counselor, next: Counselor, kind: SpellKind, now: Int) -> Bool {
+  was.ongoing is some(ongoing)
+    and ongoing.since <= now
+    and next.spells
+      == was.spells + [Spell { kind, period: Period { from: ongoing.since, to: now } }]
+}
+
+spec fn has_logged_any_absence(was: Counselor, next: Counselor, now: Int) -> Bool {
+  match was.ongoing?.activity {
+    some(:absent(absence)) => has_logged(was, next, :absent(absence), now)
+    else => next.spells == was.spells
+  }
+}
+
+pub proof fn entry_is_stored(
+  board: Board,
+  shift: Shift,
+  seat: Seat,
+  entry: Entry,
+  clock: Int,
+  changed: Shift,
+) {
+  require board.shift == shift and board.takes(:enter(seat, entry), clock)
+  require after(board, :enter(seat, entry), clock).shift == changed
+
+  spec now = shift.now(clock)
+  spec was = shift.team[seat]
+  spec next = changed.team[seat]
+  claim match entry {
+    :start(_) | :come_back => has_logged_any_absence(was, next, now)
+    :end_call(drain) => has_logged(was, next, :call(drain), now)
+    :give_recovery | :ask_for_support => next.spells == was.spells
+    :correct(wrong, some(right)) => next.spells == without(was.spells, wrong) + [right]
+    :correct(wrong, none) => next.spells == without(was.spells, wrong)
+  }
+
+  claim match entry {
+    :start(activity) => next.ongoing == Ongoing { activity, since: now }
+    :end_call(_) | :come_back => next.ongoing is none
+    else => next.ongoing == was.ongoing
+  }
+
+  claim next.name == was.name
+  claim every other in 0..team_size { other == seat or changed.team[other] == shift.team[other] }
+  claim changed.started_at == shift.started_at and changed.is_over == shift.is_over
+  claim changed.changed_at == now
+}
+
+pub proof fn start_is_stored(board: Board, names: Names, clock: Int, seat: Seat) {
+  require board.takes(:start_shift(names), clock)
+  claim after(board, :start_shift(names), clock).shift is some(shift)
+    and shift.started_at == clock
+    and shift.changed_at == clock
+    and not shift.is_over
+    and shift.team[seat].name == names[seat]
+    and shift.team[seat].ongoing is none
+    and shift.team[seat].spells.is_empty()
+}
+
+pub proof fn end_is_stored(board: Board, shift: Shift, clock: Int, seat: Seat) {
+  require board.shift == shift and board.takes(:end_shift, clock)
+  claim after(board, :end_shift, clock).shift is some(ended)
+    and ended.is_over
+    and ended.started_at == shift.started_at
+    and ended.changed_at == shift.now(clock)
+    and ended.team[seat].name == shift.team[seat].name
+    and ended.team[seat].recoveries == shift.team[seat].recoveries
+    and has_logged_any_absence(shift.team[seat], ended.team[seat], shift.now(clock))
+}
+
+pub proof fn shift_is_kept(board: Board, change: Change, clock: Int) {
+  claim if board.shift is not none { after(board, change, clock).shift is not none }
+  claim if change is :mark_done(_) | :reopen(_) { after(board, change, clock).shift == board.shift }
+}
