@@ -76,6 +76,15 @@ test "starting another shift doesn't cut anyone's recovery short" {
   expect shift.team.map(it => it.recovered_at(12 * minute) / minute) == [12, 12, 30, 12]
 }
 
+test "a clock that's put back doesn't stretch the recovery that's carried, or bring any back" {
+  var board = board_after([call(1, 0, 5, :heavy), call(0, 5, 20, :harrowing)])
+  board.apply(:end_shift, 22 * minute)
+  yesterday = -24 * 60 * minute
+  board.apply(:start_shift(names), yesterday)
+  shift = board.shift else panic("no shift")
+  expect shift.team.map(it => (it.recovered_at(yesterday) - yesterday) / minute) == [18, 0, 0, 0]
+}
+
 test "going back brings back a debrief that was marked done" {
   earlier = board_after([step(0, 1, :ask_for_support)])
   var board = copy earlier

@@ -43,11 +43,39 @@ pub fn Shift.carry_recovery(edit self, last: Shift) {
     @team[seat] == Counselor { ..old @team[seat], recoveries: @team[seat].recoveries }
   }
 
-  for edit counselor in @team {
-    name = unicode.name_key(counselor.name)
-    earlier = last.team.first_where(it => unicode.name_key(it.name) == name) else continue
-    counselor.protect(@started_at, earlier.recovered_at(@started_at))
+  claim every seat in 0..team_size {
+    @team[seat].recovered_at(@started_at) == max(
+      old @team[seat].recovered_at(@started_at),
+      @started_at + last.recovery_left(@team[seat].name, @started_at),
+    )
   }
+
+  for edit counselor in @team {
+    counselor.protect(@started_at, @started_at + last.recovery_left(counselor.name, @started_at))
+  }
+}
+
+// The seconds of recovery that someone of this name has left. If the clock has been put back, they
+// count from the last tap, so that recovery that they've already had doesn't come round again.
+fn Shift.recovery_left(self, name: Str, clock: Int) -> Int {
+  spec from = max(clock, @changed_at)
+  claim every counselor in @team {
+    if is_same_name(counselor.name, name) { counselor.recovered_at(from) <= from + result }
+  }
+
+  claim result == 0 or any counselor in @team {
+    is_same_name(counselor.name, name) and counselor.recovered_at(from) == from + result
+  }
+
+  now = max(clock, @changed_at)
+  namesakes = @team.filter(counselor => is_same_name(counselor.name, name))
+  (namesakes.map(counselor => counselor.recovered_at(now)).max() else now) - now
+}
+
+pub fn is_same_name(a: Str, b: Str) -> Bool {
+  claim if a == b { result }
+
+  unicode.name_key(a) == unicode.name_key(b)
 }
 
 // The shift's own time. It stops when the shift ends, and it never goes back past something that's
