@@ -4,7 +4,7 @@
 import ./board { Board, Change }
 import ./coverage
 import ./debriefs { Debrief }
-import ./shift { Seat, Shift }
+import ./shift { Names, Seat, Shift, is_same_name }
 import ./taps { after }
 import ./turns
 
@@ -39,6 +39,26 @@ pub proof fn recovery_not_cut_short(
 ) {
   require board.shift == shift and not shift.is_over and shift.team[seat].is_protected(later)
   claim not may_be_suggested(after(board, change, clock), seat, later)
+}
+
+pub proof fn recovery_outlasts_the_shift(
+  board: Board,
+  last: Shift,
+  old_seat: Seat,
+  names: Names,
+  seat: Seat,
+  clock: Int,
+  later: Int,
+) {
+  require board.shift == last and last.is_over
+  require is_same_name(last.team[old_seat].name, names[seat])
+  require last.changed_at <= clock <= later and last.team[old_seat].is_protected(later)
+  claim not may_be_suggested(after(board, :start_shift(names), clock), seat, later)
+
+  if after(board, :start_shift(names), clock).shift is some(next) {
+    taps.recovery_is_carried(board, names, clock, next, seat, later)
+    prove next.team[seat].is_protected(later)
+  }
 }
 
 pub proof fn not_overlooked(board: Board, shift: Shift, seat: Seat, clock: Int) {

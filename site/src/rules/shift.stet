@@ -50,6 +50,18 @@ pub fn Shift.carry_recovery(edit self, last: Shift) {
     )
   }
 
+  // So no recovery of theirs is cut short.
+  claim every seat in 0..team_size {
+    every earlier in last.team {
+      if is_same_name(earlier.name, @team[seat].name) {
+        every recovery in earlier.recoveries {
+          recovery.to - max(@started_at, last.changed_at)
+            <= @team[seat].recovered_at(@started_at) - @started_at
+        }
+      }
+    }
+  }
+
   for edit counselor in @team {
     counselor.protect(@started_at, @started_at + last.recovery_left(counselor.name, @started_at))
   }

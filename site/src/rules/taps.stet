@@ -1,10 +1,10 @@
 // What each tap writes down. coverage.stet is exact about what's stored, and these claims say that
 // what's stored is what happened. Each follows a tap all the way through the board.
 import ./board { Board, Change }
-import ./counselor { Counselor, Ongoing, Spell, SpellKind }
+import ./counselor { Counselor, Drain, Ongoing, Spell, SpellKind, protected_until_recovered }
 import ./entry { Entry, without }
 import ./period { Period }
-import ./shift { Names, Seat, Shift, team_size }
+import ./shift { Names, Seat, Shift, is_same_name, team_size }
 
 pub fn after(take board: Board, change: Change, clock: Int) -> Board {
   board.apply(change, clock) catch _ {}
@@ -85,4 +85,65 @@ pub proof fn end_is_stored(board: Board, shift: Shift, clock: Int, seat: Seat) {
 pub proof fn shift_is_kept(board: Board, change: Change, clock: Int) {
   claim if board.shift is not none { after(board, change, clock).shift is not none }
   claim if change is :mark_done(_) | :reopen(_) { after(board, change, clock).shift == board.shift }
+}
+
+spec fn seconds_earned(drain: Drain) -> Int {
+  match drain {
+    :light | :steady => 0
+    :heavy => 600
+    :harrowing => 1200
+  }
+}
+
+// An entry protects every second from now until the end of what it earns, and no other.
+pub proof fn recovery_is_stored(
+  board: Board,
+  shift: Shift,
+  seat: Seat,
+  entry: Entry,
+  clock: Int,
+  changed: Shift,
+  time: Int,
+) {
+  require board.shift == shift and board.takes(:enter(seat, entry), clock)
+  require after(board, :enter(seat, entry), clock).shift == changed
+
+  spec now = shift.now(clock)
+  spec until = match entry {
+    :end_call(drain) => now + seconds_earned(drain)
+    :give_recovery => shift.team[seat].recovered_at(now) + 600
+    :correct(_, some(Spell { kind: :call(drain), period })) => period.to + seconds_earned(drain)
+    else => now
+  }
+
+  claim changed.team[seat].is_protected(time)
+    == (shift.team[seat].is_protected(time) or now <= time < until)
+
+  prove changed.team[seat].recovered_at(now) == max(shift.team[seat].recovered_at(now), until)
+  protected_until_recovered(shift.team[seat], now, time)
+  protected_until_recovered(changed.team[seat], now, time)
+}
+
+// A new shift protects someone for just as long as the last had left for someone of their name.
+pub proof fn recovery_is_carried(
+  board: Board,
+  names: Names,
+  clock: Int,
+  next: Shift,
+  seat: Seat,
+  time: Int,
+) {
+  require board.takes(:start_shift(names), clock)
+  require after(board, :start_shift(names), clock).shift == next and time >= clock
+
+  spec has_some_left = board.shift is some(last) and any earlier in last.team {
+    is_same_name(earlier.name, names[seat]) and any recovery in earlier.recoveries {
+      time - clock < recovery.to - max(clock, last.changed_at)
+    }
+  }
+
+  claim next.team[seat].is_protected(time) == has_some_left
+
+  protected_until_recovered(next.team[seat], clock, time)
+  start_is_stored(board, names, clock, seat)
 }
