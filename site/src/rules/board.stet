@@ -40,6 +40,8 @@ pub fn Board.apply(edit self, change: Change, clock: Int) {
     @debriefs.owed.has(debrief) == (change != :mark_done(debrief))
   }
 
+  claim if change is :reopen(debrief) { @debriefs.owed.has(debrief) }
+
   // While a shift is running, no change takes protected time away.
   claim if old @shift is some(before) and not before.is_over {
     @shift is some(shift) and every seat in 0..team_size {

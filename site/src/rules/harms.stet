@@ -7,6 +7,7 @@ import ./debriefs { Debrief }
 import ./shift { Names, Seat, Shift, is_same_name }
 import ./taps { after }
 import ./turns
+import ./entry { Entry }
 
 fn may_be_suggested(board: Board, seat: Seat, now: Int) -> Bool {
   board.shift is some(shift) and turns.order(shift, board.debriefs.owed, now).has(seat)
@@ -71,6 +72,37 @@ pub proof fn not_overlooked(board: Board, shift: Shift, seat: Seat, clock: Int) 
     after(board, :enter(seat, :end_call(:harrowing)), clock).debriefs.owed
       .has(Debrief { name, reason: :harrowing_call, at: ongoing.since })
   }
+}
+
+// However a call comes to be logged as harrowing, live or by a correction, a debrief is then owed.
+pub proof fn no_harrowing_call_slips_in(
+  board: Board,
+  shift: Shift,
+  seat: Seat,
+  entry: Entry,
+  clock: Int,
+  changed: Shift,
+) {
+  require board.shift == shift and after(board, :enter(seat, entry), clock).shift == changed
+  require harrowing_calls(changed, seat) > harrowing_calls(shift, seat)
+  claim any debrief in after(board, :enter(seat, entry), clock).debriefs.owed {
+    debrief.name == shift.team[seat].name and debrief.reason == :harrowing_call
+  }
+
+  if board.takes(:enter(seat, entry), clock) {
+    at = match entry {
+      :correct(_, some(right)) => right.period.from
+      else => shift.team[seat].ongoing?.since else clock
+    }
+
+    expected = Debrief { name: shift.team[seat].name, reason: :harrowing_call, at }
+    taps.entry_is_stored(board, shift, seat, entry, clock, changed)
+    taps.debrief_is_stored(board, shift, seat, entry, clock, expected)
+  }
+}
+
+spec fn harrowing_calls(shift: Shift, seat: Seat) -> Int {
+  shift.team[seat].spells.count(spell => spell.kind == :call(:harrowing))
 }
 
 // Only a correction changes who was available earlier in the night, and only at the times it names.

@@ -2,6 +2,7 @@
 // what's stored is what happened. Each follows a tap all the way through the board.
 import ./board { Board, Change }
 import ./counselor { Counselor, Drain, Ongoing, Spell, SpellKind, protected_until_recovered }
+import ./debriefs { Debrief, Reason }
 import ./entry { Entry, without }
 import ./period { Period }
 import ./shift { Names, Seat, Shift, is_same_name, team_size }
@@ -146,4 +147,67 @@ pub proof fn recovery_is_carried(
 
   protected_until_recovered(next.team[seat], clock, time)
   start_is_stored(board, names, clock, seat)
+}
+
+// Whether a call is such a reason for a debrief, beside their spells other than `replaced`.
+spec fn is_reason(reason: Reason, spell: Spell?, counselor: Counselor, replaced: Spell?) -> Bool {
+  some(Spell { kind: :call(drain), period }) = spell else return false
+  match reason {
+    :asked => false
+    :harrowing_call => drain == :harrowing
+    :hard_calls => drain is :heavy | :harrowing and any other in counselor.spells {
+      other != replaced
+        and other.kind is :call(:heavy | :harrowing)
+        and period.from - other.period.to <= 5400
+        and other.period.from - period.to <= 5400
+    }
+    :recovery_broken => counselor.is_protected(period.from)
+  }
+}
+
+spec fn is_new_reason(reason: Reason, wrong: Spell?, right: Spell, counselor: Counselor) -> Bool {
+  is_reason(reason, right, counselor, wrong) and not is_reason(reason, wrong, counselor, wrong)
+}
+
+// The reason and the time of the debrief that an entry calls for, if it does.
+spec fn cause(counselor: Counselor, entry: Entry, now: Int) -> (Reason, Int)? {
+  match entry {
+    :ask_for_support => (:asked, now)
+    :start(:call) if counselor.is_protected(now) => (:recovery_broken, now)
+    :end_call(:harrowing) => (:harrowing_call, (try counselor.ongoing).since)
+    :end_call(:heavy) => {
+      since = (try counselor.ongoing).since
+      is_second = any other in counselor.spells {
+        other.kind is :call(:heavy | :harrowing) and since - other.period.to <= 5400
+      }
+
+      if is_second { (:hard_calls, since) } else { none }
+    }
+    :correct(wrong, some(right)) => {
+      at = right.period.from
+      if is_new_reason(:harrowing_call, wrong, right, counselor) { return (:harrowing_call, at) }
+      if is_new_reason(:hard_calls, wrong, right, counselor) { return (:hard_calls, at) }
+      if is_new_reason(:recovery_broken, wrong, right, counselor) { return (:recovery_broken, at) }
+      none
+    }
+    else => none
+  }
+}
+
+// An entry lists the debrief that it calls for, and no other.
+pub proof fn debrief_is_stored(
+  board: Board,
+  shift: Shift,
+  seat: Seat,
+  entry: Entry,
+  clock: Int,
+  debrief: Debrief,
+) {
+  require board.shift == shift and board.takes(:enter(seat, entry), clock)
+
+  spec counselor = shift.team[seat]
+  spec is_called_for = debrief.name == counselor.name
+    and cause(counselor, entry, shift.now(clock)) == some((debrief.reason, debrief.at))
+  claim after(board, :enter(seat, entry), clock).debriefs.owed.has(debrief)
+    == (board.debriefs.owed.has(debrief) or is_called_for)
 }
