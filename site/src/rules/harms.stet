@@ -2,6 +2,7 @@
 // the way through the board, and spells out its own numbers, so that it doesn't share a rule's
 // mistake.
 import ./board { Board, Change }
+import ./breaks { Opening }
 import ./coverage
 import ./debriefs { Debrief }
 import ./shift { Names, Seat, Shift, is_same_name }
@@ -132,4 +133,14 @@ pub proof fn no_gap_hidden(shift: Shift, owed: [Debrief], clock: Int, later: Int
   spec now = shift.now(clock)
   claim turns.order(shift, owed, now).is_empty()
     == coverage.gaps(shift, later).any(gap => gap.has(now))
+}
+
+// Sending someone on the break that's offered works, and leaves somebody to answer the phone.
+pub proof fn line_not_left_empty(board: Board, shift: Shift, opening: Opening, clock: Int) {
+  require board.shift == shift and not shift.is_over and opening.start == shift.now(clock)
+  require breaks.plan(shift, opening.start).has(opening)
+
+  spec send = Change.enter(opening.seat, :start(:absent(:on_break)))
+  claim board.takes(send, clock)
+  claim may_be_suggested(after(board, send, clock), opening.cover, opening.start)
 }
