@@ -5,6 +5,7 @@ import widgets/tabs
 import widgets/toasts
 import widgets/tooltips
 import ./desk
+import ./views/debrief_list
 import ./views/handover { Handover }
 import ./views/help { Help }
 import ./views/log { ShiftLog }
@@ -12,6 +13,16 @@ import ./views/practice_bar { PracticeBar }
 import ./views/tonight { Tonight }
 import ./views/welcome { Welcome }
 import ./words
+
+// No handler, action or task can write to storage by any other route.
+claim never uses Storage.set except [desk.save]
+
+// Only a debrief's own row can mark it done.
+claim before desk.save(wanted) {
+  if wanted is :apply(:mark_done(debrief), _) { debrief_list.sign_off(debrief) returned _ }
+}
+
+claim never uses debrief_list.sign_off except [debrief_list.Owed]
 
 table Section | label: Str {
   board       | "Board"

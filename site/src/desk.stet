@@ -45,8 +45,34 @@ task tick {
 
 fn read_clock() { @clock = Clock.now().seconds() + @clock_offset }
 
-fn update<E>(make_change: pure fn(edit Board) fails E) fails E {
-  if edit @practice is some(board) { make_change(edit board) } else { @saved.change(make_change) }
+// The two ways to change a board. Unlike a closure, one of these can be named in a claim.
+type Update = apply(Change, clock: Int) | go_back_to(Board)
+
+fn make(edit board: Board, wanted: Update) {
+  // Neither a tap nor Undo loses a debrief, on the saved board or the sample's.
+  claim every debrief in old board.debriefs.owed {
+    board.debriefs.owed.has(debrief) or (wanted is :apply(:mark_done(done), _) and done == debrief)
+  }
+
+  match wanted {
+    :apply(change, time) => board.apply(change, time)
+    :go_back_to(earlier) => board.go_back_to(earlier)
+  }
+}
+
+fn update(wanted: Update) {
+  claim if old @practice is none { save(wanted) called }
+
+  if edit @practice is some(board) { make(edit board, wanted) } else { save(wanted) }
+}
+
+// app.stet claims that nothing else writes the saved board.
+fn save(wanted: Update) {
+  // Nothing is saved during the sample night.
+  proved require @practice is none
+  claim if succeeds { make(_, wanted) returned _ }
+
+  @saved.change(it => make(edit it, wanted))
 }
 
 // Makes a change, or returns why it can't be made.
@@ -54,7 +80,7 @@ pub fn attempt(change: Change) -> Refusal? {
   read_clock()
   @saved.read_again()
   (time, before) = (@clock, @current)
-  update(it => it.apply(change, time)) catch refusal { return refusal }
+  update(:apply(change, time)) catch refusal { return refusal }
   @history.record(Step { before, change })
   for debrief in @owed {
     if not before.debriefs.owed.has(debrief) { toasts.show("{debrief.name} is owed a debrief.") }
@@ -77,7 +103,7 @@ pub fn take_back() {
   var step = Step { before: Board(), change: :end_shift }
   if not @history.undo(edit step) { return }
   earlier = step.before
-  update(it => it.go_back_to(earlier))
+  update(:go_back_to(earlier))
 
   is_kept = @owed.size > earlier.debriefs.owed.size
   caveat = if is_kept { " A debrief stays listed until it’s marked done." } else { "" }

@@ -13,7 +13,14 @@ pub type Change =
   | reopen(Debrief)
 
 pub type Board { pub readonly shift: Shift? = none, pub readonly debriefs: Ledger = Ledger() }
+  // `apply` has its own claim, which lets off just the debrief that's marked done.
+  claim every method except [apply] {
+    every debrief in old @debriefs.owed { @debriefs.owed.has(debrief) }
+  }
+
 pub Board is Json
+
+pub proof fn reads_back(board: Board) { claim json.try_decode<Board>(json.encode(board)) == board }
 
 pub fn Board.new() -> Board { Board {} }
 

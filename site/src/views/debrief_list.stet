@@ -1,6 +1,7 @@
 // The debriefs that are owed, and those that have been done since the shift began.
 import icons { Icon }
 import ../desk
+import ../rules/board { Change }
 import ../rules/debriefs { Debrief }
 import ../words
 import ./tap { Tap }
@@ -55,12 +56,15 @@ view Owed(debrief: Debrief) {
     <Tap
       class="screen-only"
       aria-label="Mark done: {debrief.name}, {debrief.reason.label}"
-      on.tap={desk.apply(:mark_done(debrief))}
+      on.tap={desk.apply(sign_off(debrief))}
     >
       "Mark done"
     </Tap>
   </li>
 }
+
+// app.stet claims that this is the only way to take a debrief off the saved list.
+fn sign_off(debrief: Debrief) -> Change { :mark_done(debrief) }
 
 // A debrief from an earlier shift has its date too.
 pub fn cause(debrief: Debrief) -> Text {
