@@ -5,7 +5,6 @@ import widgets/toasts
 import ./rules/board { Board, Change }
 import ./rules/entry { Entry, Refusal }
 import ./rules/shift { Seat }
-import ./rules/turns
 import ./sample
 import ./steps { Step }
 import ./words
@@ -27,12 +26,7 @@ pub live can_undo = @history.can_undo()
 pub live is_unreadable = @saved.is_unreadable
 pub live owed = @current.debriefs.owed
 pub live now = @current.shift?.now(@clock) else @clock
-
-pub live order: List<Seat> = if @current.shift is some(shift) and not shift.is_over {
-  turns.order(shift, @owed, @now)
-} else {
-  []
-}
+pub live order = @current.order(@clock)
 
 // Everything is worked out from the clock, so a hidden page has nothing to keep up with.
 task tick {

@@ -4,6 +4,7 @@ import json { Json }
 import ./debriefs { Debrief, Ledger }
 import ./entry { Entry, Refusal }
 import ./shift { Names, Seat, Shift, team_size }
+import ./turns
 
 pub type Change =
   | start_shift(Names)
@@ -26,6 +27,26 @@ pub fn Board.new() -> Board { Board {} }
 
 pub fn Board.is_running(self) -> Bool { @shift is some(shift) and not shift.is_over }
 
+// Everyone who could take the next call, with the best choice first. This is what the page shows.
+pub fn Board.order(self, clock: Int) -> List<Seat> {
+  claim every seat in 0..team_size {
+    result.has(seat)
+      == (@shift is some(shift)
+        and not shift.is_over
+        and shift.team[seat].is_available(shift.now(clock)))
+  }
+
+  claim if @shift is some(shift) {
+    every seat in result {
+      not shift.team[seat].is_on_call() and not shift.team[seat].is_protected(shift.now(clock))
+    }
+  }
+
+  shift = @shift else return []
+  if shift.is_over { [] } else { turns.order(shift, @debriefs.owed, shift.now(clock)) }
+}
+
+// Whether a change makes sense, as the board stands.
 pub spec fn Board.takes(self, change: Change, clock: Int) -> Bool {
   match change {
     :start_shift(_) => if @shift is some(shift) { shift.is_over } else { true }

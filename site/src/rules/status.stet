@@ -1,5 +1,5 @@
 // What a counselor is doing now, as their card shows it.
-import ./counselor { Absence }
+import ./counselor { Absence, protected_until_recovered }
 import ./shift { Seat, Shift }
 
 pub type Status =
@@ -9,6 +9,9 @@ pub type Status =
   | absent(absence: Absence, since: Int)
 
 pub fn of(shift: Shift, seat: Seat, now: Int) -> Status {
+  claim (result is :on_call(_)) == shift.team[seat].is_on_call()
+  claim if now >= shift.changed_at { (result is :free(_)) == shift.team[seat].is_available(now) }
+
   counselor = shift.team[seat]
   if counselor.ongoing is some(ongoing) {
     return match ongoing.activity {
@@ -17,6 +20,7 @@ pub fn of(shift: Shift, seat: Seat, now: Int) -> Status {
     }
   }
 
+  proof protected_until_recovered(counselor, shift.changed_at, now)
   recovered = counselor.recovered_at(now)
   if recovered > now { :recovering(recovered) } else { :free(free_since(shift, seat)) }
 }
