@@ -1,3 +1,4 @@
+import json
 import test_tabs { css, open_tab }
 import ./lead { come_back_after, doing, start_shift, take_call }
 
@@ -63,8 +64,50 @@ test "the board keeps working while the browser can't save, and catches up after
   tab.click("Request support, Bo")
   tab.click("Start call, Ann")
   expect lead.owed(tab) == ["Bo"] and doing(tab)[0] == "On a call"
+  expect tab.has_text(css("body"), "Your changes couldn't be saved on this device.")
   tab.set_storage_full(false)
   tab.click("Start call, Cy")
   tab.reload()
   expect lead.owed(tab) == ["Bo"] and doing(tab) == ["On a call", "Free", "On a call", "Free"]
+}
+
+test "a tap keeps a debrief that another tab has saved, before it's heard of" {
+  tab = start_shift()
+  ours = tab.stored(:unsent, "night-line-board")
+  tab.click("Request support, Di")
+  theirs = tab.stored(:unsent, "night-line-board")
+  tab.store(:unsent, "night-line-board", ours)
+  tab.store(:unsent, "night-line-board", theirs, is_heard: false)
+  expect lead.owed(tab).is_empty()
+  tab.click("Request support, Ann")
+  tab.reload()
+  expect lead.owed(tab) == ["Di", "Ann"]
+}
+
+test "a tap on a card that another tab has just changed is refused, and saves nothing" {
+  tab = start_shift()
+  tab.click("Start call, Di")
+  theirs = tab.stored(:unsent, "night-line-board")
+  tab.click("Undo")
+  tab.store(:unsent, "night-line-board", theirs, is_heard: false)
+  tab.click("Start break, Di")
+  expect tab.is_visible("They’re on a call.") and doing(tab)[3] == "On a call"
+  expect tab.stored(:unsent, "night-line-board") == theirs and tab.is_disabled("Undo")
+}
+
+test "the board's time waits at the last tap, if the device's clock is behind it" {
+  tab = lead.open_board()
+  ahead = Clock.now().seconds() + 3600
+  var made = Board()
+  made.apply(:start_shift(["Ann", "Bo", "Cy", "Di"]), ahead - 60)
+  made.apply(:enter(0, :start(:call)), ahead - 60)
+  made.apply(:enter(0, :end_call(:heavy)), ahead)
+  tab.store(:unsent, "night-line-board", json.encode(made))
+  for name in ["Bo", "Cy", "Di"] { tab.click("{name} picked up") }
+  come_back_after(tab, 30m)
+  expect tab.is_visible("Nobody is free") and tab.texts(css(".timer"))[0] == "10:00 until 23:10"
+  come_back_after(tab, 45m)
+  expect tab.is_visible("Ann answers next")
+  tab.click("Handover")
+  expect tab.texts(css(".gaps li > *")) == ["23:00–23:10", "10 min"]
 }

@@ -1,5 +1,5 @@
-import test_tabs { css, wait }
-import ./lead { doing, open_board, owed, start_shift }
+import test_tabs { css, open_tab, wait }
+import ./lead { doing, name_team, open_board, owed, start_shift, team }
 
 with test_tabs
 
@@ -28,4 +28,16 @@ test "nothing that's done in the sample reaches the real board" {
   tab.click("Leave the sample")
   expect tab.stored(:unsent, "night-line-board") == real and owed(tab) == ["Cy"]
   expect tab.texts(css(".clock")) == ["22:00"] and tab.is_disabled("Undo")
+}
+
+test "a debrief that another tab raises during the sample is listed afterward" {
+  tab = open_board()
+  tab.click("Try a sample night")
+  other = open_tab("/")
+  name_team(other, team)
+  other.click("Request support, Bo")
+  tab.click("Mark done: Maya, Harrowing call")
+  expect owed(tab) == ["Tom"] and owed(other) == ["Bo"]
+  if each(false, true) { tab.reload() } else { tab.click("Leave the sample") }
+  expect owed(tab) == ["Bo"]
 }
