@@ -1,4 +1,5 @@
 // Says when each counselor is due a break, and finds openings that leave the line covered.
+// The claims spell out their own numbers of seconds, so that they catch a slip in a constant.
 import ./counselor { Absence, Counselor, Spell }
 import ./period { Period, hour, minute }
 import ./shift { Seat, Shift, seats, team_size }

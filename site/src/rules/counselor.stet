@@ -118,6 +118,7 @@ pub fn Counselor.recovered_at(self, now: Int) -> Int {
   max(now, @recoveries.map(recovery => recovery.to).max() else now)
 }
 
+// There's no unprotected second before the last of their recovery is over.
 pub proof fn protected_until_recovered(counselor: Counselor, now: Int, time: Int) {
   require counselor.recovers_in_one_stretch(now)
   claim if time >= now {
@@ -126,16 +127,7 @@ pub proof fn protected_until_recovered(counselor: Counselor, now: Int, time: Int
 
   prove every i in 0..counselor.recoveries.size {
     if now <= time < counselor.recoveries[i].to { counselor.is_protected(time) }
-  } by {
-    protected_until_end_of(counselor, now, time, i)
   }
-}
-
-proof fn protected_until_end_of(counselor: Counselor, now: Int, time: Int, i: Int) {
-  require counselor.recovers_in_one_stretch(now) and 0 <= i < counselor.recoveries.size
-  claim if now <= time < counselor.recoveries[i].to { counselor.is_protected(time) }
-
-  if i > 0 { protected_until_end_of(counselor, now, time, i - 1) }
 }
 
 // Adds whatever recovery is missing between `now` and `until`.

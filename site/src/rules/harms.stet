@@ -56,11 +56,6 @@ pub proof fn recovery_outlasts_the_shift(
   require is_same_name(last.team[old_seat].name, names[seat])
   require last.changed_at <= clock <= later and last.team[old_seat].is_protected(later)
   claim not may_be_suggested(after(board, :start_shift(names), clock), seat, later)
-
-  if after(board, :start_shift(names), clock).shift is some(next) {
-    taps.recovery_is_carried(board, names, clock, next, seat, later)
-    prove next.team[seat].is_protected(later)
-  }
 }
 
 pub proof fn not_overlooked(board: Board, shift: Shift, seat: Seat, clock: Int) {

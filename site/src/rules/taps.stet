@@ -1,5 +1,6 @@
 // What each tap writes down. coverage.stet is exact about what's stored, and these claims say that
-// what's stored is what happened. Each follows a tap all the way through the board.
+// what's stored is what happened. Each follows a tap all the way through the board, and spells out
+// its own numbers, so that it doesn't share a rule's mistake.
 import ./board { Board, Change }
 import ./counselor { Counselor, Drain, Ongoing, Spell, SpellKind, protected_until_recovered }
 import ./debriefs { Debrief, Reason }
@@ -120,6 +121,7 @@ pub proof fn recovery_is_stored(
   claim changed.team[seat].is_protected(time)
     == (shift.team[seat].is_protected(time) or now <= time < until)
 
+  // Before and after, what's left is one stretch, so it's enough to know where that ends.
   prove changed.team[seat].recovered_at(now) == max(shift.team[seat].recovered_at(now), until)
   protected_until_recovered(shift.team[seat], now, time)
   protected_until_recovered(changed.team[seat], now, time)
@@ -146,7 +148,6 @@ pub proof fn recovery_is_carried(
   claim next.team[seat].is_protected(time) == has_some_left
 
   protected_until_recovered(next.team[seat], clock, time)
-  start_is_stored(board, names, clock, seat)
 }
 
 // Whether a call is such a reason for a debrief, beside their spells other than `replaced`.
