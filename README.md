@@ -31,27 +31,58 @@ Undo takes back a wrong tap. Press `?` for the keys, and for how the board decid
 
 ## The rules that it keeps
 
-These are proved of the functions in site/src/rules, for every call that returns.
+Each numbered rule is proved, for every call that returns. Its files are named after it.
 
 1. **Someone on a call or in protected recovery is never suggested,** and nor is someone on a break
-   or away. Everyone who's free is in the running (turns.stet). A heavy call keeps its counselor out
-   for at least 10 minutes, and a harrowing one for 20. While a shift runs, nothing but Undo can put
-   them back in the running early (harms.stet).
-2. **An owed debrief stays listed until it's marked done.** No other change removes it, including a
-   correction, a new shift and Undo (board.stet). Asking for support, or ending a call as harrowing,
-   always lists one (harms.stet).
-3. **Uncovered time is exactly the time when no counselor was available.** A second of the shift is
+   or away. While a shift runs, everyone else is in the running, and has the status "free". Nothing
+   but Undo can put someone back early (board.stet, turns.stet, status.stet, harms.stet).
+2. **Recovery is just as long as was earned.** That's 10 minutes from the end of a heavy call, 20
+   from a harrowing one, and 10 more when it's added by hand. A call that's added or corrected later
+   earns what would still be left. A new shift keeps what was left to someone of the same name
+   (taps.stet).
+3. **An owed debrief stays listed until it's marked done.** No other change removes it, including a
+   correction, a new shift and Undo (board.stet).
+4. **A debrief is listed for** a request for support, a harrowing call, a second hard call within 90
+   minutes, and answering during recovery. A correction lists one if it gives a call a reason that
+   it didn't have. Of several reasons, the gravest is listed. No other entry lists one (taps.stet).
+5. **Uncovered time is exactly the time when no counselor was available.** A second of the shift is
    in a listed period just when all four were on a call, recovering, on a break or away. No second
    is in two periods (coverage.stet).
+6. **A tap stores what happened.** A call, a break or time away is logged for that person, from the
+   tap that began it to the tap that ended it, or the end of the shift (taps.stet). Apart from Undo,
+   only a correction changes who was available earlier in a shift, and only for the person and the
+   times that it names (harms.stet).
+7. **One person's calls, breaks and time away never overlap,** and are within the shift (shift.stet).
+8. **A refused change leaves the board as it was,** and a change is refused only if it doesn't make
+   sense, as `Board.takes` spells out (board.stet).
+9. **Each break that's overdue, or due within 45 minutes, has one opening,** unless all the others
+   are away. Openings don't overlap. As one begins, neither the person who's sent nor their cover is
+   away or recovering. One is offered for now just when such a person and another are free, and
+   nobody is on a break (breaks.stet). Taking it leaves someone to answer (harms.stet).
+10. **The page writes to storage only through `desk.save`,** and never during the sample night. A tap
+    or an Undo that it's given keeps every owed debrief, except one that's marked done from its own
+    row (app.stet, desk.stet). A board's JSON reads back as the same board (board.stet).
 
-It's also proved that planned breaks don't overlap each other, and that each begins with another
-counselor who isn't recovering. If it's offered for now, that person isn't on a call, on a break or
-away either (breaks.stet). That an opening is found when there is one is only tested.
+### Where the proofs stop
 
-**The rest is only tested:** the strain and load figures and so who comes first among those who are
-free, the other reasons for a debrief, when breaks fall due, that finished calls and breaks are
-stored with the right times, carrying recovery into a new shift, reading typed times, saving, and
-all that the page draws.
+- **At the screen.** No claim says what a view draws, or that a button sends the change on its label.
+- **At the browser's storage.** `desk.save` is proved to call `make`, which keeps the debriefs. That
+  it does nothing else to the board, and that the result is stored and reaches other tabs, is only
+  tested. The claims in app.stet and desk.stet rest on Stet's experimental model of a page.
+- **At Undo's history.** Undo keeps the debriefs whichever board it goes back to. That it picks the
+  right one is only tested.
+- **At the device's clock,** which is taken on trust. One that jumps ahead ends recovery early.
+- **At names.** The same spelling is proved to be the same name. That capitals don't matter is only
+  tested.
+- **At later openings,** which guess when a call or a break will end.
+
+**Also only tested:** the strain and load figures, and so who comes first among those who are free;
+who gets which opening, and how soon the later ones are; and reading typed times. models.tests taps
+random nights into the page, and compares its cards, suggestion, uncovered time and debriefs with
+plain models.
+
+**Checked at run time:** a saved board is tested against rule 7, and the other claims on `Shift`, as
+it's read. One that fails, as it could after an edit by hand, counts as unreadable.
 
 ## What else it does
 
@@ -60,17 +91,21 @@ all that the page draws.
   over three hours, plus 15 while a break is overdue. A call counts once it has ended.
 - The least strained is suggested, and then whoever has been free the longest. Someone who has asked
   for support during this shift goes last until that debrief is done.
-- A debrief is also owed for two hard (heavy or harrowing) calls at most 90 minutes apart.
+- A hard call is a heavy or a harrowing one. The 90 minutes run from the end of one to the start of
+  the next.
 - A break is due after two and a half hours. A break of 10 minutes, or an hour away, starts that
   count again. Openings last 15 minutes, and are planned from 45 minutes before one is due. Later
   ones are guesses, which take a call to last 20 minutes.
-- A hard call that's recorded late earns only the recovery that would still be left.
 - A shift can't end during a call. Once it has ended, it can still be corrected. The next shift
   replaces it, and keeps only the owed debriefs and any recovery left to someone of the same name.
-- If the device's clock is put back, the board's time waits at the last tap until it catches up.
+- If the device's clock is put back, the board's time waits at the last tap until it catches up. A
+  new shift starts by the device's clock, with the recovery that was left at the last tap.
 - Undo goes back 100 steps. It starts afresh after a reload, or a change in another tab.
 - Tabs of one browser share the board. Clearing the browser's data erases it, debriefs and all. If
-  it can't be saved or read, the page says so.
+  it can't be saved or read, the page says so. What hasn't been saved is lost on a reload, and an
+  unreadable board's debriefs aren't listed. If two tabs save within a few milliseconds, one tap may
+  be lost.
+- The sample night shows only its own debriefs. The real ones are back when it's left.
 
 ## The code
 
@@ -79,7 +114,7 @@ all that the page draws.
     stet release    # writes the site to site/dist
 
 In site/src, rules/ has the rules as plain functions, desk.stet has the board's state, and views/
-draws it.
+draws it. rules/taps.stet and rules/harms.stet are only for proofs.
 
 The page uses Stet's look, icons, data table, undo history, dialogs, toasts, tabs, menus, tooltips
 and shortcuts. It leaves out `avatar`, since color here stands for a state and not a person, and
