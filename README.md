@@ -34,8 +34,8 @@ Undo takes back a wrong tap. Press `?` for the keys, and for how the board decid
 Each numbered rule is proved, for every call that returns. Its files are named after it.
 
 1. **Someone on a call or in protected recovery is never suggested,** and nor is someone on a break
-   or away. While a shift runs, everyone else is in the running, and has the status "free". Nothing
-   but Undo can put someone back early (board.stet, turns.stet, status.stet, harms.stet).
+   or away. While a shift runs, everyone else is in the running, and has the status "free". Within a
+   shift, only Undo can cut recovery short (board.stet, turns.stet, status.stet, harms.stet).
 2. **Recovery is just as long as was earned.** That's 10 minutes from the end of a heavy call, 20
    from a harrowing one, and 10 more when it's added by hand. A call that's added or corrected later
    earns what would still be left. A new shift keeps what was left to someone of the same name
@@ -43,8 +43,9 @@ Each numbered rule is proved, for every call that returns. Its files are named a
 3. **An owed debrief stays listed until it's marked done.** No other change removes it, including a
    correction, a new shift and Undo (board.stet).
 4. **A debrief is listed for** a request for support, a harrowing call, a second hard call within 90
-   minutes, and answering during recovery. A correction lists one if it gives a call a reason that
-   it didn't have. Of several reasons, the gravest is listed. No other entry lists one (taps.stet).
+   minutes, and answering during recovery. A correction lists one if the corrected call has a reason
+   that it didn't before. Of several reasons, the gravest is listed. No other entry for a counselor
+   lists one (taps.stet).
 5. **Uncovered time is exactly the time when no counselor was available.** A second of the shift is
    in a listed period just when all four were on a call, recovering, on a break or away. No second
    is in two periods (coverage.stet).
@@ -60,8 +61,8 @@ Each numbered rule is proved, for every call that returns. Its files are named a
    away or recovering. One is offered for now just when such a person and another are free, and
    nobody is on a break (breaks.stet). Taking it leaves someone to answer (harms.stet).
 10. **The page writes to storage only through `desk.save`,** and never during the sample night. A tap
-    or an Undo that it's given keeps every owed debrief, except one that's marked done from its own
-    row (app.stet, desk.stet). A board's JSON reads back as the same board (board.stet).
+    or an Undo that it's given keeps every owed debrief, except one that's marked done from the
+    list (app.stet, desk.stet). A board's JSON reads back as the same board (board.stet).
 
 ### Where the proofs stop
 
@@ -72,8 +73,8 @@ Each numbered rule is proved, for every call that returns. Its files are named a
 - **At Undo's history.** Undo keeps the debriefs whichever board it goes back to. That it picks the
   right one is only tested.
 - **At the device's clock,** which is taken on trust. One that jumps ahead ends recovery early.
-- **At names.** The same spelling is proved to be the same name. That capitals don't matter is only
-  tested.
+- **At names.** The same spelling is proved to be the same name. That capitals don't matter, and
+  that different names are told apart, is only tested.
 - **At later openings,** which guess when a call or a break will end.
 
 **Also only tested:** the strain and load figures, and so who comes first among those who are free;

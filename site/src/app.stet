@@ -17,7 +17,7 @@ import ./words
 // No handler, action or task can write to storage by any other route.
 claim never uses Storage.set except [desk.save]
 
-// Only a debrief's own row can mark it done.
+// Only a row in the list of debriefs can mark one done.
 claim before desk.save(wanted) {
   if wanted is :apply(:mark_done(debrief), _) { debrief_list.sign_off(debrief) returned _ }
 }

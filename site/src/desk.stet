@@ -43,6 +43,9 @@ fn read_clock() { @clock = Clock.now().seconds() + @clock_offset }
 type Update = apply(Change, clock: Int) | go_back_to(Board)
 
 fn make(edit board: Board, wanted: Update) {
+  claim if wanted is :apply(change, time) { Board.apply(_, change, time) called }
+  claim if wanted is :go_back_to(earlier) { board.shift == earlier.shift }
+
   // Neither a tap nor Undo loses a debrief, on the saved board or the sample's.
   claim every debrief in old board.debriefs.owed {
     board.debriefs.owed.has(debrief) or (wanted is :apply(:mark_done(done), _) and done == debrief)

@@ -41,3 +41,9 @@ test "a saved shift is read back, unless it has someone doing two things at once
   expect json.try_decode<Shift>(saved.replace(`"since":420`, `"since":300`)) is not none
   expect json.try_decode<Shift>(saved.replace(`"since":420`, `"since":299`)) is none
 }
+
+test is_same_name {
+  "Ann", "ANN"   => true
+  "Ann", "Anne"  => false
+  "Ann", "Ann B" => false
+}
