@@ -1,5 +1,6 @@
 // Works out which period the lead means by two times of day, which have no date and no seconds.
 import time { TimeOfDay }
+import ./rules/counselor { Counselor, Spell, SpellKind }
 import ./rules/period { Period, hour, minute }
 import ./words { day }
 
@@ -7,23 +8,22 @@ pub fn as_typed(moment: Int) -> TimeOfDay {
   TimeOfDay.from_ms_since_midnight(words.time_of_day(moment) / minute * minute * 1000)
 }
 
-// `original` is the period that's being corrected, whose times keep their seconds unless they were
-// changed. `ends` has the moments at which the counselor's other spells ended.
-pub fn period_for(
-  from: TimeOfDay,
-  to: TimeOfDay,
-  original: Period?,
-  shift: Period,
-  ends: [Int],
-) -> Period? {
-  var start = moment_for(from, original?.from, shift)
+// What the lead has entered.
+pub data Typed { kind: SpellKind, from: TimeOfDay, to: TimeOfDay }
+
+// `wrong` is the spell that's being corrected, whose times keep their seconds unless they were
+// changed. The result is none if it would end before it starts.
+pub fn period_for(typed: Typed, wrong: Spell?, counselor: Counselor, shift: Period) -> Period? {
+  original = wrong?.period
+  var start = moment_for(typed.from, original?.from, shift)
 
   // If something else ended during that minute, this is taken to begin just after it.
   if start != original?.from {
+    ends = counselor.spells.filter(spell => spell != wrong).map(spell => spell.period.to)
     start = ([shift.from] + ends).filter(end => start < end < start + minute).max() else start
   }
 
-  end = moment_for(to, original?.to, Period.until(start, shift.to))
+  end = moment_for(typed.to, original?.to, Period.until(start, shift.to))
   if end.floor_div(minute) < start.floor_div(minute) { none } else { Period.until(start, end) }
 }
 

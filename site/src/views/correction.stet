@@ -4,7 +4,7 @@ import widgets/dialog
 import ../desk
 import ../rules/counselor { Spell, SpellKind }
 import ../rules/shift { Seat, Shift, seats }
-import ../typed_times
+import ../typed_times { Typed }
 
 const kinds: List<SpellKind> = [
   :call(:light), :call(:steady), :call(:heavy), :call(:harrowing), :absent(:on_break),
@@ -32,9 +32,9 @@ pub view Correction(shift: Shift, target: Target, on.close) {
       return
     }
 
-    ends = shift.team[@seat].spells.filter(it => it != target.spell).map(it => it.period.to)
-    match typed_times.period_for(start, end, target.spell?.period, shift.so_far(desk.now), ends) {
-      some(period) => replace_with(Spell { kind: kinds[@kind], period })
+    typed = Typed { kind: kinds[@kind], from: start, to: end }
+    match typed_times.period_for(typed, target.spell, shift.team[@seat], shift.so_far(desk.now)) {
+      some(period) => replace_with(Spell { kind: typed.kind, period })
       none => @problem = "It has to end after it starts."
     }
   }
