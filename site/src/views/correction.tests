@@ -91,3 +91,22 @@ test "a call can end before it starts, by the clock, on the night that the clock
   save_times(tab, "01:55", "01:10")
   expect log_lines(tab) == ["Light call, Ann, 01:55, 01:10, 15 min"]
 }
+
+test "a missed call keeps its length on the night that the clocks go back" {
+  tab = open_board(at: "2027-11-07T02:00:00Z")
+  name_team(tab, team)
+  come_back_after(tab, 7h)
+  begin_adding(tab)
+  (from, to) = each(("00:50", "01:10"), ("01:50", "01:10"))
+  save_times(tab, from, to)
+  expect log_lines(tab) == ["Light call, Ann, {from}, {to}, 20 min"]
+}
+
+test "a call that was left running for two days can be given its real end" {
+  tab = start_shift()
+  take_call(tab, "Ann", 47h, "Light")
+  tab.click("Log")
+  tab.click("Correct: Light call, Ann, 22:00")
+  save_times(tab, "22:00", "22:20")
+  expect log_lines(tab) == ["Light call, Ann, 22:00, 22:20, 20 min"]
+}
