@@ -97,6 +97,9 @@ it's read. One that fails, as it could after an edit by hand, counts as unreadab
 - A break is due after two and a half hours. A break of 10 minutes, or an hour away, starts that
   count again. Openings last 15 minutes, and are planned from 45 minutes before one is due. Later
   ones are guesses, which take a call to last 20 minutes.
+- A new end for a call or a break is read as less than a day after its start. When the clocks go
+  back, a typed time that comes twice is read as the one nearer to what's being corrected. A new
+  entry gets the shortest reading, and then the latest.
 - A shift can't end during a call. Once it has ended, it can still be corrected. The next shift
   replaces it, and keeps only the owed debriefs and any recovery left to someone of the same name.
 - If the device's clock is put back, the board's time waits at the last tap until it catches up. A

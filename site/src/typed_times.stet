@@ -15,30 +15,49 @@ pub data Typed { kind: SpellKind, from: TimeOfDay, to: TimeOfDay }
 // changed. The result is none if it would end before it starts.
 pub fn period_for(typed: Typed, wrong: Spell?, counselor: Counselor, shift: Period) -> Period? {
   original = wrong?.period
-  var start = moment_for(typed.from, original?.from, shift)
+  period = try readings(typed, original, shift).min_by(it => rank(it, original, shift))
+  if period.from == original?.from { return period }
 
   // If something else ended during that minute, this is taken to begin just after it.
-  if start != original?.from {
-    ends = counselor.spells.filter(spell => spell != wrong).map(spell => spell.period.to)
-    start = ([shift.from] + ends).filter(end => start < end < start + minute).max() else start
-  }
-
-  end = moment_for(typed.to, original?.to, Period.until(start, shift.to))
-  if end.floor_div(minute) < start.floor_div(minute) { none } else { Period.until(start, end) }
+  ends = counselor.spells.filter(spell => spell != wrong).map(spell => spell.period.to)
+  start = ([shift.from] + ends).filter(end => period.from < end < period.from + minute).max()
+  Period.until(start else period.from, period.to)
 }
 
-// A night crosses midnight, and when the clocks go back it has one hour twice. So of the moments
-// that have this time of day, choose one within the window, and nearest to the original.
-fn moment_for(typed: TimeOfDay, original: Int?, window: Period) -> Int {
-  if original is some(moment) and as_typed(moment) == typed { return moment }
-
-  near = original else window.to
-  same_day = near - words.time_of_day(near) + typed.ms_since_midnight() / 1000
-  candidates = [-day, 0, day].flat_map(days => [-hour, 0, hour].map(slip => same_day + days + slip))
-  best = candidates.filter(moment => as_typed(moment) == typed).min_by(moment => {
-    is_outside = moment <= window.from - minute or moment > window.to
-    (is_outside, (moment - near).abs())
+// There's more than one on the night that the clocks go back, which has an hour twice.
+fn readings(typed: Typed, original: Period?, shift: Period) -> List<Period> {
+  moments_for(typed.from, original?.from, shift).flat_map(start => {
+    // Only time away can last a day or more.
+    latest = if typed.kind == :absent(:away) { shift.to } else { start + day - minute }
+    moments_for(typed.to, original?.to, Period.until(start, min(latest, shift.to)))
+      .filter(end => end.floor_div(minute) >= start.floor_div(minute))
+      .map(end => Period.until(start, end))
   })
+}
 
-  best else same_day
+// The likeliest reading is within the shift. Then it's the nearest to the original, or for a new
+// entry, the shortest and then the latest.
+fn rank(reading: Period, original: Period?, shift: Period) -> (Bool, Int, Int) {
+  is_refused = is_outside(reading.from, shift) or is_outside(reading.to, shift)
+  was = original else return (is_refused, reading.length(), -reading.from)
+  (is_refused, (reading.from - was.from).abs(), (reading.to - was.to).abs())
+}
+
+// A night crosses midnight, so this chooses the day on which the time is within the window, and
+// nearest to the original. It returns each moment of that day that has the time.
+fn moments_for(typed: TimeOfDay, original: Int?, window: Period) -> List<Int> {
+  if original is some(moment) and as_typed(moment) == typed { return [moment] }
+
+  near = min(original else window.to, window.to)
+  same_day = near - words.time_of_day(near) + typed.ms_since_midnight() / 1000
+  candidates = [-day, 0, day]
+    .flat_map(days => [-hour, 0, hour].map(slip => same_day + days + slip))
+    .filter(moment => as_typed(moment) == typed)
+  best = candidates.min_by(it => (is_outside(it, window), (it - near).abs())) else return []
+  candidates.filter(moment => (moment - best).abs() <= hour)
+}
+
+// A typed time has no seconds, so the minute in which the window opens counts as within it.
+fn is_outside(moment: Int, window: Period) -> Bool {
+  moment <= window.from - minute or moment > window.to
 }

@@ -71,7 +71,7 @@ test "taps that were up to 25 minutes out can be put right, whatever the clocks 
 
 test "a call or a break can be put right, however late its end was tapped" {
   kind: SpellKind = each(:call(:heavy), :absent(:on_break))
-  real = Period { from: each(10, 410) * minute, to: 430 * minute }
+  real = Period.until(each(10, 410, 430) * minute + 40, 430 * minute)
   with Intl = Clocks { change: 0 } {
     for late in 0..4 * day by 50 * minute {
       tapped = Period { ..real, to: real.to + late }
