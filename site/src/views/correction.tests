@@ -110,3 +110,28 @@ test "a call that was left running for two days can be given its real end" {
   save_times(tab, "22:00", "22:20")
   expect log_lines(tab) == ["Light call, Ann, 22:00, 22:20, 20 min"]
 }
+
+test "a call that's moved to the minute when recovery ended didn't break into it" {
+  tab = start_shift()
+  take_call(tab, "Ann", 10m + 40s, "Heavy")
+  come_back_after(tab, 15m)
+  take_call(tab, "Ann", 5m, "Light")
+  tab.click("Log")
+  tab.click("Correct: Light call, Ann, 22:25")
+  save_times(tab, "22:20", "22:30")
+  expect log_lines(tab)[..2]
+    == ["Light call, Ann, 22:20, 22:30, 10 min", "Recovery, Ann, 22:10, 22:20, 10 min"]
+  tab.click("Board")
+  expect owed(tab).is_empty()
+}
+
+test "correcting a call's start doesn't move it past the next call" {
+  tab = start_shift()
+  take_call(tab, "Ann", 10m + 20s, "Light")
+  take_call(tab, "Ann", 20s, "Steady")
+  tab.click("Log")
+  tab.click("Correct: Light call, Ann, 22:00")
+  save_times(tab, "22:10", "22:10")
+  expect log_lines(tab)
+    == ["Steady call, Ann, 22:10, 22:10, 20 s", "Light call, Ann, 22:10, 22:10, 20 s"]
+}
