@@ -1,6 +1,8 @@
-// Each test takes something that really happened, types its times as a clock showed them, and
-// expects to get it back.
+// The lead types times as a clock or the log showed them, and expects to get what really happened.
 import messages { Intl, Zone }
+import ./rules/entry { Entry }
+import ./rules/nights { Pause, any_night }
+import ./rules/counselor { Drain }
 
 // Each night starts at 22:00, at time 0. Its clocks change four hours later, if they do.
 data Clocks { change: Int }
@@ -87,5 +89,43 @@ test "time away may last for days, and keeps them when it's corrected" {
   tapped = Period { from: real.from + each(0, 600), to: real.to + each(-600, 0, 600) }
   with Intl = Clocks { change: 0 } {
     expect read_back(:absent(:away), real, tapped, Period { from: 0, to: 4 * day }) == real
+  }
+}
+
+type Calls = List<(Pause, Pause, Drain)> where it.size <= 4
+
+test "the seconds that a typed call is given never go against the minutes in the log" (
+  calls: Calls,
+  later: Pause,
+) {
+  shift = any_night(calls.flat_map(((pause, length, drain)) => {
+    [(pause, 0, Entry.start(:call)), (length, 0, Entry.end_call(drain))]
+  }))
+
+  (counselor, so_far) = (shift.team[0], shift.so_far(shift.changed_at + 8 * later))
+  with Intl = Clocks { change: 0 } {
+    for wrong in counselor.spells.map(spell => some(spell)) + [none] {
+      for from in 0..=so_far.to by minute {
+        to = max(from, wrong?.period.to else so_far.to)
+        typed = Typed { kind: :call(:light), from: as_typed(from), to: as_typed(to) }
+        period = period_for(typed, wrong, counselor, so_far) else panic("the times were in order")
+        expect (as_typed(period.from), as_typed(period.to)) == (typed.from, typed.to)
+        expect period.to <= so_far.to
+
+        // A time that wasn't changed stays just as it was.
+        if wrong is some(spell) {
+          if typed.to == as_typed(spell.period.to) { expect period.to == spell.period.to }
+          if typed.from == as_typed(spell.period.from) {
+            expect period.from == spell.period.from
+            continue
+          }
+        }
+
+        // It's in recovery only if the log shows that, or it was over before the recovery was.
+        for recovery in counselor.recoveries.filter(it => it.has(period.from)) {
+          expect period.from / minute < recovery.to / minute or period.to < recovery.to
+        }
+      }
+    }
   }
 }
