@@ -100,6 +100,8 @@ it's read. One that fails, as it could after an edit by hand, counts as unreadab
 - A new end for a call or a break is read as less than a day after its start. When the clocks go
   back, a typed time that comes twice is read as the one nearer to what's being corrected. A new
   entry gets the shortest reading, and then the latest.
+- Typed times have no seconds. An entry that starts in the minute when another of that person's
+  ended begins just after it. So does a call that starts in the minute when their recovery ended.
 - A shift can't end during a call. Once it has ended, it can still be corrected. The next shift
   replaces it, and keeps only the owed debriefs and any recovery left to someone of the same name.
 - If the device's clock is put back, the board's time waits at the last tap until it catches up. A

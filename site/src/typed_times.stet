@@ -18,9 +18,15 @@ pub fn period_for(typed: Typed, wrong: Spell?, counselor: Counselor, shift: Peri
   period = try readings(typed, original, shift).min_by(it => rank(it, original, shift))
   if period.from == original?.from { return period }
 
-  // If something else ended during that minute, this is taken to begin just after it.
-  ends = counselor.spells.filter(spell => spell != wrong).map(spell => spell.period.to)
-  start = ([shift.from] + ends).filter(end => period.from < end < period.from + minute).max()
+  // If something else ended during that minute, this is taken to begin just after it. For a call
+  // that includes recovery, or it would seem to have broken into the last few seconds.
+  var before = counselor.spells.filter(spell => spell != wrong).map(spell => spell.period)
+  if typed.kind is :call(_) { before += counselor.recoveries }
+  ends = [shift.from] + before.map(it => it.to)
+
+  // An end that wasn't changed stays where it is.
+  latest = if period.to == original?.to { period.to } else { shift.to }
+  start = ends.filter(end => period.from < end < period.from + minute and end <= latest).max()
   Period.until(start else period.from, period.to)
 }
 
