@@ -111,3 +111,13 @@ test "the board's time waits at the last tap, if the device's clock is behind it
   tab.click("Handover")
   expect tab.texts(css(".gaps li > *")) == ["23:00–23:10", "10 min"]
 }
+
+test "the page says so while the board's time is waiting for the device's clock" {
+  tab = lead.open_board()
+  var made = Board()
+  made.apply(:start_shift(["Ann", "Bo", "Cy", "Di"]), Clock.now().seconds())
+  made.apply(:enter(0, :start(:call)), Clock.now().seconds() + 24 * 3600)
+  tab.store(:unsent, "night-line-board", json.encode(made))
+  expect tab.count(css(".alert")) == 1
+  expect tab.has_text(css(".alert"), "has stopped until 22:00 on Mar 2")
+}
