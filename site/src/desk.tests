@@ -1,6 +1,7 @@
 import json
 import test_tabs { css, open_tab }
 import ./lead { come_back_after, doing, start_shift, take_call }
+import ./rules/shift { seats }
 
 with test_tabs
 
@@ -120,4 +121,25 @@ test "the page says so while the board's time is waiting for the device's clock"
   tab.store(:unsent, "night-line-board", json.encode(made))
   expect tab.count(css(".alert")) == 1
   expect tab.has_text(css(".alert"), "has stopped until 22:00 on Mar 2")
+}
+
+test "a running board loses a minute only with a warning, and doesn't warn while it keeps time" {
+  set_time_limit(120s)
+  tab = lead.open_board()
+  for ahead in [-3600, 0, 1, 59, 60, 61, 3600, 400 * 24 * 3600] {
+    var made = Board()
+    made.apply(:start_shift(["Ann", "Bo", "Cy", "Di"]), Clock.now().seconds() + ahead)
+    for seat in seats { made.apply(:enter(seat, :start(:call)), 0) }
+    tab.store(:unsent, "night-line-board", json.encode(made))
+    warnings = ["Board", "Log", "Handover"].map(section => {
+      tab.click(section)
+      tab.count(css(".alert"))
+    })
+
+    // Nobody is free, so the uncovered time shows how much the board has counted.
+    before = tab.texts(css(".totals dd"))[2]
+    come_back_after(tab, 1m)
+    has_stood_still = tab.texts(css(".totals dd"))[2] == before
+    expect warnings == List.filled(3, if has_stood_still { 1 } else { 0 })
+  }
 }
