@@ -104,8 +104,9 @@ it's read. One that fails, as it could after an edit by hand, counts as unreadab
   ended begins just after it. So does a call that starts in the minute when their recovery ended.
 - A shift can't end during a call. Once it has ended, it can still be corrected. The next shift
   replaces it, and keeps only the owed debriefs and any recovery left to someone of the same name.
-- If the device's clock is put back, the board's time waits at the last tap until it catches up. A
-  new shift starts by the device's clock, with the recovery that was left at the last tap.
+- If the device's clock is put back, the board's time waits at the last tap until it catches up.
+  Nothing is timed meanwhile, and the page says so while a minute or more of the wait is left. A new
+  shift starts by the device's clock, with the recovery that was left at the last tap.
 - Undo goes back 100 steps. It starts afresh after a reload, or a change in another tab.
 - Tabs of one browser share the board. Clearing the browser's data erases it, debriefs and all. If
   it can't be saved or read, the page says so. What hasn't been saved is lost on a reload, and an

@@ -77,6 +77,12 @@ view Page() {
           "The saved board couldn’t be read. Check the last handover for debriefs that are still owed."
         </p>
       }
+      if desk.is_waiting_for_clock {
+        <p class="alert danger" role="alert">
+          "This device’s clock is behind the last tap, so the board’s time has stopped until {words.clock(desk.now)} on {words.date(desk.now)}. "
+          "Calls, recovery and uncovered time aren’t being timed. Check the clock, and if it’s right, end this shift and start another."
+        </p>
+      }
       if desk.current.shift is some(shift) {
         <tabs.Panel id="sections" class="section">
           match @section {

@@ -4,6 +4,7 @@ import extra/undo
 import widgets/toasts
 import ./rules/board { Board, Change }
 import ./rules/entry { Entry, Refusal }
+import ./rules/period { minute }
 import ./rules/shift { Seat }
 import ./sample
 import ./steps { Step }
@@ -27,6 +28,9 @@ pub live is_unreadable = @saved.is_unreadable
 pub live owed = @current.debriefs.owed
 pub live now = @current.shift?.now(@clock) else @clock
 pub live order = @current.order(@clock)
+
+// The device's clock has been put back. A few seconds, as when it sets itself, don't count.
+pub live is_waiting_for_clock = @current.is_running() and @now - @clock >= minute
 
 // Everything is worked out from the clock, so a hidden page has nothing to keep up with.
 task tick {
