@@ -1,5 +1,5 @@
 import json
-import test_tabs { BrowserTab, css }
+import test_tabs { BrowserTab, css, open_tab }
 import ../lead { choose, come_back_after, open_board, owed, start_shift, take_call, width_of }
 import ../rules/board { Board }
 import ../rules/shift { seats }
@@ -127,4 +127,18 @@ test "a night of 400 calls adds up" {
   tab.store(:unsent, "night-line-board", json.encode(busy))
   tab.click("Handover")
   expect tab.texts(css(".totals dd")) == ["400", "0", "7 h 30 min", "0"]
+}
+
+test "a question that's left open in one tab can't end the next shift" {
+  tab = start_shift()
+  tab.click("Handover")
+  tab.click("End the shift")
+  other = open_tab("/")
+  other.click("Handover")
+  end_shift(other)
+  come_back_after(other, 1m)
+  other.click("Board")
+  other.click("Start the shift")
+  if tab.count(css("dialog")) > 0 { tab.click("End it") }
+  expect other.is_visible("Ann answers next")
 }
