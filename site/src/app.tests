@@ -1,5 +1,5 @@
 import test_tabs { css, open_tab }
-import ./lead { doing, open_board, start_shift, take_call }
+import ./lead { doing, name_team, open_board, start_shift, take_call }
 
 with test_tabs
 
@@ -56,4 +56,26 @@ test "whatever is tapped, the suggested counselor's card says that they're free"
     tab.run_random_steps(2)
     expect tab.texts(css(".counselor.next .doing")).all(text => text == "Free")
   }
+}
+
+test "nothing that's opened for one shift is still open once another has replaced it" {
+  set_time_limit(120s)
+  (other, tab) = (start_shift(), open_tab("/"))
+  take_call(other, "Ann", 5m, "Light")
+  (screen, opener) = each(
+    ("Handover", css(".screen-title .primary")),
+    ("Log", css(".screen-title button")),
+    ("Log", css(".log tbody button")),
+  )
+
+  tab.click(screen)
+  tab.click(opener)
+  expect tab.count(css("dialog")) == 1
+
+  // The other tab ends the shift, or takes it back altogether.
+  labels: List<Text> =
+    each(["Handover", "End the shift", "End it", "Board"], ["Undo", "Undo", "Undo"])
+  for label in labels { other.click(label) }
+  name_team(other, ["Ed", "Flo", "Gus", "Hal"])
+  expect tab.count(css("dialog")) == 0
 }
