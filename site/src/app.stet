@@ -45,10 +45,8 @@ var section = Section.board
 var shows_help = false
 var listener = shortcuts.Listener()
 
-live shift_start = desk.current.shift?.started_at
-
 task open_each_shift_on_its_board {
-  restart on @shift_start
+  restart on desk.shift_start
 
   @section = :board
 }

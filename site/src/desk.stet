@@ -26,6 +26,7 @@ pub live is_practice = @practice is not none
 pub live can_undo = @history.can_undo()
 pub live is_unreadable = @saved.is_unreadable
 pub live owed = @current.debriefs.owed
+pub live shift_start = @current.shift?.started_at
 pub live now = @current.shift?.now(@clock) else @clock
 pub live order = @current.order(@clock)
 

@@ -38,3 +38,10 @@ action end_shift() {
     desk.apply(:end_shift)
   }
 }
+
+// Another tab may replace the shift while the question is open.
+task withdraw_the_question {
+  restart on desk.shift_start
+
+  end_shift.stop()
+}
