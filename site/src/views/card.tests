@@ -35,3 +35,10 @@ test "a double tap counts once" {
   tab.double_click("Add 10 min, Ann")
   expect tab.texts(css(".timer"))[0] == "20:00 until 22:20"
 }
+
+test "a phone shows the initial that tells two names apart" {
+  tab = lead.open_board()
+  lead.name_team(tab, ["Christopher A", "Christopher B", "Alexandra M", "Alexandra K"])
+  tab.resize(360, 800)
+  expect not tab.overflows_horizontally(css(".counselor h2"))
+}
