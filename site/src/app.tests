@@ -79,3 +79,26 @@ test "nothing that's opened for one shift is still open once another has replace
   name_team(other, ["Ed", "Flo", "Gus", "Hal"])
   expect tab.count(css("dialog")) == 0
 }
+
+test "every name that can be typed is shown whole, wherever the board has it" {
+  set_time_limit(120s)
+  tab = open_board()
+  names: List<Text> = ["W".repeat(24), "Alexandra Montgomery A", "Mary-Catherine O’Donnell", "Bo"]
+  name_team(tab, names)
+  for name in names { tab.click("Request support, {name}") }
+  lead.come_back_after(tab, 3h)
+  for width in [360, 820, 1280] {
+    tab.resize(width, 800)
+    for place in [
+      ".counselor h2", ".next-up button", ".verdict", ".items li", ".names span", "html",
+    ] {
+      expect (width, place, tab.overflows_horizontally(css(place))) == (width, place, false)
+    }
+
+    // The timeline's names stay level with their lanes.
+    for i, lane in tab.bounding_boxes(css(".lane")) {
+      label = tab.bounding_boxes(css(".names span"))[i]
+      expect (label.y, label.height) == (lane.y, lane.height)
+    }
+  }
+}
