@@ -12,7 +12,7 @@
 .next { border-color: var(--primary); box-shadow: 0 0 0 1px var(--primary) }
 
 header { display: flex; align-items: center; justify-content: space-between }
-h2 { overflow: hidden; font-size: 1.45rem; text-overflow: ellipsis; white-space: nowrap }
+h2 { font-size: 1.45rem; line-height: 1.15; overflow-wrap: anywhere }
 
 .doing { display: flex; align-items: center; gap: 0.45rem; color: var(--tone); font-weight: 600 }
 .timer { font-size: 1.7rem; line-height: 1.2; font-variant-numeric: tabular-nums }
@@ -43,6 +43,7 @@ button.main { min-height: 3.6rem; font-size: 1rem }
 
 @media (width < 28rem) {
   .counselor { padding-inline: 0.6rem }
+  h2 { font-size: 1.2rem }
   .timer small { display: block }
   .buttons small, .drain { font-size: 0.78rem }
 }

@@ -7,6 +7,7 @@
   border: 1px solid color-mix(in srgb, var(--tone) 45%, transparent);
   border-radius: 14px;
   background: radial-gradient(30rem 10rem at 3rem 50%, color-mix(in srgb, var(--tone) 20%, transparent), transparent) var(--card);
+  overflow-wrap: anywhere;
 }
 
 .uncovered { --tone: var(--alarm) }
@@ -25,7 +26,7 @@
 }
 
 .verdict { flex: 1; min-width: 0 }
-h2 { color: var(--tone); font-size: clamp(1.6rem, 3vw, 2.2rem); line-height: 1.15; overflow-wrap: anywhere }
+h2 { color: var(--tone); font-size: clamp(1.6rem, 3vw, 2.2rem); line-height: 1.15 }
 p { font-variant-numeric: tabular-nums }
 button { min-height: 3.2rem; padding-inline: 1.4rem; font-size: 1.05rem; font-weight: 600; white-space: normal }
 

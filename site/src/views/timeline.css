@@ -8,14 +8,14 @@ header { display: flex; flex-wrap: wrap; align-items: center; justify-content: s
   --lane: 2.6rem;
   --bar: 0.75rem;
   display: grid;
-  grid-template-columns: fit-content(5.5rem) minmax(0, 1fr);
+  grid-template-columns: fit-content(6.5rem) minmax(0, 1fr);
   gap: 0.9rem;
   padding: 0 0.4rem 1.3rem 0;
 }
 
 .names { min-width: 0 }
-.names span { display: block; height: var(--lane); padding-top: 1.3rem; overflow: hidden; text-overflow: ellipsis; white-space: nowrap }
-.names span:last-child { height: 1.8rem; padding-top: 0.6rem }
+.names span { display: flex; align-items: end; height: var(--lane); padding-bottom: 0.15rem; line-height: 1; overflow-wrap: anywhere }
+.names span:last-child { height: 1.8rem }
 .lanes, .lane { position: relative }
 .lane { height: var(--lane); border-bottom: 1px solid var(--border) }
 .lane svg { position: absolute; width: 100%; height: 100% }
