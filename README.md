@@ -36,19 +36,20 @@ Each numbered rule is proved, for every call that returns. Its files are named a
 1. **Someone on a call or in protected recovery is never suggested,** and nor is someone on a break
    or away. While a shift runs, everyone else is in the running, and has the status "free". Within a
    shift, only Undo can cut recovery short (board.stet, turns.stet, status.stet, harms.stet).
-2. **Recovery is just as long as was earned.** That's 10 minutes from the end of a heavy call, 20
-   from a harrowing one, and 10 more when it's added by hand. A call that's added or corrected later
-   earns what would still be left. A new shift keeps what was left to someone of the same name
+2. **Each tap gives just the recovery that it earns.** That's 10 minutes from the end of a heavy
+   call, 20 from a harrowing one, and 10 more when it's added by hand. A call that's added or
+   corrected later earns what would still be left. Recovery that's been given stays, even if its
+   call is corrected or removed. A new shift keeps what was left to someone of the same name
    (taps.stet).
 3. **An owed debrief stays listed until it's marked done.** No other change removes it, including a
    correction, a new shift and Undo (board.stet).
 4. **A debrief is listed for** a request for support, a harrowing call, a second hard call within 90
-   minutes, and answering during recovery. A correction lists one if the corrected call has a reason
-   that it didn't before. Of several reasons, the gravest is listed. No other entry for a counselor
-   lists one (taps.stet).
+   minutes in the same shift, and answering during recovery. A correction lists one if the corrected
+   call has a kind of reason that it didn't before. Of several reasons, the gravest is listed. No
+   other entry for a counselor lists one (taps.stet).
 5. **Uncovered time is exactly the time when no counselor was available.** A second of the shift is
-   in a listed period just when all four were on a call, recovering, on a break or away. No second
-   is in two periods (coverage.stet).
+   in a listed period just when the board has all four on a call, recovering, on a break or away. No
+   second is in two periods (coverage.stet).
 6. **A tap stores what happened.** A call, a break or time away is logged for that person, from the
    tap that began it to the tap that ended it, or the end of the shift (taps.stet). Apart from Undo,
    only a correction changes who was available earlier in a shift, and only for the person and the
@@ -72,15 +73,16 @@ Each numbered rule is proved, for every call that returns. Its files are named a
   tested. The claims in app.stet and desk.stet rest on Stet's experimental model of a page.
 - **At Undo's history.** Undo keeps the debriefs whichever board it goes back to. That it picks the
   right one is only tested.
-- **At the device's clock,** which is taken on trust. One that jumps ahead ends recovery early.
+- **At the device's clock,** which is taken on trust. One that jumps ahead ends recovery early. One
+  that's put back behind the last tap stops the board's time, so no uncovered time is counted.
 - **At names.** The same spelling is proved to be the same name. That capitals don't matter, and
   that different names are told apart, is only tested.
 - **At later openings,** which guess when a call or a break will end.
 
 **Also only tested:** the strain and load figures, and so who comes first among those who are free;
-who gets which opening, and how soon the later ones are; and reading typed times. models.tests taps
-random nights into the page, and compares its cards, suggestion, uncovered time and debriefs with
-plain models.
+who gets which opening, and how soon the later ones are; the handover's totals; and reading typed
+times. models.tests taps random nights into the page, and compares its cards, suggestion, uncovered
+time and debriefs with plain models.
 
 **Checked at run time:** a saved board is tested against rule 7, and the other claims on `Shift`, as
 it's read. One that fails, as it could after an edit by hand, counts as unreadable.
