@@ -28,6 +28,21 @@ Undo takes back a wrong tap. Press `?` for the keys, and for how the board decid
   literally, so it doesn't, and nor does a correction.
 - **May someone answer during recovery?** They're never suggested, but the lead can record that it
   happened, and a debrief is then owed.
+- **Should more carry over when one shift follows straight on from another,** as it must to swap a
+  counselor? Only debriefs and recovery do. Someone who has just asked for support may be suggested
+  first, someone who was away is free again, and a hard call on each side lists no debrief.
+- **Should correcting a hard call move its recovery?** It doesn't. If its end was tapped 50 minutes
+  late, the recovery stays 50 minutes late, and the uncovered time follows that. A call that's moved
+  into the recovery that it earned counts as answered during recovery.
+- **Should a correction list a second debrief for hard calls close together?** It doesn't if the
+  call was already close to one, even when it's now close to another too.
+- **Should there be a Redo?** There's none, so pressing Undo once too often loses a tap.
+- **Should the lead be able to set a shift's start and end?** They can't. One that's left running
+  for over a day shows its times without their dates.
+- **What should the board do when the device's clock is put back?** It waits, and warns. Following
+  the clock would keep it timing, but would mean moving what's been recorded.
+- **Is one browser's storage safe enough for debriefs?** They can be lost with it, in the ways that
+  are listed under "What else it does". The only other copy is a handover that's copied or printed.
 
 ## The rules that it keeps
 
@@ -109,12 +124,13 @@ it's read. One that fails, as it could after an edit by hand, counts as unreadab
 - If the device's clock is put back, the board's time waits at the last tap until it catches up.
   Nothing is timed meanwhile, and the page says so while a minute or more of the wait is left. A new
   shift starts by the device's clock, with the recovery that was left at the last tap.
-- Undo goes back 100 steps. It starts afresh after a reload, or a change in another tab.
+- Undo goes back 100 steps. It starts afresh after a reload, the sample or a change in another tab.
 - Tabs of one browser share the board. Clearing the browser's data erases it, debriefs and all. If
   it can't be saved or read, the page says so. What hasn't been saved is lost on a reload, and an
-  unreadable board's debriefs aren't listed. If two tabs save within a few milliseconds, one tap may
-  be lost.
-- The sample night shows only its own debriefs. The real ones are back when it's left.
+  unreadable board's debriefs aren't listed. A tab that couldn't save stays that way if another tab
+  saves first. If two tabs save within a few milliseconds, one tap may be lost.
+- The sample night shows only its own debriefs. The real ones are back when it's left. Its
+  handover says that it's a sample when it's printed, but not when it's copied.
 
 ## The code
 
