@@ -20,30 +20,6 @@ or press **Try a sample night** to practice on one that isn't saved.
 
 Undo takes back a wrong tap. Press `?` for the keys, and for how the board decides.
 
-## Open questions
-
-- **Are the numbers right for your line?** The spec gives none, so those under "What else it does"
-  are our own, and aren't clinical guidance. They're constants in site/src/rules.
-- **Should Undo withdraw a debrief that a wrong tap raised?** We took "until it is marked done"
-  literally, so it doesn't, and nor does a correction.
-- **May someone answer during recovery?** They're never suggested, but the lead can record that it
-  happened, and a debrief is then owed.
-- **Should more carry over when one shift follows straight on from another,** as it must to swap a
-  counselor? Only debriefs and recovery do. Someone who has just asked for support may be suggested
-  first, someone who was away is free again, and a hard call on each side lists no debrief.
-- **Should correcting a hard call move its recovery?** It doesn't. If its end was tapped 50 minutes
-  late, the recovery stays 50 minutes late, and the uncovered time follows that. A call that's moved
-  into the recovery that it earned counts as answered during recovery.
-- **Should a correction list a second debrief for hard calls close together?** It doesn't if the
-  call was already close to one, even when it's now close to another too.
-- **Should there be a Redo?** There's none, so pressing Undo once too often loses a tap.
-- **Should the lead be able to set a shift's start and end?** They can't. One that's left running
-  for over a day shows its times without their dates.
-- **What should the board do when the device's clock is put back?** It waits, and warns. Following
-  the clock would keep it timing, but would mean moving what's been recorded.
-- **Is one browser's storage safe enough for debriefs?** They can be lost with it, in the ways that
-  are listed under "What else it does". The only other copy is a handover that's copied or printed.
-
 ## The rules that it keeps
 
 Each numbered rule is proved, for every call that returns. Its files are named after it.
@@ -104,6 +80,8 @@ it's read. One that fails, as it could after an edit by hand, counts as unreadab
 
 ## What else it does
 
+The numbers here aren't clinical guidance. They're constants in site/src/rules.
+
 - A light, steady, heavy or harrowing call is worth 4, 10, 25 or 45 points, and one more for each
   full five minutes. **Load** is the night's total. **Strain** is the same points, fading to nothing
   over three hours, plus 15 while a break is overdue. A call counts once it has ended.
@@ -111,6 +89,10 @@ it's read. One that fails, as it could after an edit by hand, counts as unreadab
   for support during this shift goes last until that debrief is done.
 - A hard call is a heavy or a harrowing one. The 90 minutes run from the end of one to the start of
   the next.
+- Someone in recovery is never suggested, but the lead can record that they answered anyway.
+- Recovery that's been given stays where it is when its call is corrected. If the call's end was
+  tapped 50 minutes late, the recovery stays 50 minutes late, and the uncovered time follows that.
+- Neither Undo nor a correction withdraws a debrief, even one that a wrong tap raised.
 - A break is due after two and a half hours. A break of 10 minutes, or an hour away, starts that
   count again. Openings last 15 minutes, and are planned from 45 minutes before one is due. Later
   ones are guesses, which take a call to last 20 minutes.
@@ -121,14 +103,18 @@ it's read. One that fails, as it could after an edit by hand, counts as unreadab
   ended begins just after it. So does a call that starts in the minute when their recovery ended.
 - A shift can't end during a call. Once it has ended, it can still be corrected. The next shift
   replaces it, and keeps only the owed debriefs and any recovery left to someone of the same name.
+- A shift's start and end can't be set. One that's left running for over a day shows its times
+  without their dates.
 - If the device's clock is put back, the board's time waits at the last tap until it catches up.
   Nothing is timed meanwhile, and the page says so while a minute or more of the wait is left. A new
   shift starts by the device's clock, with the recovery that was left at the last tap.
 - Undo goes back 100 steps. It starts afresh after a reload, the sample or a change in another tab.
+  There's no Redo, so pressing Undo once too often loses a tap.
 - Tabs of one browser share the board. Clearing the browser's data erases it, debriefs and all. If
   it can't be saved or read, the page says so. What hasn't been saved is lost on a reload, and an
   unreadable board's debriefs aren't listed. A tab that couldn't save stays that way if another tab
-  saves first. If two tabs save within a few milliseconds, one tap may be lost.
+  saves first. If two tabs save within a few milliseconds, one tap may be lost. The only other
+  copy of the debriefs is a handover that's been copied or printed.
 - The sample night shows only its own debriefs. The real ones are back when it's left. Its
   handover says that it's a sample when it's printed, but not when it's copied.
 
