@@ -24,6 +24,13 @@ pub fn start_shift() -> BrowserTab {
   tab
 }
 
+// Ends the shift, and starts another once `gap` has passed.
+pub fn change_shift(tab: BrowserTab, names: [Text], gap: Duration = 0s) {
+  for label in ["Handover", "End the shift", "End it", "Board"] { tab.click(label) }
+  come_back_after(tab, gap)
+  name_team(tab, names)
+}
+
 // Lets time pass with the page hidden, which is quicker than drawing every second of it.
 pub fn come_back_after(tab: BrowserTab, length: Duration) {
   tab.hide()
