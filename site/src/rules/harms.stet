@@ -70,6 +70,27 @@ pub proof fn not_overlooked(board: Board, shift: Shift, seat: Seat, clock: Int) 
   }
 }
 
+spec fn is_waiting(board: Board, name: Str) -> Bool {
+  any debrief in board.debriefs.owed {
+    debrief.reason == :asked and is_same_name(debrief.name, name)
+  }
+}
+
+// Someone who's waiting for support, whenever they asked, is behind all those who aren't. So
+// they're suggested only when everyone who's free is waiting too.
+pub proof fn not_sent_while_waiting(board: Board, shift: Shift, clock: Int, other: Seat) {
+  require board.shift == shift and not is_waiting(board, shift.team[other].name)
+
+  spec order = board.order(clock)
+  claim every i, seat in order {
+    if is_waiting(board, shift.team[seat].name) { not order[i..].has(other) }
+  }
+
+  claim if order.first() is some(seat) and is_waiting(board, shift.team[seat].name) {
+    not shift.team[other].is_available(shift.now(clock))
+  }
+}
+
 // However a call comes to be logged as harrowing, live or by a correction, a debrief is then owed.
 pub proof fn no_harrowing_call_slips_in(
   board: Board,
