@@ -55,6 +55,8 @@ Each numbered rule is proved, for every call that returns. Its files are named a
 10. **The page writes to storage only through `desk.save`,** and never during the sample night. A tap
     or an Undo that it's given keeps every owed debrief, except one that's marked done from the
     list (app.stet, desk.stet). A board's JSON reads back as the same board (board.stet).
+11. **Someone who's waiting for support goes last,** in whichever shift they asked, until that
+    debrief is done. They're suggested only when everyone who's free is waiting too (harms.stet).
 
 ### Where the proofs stop
 
@@ -85,8 +87,8 @@ The numbers here aren't clinical guidance. They're constants in site/src/rules.
 - A light, steady, heavy or harrowing call is worth 4, 10, 25 or 45 points, and one more for each
   full five minutes. **Load** is the night's total. **Strain** is the same points, fading to nothing
   over three hours, plus 15 while a break is overdue. A call counts once it has ended.
-- The least strained is suggested, and then whoever has been free the longest. Someone who has asked
-  for support during this shift goes last until that debrief is done.
+- The least strained is suggested, and then whoever has been free the longest. Rule 11 comes
+  before both.
 - A hard call is a heavy or a harrowing one. The 90 minutes run from the end of one to the start of
   the next.
 - Someone in recovery is never suggested, but the lead can record that they answered anyway.

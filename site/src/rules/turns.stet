@@ -1,6 +1,6 @@
 // Decides who should answer the next call.
 import ./debriefs { Debrief }
-import ./shift { Seat, Shift, seats, team_size }
+import ./shift { Seat, Shift, is_same_name, seats, team_size }
 import ./status
 import ./strain
 
@@ -20,6 +20,12 @@ pub fn order(shift: Shift, owed: [Debrief], now: Int) -> List<Seat> {
     rank(shift, owed, result[i - 1], now) <= rank(shift, owed, result[i], now)
   }
 
+  claim every later in 0..result.size {
+    every earlier in 0..later {
+      if wants_support(shift, owed, result[earlier]) { wants_support(shift, owed, result[later]) }
+    }
+  }
+
   seats
     .filter(seat => shift.team[seat].is_free(now))
     .sorted_by(seat => rank(shift, owed, seat, now))
@@ -31,9 +37,7 @@ fn rank(shift: Shift, owed: [Debrief], seat: Seat, now: Int) -> (Bool, Int, Int)
   (wants_support(shift, owed, seat), strain.of(shift, seat, now), status.free_since(shift, seat))
 }
 
-// Whether they've asked for support during this shift, and haven't had it yet.
+// Whether they've asked for support, in this shift or any other, and haven't had it yet.
 pub fn wants_support(shift: Shift, owed: [Debrief], seat: Seat) -> Bool {
-  owed.any(
-    it => it.reason == :asked and it.name == shift.team[seat].name and it.at >= shift.started_at
-  )
+  owed.any(it => it.reason == :asked and is_same_name(it.name, shift.team[seat].name))
 }

@@ -17,14 +17,14 @@ test "someone is back in the order at the second that their recovery ends" {
   expect order(shift, [], -minute).is_empty()
 }
 
-test "someone who's waiting for support tonight goes last, however fresh they are" {
+test "someone who's waiting for support goes last, however fresh they are and whenever they asked" {
   shift = night([call(3, 0, 5, :steady)])
   owed = [
     Debrief { name: "Ann", reason: :asked, at: 0 },
     Debrief { name: "Bo", reason: :asked, at: -99 },
     Debrief { name: "Cy", reason: :hard_calls, at: 0 },
   ]
-  expect order(shift, owed, 10 * minute) == [1, 2, 3, 0]
+  expect order(shift, owed, 10 * minute) == [2, 3, 0, 1]
 }
 
 test "the order, the cards and the cover agree on who's free" (
