@@ -1,6 +1,6 @@
 // What the page remembers when one shift follows on from another. The first starts at 22:00.
-import test_tabs { css }
-import ./lead { change_shift, come_back_after, start_shift }
+import test_tabs { BrowserTab, css }
+import ./lead { change_shift, come_back_after, owed, start_shift, take_call, team }
 
 with test_tabs
 
@@ -15,4 +15,60 @@ test "someone who asked for support in the last shift goes last until they've ha
   for _ in 0..3 { tab.click("Undo") }
   tab.click("Mark done: Bo, Asked for support")
   expect tab.is_visible("bo answers next")
+}
+
+test "a call from the last shift counts toward strain and a debrief, but isn't this shift's load" {
+  tab = start_shift()
+  take_call(tab, "Ann", 10m, "Heavy")
+  come_back_after(tab, 20m)
+  change_shift(tab, ["Ann", "Bo", "Cy", "Ed"])
+  tab.reload()
+  expect tab.texts(css(".strain > span"))[..2] == ["Strain 24", "0 calls"]
+  expect tab.is_visible("Bo answers next")
+  tab.click("Log")
+  expect tab.is_visible("Nothing has been recorded yet.")
+  tab.click("Handover")
+  expect tab.texts(css(".loads tbody tr > *"))[..7].join("|") == "Ann|0|0|0 min|0 min|0 min|0"
+
+  tab.click("Board")
+  take_call(tab, "Ann", 10m, "Heavy")
+  expect owed(tab) == ["Ann"]
+  expect tab.texts(css(".owed small")) == ["Two hard calls close together, 22:30"]
+}
+
+test "hard calls count as close through two changes of shift, for up to 90 minutes" {
+  tab = start_shift()
+  take_call(tab, "Ann", 10m, "Heavy")
+  for pause in [20m, 30m] {
+    come_back_after(tab, pause)
+    change_shift(tab, team)
+  }
+
+  (pause, debriefs) = each((40m, 1), (41m, 0))
+  come_back_after(tab, pause)
+  take_call(tab, "Ann", 50m - pause, "Heavy")
+  expect owed(tab).size == debriefs
+}
+
+fn breaks_listed(tab: BrowserTab) -> List<Text> { tab.texts(css(".breaks p, .breaks small")) }
+
+test "a break that's nearly due is still due in the next shift" {
+  tab = start_shift()
+  come_back_after(tab, 140m)
+  change_shift(tab, ["Ann", "Bo", "Cy", "Ed"], gap: 5m)
+  expect breaks_listed(tab) == [
+    "Ann due at 00:30", "Can go now, with Bo free",
+    "Bo due at 00:30", "Likely opening at 00:40",
+    "Cy due at 00:30", "Likely opening at 00:55",
+  ]
+  come_back_after(tab, 105m)
+  expect tab.is_visible("Ed due at 02:55")
+}
+
+test "an hour between shifts starts the count toward a break again" {
+  tab = start_shift()
+  come_back_after(tab, 140m)
+  change_shift(tab, ["Ann", "Bo", "Cy", "Ed"], gap: 1h)
+  come_back_after(tab, 105m)
+  expect tab.texts(css(".breaks p")) == ["Ann", "Bo", "Cy", "Ed"].map(it => "{it} due at 03:50")
 }
