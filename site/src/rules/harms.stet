@@ -3,9 +3,11 @@
 // mistake.
 import ./board { Board, Change }
 import ./breaks { Opening }
+import ./counselor { Drain, Spell }
 import ./coverage
-import ./debriefs { Debrief }
+import ./debriefs { Debrief, Reason }
 import ./shift { Names, Seat, Shift, is_same_name }
+import ./strain
 import ./taps { after }
 import ./turns
 import ./entry { Entry }
@@ -56,6 +58,52 @@ pub proof fn recovery_outlasts_the_shift(
   require is_same_name(last.team[old_seat].name, names[seat])
   require last.changed_at <= clock <= later and last.team[old_seat].is_protected(later)
   claim not may_be_suggested(after(board, :start_shift(names), clock), seat, later)
+}
+
+// Ending a shift and at once starting another never lowers the strain, or puts off the break, of
+// someone who stays on and wasn't on a break or away. That holds if the clock is behind, too.
+pub proof fn night_not_forgotten(
+  board: Board,
+  last: Shift,
+  old_seat: Seat,
+  names: Names,
+  seat: Seat,
+  clock: Int,
+  next: Shift,
+) {
+  require board.shift == last and board.takes(:end_shift, clock)
+  require is_same_name(last.team[old_seat].name, names[seat])
+    and last.team[old_seat].ongoing is none
+  require after(after(board, :end_shift, clock), :start_shift(names), clock).shift == next
+
+  claim strain.of(next, seat, clock) >= strain.of(last, old_seat, last.now(clock))
+  claim breaks.due_at(last, old_seat) is some(was_due)
+    and breaks.due_at(next, seat) is some(due)
+    and due - clock <= was_due - last.now(clock)
+}
+
+// A change of shift between two hard calls doesn't hide that they were within 90 minutes.
+pub proof fn hard_call_not_forgotten(
+  board: Board,
+  last: Shift,
+  old_seat: Seat,
+  first: Spell,
+  names: Names,
+  seat: Seat,
+  clock: Int,
+  from: Int,
+  to: Int,
+  drain: Drain,
+) {
+  require board.shift == last and last.is_over and last.changed_at <= clock <= from <= to
+  require is_same_name(last.team[old_seat].name, names[seat])
+  require last.team[old_seat].spells.has(first) and first.kind is :call(:heavy | :harrowing)
+  require drain is :heavy | :harrowing and from - first.period.to <= 5400
+
+  spec answered = after(after(board, :start_shift(names), clock), :enter(seat, :start(:call)), from)
+  spec reason = if drain == :heavy { Reason.hard_calls } else { Reason.harrowing_call }
+  claim after(answered, :enter(seat, :end_call(drain)), to).debriefs.owed
+    .has(Debrief { name: names[seat], reason, at: from })
 }
 
 pub proof fn not_overlooked(board: Board, shift: Shift, seat: Seat, clock: Int) {

@@ -1,0 +1,149 @@
+// Plays random runs of shifts on a board, and compares it with a model that follows each person
+// through the night. The model counts the minutes that they've lived, whatever the clock says,
+// forgets nothing, and takes no number or rule from the code.
+import random { Rng }
+import ./board { Board, Change }
+import ./breaks
+import ./counselor { Absence, Drain, Spell }
+import ./debriefs { Debrief, Reason }
+import ./nights { past_call }
+import ./shift { Names, Seat, seats }
+import ./strain
+
+data Call { drain: Drain, from: Int, to: Int, shift: Int }
+
+fn Call.is_hard(self) -> Bool { @drain is :heavy | :harrowing }
+
+fn Call.points(self) -> Int { [4, 10, 25, 45][Int(@drain)] + (@to - @from) / 5 }
+
+data Person { name: Text, rested_at: Int, calls: List<Call> = [] }
+
+fn Person.strain(self, now: Int) -> Int {
+  left = @calls.sum(call => call.points() * max(0, 180 - (now - call.to)))
+  left.ceil_div(180) + if now >= @rested_at + 150 { 15 } else { 0 }
+}
+
+fn Person.reason_for(self, call: Call) -> Reason? {
+  is_second = @calls.any(other => make_a_pair(call, other))
+  if call.drain == :harrowing { :harrowing_call } else if is_second { :hard_calls } else { none }
+}
+
+fn make_a_pair(a: Call, b: Call) -> Bool {
+  a.is_hard() and b.is_hard() and a.from <= b.to + 90 and b.from <= a.to + 90
+}
+
+data Night {
+  dice: Rng,
+  board: Board = Board(),
+  team: List<Person> = [],
+  now: Int = 0,
+  shift: Int = 0,
+  started_at: Int = 0,
+  // How far the device's clock has been put back.
+  lag: Int = 0,
+}
+
+fn Night.seconds(self, minutes: Int) -> Int { (minutes - @lag) * 60 }
+
+fn Night.apply(edit self, change: Change) { @board.apply(change, @seconds(@now)) }
+
+fn Night.pick<T: Copy>(edit self, choices: [T]) -> T { choices[@dice.below(choices.size)] }
+
+// Ann and Bo mostly stay on, in any seat and any spelling. The clock is put back if `gap` is
+// below 0.
+fn Night.start_shift(edit self, gap: Int) {
+  var names: Names = [
+    @pick<Text>(["Ann", "ann", "ANN", "Anne"]),
+    @pick<Text>(["Bo", "bo", "Bo", "Flo"]),
+    @pick<Text>(["Cy", "Ed"]),
+    "Di",
+  ]
+  names.swap(0, @dice.below(4))
+  if gap < 0 { @lag -= gap } else { @now += gap }
+  now = @now
+  @team = names.map(name => {
+    known = @team.first_where(it => it.name.lower_ascii() == name.lower_ascii())
+    person = known else Person { name, rested_at: now }
+    Person { ..person, name, rested_at: if gap >= 60 { now } else { person.rested_at } }
+  })
+
+  (@shift, @started_at) = (@shift + 1, now)
+  @apply(:start_shift(names))
+}
+
+fn Night.change_shift(edit self) {
+  @apply(:end_shift)
+  @start_shift(@pick([0, 0, 5, 59, 60, 170, -1, -600]))
+}
+
+// Sometimes it's the end of the shift that ends it.
+fn Night.leave(edit self, seat: Seat, absence: Absence) {
+  length = @pick([5, 9, 10, 40, 59, 60])
+  @apply(:enter(seat, :start(:absent(absence))))
+  @now += length
+  if length >= if absence == :away { 60 } else { 10 } { @team[seat].rested_at = @now }
+  if @dice.below(3) == 0 { @change_shift() } else { @apply(:enter(seat, :come_back)) }
+}
+
+fn Night.take_call(edit self, seat: Seat) {
+  length = @pick([1, 5, 10, 30])
+  call = Call { drain: @pick(Drain.all), from: @now, to: @now + length, shift: @shift }
+  @apply(:enter(seat, :start(:call)))
+  @now = call.to
+  @apply(:enter(seat, :end_call(call.drain)))
+  @record(seat, call)
+}
+
+fn Night.spell(self, call: Call) -> Spell {
+  past_call(call.from - @lag, call.to - @lag, call.drain)
+}
+
+// The board refuses one that has no room, and then nothing happens.
+fn Night.add_call(edit self, seat: Seat) {
+  from = @started_at + @dice.below(@now - @started_at + 1)
+  length = @pick([1, 5, 10])
+  call = Call { drain: @pick(Drain.all), from, to: from + length, shift: @shift }
+  @apply(:enter(seat, :correct(none, @spell(call)))) catch _ { return }
+  @record(seat, call)
+}
+
+// The board should now list just the debrief that this call asks for, which is then marked done.
+fn Night.record(edit self, seat: Seat, call: Call) {
+  (name, at) = (@team[seat].name, @seconds(call.from))
+  expected = @team[seat].reason_for(call).map(reason => Debrief { name, reason, at })
+  owed = copy @board.debriefs.owed
+  listed = owed.filter(debrief => debrief.reason != :recovery_broken)
+  expect listed.size <= 1 and listed.first() == expected
+  for debrief in owed { @apply(:mark_done(debrief)) }
+  @team[seat].calls.push(call)
+}
+
+fn Night.compare(self) {
+  shift = @board.shift else panic("no shift")
+  for seat in seats {
+    person = @team[seat]
+    expect strain.of(shift, seat, @seconds(@now)) == person.strain(@now)
+    expect breaks.due_at(shift, seat) == @seconds(person.rested_at + 150)
+
+    tonight = person.calls.filter(call => call.shift == @shift)
+    expect shift.team[seat].calls() == tonight.map(call => @spell(call))
+    expect strain.load(shift.team[seat]) == tonight.sum(call => call.points())
+  }
+}
+
+test "strain, breaks and debriefs follow each person through any run of shifts" (seed: u32) {
+  var night = Night { dice: random.new(seed) }
+  night.start_shift(0)
+  for _ in 0..80 {
+    seat: Seat = night.pick([0, 0, 0, 1, 1, 2, 3])
+    match night.dice.below(10) {
+      0..=2 => night.take_call(seat)
+      3..=4 => night.add_call(seat)
+      5 => night.leave(seat, night.pick(Absence.all))
+      6 => night.change_shift()
+      else => night.now += night.pick([1, 5, 20, 45])
+    }
+
+    night.compare()
+  }
+}
