@@ -35,7 +35,7 @@ Each numbered rule is proved, for every call that returns. Its files are named a
 3. **An owed debrief stays listed until it's marked done.** No other change removes it, including a
    correction, a new shift and Undo (board.stet).
 4. **A debrief is listed for** a request for support, a harrowing call, a second hard call within 90
-   minutes in the same shift, and answering during recovery. A correction lists one if the corrected
+   minutes, and answering during recovery. A correction lists one if the corrected
    call has a kind of reason that it didn't before. Of several reasons, the gravest is listed. No
    other entry for a counselor lists one (taps.stet).
 5. **Uncovered time is exactly the time when no counselor was available.** A second of the shift is
@@ -57,6 +57,9 @@ Each numbered rule is proved, for every call that returns. Its files are named a
     list (app.stet, desk.stet). A board's JSON reads back as the same board (board.stet).
 11. **Someone who's waiting for support goes last,** in whichever shift they asked, until that
     debrief is done. They're suggested only when everyone who's free is waiting too (harms.stet).
+12. **A change of shift doesn't forget someone who stays on.** Ending a shift and at once starting
+    another never lowers their strain or puts off their break, unless they were on a break or away.
+    A hard call on each side of the change, within 90 minutes, lists a debrief (harms.stet).
 
 ### Where the proofs stop
 
@@ -85,7 +88,7 @@ it's read. One that fails, as it could after an edit by hand, counts as unreadab
 The numbers here aren't clinical guidance. They're constants in site/src/rules.
 
 - A light, steady, heavy or harrowing call is worth 4, 10, 25 or 45 points, and one more for each
-  full five minutes. **Load** is the night's total. **Strain** is the same points, fading to nothing
+  full five minutes. **Load** is the shift's total. **Strain** is the same points, fading to nothing
   over three hours, plus 15 while a break is overdue. A call counts once it has ended.
 - The least strained is suggested, and then whoever has been free the longest. Rule 11 comes
   before both.
@@ -104,12 +107,18 @@ The numbers here aren't clinical guidance. They're constants in site/src/rules.
 - Typed times have no seconds. An entry that starts in the minute when another of that person's
   ended begins just after it. So does a call that starts in the minute when their recovery ended.
 - A shift can't end during a call. Once it has ended, it can still be corrected. The next shift
-  replaces it, and keeps only the owed debriefs and any recovery left to someone of the same name.
+  replaces it, and keeps the owed debriefs. Everyone starts it present. Load, the count of calls,
+  the log and uncovered time belong to one shift alone.
+- Someone **stays on** if their name is in the shift just before, whatever its capitals. Through any
+  number of shifts in a row, they keep their recovery, their calls count toward strain and toward
+  two hard calls, and their count toward a break keeps running. The time between two shifts is one
+  spell away, which isn't joined to a break or time away that the shift's end cut off. Anyone else
+  starts afresh, apart from their owed debriefs.
 - A shift's start and end can't be set. One that's left running for over a day shows its times
   without their dates.
 - If the device's clock is put back, the board's time waits at the last tap until it catches up.
   Nothing is timed meanwhile, and the page says so while a minute or more of the wait is left. A new
-  shift starts by the device's clock, with the recovery that was left at the last tap.
+  shift starts by the device's clock, and takes no time to have passed since the last tap.
 - Undo goes back 100 steps. It starts afresh after a reload, the sample or a change in another tab.
   There's no Redo, so pressing Undo once too often loses a tap.
 - Tabs of one browser share the board. Clearing the browser's data erases it, debriefs and all. If

@@ -54,11 +54,12 @@ pub const full_strain = 70
 
 // The outline of the strain from calls, as a polygon's points. Strain jumps when a call ends, and
 // then falls in a straight line, so the only corners are where a call ends or has faded away.
+// A corner from before the window is put at its edge, with the strain that was left by then.
 pub fn strain_outline(counselor: Counselor, window: Period, now: Int) -> Text {
-  ends = counselor.calls().map(call => call.period.to)
+  ends = (counselor.earlier_calls + counselor.calls()).map(call => call.period.to)
   corners = ends.flat_map(end => [end - 1, end, end + strain.fade_time]).filter(time => time < now)
   points = (corners.sorted() + [now]).map(time => {
-    point(window, time, strain.from_calls(counselor, time))
+    point(window, time, strain.from_calls(counselor, max(time, window.from)))
   })
 
   "{point(window, window.from, 0)} {points.join(" ")} {point(window, now, 0)}"

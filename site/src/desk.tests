@@ -143,3 +143,28 @@ test "a running board loses a minute only with a warning, and doesn't warn while
     expect warnings == List.filled(3, if has_stood_still { 1 } else { 0 })
   }
 }
+
+// Saved at 22:15, before boards kept anything from an earlier shift. Ann's heavy call ended at
+// 22:10, and she was given ten more minutes of recovery by hand.
+const first_layout: Text = `{"shift":{"team":[`
+  + `{"name":"Ann","spells":[{"kind":{"call":"heavy"},"period":{"from":1803956400,"to":1803957000}}],`
+  + `"recoveries":[{"from":1803957000,"to":1803957600},{"from":1803957600,"to":1803958200}]},`
+  + `{"name":"Bo","spells":[],"recoveries":[]},`
+  + `{"name":"Cy","spells":[{"kind":{"call":"harrowing"},"period":{"from":1803956400,"to":1803957000}}],`
+  + `"recoveries":[{"from":1803957000,"to":1803958200}]},`
+  + `{"name":"Di","ongoing":{"activity":{"absent":"away"},"since":1803957300},"spells":[],"recoveries":[]}],`
+  + `"started_at":1803956400,"changed_at":1803957300,"is_over":false},`
+  + `"debriefs":{"owed":[{"name":"Bo","reason":"asked","at":1803956400}],`
+  + `"done":[{"debrief":{"name":"Cy","reason":"harrowing_call","at":1803956400},"at":1803957300}]}}`
+
+test "a board in the first layout opens with its shift and its debriefs, and can be followed on" {
+  tab = lead.open_board(at: "2027-03-02T03:15:00Z")
+  tab.store(:unsent, "night-line-board", first_layout)
+  tab.reload()
+  expect doing(tab) == ["Recovering", "Free", "Recovering", "Away"]
+  expect lead.owed(tab) == ["Bo"] and tab.is_visible("1 done")
+  lead.change_shift(tab, lead.team)
+  expect doing(tab) == ["Recovering", "Free", "Recovering", "Free"]
+  expect tab.texts(css(".points")) == ["Strain 27", "Strain 0", "Strain 46", "Strain 0"]
+  expect tab.is_visible("None are due. The next is due at 00:30.")
+}

@@ -81,7 +81,11 @@ pub fn Board.apply(edit self, change: Change, clock: Int) {
     :start_shift(names) => {
       if @is_running() { fail Refusal.shift_running }
       var next = Shift(names, clock)
-      if @shift is some(last) { next.carry_recovery(last) }
+      if @shift is some(last) {
+        next.carry_recovery(last)
+        next.carry_work(last)
+      }
+
       @shift = next
       @debriefs.forget_done()
     }

@@ -85,6 +85,23 @@ test "a clock that's put back doesn't stretch the recovery that's carried, or br
   expect shift.team.map(it => (it.recovered_at(yesterday) - yesterday) / minute) == [18, 0, 0, 0]
 }
 
+test "a call is carried from shift to shift only for as long as it can count" {
+  var board = board_after([call(0, 0, 10, :light), step(0, 10, :start(:absent(:on_break)))])
+  for (minutes, calls) in [(20, 1), (100, 1), (189, 1), (190, 0)] {
+    board.apply(:end_shift, minutes * minute)
+    board.apply(:start_shift(names), minutes * minute)
+    expect board.shift?.team[0].earlier_calls.size == calls
+  }
+}
+
+test "a correction to the shift that has ended is carried into the next" {
+  var board = board_after([call(0, 0, 10, :light)])
+  board.apply(:end_shift, 30 * minute)
+  board.apply(:enter(0, :correct(past_call(0, 10, :light), past_call(0, 10, :heavy))), 31 * minute)
+  board.apply(:start_shift(names), 32 * minute)
+  expect board.shift?.team[0].earlier_calls == [past_call(0, 10, :heavy)]
+}
+
 test "going back brings back a debrief that was marked done" {
   earlier = board_after([step(0, 1, :ask_for_support)])
   var board = copy earlier

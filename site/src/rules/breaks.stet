@@ -22,14 +22,19 @@ pub fn due_at(shift: Shift, seat: Seat) -> Int? {
   claim (result is none) == (shift.team[seat].ongoing?.activity is some(:absent(_)))
   claim if result is some(due) {
     every spell in spells { not is_rest(spell) or spell.period.to + 9000 <= due }
-      and (due == shift.started_at + 9000
+      and (due == (shift.team[seat].working_since else shift.started_at) + 9000
         or any spell in spells { is_rest(spell) and spell.period.to + 9000 == due })
   }
 
   counselor = shift.team[seat]
   if counselor.ongoing?.activity is some(:absent(_)) { return none }
-  rested_at = counselor.spells.filter(is_rest).map(spell => spell.period.to).max()
-  (rested_at else shift.started_at) + work_limit
+  rested_at(shift, counselor) + work_limit
+}
+
+// When their count toward a break began, which may be in an earlier shift.
+pub fn rested_at(shift: Shift, counselor: Counselor) -> Int {
+  latest = counselor.spells.filter(is_rest).map(spell => spell.period.to).max()
+  latest else (counselor.working_since else shift.started_at)
 }
 
 pub fn is_overdue(shift: Shift, seat: Seat, now: Int) -> Bool {
@@ -42,7 +47,7 @@ pub fn due_soon(shift: Shift, now: Int) -> List<Seat> {
   seats.filter(seat => is_overdue(shift, seat, now + planning_horizon))
 }
 
-fn is_rest(spell: Spell) -> Bool {
+pub fn is_rest(spell: Spell) -> Bool {
   spec seconds = spell.period.to - spell.period.from
   claim result
     == ((spell.kind == :absent(:on_break) and seconds >= 600)

@@ -56,6 +56,10 @@ pub data Counselor {
   ongoing: Ongoing? = none,
   spells: List<Spell> = [],
   recoveries: List<Period> = [],
+  // Someone who stays on brings their recent calls, which are in no log and no load, and the time
+  // when their count toward a break began.
+  earlier_calls: List<Spell> = [],
+  working_since: Int? = none,
 }
 
 Counselor is Json

@@ -70,7 +70,7 @@ pub fn called_for(counselor: Counselor, entry: Entry, now: Int) -> Debrief? {
 
 // Only a new reason counts, so that mending a call's times doesn't ask for its debrief again.
 fn newly_called_for(counselor: Counselor, earlier: Spell?, call: Spell) -> Debrief? {
-  others = counselor.spells.filter(spell => spell != earlier)
+  others = counselor.earlier_calls + counselor.spells.filter(spell => spell != earlier)
   known = earlier.map(spell => reasons_for(spell, others, counselor)) else []
   reason = try reasons_for(call, others, counselor).first_where(it => not known.has(it))
   Debrief { name: counselor.name, reason, at: call.period.from }

@@ -1,6 +1,7 @@
 // One night, with its four counselors.
 import json { Json }
 import unicode
+import ./carry
 import ./counselor { Counselor }
 import ./entry { Entry, Refusal, end_absence, enter, fits }
 import ./period { Period }
@@ -80,8 +81,28 @@ fn Shift.recovery_left(self, name: Str, clock: Int) -> Int {
   }
 
   now = max(clock, @changed_at)
-  namesakes = @team.filter(counselor => is_same_name(counselor.name, name))
-  (namesakes.map(counselor => counselor.recovered_at(now)).max() else now) - now
+  (@namesakes(name).map(counselor => counselor.recovered_at(now)).max() else now) - now
+}
+
+// Someone who stays on also keeps their recent calls, and their count toward a break.
+pub fn Shift.carry_work(edit self, last: Shift) {
+  claim identical(self, Shift { ..old self, team: @team })
+  claim every seat in 0..team_size {
+    @team[seat] == Counselor {
+      ..old @team[seat],
+      earlier_calls: carry.calls(last, @team[seat].name, @started_at),
+      working_since: carry.working_since(last, @team[seat].name, @started_at),
+    }
+  }
+
+  for edit counselor in @team {
+    counselor.earlier_calls = carry.calls(last, counselor.name, @started_at)
+    counselor.working_since = carry.working_since(last, counselor.name, @started_at)
+  }
+}
+
+pub fn Shift.namesakes(self, name: Str) -> List<Counselor> {
+  @team.filter(counselor => is_same_name(counselor.name, name))
 }
 
 pub fn is_same_name(a: Str, b: Str) -> Bool {

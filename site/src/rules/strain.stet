@@ -13,17 +13,19 @@ pub fn points(spell: Spell) -> Int {
   drain.points + spell.period.length() / time_per_point
 }
 
-// The whole night's points, which don't fade.
+// The whole shift's points, which don't fade.
 pub fn load(counselor: Counselor) -> Int { counselor.spells.sum(points) }
 
-// What's left of the calls that had ended by `time`. Each one's points fade evenly to nothing.
+// What's left of the calls that had ended by `time`, in this shift or an earlier one.
 pub fn from_calls(counselor: Counselor, time: Int) -> Int {
-  weighted = counselor.spells.sum(spell => {
-    age = time - spell.period.to
-    if 0 <= age < fade_time { points(spell) * (fade_time - age) } else { 0 }
-  })
+  earlier = counselor.earlier_calls.sum(call => weight(call, time))
+  (earlier + counselor.spells.sum(spell => weight(spell, time))).ceil_div(fade_time)
+}
 
-  weighted.ceil_div(fade_time)
+// A call's points times the seconds that they have left, so that they fade evenly to nothing.
+fn weight(spell: Spell, time: Int) -> Int {
+  age = time - spell.period.to
+  if 0 <= age < fade_time { points(spell) * (fade_time - age) } else { 0 }
 }
 
 pub fn of(shift: Shift, seat: Seat, now: Int) -> Int {

@@ -57,6 +57,7 @@ pub proof fn entry_is_stored(
   }
 
   claim next.name == was.name
+  claim next.earlier_calls == was.earlier_calls and next.working_since == was.working_since
   claim every other in 0..team_size { other == seat or changed.team[other] == shift.team[other] }
   claim changed.started_at == shift.started_at and changed.is_over == shift.is_over
   claim changed.changed_at == now
@@ -81,6 +82,8 @@ pub proof fn end_is_stored(board: Board, shift: Shift, clock: Int, seat: Seat) {
     and ended.changed_at == shift.now(clock)
     and ended.team[seat].name == shift.team[seat].name
     and ended.team[seat].recoveries == shift.team[seat].recoveries
+    and ended.team[seat].earlier_calls == shift.team[seat].earlier_calls
+    and ended.team[seat].working_since == shift.team[seat].working_since
     and has_logged_any_absence(shift.team[seat], ended.team[seat], shift.now(clock))
 }
 
@@ -150,18 +153,28 @@ pub proof fn recovery_is_carried(
   protected_until_recovered(next.team[seat], clock, time)
 }
 
+spec fn is_hard(spell: Spell) -> Bool { spell.kind is :call(:heavy | :harrowing) }
+
+spec fn are_a_pair(a: Spell, b: Spell) -> Bool {
+  is_hard(a)
+    and is_hard(b)
+    and a.period.from - b.period.to <= 5400
+    and b.period.from - a.period.to <= 5400
+}
+
+// Whether it's one of a pair with a call from an earlier shift, or one other than `replaced`.
+spec fn has_pair(call: Spell, counselor: Counselor, replaced: Spell?) -> Bool {
+  is_earlier = any other in counselor.earlier_calls { are_a_pair(call, other) }
+  is_earlier or any other in counselor.spells { other != replaced and are_a_pair(call, other) }
+}
+
 // Whether a call is such a reason for a debrief, beside their spells other than `replaced`.
 spec fn is_reason(reason: Reason, spell: Spell?, counselor: Counselor, replaced: Spell?) -> Bool {
   some(Spell { kind: :call(drain), period }) = spell else return false
   match reason {
     :asked => false
     :harrowing_call => drain == :harrowing
-    :hard_calls => drain is :heavy | :harrowing and any other in counselor.spells {
-      other != replaced
-        and other.kind is :call(:heavy | :harrowing)
-        and period.from - other.period.to <= 5400
-        and other.period.from - period.to <= 5400
-    }
+    :hard_calls => has_pair(Spell { kind: :call(drain), period }, counselor, replaced)
     :recovery_broken => counselor.is_protected(period.from)
   }
 }
@@ -178,11 +191,8 @@ spec fn cause(counselor: Counselor, entry: Entry, now: Int) -> (Reason, Int)? {
     :end_call(:harrowing) => (:harrowing_call, (try counselor.ongoing).since)
     :end_call(:heavy) => {
       since = (try counselor.ongoing).since
-      is_second = any other in counselor.spells {
-        other.kind is :call(:heavy | :harrowing) and since - other.period.to <= 5400
-      }
-
-      if is_second { (:hard_calls, since) } else { none }
+      call = Spell { kind: :call(:heavy), period: Period.until(since, now) }
+      if has_pair(call, counselor, none) { (:hard_calls, since) } else { none }
     }
     :correct(wrong, some(right)) => {
       at = right.period.from

@@ -40,6 +40,11 @@ pub view Help(on.close, children: view()) {
       "One is owed after a harrowing call, two hard calls within {length(debriefs.hard_run)}, a call during recovery, or a request for support. "
       "It stays listed, from shift to shift, until you mark it done."
     </p>
+    <h3 data-tone="away">"Staying on"</h3>
+    <p>
+      "Someone whose name was in the last shift keeps their strain, their recovery, their recent hard calls and their count toward a break. "
+      "The time between the shifts counts as time away."
+    </p>
     <h3>"Keys"</h3>
     children()
   </dialog.Sheet>

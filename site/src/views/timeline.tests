@@ -1,5 +1,5 @@
 import test_tabs { BrowserTab, css }
-import ../lead { choose, come_back_after, start_shift, take_call }
+import ../lead { change_shift, choose, come_back_after, start_shift, take_call, team }
 
 with test_tabs
 
@@ -34,6 +34,16 @@ test "each thing is drawn in its own lane, at its own time" {
   // Bo's strain jumps to 31, and has lost a tenth of that by now. The lane's floor is at 70.
   outline = tab.attribute(css("[aria-label='Bo’s night'] polygon"), "points")
   expect outline == "0.0,70 35.0,70 35.0,39 50.0,42 50.0,70"
+}
+
+test "strain from the last shift is drawn as it fades, but not the call that it came from" {
+  tab = start_shift()
+  take_call(tab, "Bo", 25m, "Heavy")
+  change_shift(tab, team, gap: 2h)
+  come_back_after(tab, 72m)
+  outline = tab.attribute(css("[aria-label='Bo’s night'] polygon"), "points")
+  expect outline == "0.0,70 0.0,60 0.0,60 50.0,70 60.0,70 60.0,70"
+  expect tab.count(css(".block[data-tone=heavy]")) == 0
 }
 
 test "the openings for breaks are drawn ahead of now" {
