@@ -135,3 +135,31 @@ test "correcting a call's start doesn't move it past the next call" {
   expect log_lines(tab)
     == ["Steady call, Ann, 22:10, 22:10, 20 s", "Light call, Ann, 22:10, 22:10, 20 s"]
 }
+
+// Corrects a call's times, and goes back to the board.
+fn move_call(tab: BrowserTab, call: Str, from: Str, to: Str) {
+  tab.click("Log")
+  tab.click("Correct: {call}")
+  save_times(tab, from, to)
+  tab.click("Board")
+}
+
+test "a hard call that's moved close to a second one lists another debrief, and only once" {
+  tab = start_shift()
+  take_call(tab, "Ann", 10m, "Heavy")
+  come_back_after(tab, 30m)
+  take_call(tab, "Ann", 10m, "Heavy")
+  come_back_after(tab, 10m)
+  tab.click("Mark done: Ann, Two hard calls close together")
+  come_back_after(tab, 110m)
+  take_call(tab, "Ann", 10m, "Heavy")
+  come_back_after(tab, 20m)
+  expect owed(tab).is_empty()
+
+  move_call(tab, "Heavy call, Ann, 22:40", "23:20", "23:30")
+  expect owed(tab) == ["Ann"]
+  expect tab.texts(css(".owed small")) == ["Two hard calls close together, 23:20"]
+  tab.click("Mark done: Ann, Two hard calls close together")
+  move_call(tab, "Heavy call, Ann, 23:20", "23:20", "23:31")
+  expect owed(tab).is_empty()
+}
