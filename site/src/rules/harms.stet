@@ -8,7 +8,7 @@ import ./coverage
 import ./debriefs { Debrief, Reason }
 import ./shift { Names, Seat, Shift, is_same_name }
 import ./strain
-import ./taps { after }
+import ./taps { after, are_a_pair }
 import ./turns
 import ./entry { Entry }
 
@@ -168,6 +168,27 @@ pub proof fn no_harrowing_call_slips_in(
 
 spec fn harrowing_calls(shift: Shift, seat: Seat) -> Int {
   shift.team[seat].spells.count(spell => spell.kind == :call(:harrowing))
+}
+
+// A call that's added or corrected, and so becomes close to a hard call that it wasn't close to
+// before, leaves a debrief owed. The other call may be from an earlier shift.
+pub proof fn no_pair_slips_in(
+  board: Board,
+  shift: Shift,
+  seat: Seat,
+  wrong: Spell?,
+  right: Spell,
+  other: Spell,
+  clock: Int,
+) {
+  require board.shift == shift and board.takes(:enter(seat, :correct(wrong, right)), clock)
+  require shift.team[seat].spells.has(other) or shift.team[seat].earlier_calls.has(other)
+  require are_a_pair(right, other) and not (wrong is some(was) and are_a_pair(was, other))
+  claim any debrief in after(board, :enter(seat, :correct(wrong, right)), clock).debriefs.owed {
+    debrief.name == shift.team[seat].name
+      and debrief.at == right.period.from
+      and debrief.reason is :hard_calls | :harrowing_call
+  }
 }
 
 // Only a correction changes who was available earlier in the night, and only at the times it names.

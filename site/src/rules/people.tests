@@ -23,9 +23,15 @@ fn Person.strain(self, now: Int) -> Int {
   left.ceil_div(180) + if now >= @rested_at + 150 { 15 } else { 0 }
 }
 
-fn Person.reason_for(self, call: Call) -> Reason? {
-  is_second = @calls.any(other => make_a_pair(call, other))
-  if call.drain == :harrowing { :harrowing_call } else if is_second { :hard_calls } else { none }
+// `was` is the call before a correction, and is no longer among their calls.
+fn Person.reason_for(self, call: Call, was: Call?) -> Reason? {
+  if call.drain == :harrowing and was?.drain != :harrowing { return :harrowing_call }
+  for other in @calls {
+    was_a_pair = was is some(before) and make_a_pair(before, other)
+    if make_a_pair(call, other) and not was_a_pair { return :hard_calls }
+  }
+
+  none
 }
 
 fn make_a_pair(a: Call, b: Call) -> Bool {
@@ -91,26 +97,32 @@ fn Night.take_call(edit self, seat: Seat) {
   @apply(:enter(seat, :start(:call)))
   @now = call.to
   @apply(:enter(seat, :end_call(call.drain)))
-  @record(seat, call)
+  @record(seat, call, none)
 }
 
 fn Night.spell(self, call: Call) -> Spell {
   past_call(call.from - @lag, call.to - @lag, call.drain)
 }
 
-// The board refuses one that has no room, and then nothing happens.
-fn Night.add_call(edit self, seat: Seat) {
+// Adds a call, or puts one in the place of `was`. The board refuses one that has no room.
+fn Night.type_call(edit self, seat: Seat, was: Call?) {
   from = @started_at + @dice.below(@now - @started_at + 1)
   length = @pick([1, 5, 10])
   call = Call { drain: @pick(Drain.all), from, to: from + length, shift: @shift }
-  @apply(:enter(seat, :correct(none, @spell(call)))) catch _ { return }
-  @record(seat, call)
+  @apply(:enter(seat, :correct(was.map(it => @spell(it)), @spell(call)))) catch _ { return }
+  @team[seat].calls.retain(other => other != was)
+  @record(seat, call, was)
+}
+
+fn Night.correct_call(edit self, seat: Seat) {
+  tonight = @team[seat].calls.filter(call => call.shift == @shift)
+  if not tonight.is_empty() { @type_call(seat, @pick(tonight)) }
 }
 
 // The board should now list just the debrief that this call asks for, which is then marked done.
-fn Night.record(edit self, seat: Seat, call: Call) {
+fn Night.record(edit self, seat: Seat, call: Call, was: Call?) {
   (name, at) = (@team[seat].name, @seconds(call.from))
-  expected = @team[seat].reason_for(call).map(reason => Debrief { name, reason, at })
+  expected = @team[seat].reason_for(call, was).map(reason => Debrief { name, reason, at })
   owed = copy @board.debriefs.owed
   listed = owed.filter(debrief => debrief.reason != :recovery_broken)
   expect listed.size <= 1 and listed.first() == expected
@@ -134,13 +146,14 @@ fn Night.compare(self) {
 test "strain, breaks and debriefs follow each person through any run of shifts" (seed: u32) {
   var night = Night { dice: random.new(seed) }
   night.start_shift(0)
-  for _ in 0..80 {
+  for _ in 0..150 {
     seat: Seat = night.pick([0, 0, 0, 1, 1, 2, 3])
-    match night.dice.below(10) {
-      0..=2 => night.take_call(seat)
-      3..=4 => night.add_call(seat)
-      5 => night.leave(seat, night.pick(Absence.all))
-      6 => night.change_shift()
+    match night.dice.below(16) {
+      0..=3 => night.take_call(seat)
+      4 => night.type_call(seat, none)
+      5..=10 => night.correct_call(seat)
+      11 => night.leave(seat, night.pick(Absence.all))
+      12 => night.change_shift()
       else => night.now += night.pick([1, 5, 20, 45])
     }
 

@@ -155,7 +155,7 @@ pub proof fn recovery_is_carried(
 
 spec fn is_hard(spell: Spell) -> Bool { spell.kind is :call(:heavy | :harrowing) }
 
-spec fn are_a_pair(a: Spell, b: Spell) -> Bool {
+pub spec fn are_a_pair(a: Spell, b: Spell) -> Bool {
   is_hard(a)
     and is_hard(b)
     and a.period.from - b.period.to <= 5400
