@@ -35,9 +35,10 @@ Each numbered rule is proved, for every call that returns. Its files are named a
 3. **An owed debrief stays listed until it's marked done.** No other change removes it, including a
    correction, a new shift and Undo (board.stet).
 4. **A debrief is listed for** a request for support, a harrowing call, a second hard call within 90
-   minutes, and answering during recovery. A correction lists one if the corrected
-   call has a kind of reason that it didn't before. Of several reasons, the gravest is listed. No
-   other entry for a counselor lists one (taps.stet).
+   minutes, and answering during recovery. A correction lists one if the corrected call has a reason
+   that it didn't before, and each hard call that it's close to is a reason of its own. Of several
+   new reasons, only the gravest is listed. No other entry for a counselor lists one (taps.stet,
+   harms.stet).
 5. **Uncovered time is exactly the time when no counselor was available.** A second of the shift is
    in a listed period just when the board has all four on a call, recovering, on a break or away. No
    second is in two periods (coverage.stet).

@@ -68,27 +68,34 @@ pub fn called_for(counselor: Counselor, entry: Entry, now: Int) -> Debrief? {
   }
 }
 
-// Only a new reason counts, so that mending a call's times doesn't ask for its debrief again.
 fn newly_called_for(counselor: Counselor, earlier: Spell?, call: Spell) -> Debrief? {
-  others = counselor.earlier_calls + counselor.spells.filter(spell => spell != earlier)
-  known = earlier.map(spell => reasons_for(spell, others, counselor)) else []
-  reason = try reasons_for(call, others, counselor).first_where(it => not known.has(it))
+  reason = try new_reason(counselor, earlier, call)
   Debrief { name: counselor.name, reason, at: call.period.from }
 }
 
-// The gravest reason is first.
-fn reasons_for(call: Spell, others: [Spell], counselor: Counselor) -> List<Reason> {
-  drain = call.drain() else return []
-  var found = List<Reason>()
-  if drain == :harrowing { found.push(:harrowing_call) }
-  if drain.is_hard() and others.any(other => other.is_hard_call() and are_close(call, other)) {
-    found.push(:hard_calls)
+// The gravest reason that `call` gives and `earlier` didn't. Only a new one counts, so that mending
+// a call's times doesn't ask for its debrief again.
+fn new_reason(counselor: Counselor, earlier: Spell?, call: Spell) -> Reason? {
+  if is_new(earlier, call, it => it.kind == :call(:harrowing)) { return :harrowing_call }
+
+  // Each hard call that it's close to is a reason of its own.
+  others = counselor.earlier_calls + counselor.spells.filter(spell => spell != earlier)
+  if others.any(other => is_new(earlier, call, it => are_close_and_hard(it, other))) {
+    return :hard_calls
   }
 
-  if counselor.is_protected(call.period.from) { found.push(:recovery_broken) }
-  found
+  if is_new(earlier, call, it => breaks_recovery(it, counselor)) { :recovery_broken } else { none }
 }
 
-fn are_close(a: Spell, b: Spell) -> Bool {
-  max(a.period.from - b.period.to, b.period.from - a.period.to) <= hard_run
+fn is_new(earlier: Spell?, call: Spell, is_so: fn(Spell) -> Bool) -> Bool {
+  is_so(call) and not (earlier is some(was) and is_so(was))
+}
+
+fn are_close_and_hard(a: Spell, b: Spell) -> Bool {
+  gap = max(a.period.from - b.period.to, b.period.from - a.period.to)
+  a.is_hard_call() and b.is_hard_call() and gap <= hard_run
+}
+
+fn breaks_recovery(spell: Spell, counselor: Counselor) -> Bool {
+  spell.kind is :call(_) and counselor.is_protected(spell.period.from)
 }

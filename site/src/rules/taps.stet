@@ -162,25 +162,20 @@ pub spec fn are_a_pair(a: Spell, b: Spell) -> Bool {
     and b.period.from - a.period.to <= 5400
 }
 
-// Whether it's one of a pair with a call from an earlier shift, or one other than `replaced`.
-spec fn has_pair(call: Spell, counselor: Counselor, replaced: Spell?) -> Bool {
-  is_earlier = any other in counselor.earlier_calls { are_a_pair(call, other) }
-  is_earlier or any other in counselor.spells { other != replaced and are_a_pair(call, other) }
+spec fn is_new_pair(wrong: Spell?, right: Spell, other: Spell) -> Bool {
+  are_a_pair(right, other) and not (wrong is some(was) and are_a_pair(was, other))
 }
 
-// Whether a call is such a reason for a debrief, beside their spells other than `replaced`.
-spec fn is_reason(reason: Reason, spell: Spell?, counselor: Counselor, replaced: Spell?) -> Bool {
-  some(Spell { kind: :call(drain), period }) = spell else return false
-  match reason {
-    :asked => false
-    :harrowing_call => drain == :harrowing
-    :hard_calls => has_pair(Spell { kind: :call(drain), period }, counselor, replaced)
-    :recovery_broken => counselor.is_protected(period.from)
-  }
+// Whether `right` is close to a hard call, of this shift or an earlier one, that `wrong` wasn't.
+spec fn has_new_pair(wrong: Spell?, right: Spell, counselor: Counselor) -> Bool {
+  is_earlier = any other in counselor.earlier_calls { is_new_pair(wrong, right, other) }
+  is_earlier or any other in counselor.spells { is_new_pair(wrong, right, other) }
 }
 
-spec fn is_new_reason(reason: Reason, wrong: Spell?, right: Spell, counselor: Counselor) -> Bool {
-  is_reason(reason, right, counselor, wrong) and not is_reason(reason, wrong, counselor, wrong)
+spec fn is_harrowing(spell: Spell?) -> Bool { spell?.kind is some(:call(:harrowing)) }
+
+spec fn is_in_recovery(spell: Spell?, counselor: Counselor) -> Bool {
+  spell is some(Spell { kind: :call(_), period }) and counselor.is_protected(period.from)
 }
 
 // The reason and the time of the debrief that an entry calls for, if it does.
@@ -192,13 +187,13 @@ spec fn cause(counselor: Counselor, entry: Entry, now: Int) -> (Reason, Int)? {
     :end_call(:heavy) => {
       since = (try counselor.ongoing).since
       call = Spell { kind: :call(:heavy), period: Period.until(since, now) }
-      if has_pair(call, counselor, none) { (:hard_calls, since) } else { none }
+      if has_new_pair(none, call, counselor) { (:hard_calls, since) } else { none }
     }
     :correct(wrong, some(right)) => {
       at = right.period.from
-      if is_new_reason(:harrowing_call, wrong, right, counselor) { return (:harrowing_call, at) }
-      if is_new_reason(:hard_calls, wrong, right, counselor) { return (:hard_calls, at) }
-      if is_new_reason(:recovery_broken, wrong, right, counselor) { return (:recovery_broken, at) }
+      if is_harrowing(right) and not is_harrowing(wrong) { return (:harrowing_call, at) }
+      if has_new_pair(wrong, right, counselor) { return (:hard_calls, at) }
+      if is_in_recovery(right, counselor) and not is_in_recovery(wrong, counselor) { return (:recovery_broken, at) }
       none
     }
     else => none
