@@ -163,3 +163,29 @@ test "a hard call that's moved close to a second one lists another debrief, and 
   move_call(tab, "Heavy call, Ann, 23:20", "23:20", "23:31")
   expect owed(tab).is_empty()
 }
+
+test "a call that's moved into the recovery that it earned didn't break into it" {
+  tab = start_shift()
+  take_call(tab, "Ann", 10m, "Heavy")
+  come_back_after(tab, 20m)
+  move_call(tab, "Heavy call, Ann, 22:00", "22:12", "22:25")
+  expect owed(tab).is_empty() and tab.texts(css(".timer"))[0] == "5:00 until 22:35"
+
+  // Both stretches of recovery are still its own, after a reload and however often it's moved.
+  come_back_after(tab, 10m)
+  tab.reload()
+  move_call(tab, "Heavy call, Ann, 22:12", "22:31", "22:33")
+  move_call(tab, "Heavy call, Ann, 22:31", "22:01", "22:03")
+  move_call(tab, "Heavy call, Ann, 22:01", "22:15", "22:18")
+  expect owed(tab).is_empty()
+}
+
+test "a call that's moved into another call's recovery did break into it" {
+  tab = start_shift()
+  take_call(tab, "Ann", 10m, "Heavy")
+  come_back_after(tab, 20m)
+  take_call(tab, "Ann", 5m, "Light")
+  move_call(tab, "Light call, Ann, 22:30", "22:15", "22:35")
+  expect owed(tab) == ["Ann"]
+  expect tab.texts(css(".owed small")) == ["Answered during recovery, 22:15"]
+}
