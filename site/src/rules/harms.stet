@@ -191,6 +191,28 @@ pub proof fn no_pair_slips_in(
   }
 }
 
+// Wherever a call is moved to, it hasn't broken into recovery if it earned all that there was then.
+pub proof fn not_blamed_for_own_recovery(
+  board: Board,
+  shift: Shift,
+  seat: Seat,
+  drain: Drain,
+  clock: Int,
+  call: Spell,
+  moved: Spell,
+  later: Int,
+) {
+  require board.shift == shift and board.takes(:enter(seat, :end_call(drain)), clock)
+  require call.kind == :call(drain) and call.period.to == shift.now(clock)
+  require shift.team[seat].ongoing?.since == call.period.from
+  require not shift.team[seat].is_protected(moved.period.from)
+
+  spec ended = after(board, :enter(seat, :end_call(drain)), clock)
+  claim every debrief in after(ended, :enter(seat, :correct(call, moved)), later).debriefs.owed {
+    debrief.reason != :recovery_broken or ended.debriefs.owed.has(debrief)
+  }
+}
+
 // Only a correction changes who was available earlier in the night, and only at the times it names.
 pub proof fn past_not_rewritten(
   board: Board,

@@ -10,13 +10,21 @@ import ./nights { past_call }
 import ./shift { Names, Seat, seats }
 import ./strain
 
-data Call { drain: Drain, from: Int, to: Int, shift: Int }
+// A call keeps its id when it's corrected.
+data Call { id: Int, drain: Drain, from: Int, to: Int, shift: Int }
 
 fn Call.is_hard(self) -> Bool { @drain is :heavy | :harrowing }
 
 fn Call.points(self) -> Int { [4, 10, 25, 45][Int(@drain)] + (@to - @from) / 5 }
 
-data Person { name: Text, rested_at: Int, calls: List<Call> = [] }
+// These may overlap. One that was given by hand has no call.
+data Recovery { from: Int, to: Int, call_id: Int? }
+
+data Person { name: Text, rested_at: Int, calls: List<Call> = [], recoveries: List<Recovery> = [] }
+
+fn Person.was_recovering(self, call: Call) -> Bool {
+  @recoveries.any(it => it.from <= call.from < it.to and it.call_id != call.id)
+}
 
 fn Person.strain(self, now: Int) -> Int {
   left = @calls.sum(call => call.points() * max(0, 180 - (now - call.to)))
@@ -31,7 +39,8 @@ fn Person.reason_for(self, call: Call, was: Call?) -> Reason? {
     if make_a_pair(call, other) and not was_a_pair { return :hard_calls }
   }
 
-  none
+  was_already = was is some(before) and @was_recovering(before)
+  if @was_recovering(call) and not was_already { :recovery_broken } else { none }
 }
 
 fn make_a_pair(a: Call, b: Call) -> Bool {
@@ -43,6 +52,7 @@ data Night {
   board: Board = Board(),
   team: List<Person> = [],
   now: Int = 0,
+  turn: Int = 0,
   shift: Int = 0,
   started_at: Int = 0,
   // How far the device's clock has been put back.
@@ -91,13 +101,26 @@ fn Night.leave(edit self, seat: Seat, absence: Absence) {
   if @dice.below(3) == 0 { @change_shift() } else { @apply(:enter(seat, :come_back)) }
 }
 
+fn Night.give_recovery(edit self, seat: Seat) {
+  from = max(@now, @team[seat].recoveries.map(it => it.to).max() else @now)
+  @team[seat].recoveries.push(Recovery { from, to: from + 10, call_id: none })
+  @apply(:enter(seat, :give_recovery))
+}
+
+fn Night.new_call(edit self, id: Int, from: Int) -> Call {
+  length = @pick([1, 1, 5, 10, 30])
+  Call { id, drain: @pick(Drain.all), from, to: from + length, shift: @shift }
+}
+
+// Until it's rated, a call has only the reasons that a light one would.
 fn Night.take_call(edit self, seat: Seat) {
-  length = @pick([1, 5, 10, 30])
-  call = Call { drain: @pick(Drain.all), from: @now, to: @now + length, shift: @shift }
+  call = @new_call(@turn, @now)
+  unrated = Call { ..call, drain: :light }
   @apply(:enter(seat, :start(:call)))
+  @expect_debrief(seat, unrated, none)
   @now = call.to
   @apply(:enter(seat, :end_call(call.drain)))
-  @record(seat, call, none)
+  @record(seat, call, unrated)
 }
 
 fn Night.spell(self, call: Call) -> Spell {
@@ -106,9 +129,10 @@ fn Night.spell(self, call: Call) -> Spell {
 
 // Adds a call, or puts one in the place of `was`. The board refuses one that has no room.
 fn Night.type_call(edit self, seat: Seat, was: Call?) {
-  from = @started_at + @dice.below(@now - @started_at + 1)
-  length = @pick([1, 5, 10])
-  call = Call { drain: @pick(Drain.all), from, to: from + length, shift: @shift }
+  anywhere = @started_at + @dice.below(@now - @started_at + 1)
+  nearby = (was?.to else anywhere) + @dice.below(30) - 10
+  from = @pick([anywhere, nearby])
+  call = @new_call(was?.id else @turn, from)
   @apply(:enter(seat, :correct(was.map(it => @spell(it)), @spell(call)))) catch _ { return }
   @team[seat].calls.retain(other => other != was)
   @record(seat, call, was)
@@ -116,18 +140,26 @@ fn Night.type_call(edit self, seat: Seat, was: Call?) {
 
 fn Night.correct_call(edit self, seat: Seat) {
   tonight = @team[seat].calls.filter(call => call.shift == @shift)
-  if not tonight.is_empty() { @type_call(seat, @pick(tonight)) }
+  if tonight.is_empty() { return }
+  was = @pick(tonight)
+  if @dice.below(10) > 0 { return @type_call(seat, was) }
+  @apply(:enter(seat, :correct(@spell(was), none)))
+  @team[seat].calls.retain(other => other != was)
+}
+
+fn Night.record(edit self, seat: Seat, call: Call, was: Call?) {
+  @expect_debrief(seat, call, was)
+  recovered = call.to + [0, 0, 10, 20][Int(call.drain)]
+  @team[seat].recoveries.push(Recovery { from: @now, to: recovered, call_id: call.id })
+  @team[seat].calls.push(call)
 }
 
 // The board should now list just the debrief that this call asks for, which is then marked done.
-fn Night.record(edit self, seat: Seat, call: Call, was: Call?) {
+fn Night.expect_debrief(edit self, seat: Seat, call: Call, was: Call?) {
   (name, at) = (@team[seat].name, @seconds(call.from))
   expected = @team[seat].reason_for(call, was).map(reason => Debrief { name, reason, at })
-  owed = copy @board.debriefs.owed
-  listed = owed.filter(debrief => debrief.reason != :recovery_broken)
-  expect listed.size <= 1 and listed.first() == expected
-  for debrief in owed { @apply(:mark_done(debrief)) }
-  @team[seat].calls.push(call)
+  expect @board.debriefs.owed.size <= 1 and @board.debriefs.owed.first() == expected
+  if expected is some(debrief) { @apply(:mark_done(debrief)) }
 }
 
 fn Night.compare(self) {
@@ -146,14 +178,16 @@ fn Night.compare(self) {
 test "strain, breaks and debriefs follow each person through any run of shifts" (seed: u32) {
   var night = Night { dice: random.new(seed) }
   night.start_shift(0)
-  for _ in 0..150 {
+  for turn in 0..150 {
+    night.turn = turn
     seat: Seat = night.pick([0, 0, 0, 1, 1, 2, 3])
-    match night.dice.below(16) {
+    match night.dice.below(17) {
       0..=3 => night.take_call(seat)
       4 => night.type_call(seat, none)
       5..=10 => night.correct_call(seat)
       11 => night.leave(seat, night.pick(Absence.all))
       12 => night.change_shift()
+      13 => night.give_recovery(seat)
       else => night.now += night.pick([1, 5, 20, 45])
     }
 
