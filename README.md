@@ -36,9 +36,9 @@ Each numbered rule is proved, for every call that returns. Its files are named a
    correction, a new shift and Undo (board.stet).
 4. **A debrief is listed for** a request for support, a harrowing call, a second hard call within 90
    minutes, and answering during recovery. A correction lists one if the corrected call has a reason
-   that it didn't before, and each hard call that it's close to is a reason of its own. Of several
-   new reasons, only the gravest is listed. No other entry for a counselor lists one (taps.stet,
-   harms.stet).
+   that it didn't before, and each hard call that it's close to is a reason of its own. Recovery that
+   only that call earned doesn't count against it. Of several new reasons, only the gravest is
+   listed. No other entry for a counselor lists one (taps.stet, harms.stet).
 5. **Uncovered time is exactly the time when no counselor was available.** A second of the shift is
    in a listed period just when the board has all four on a call, recovering, on a break or away. No
    second is in two periods (coverage.stet).
@@ -98,6 +98,8 @@ The numbers here aren't clinical guidance. They're constants in site/src/rules.
 - Someone in recovery is never suggested, but the lead can record that they answered anyway.
 - Recovery that's been given stays where it is when its call is corrected. If the call's end was
   tapped 50 minutes late, the recovery stays 50 minutes late, and the uncovered time follows that.
+- A call keeps its own recovery however often it's corrected. Minutes that another call earned too
+  still count against it, and so does the recovery of a call that has been removed.
 - Neither Undo nor a correction withdraws a debrief, even one that a wrong tap raised.
 - A break is due after two and a half hours. A break of 10 minutes, or an hour away, starts that
   count again. Openings last 15 minutes, and are planned from 45 minutes before one is due. Later
@@ -127,6 +129,9 @@ The numbers here aren't clinical guidance. They're constants in site/src/rules.
   unreadable board's debriefs aren't listed. A tab that couldn't save stays that way if another tab
   saves first. If two tabs save within a few milliseconds, one tap may be lost. The only other
   copy of the debriefs is a handover that's been copied or printed.
+- A board that was saved before grants of recovery were kept still opens. On it, a hard call's own
+  recovery is taken to be the one that ends 10 or 20 minutes after it. That older page can't read
+  what this one saves, so reload any tab that's still open from then.
 - The sample night shows only its own debriefs. The real ones are back when it's left. Its
   handover says that it's a sample when it's printed, but not when it's copied.
 

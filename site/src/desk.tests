@@ -168,3 +168,16 @@ test "a board in the first layout opens with its shift and its debriefs, and can
   expect tab.texts(css(".points")) == ["Strain 27", "Strain 0", "Strain 46", "Strain 0"]
   expect tab.is_visible("None are due. The next is due at 00:30.")
 }
+
+test "a call on a board in the first layout has its own recovery, but not what was given by hand" {
+  tab = lead.open_board(at: "2027-03-02T03:40:00Z")
+  tab.store(:unsent, "night-line-board", first_layout)
+  (from, names) = each(("22:12", "Bo"), ("22:22", "Bo, Ann"))
+  tab.click("Log")
+  tab.click("Correct: Heavy call, Ann, 22:00")
+  tab.type("Started", from)
+  tab.type("Ended", "22:25")
+  tab.click("Save")
+  tab.click("Board")
+  expect lead.owed(tab).join(", ") == names
+}

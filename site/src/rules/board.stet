@@ -19,7 +19,7 @@ pub type Board { pub readonly shift: Shift? = none, pub readonly debriefs: Ledge
     every debrief in old @debriefs.owed { @debriefs.owed.has(debrief) }
   }
 
-pub Board is Json
+pub Board is Json { is_saved = true }
 
 pub proof fn reads_back(board: Board) { claim json.try_decode<Board>(json.encode(board)) == board }
 

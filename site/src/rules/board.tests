@@ -43,6 +43,13 @@ test "so does a call during recovery that's only added later" {
     == [:recovery_broken]
 }
 
+test "recovery that another call earned too counts against a call, though it added no time" {
+  (first, second) = (call(0, 0, 10, :harrowing), call(0, 12, 15, :heavy))
+  (from, expected) = each((24, 2), (25, 1))
+  moved = step(0, 50, :correct(past_call(0, 10, :harrowing), past_call(from, 28, :harrowing)))
+  expect reasons([first, second, moved]).count(it => it == :recovery_broken) == expected
+}
+
 test "rating a call as milder doesn't add a debrief" {
   milder = step(0, 70, :correct(past_call(30, 40, :harrowing), past_call(30, 40, :heavy)))
   expect reasons([call(0, 0, 10, :heavy), call(0, 30, 40, :harrowing), milder]) == [:harrowing_call]

@@ -49,6 +49,11 @@ pub fn Spell.drain(self) -> Drain? {
 
 pub fn Spell.is_hard_call(self) -> Bool { @kind is :call(drain) and drain.is_hard() }
 
+// Recovery as it was given, with the call that earned it, if that's in the log. Grants may overlap,
+// since two calls can earn the same minutes.
+pub data Grant { period: Period, call: Spell? }
+Grant is Json
+
 // Recovery is kept apart from what the counselor does, so that starting or ending something else,
 // such as a break, can't cut it short.
 pub data Counselor {
@@ -56,13 +61,45 @@ pub data Counselor {
   ongoing: Ongoing? = none,
   spells: List<Spell> = [],
   recoveries: List<Period> = [],
+  grants: List<Grant> = [],
   // Someone who stays on brings their recent calls, which are in no log and no load, and the time
   // when their count toward a break began.
   earlier_calls: List<Spell> = [],
   working_since: Int? = none,
 }
 
-Counselor is Json
+pub Counselor is Json {
+  version = 2
+
+  // The first version had no grants. A hard call is taken to have earned the recovery that ends
+  // just when its own would.
+  fn upgrade(take old: CounselorV1) -> Counselor {
+    grants = old.recoveries.map(period => {
+      Grant { period, call: old.spells.first_where(spell => spell.earns_until(period.to)) }
+    })
+
+    Counselor {
+      name: old.name,
+      ongoing: old.ongoing,
+      spells: old.spells,
+      recoveries: old.recoveries,
+      grants,
+    }
+  }
+}
+
+data CounselorV1 {
+  name: Text,
+  ongoing: Ongoing? = none,
+  spells: List<Spell> = [],
+  recoveries: List<Period> = [],
+}
+
+pub CounselorV1 is Json
+
+fn Spell.earns_until(self, time: Int) -> Bool {
+  @kind is :call(drain) and drain.is_hard() and @period.to.checked_add(drain.recovery) == time
+}
 
 // No two of their calls and absences overlap, counting the one that's going on.
 pub spec fn Counselor.does_one_thing_at_a_time(self) -> Bool {
@@ -105,6 +142,12 @@ pub fn Counselor.is_protected(self, time: Int) -> Bool {
   @recoveries.any(recovery => recovery.has(time))
 }
 
+// Whether the only recovery that was given for that time is what this call earned.
+pub fn Counselor.is_protected_only_by(self, call: Spell, time: Int) -> Bool {
+  given = @grants.filter(grant => grant.period.has(time))
+  not given.is_empty() and given.all(grant => grant.call == call)
+}
+
 pub fn Counselor.is_available(self, time: Int) -> Bool {
   spec has_begun = @ongoing is some(ongoing) and time >= ongoing.since
   spec is_in_spell = any spell in @spells { spell.period.from <= time < spell.period.to }
@@ -134,9 +177,13 @@ pub proof fn protected_until_recovered(counselor: Counselor, now: Int, time: Int
   }
 }
 
-// Adds whatever recovery is missing between `now` and `until`.
-pub fn Counselor.protect(edit self, now: Int, until: Int) {
-  from = @recovered_at(now)
+// Grants recovery from `start` until `until`, and adds whatever of that is missing.
+pub fn Counselor.protect(edit self, start: Int, until: Int, call: Spell? = none) {
+  if start < until {
+    @grants.push(Grant { period: Period { from: start, to: until }, call })
+  }
+
+  from = @recovered_at(start)
   if from < until { @recoveries.push(Period { from, to: until }) }
 }
 
@@ -151,7 +198,7 @@ pub fn Counselor.has_room_for(self, period: Period) -> Bool {
 // since the counselor wasn't protected in the meantime.
 pub fn Counselor.record(edit self, spell: Spell, now: Int) {
   @spells.push(spell)
-  if spell.kind is :call(drain) { @protect(now, spell.period.to + drain.recovery) }
+  if spell.kind is :call(drain) { @protect(now, spell.period.to + drain.recovery, call: spell) }
 }
 
 // Whether they're available now, and would stay so if nothing more were recorded.

@@ -84,7 +84,11 @@ fn new_reason(counselor: Counselor, earlier: Spell?, call: Spell) -> Reason? {
     return :hard_calls
   }
 
-  if is_new(earlier, call, it => breaks_recovery(it, counselor)) { :recovery_broken } else { none }
+  if is_new(earlier, call, it => breaks_recovery(it, counselor, earlier)) {
+    :recovery_broken
+  } else {
+    none
+  }
 }
 
 fn is_new(earlier: Spell?, call: Spell, is_so: fn(Spell) -> Bool) -> Bool {
@@ -96,6 +100,9 @@ fn are_close_and_hard(a: Spell, b: Spell) -> Bool {
   a.is_hard_call() and b.is_hard_call() and gap <= hard_run
 }
 
-fn breaks_recovery(spell: Spell, counselor: Counselor) -> Bool {
-  spell.kind is :call(_) and counselor.is_protected(spell.period.from)
+// `logged` is the same call as the log has it. The recovery that it earned doesn't count.
+fn breaks_recovery(spell: Spell, counselor: Counselor, logged: Spell?) -> Bool {
+  start = spell.period.from
+  is_own = logged is some(call) and counselor.is_protected_only_by(call, start)
+  spell.kind is :call(_) and counselor.is_protected(start) and not is_own
 }

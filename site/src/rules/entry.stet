@@ -1,5 +1,5 @@
 // What the shift lead can record about one counselor.
-import ./counselor { Activity, Counselor, Drain, Ongoing, Spell }
+import ./counselor { Activity, Counselor, Drain, Grant, Ongoing, Spell }
 import ./period { Period, minute }
 
 pub const extra_recovery = 10 * minute
@@ -103,7 +103,8 @@ pub fn enter(edit counselor: Counselor, entry: Entry, now: Int) {
     }
     :give_recovery => {
       if counselor.is_on_call() { fail Refusal.on_call }
-      counselor.protect(now, counselor.recovered_at(now) + extra_recovery)
+      recovered = counselor.recovered_at(now)
+      counselor.protect(recovered, recovered + extra_recovery)
     }
     :ask_for_support => {}  // This changes only the list of debriefs.
     :correct(wrong, right) => correct(edit counselor, wrong, right, now)
@@ -121,6 +122,11 @@ fn correct(edit counselor: Counselor, wrong: Spell?, right: Spell?, now: Int) {
   var corrected = counselor
   if wrong is some(spell) {
     _ = corrected.spells.remove(corrected.spells.find(spell) else fail Refusal.changed_meanwhile)
+
+    // It's still the same call, so the recovery that it earned is still its own.
+    corrected.grants = corrected.grants.map(grant => {
+      if grant.call == spell { Grant { ..grant, call: right } } else { grant }
+    })
   }
 
   if right is some(spell) {

@@ -206,6 +206,7 @@ pub proof fn not_blamed_for_own_recovery(
   require call.kind == :call(drain) and call.period.to == shift.now(clock)
   require shift.team[seat].ongoing?.since == call.period.from
   require not shift.team[seat].is_protected(moved.period.from)
+  require every grant in shift.team[seat].grants { not grant.period.has(moved.period.from) }
 
   spec ended = after(board, :enter(seat, :end_call(drain)), clock)
   claim every debrief in after(ended, :enter(seat, :correct(call, moved)), later).debriefs.owed {

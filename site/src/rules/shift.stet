@@ -41,7 +41,11 @@ pub fn Shift.new(names: Names, now: Int) -> Shift {
 pub fn Shift.carry_recovery(edit self, last: Shift) {
   claim identical(self, Shift { ..old self, team: @team })
   claim every seat in 0..team_size {
-    @team[seat] == Counselor { ..old @team[seat], recoveries: @team[seat].recoveries }
+    @team[seat] == Counselor {
+      ..old @team[seat],
+      recoveries: @team[seat].recoveries,
+      grants: @team[seat].grants,
+    }
   }
 
   claim every seat in 0..team_size {

@@ -174,8 +174,12 @@ spec fn has_new_pair(wrong: Spell?, right: Spell, counselor: Counselor) -> Bool 
 
 spec fn is_harrowing(spell: Spell?) -> Bool { spell?.kind is some(:call(:harrowing)) }
 
-spec fn is_in_recovery(spell: Spell?, counselor: Counselor) -> Bool {
-  spell is some(Spell { kind: :call(_), period }) and counselor.is_protected(period.from)
+// Whether a call began in recovery, other than what only the call `own` earned.
+spec fn is_in_recovery(spell: Spell?, counselor: Counselor, own: Spell?) -> Bool {
+  some(Spell { kind: :call(_), period }) = spell else return false
+  is_own = any grant in counselor.grants { grant.period.has(period.from) and grant.call == own }
+  is_other = any grant in counselor.grants { grant.period.has(period.from) and grant.call != own }
+  counselor.is_protected(period.from) and (own is none or is_other or not is_own)
 }
 
 // The reason and the time of the debrief that an entry calls for, if it does.
@@ -193,7 +197,10 @@ spec fn cause(counselor: Counselor, entry: Entry, now: Int) -> (Reason, Int)? {
       at = right.period.from
       if is_harrowing(right) and not is_harrowing(wrong) { return (:harrowing_call, at) }
       if has_new_pair(wrong, right, counselor) { return (:hard_calls, at) }
-      if is_in_recovery(right, counselor) and not is_in_recovery(wrong, counselor) { return (:recovery_broken, at) }
+      if is_in_recovery(right, counselor, wrong) and not is_in_recovery(wrong, counselor, wrong) {
+        return (:recovery_broken, at)
+      }
+
       none
     }
     else => none
