@@ -1,4 +1,4 @@
-import test_tabs { css, open_tab, wait }
+import test_tabs { BrowserTab, css, open_tab, wait }
 import ./lead { doing, name_team, open_board, owed, start_shift, team }
 
 with test_tabs
@@ -40,4 +40,20 @@ test "a debrief that another tab raises during the sample is listed afterward" {
   expect owed(tab) == ["Tom"] and owed(other) == ["Bo"]
   if each(false, true) { tab.reload() } else { tab.click("Leave the sample") }
   expect owed(tab) == ["Bo"]
+}
+
+fn copy_handover(tab: BrowserTab) -> Text {
+  for label in ["Handover", "Copy as text"] { tab.click(label) }
+  tab.copied() else panic("nothing was copied")
+}
+
+test "the sample's copied handover says that it's a sample, and a real one after it doesn't" {
+  tab = open_board()
+  tab.click("Try a sample night")
+  expect copy_handover(tab).lines()[0].contains("sample")
+
+  tab.click("Leave the sample")
+  name_team(tab, team)
+  real = copy_handover(tab)
+  expect real.starts_with("Night Line handover:") and not real.contains("sample")
 }
