@@ -57,3 +57,26 @@ test "the sample's copied handover says that it's a sample, and a real one after
   real = copy_handover(tab)
   expect real.starts_with("Night Line handover:") and not real.contains("sample")
 }
+
+test "whatever leaves the page, on paper or as text, says that it's a sample just when it is" {
+  set_time_limit(120s)
+  (tab, is_sample) = (open_board(), each(false, true))
+  if is_sample {
+    for label in ["Try a sample night", "End call as Light, Tom"] { tab.click(label) }
+  } else {
+    name_team(tab, team)
+  }
+
+  if each(false, true) {
+    for label in ["Handover", "End the shift", "End it"] { tab.click(label) }
+  }
+
+  for section in ["Board", "Log", "Handover"] {
+    tab.click(section)
+    tab.set_printing(true)
+    expect tab.is_visible("This is a sample night.") == is_sample
+    tab.set_printing(false)
+  }
+
+  expect copy_handover(tab).lines()[0].contains("sample") == is_sample
+}
