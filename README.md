@@ -133,7 +133,7 @@ The numbers here aren't clinical guidance. They're constants in site/src/rules.
   recovery is taken to be the one that ends 10 or 20 minutes after it. That older page can't read
   what this one saves, so reload any tab that's still open from then.
 - The sample night shows only its own debriefs. The real ones are back when it's left. Its
-  handover says that it's a sample when it's printed, but not when it's copied.
+  handover says that it's a sample when it's printed, and in its first line when it's copied.
 
 ## The code
 

@@ -5,11 +5,12 @@ import ./rules/loads { Load }
 import ./rules/shift { Shift }
 import ./words
 
-pub fn write(shift: Shift, owed: [Debrief], now: Int) -> Text {
+pub fn write(shift: Shift, owed: [Debrief], now: Int, is_sample: Bool) -> Text {
+  title = if is_sample { "Made-up sample night, not a real handover" } else { "Night Line handover" }
   gaps = coverage.gaps(shift, now)
   uncovered = words.exact_length(gaps.sum(gap => gap.length()))
   parts = [
-    "Night Line handover: {words.shift_hours(shift, now)}",
+    "{title}: {words.shift_hours(shift, now)}",
     section(
       "Nobody free ({uncovered})",
       gaps.map(gap => "{words.span(gap)} ({words.exact_length(gap.length())})"),
