@@ -6,7 +6,12 @@ import ./rules/shift { Shift }
 import ./words
 
 pub fn write(shift: Shift, owed: [Debrief], now: Int, is_sample: Bool) -> Text {
-  title = if is_sample { "Made-up sample night, not a real handover" } else { "Night Line handover" }
+  title = if is_sample {
+    "Made-up sample night, not a real handover"
+  } else {
+    "Night Line handover"
+  }
+
   gaps = coverage.gaps(shift, now)
   uncovered = words.exact_length(gaps.sum(gap => gap.length()))
   parts = [

@@ -33,8 +33,22 @@ pub fn due_at(shift: Shift, seat: Seat) -> Int? {
 
 // When their count toward a break began, which may be in an earlier shift.
 pub fn rested_at(shift: Shift, counselor: Counselor) -> Int {
+  claim result == exact_rested_at(shift, counselor)
+
   latest = counselor.spells.filter(is_rest).map(spell => spell.period.to).max()
   latest else (counselor.working_since else shift.started_at)
+}
+
+// The same for proofs, in which it mustn't be able to overflow.
+pub spec fn exact_rested_at(shift: Shift, counselor: Counselor) -> Int {
+  ends = counselor.spells.filter(is_long_enough).map(spell => spell.period.to)
+  ends.max() else (counselor.working_since else shift.started_at)
+}
+
+spec fn is_long_enough(spell: Spell) -> Bool {
+  seconds = spell.period.to - spell.period.from
+  (spell.kind == :absent(:on_break) and seconds >= 600)
+    or (spell.kind == :absent(:away) and seconds >= 3600)
 }
 
 pub fn is_overdue(shift: Shift, seat: Seat, now: Int) -> Bool {
@@ -48,10 +62,7 @@ pub fn due_soon(shift: Shift, now: Int) -> List<Seat> {
 }
 
 pub fn is_rest(spell: Spell) -> Bool {
-  spec seconds = spell.period.to - spell.period.from
-  claim result
-    == ((spell.kind == :absent(:on_break) and seconds >= 600)
-      or (spell.kind == :absent(:away) and seconds >= 3600))
+  claim result == is_long_enough(spell)
 
   match spell.kind {
     :absent(:on_break) => spell.period.length() >= shortest_break
@@ -158,6 +169,8 @@ pub fn plan(shift: Shift, now: Int) -> List<Opening> {
 
     choices = waiting.filter_map(seat => first_opening(shift, seat, earliest, now))
     next = choices.min_by(it => (it.start, due_at(shift, it.seat) else now)) else return openings
+    prove needs_break(shift, next.seat, now) and is_safe(next, shift, now)
+    prove if next.start == now and now >= shift.changed_at { could_go_now(shift, next.seat, now) }
     waiting.retain(seat => seat != next.seat)
     earliest = next.start + break_length
     openings.push(next)

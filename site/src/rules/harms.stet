@@ -80,6 +80,19 @@ pub proof fn night_not_forgotten(
   claim breaks.due_at(last, old_seat) is some(was_due)
     and breaks.due_at(next, seat) is some(due)
     and due - clock <= was_due - last.now(clock)
+
+  spec ended = after(board, :end_shift, clock)
+  taps.end_is_stored(board, last, clock, old_seat)
+  taps.start_is_stored(ended, names, clock, seat)
+  taps.work_is_carried(ended, names, clock, next, seat)
+
+  // Both parts of the strain are kept: what's left of their calls, and an overdue break.
+  spec was = last.team[old_seat]
+  spec now = last.now(clock)
+  prove strain.weighed(next.team[seat].earlier_calls, clock)
+    >= strain.weighed(was.earlier_calls, now) + strain.weighed(was.spells, now)
+  prove breaks.exact_rested_at(next, next.team[seat]) - clock
+    <= breaks.exact_rested_at(last, was) - now
 }
 
 // A change of shift between two hard calls doesn't hide that they were within 90 minutes.
@@ -104,6 +117,19 @@ pub proof fn hard_call_not_forgotten(
   spec reason = if drain == :heavy { Reason.hard_calls } else { Reason.harrowing_call }
   claim after(answered, :enter(seat, :end_call(drain)), to).debriefs.owed
     .has(Debrief { name: names[seat], reason, at: from })
+
+  spec started = after(board, :start_shift(names), clock)
+  taps.start_is_stored(board, names, clock, seat)
+  if started.shift is some(next) and answered.shift is some(on_call) {
+    taps.work_is_carried(board, names, clock, next, seat)
+    prove next.team[seat].earlier_calls.has(first)
+    taps.entry_is_stored(started, next, seat, :start(:call), from, on_call)
+    taps.debrief_is_stored(answered, on_call, seat, :end_call(drain), to, Debrief {
+      name: names[seat],
+      reason,
+      at: from,
+    })
+  }
 }
 
 pub proof fn not_overlooked(board: Board, shift: Shift, seat: Seat, clock: Int) {
@@ -211,6 +237,16 @@ pub proof fn not_blamed_for_own_recovery(
   spec ended = after(board, :enter(seat, :end_call(drain)), clock)
   claim every debrief in after(ended, :enter(seat, :correct(call, moved)), later).debriefs.owed {
     debrief.reason != :recovery_broken or ended.debriefs.owed.has(debrief)
+  }
+
+  spec correction = Entry.correct(call, moved)
+  if ended.shift is some(changed) and ended.takes(:enter(seat, correction), later) {
+    taps.entry_is_stored(board, shift, seat, :end_call(drain), clock, changed)
+    taps.recovery_is_stored(board, shift, seat, :end_call(drain), clock, changed, moved.period.from)
+    taps.grant_is_stored(board, shift, seat, :end_call(drain), clock, changed)
+    prove if changed.team[seat].is_protected(moved.period.from) {
+      changed.team[seat].is_protected_only_by(call, moved.period.from)
+    }
   }
 }
 

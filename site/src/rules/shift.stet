@@ -55,6 +55,10 @@ pub fn Shift.carry_recovery(edit self, last: Shift) {
     )
   }
 
+  claim every seat in 0..team_size {
+    every grant in @team[seat].grants { grant.call is none or (old @team[seat].grants).has(grant) }
+  }
+
   // So no recovery of theirs is cut short.
   claim every seat in 0..team_size {
     every earlier in last.team {
@@ -94,9 +98,14 @@ pub fn Shift.carry_work(edit self, last: Shift) {
   claim every seat in 0..team_size {
     @team[seat] == Counselor {
       ..old @team[seat],
-      earlier_calls: carry.calls(last, @team[seat].name, @started_at),
-      working_since: carry.working_since(last, @team[seat].name, @started_at),
+      earlier_calls: @team[seat].earlier_calls,
+      working_since: @team[seat].working_since,
     }
+  }
+
+  claim every counselor in @team {
+    carry.are_carried(counselor.earlier_calls, last, counselor.name, @started_at)
+      and carry.is_count_carried(counselor.working_since, last, counselor.name, @started_at)
   }
 
   for edit counselor in @team {

@@ -2,7 +2,8 @@
 // what's stored is what happened. Each follows a tap all the way through the board, and spells out
 // its own numbers, so that it doesn't share a rule's mistake.
 import ./board { Board, Change }
-import ./counselor { Counselor, Drain, Ongoing, Spell, SpellKind, protected_until_recovered }
+import ./carry
+import ./counselor { Counselor, Drain, Grant, Ongoing, Spell, SpellKind, protected_until_recovered }
 import ./debriefs { Debrief, Reason }
 import ./entry { Entry, without }
 import ./period { Period }
@@ -72,6 +73,7 @@ pub proof fn start_is_stored(board: Board, names: Names, clock: Int, seat: Seat)
     and shift.team[seat].name == names[seat]
     and shift.team[seat].ongoing is none
     and shift.team[seat].spells.is_empty()
+    and every grant in shift.team[seat].grants { grant.call is none }
 }
 
 pub proof fn end_is_stored(board: Board, shift: Shift, clock: Int, seat: Seat) {
@@ -82,6 +84,7 @@ pub proof fn end_is_stored(board: Board, shift: Shift, clock: Int, seat: Seat) {
     and ended.changed_at == shift.now(clock)
     and ended.team[seat].name == shift.team[seat].name
     and ended.team[seat].recoveries == shift.team[seat].recoveries
+    and ended.team[seat].grants == shift.team[seat].grants
     and ended.team[seat].earlier_calls == shift.team[seat].earlier_calls
     and ended.team[seat].working_since == shift.team[seat].working_since
     and has_logged_any_absence(shift.team[seat], ended.team[seat], shift.now(clock))
@@ -130,6 +133,49 @@ pub proof fn recovery_is_stored(
   protected_until_recovered(changed.team[seat], now, time)
 }
 
+// Each grant of recovery names the call that earned it, as that call now stands in the log.
+pub proof fn grant_is_stored(
+  board: Board,
+  shift: Shift,
+  seat: Seat,
+  entry: Entry,
+  clock: Int,
+  changed: Shift,
+) {
+  require board.shift == shift and board.takes(:enter(seat, entry), clock)
+  require after(board, :enter(seat, entry), clock).shift == changed
+
+  spec now = shift.now(clock)
+  spec was = shift.team[seat].grants
+  spec next = changed.team[seat].grants
+  claim was.size <= next.size <= was.size + 1
+  claim every i, grant in was {
+    next[i].period == grant.period
+      and next[i].call == match entry {
+        :correct(some(wrong), right) if grant.call == wrong => right
+        else => grant.call
+      }
+  }
+
+  spec added = next.get(was.size)
+  claim match entry {
+    :end_call(_) =>
+      changed.team[seat].spells.last() is some(call) and is_earned_by(added, call, now)
+    :correct(_, some(right)) => is_earned_by(added, right, now)
+    :give_recovery => added is some(Grant { period, call: none })
+      and period.from == shift.team[seat].recovered_at(now)
+      and period.to == period.from + 600
+    else => added is none
+  }
+}
+
+spec fn is_earned_by(added: Grant?, spell: Spell, now: Int) -> Bool {
+  :call(drain) = spell.kind else return added is none
+  until = spell.period.to + seconds_earned(drain)
+  grant = added else return until <= now
+  grant.call == spell and grant.period.from == now and grant.period.to == until
+}
+
 // A new shift protects someone for just as long as the last had left for someone of their name.
 pub proof fn recovery_is_carried(
   board: Board,
@@ -151,6 +197,21 @@ pub proof fn recovery_is_carried(
   claim next.team[seat].is_protected(time) == has_some_left
 
   protected_until_recovered(next.team[seat], clock, time)
+}
+
+// A new shift gives someone the recent calls, and the count toward a break, that the last had for
+// someone of their name. Anyone else starts afresh.
+pub proof fn work_is_carried(board: Board, names: Names, clock: Int, next: Shift, seat: Seat) {
+  require board.takes(:start_shift(names), clock)
+  require after(board, :start_shift(names), clock).shift == next
+
+  spec calls = next.team[seat].earlier_calls
+  spec since = next.team[seat].working_since
+  claim match board.shift {
+    some(last) => carry.are_carried(calls, last, names[seat], clock)
+      and carry.is_count_carried(since, last, names[seat], clock)
+    none => calls.is_empty() and since is none
+  }
 }
 
 spec fn is_hard(spell: Spell) -> Bool { spell.kind is :call(:heavy | :harrowing) }
