@@ -36,8 +36,8 @@ Each numbered rule is proved, for every call that returns. Its files are named a
    correction, a new shift and Undo (board.stet).
 4. **A debrief is listed for** a request for support, a harrowing call, a second hard call within 90
    minutes, and answering during recovery. A correction lists one if the corrected call has a reason
-   that it didn't before, and each hard call that it's close to is a reason of its own. Recovery that
-   only that call earned doesn't count against it. Of several new reasons, only the gravest is
+   that it didn't before, and each hard call that it's close to is a reason of its own. Recovery
+   that only this call earned doesn't count against it. Of several new reasons, only the gravest is
    listed. No other entry for a counselor lists one (taps.stet, harms.stet).
 5. **Uncovered time is exactly the time when no counselor was available.** A second of the shift is
    in a listed period just when the board has all four on a call, recovering, on a break or away. No
@@ -60,7 +60,9 @@ Each numbered rule is proved, for every call that returns. Its files are named a
     debrief is done. They're suggested only when everyone who's free is waiting too (harms.stet).
 12. **A change of shift doesn't forget someone who stays on.** Ending a shift and at once starting
     another never lowers their strain or puts off their break, unless they were on a break or away.
-    A hard call on each side of the change, within 90 minutes, lists a debrief (harms.stet).
+    A hard call on each side of the change, within 90 minutes, lists a debrief (harms.stet). Each new
+    shift keeps their calls of the last three hours, and their count toward a break unless there was
+    an hour between the shifts. Someone new gets neither (taps.stet, carry.stet).
 
 ### Where the proofs stop
 
@@ -74,12 +76,15 @@ Each numbered rule is proved, for every call that returns. Its files are named a
   that's put back behind the last tap stops the board's time, so no uncovered time is counted.
 - **At names.** The same spelling is proved to be the same name. That capitals don't matter, and
   that different names are told apart, is only tested.
+- **At boards from before the page kept what each recovery was for.** That they open, and the guess
+  at which recovery was a call's own, is only tested.
 - **At later openings,** which guess when a call or a break will end.
 
-**Also only tested:** the strain and load figures, and so who comes first among those who are free;
-who gets which opening, and how soon the later ones are; the handover's totals; and reading typed
-times. models.tests taps random nights into the page, and compares its cards, suggestion, uncovered
-time and debriefs with plain models.
+**Also only tested:** the exact strain and load figures, and so who comes first among those who are
+free and aren't waiting; who gets which opening, and how soon the later ones are; the handover's
+totals, and its mark on a sample; and reading typed times. models.tests taps random nights into the
+page, and compares its cards, suggestion, uncovered time and debriefs with plain models.
+rules/people.tests does the same for strain, load, breaks and debriefs, through runs of shifts.
 
 **Checked at run time:** a saved board is tested against rule 7, and the other claims on `Shift`, as
 it's read. One that fails, as it could after an edit by hand, counts as unreadable.
@@ -91,8 +96,8 @@ The numbers here aren't clinical guidance. They're constants in site/src/rules.
 - A light, steady, heavy or harrowing call is worth 4, 10, 25 or 45 points, and one more for each
   full five minutes. **Load** is the shift's total. **Strain** is the same points, fading to nothing
   over three hours, plus 15 while a break is overdue. A call counts once it has ended.
-- The least strained is suggested, and then whoever has been free the longest. Rule 11 comes
-  before both.
+- The least strained is suggested, and then whoever has been free the longest. Anyone who's
+  waiting for support comes after those who aren't.
 - A hard call is a heavy or a harrowing one. The 90 minutes run from the end of one to the start of
   the next.
 - Someone in recovery is never suggested, but the lead can record that they answered anyway.
@@ -121,7 +126,7 @@ The numbers here aren't clinical guidance. They're constants in site/src/rules.
   without their dates.
 - If the device's clock is put back, the board's time waits at the last tap until it catches up.
   Nothing is timed meanwhile, and the page says so while a minute or more of the wait is left. A new
-  shift starts by the device's clock, and takes no time to have passed since the last tap.
+  shift starts by the device's clock, and carries everything over as it stood at the last tap.
 - Undo goes back 100 steps. It starts afresh after a reload, the sample or a change in another tab.
   There's no Redo, so pressing Undo once too often loses a tap.
 - Tabs of one browser share the board. Clearing the browser's data erases it, debriefs and all. If
@@ -129,9 +134,9 @@ The numbers here aren't clinical guidance. They're constants in site/src/rules.
   unreadable board's debriefs aren't listed. A tab that couldn't save stays that way if another tab
   saves first. If two tabs save within a few milliseconds, one tap may be lost. The only other
   copy of the debriefs is a handover that's been copied or printed.
-- A board that was saved before grants of recovery were kept still opens. On it, a hard call's own
-  recovery is taken to be the one that ends 10 or 20 minutes after it. That older page can't read
-  what this one saves, so reload any tab that's still open from then.
+- On a board from before the page kept what each recovery was for, a hard call's own recovery is
+  taken to be the one that ends just when its 10 or 20 minutes would. That older page can't read
+  what this one saves, so reload any tab that still has it open.
 - The sample night shows only its own debriefs. The real ones are back when it's left. Its
   handover says that it's a sample when it's printed, and in its first line when it's copied.
 
