@@ -86,11 +86,14 @@ pub proof fn night_not_forgotten(
   taps.start_is_stored(ended, names, clock, seat)
   taps.work_is_carried(ended, names, clock, next, seat)
 
-  // Both parts of the strain are kept: what's left of their calls, and an overdue break.
   spec was = last.team[old_seat]
   spec now = last.now(clock)
+
+  // Their calls weigh no less than they did.
   prove strain.weighed(next.team[seat].earlier_calls, clock)
     >= strain.weighed(was.earlier_calls, now) + strain.weighed(was.spells, now)
+
+  // Their last rest is no more recent, so a break that was overdue still adds to their strain.
   prove breaks.exact_rested_at(next, next.team[seat]) - clock
     <= breaks.exact_rested_at(last, was) - now
 }
@@ -123,7 +126,6 @@ pub proof fn hard_call_not_forgotten(
   if started.shift is some(next) and answered.shift is some(on_call) {
     taps.work_is_carried(board, names, clock, next, seat)
     prove next.team[seat].earlier_calls.has(first)
-    taps.entry_is_stored(started, next, seat, :start(:call), from, on_call)
     taps.debrief_is_stored(answered, on_call, seat, :end_call(drain), to, Debrief {
       name: names[seat],
       reason,
