@@ -3,10 +3,10 @@
 // mistake.
 import ./board { Board, Change }
 import ./breaks { Opening }
-import ./counselor { Drain, Spell }
+import ./counselor { Drain, Spell, protected_until_recovered }
 import ./coverage
 import ./debriefs { Debrief, Reason }
-import ./shift { Names, Seat, Shift, is_same_name }
+import ./shift { Names, Seat, Shift, is_same_name, team_size }
 import ./strain
 import ./taps { after, are_a_pair }
 import ./turns
@@ -279,6 +279,13 @@ pub proof fn no_gap_hidden(shift: Shift, owed: [Debrief], clock: Int, later: Int
   spec now = shift.now(clock)
   claim turns.order(shift, owed, now).is_empty()
     == coverage.gaps(shift, later).any(gap => gap.has(now))
+
+  // The order goes by who's free, and the gaps by who's available, which come to the same thing.
+  prove every seat in 0..team_size {
+    turns.order(shift, owed, now).has(seat) == shift.team[seat].is_available(now)
+  } by {
+    protected_until_recovered(shift.team[seat], shift.changed_at, now)
+  }
 }
 
 // Sending someone on the break that's offered works, and leaves somebody to answer the phone.
