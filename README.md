@@ -1,9 +1,9 @@
 # Night Line Cover Board
 
 A shift board for a helpline that four counselors work overnight. It suggests who should answer
-next, protects recovery after hard calls, finds openings for breaks, and lists each debrief until
-it's done. Of a call it keeps only who took it, when, and how draining it was. Everything stays in
-the browser.
+next, protects recovery after hard calls, finds openings for breaks and debriefs, and lists each
+debrief until it's done. Of a call it keeps only who took it, when, and how draining it was.
+Everything stays in the browser.
 
 It's written in Stet, whose pages are experimental, and it has been tried only in Chromium.
 
@@ -14,11 +14,41 @@ or press **Try a sample night** to practice on one that isn't saved.
 
 - **Board.** Tap when someone picks up. When the call is over, tap how it was: light, steady, heavy
   or harrowing. Each card also records breaks, time away, extra recovery and requests for support.
-- **Log.** Correct or remove a call or a break, or add one that was missed.
-- **Handover.** See the periods with nobody free, each person's load and the debriefs still owed.
-  Copy or print it, and end the shift.
+  Start a debrief from the person's row in **Debriefs owed**, and end it on their card.
+- **Log.** Correct or remove a call, a break or a debrief, or add one that was missed.
+- **Handover.** See the periods with nobody free, each person's load and time in debriefs, and the
+  debriefs still owed. Copy or print it, and end the shift.
 
 Undo takes back a wrong tap. Press `?` for the keys, and for how the board decides.
+
+### Debriefs
+
+- **The list** has one row for each person, with their owed reasons, oldest first. Those who are
+  waiting for support come first, and then whoever has the oldest reason. A tie goes to the one that
+  was listed first. Each reason can be marked done or reopened by itself, and the count counts
+  reasons.
+- **Starting.** Anyone on the running shift who's owed a debrief, and is free or recovering, can
+  start one, with or without an opening. The lead holds it, so only one runs at a time. They aren't
+  available during it, and their recovery runs on. It adds no strain or load, and isn't a break, so
+  the count toward one keeps running.
+- **Finish** marks done every reason that they were owed when it began, even one that was marked
+  done and reopened meanwhile. Any other stays owed, whatever time it bears.
+- **Cut short** marks nothing done. Answering a call anyway, being marked away and the end of the
+  shift cut it short too. Marking reasons done by hand doesn't end it. One Undo takes back a start
+  or an end, with all that it marked done.
+- **The record.** Either way it's logged as "Debrief", drawn on the timeline, and counted in the
+  handover once it has ended. Correcting, removing or adding one never marks a reason done or
+  reopens one.
+- **Openings.** Each person on the running shift who's owed a debrief, and isn't in one, gets one
+  15-minute opening. It needs cover as a break's does, but may begin during their own recovery.
+  There's none if they're away, or aren't on this shift, or all the others are away, and their row
+  says which. Rows say nothing of openings on paper, in the copied handover or between shifts.
+- **The queue.** Debriefs and breaks share one, and none is offered for now while anyone is on a
+  break or in a debrief. Whoever can go soonest is first. Among those who could go at the same time,
+  it's debriefs for those waiting for support, then breaks that are overdue now, then other
+  debriefs, and then other breaks. Within each, it's the oldest reason of any kind or the earliest
+  due time, and then the order of the cards. So a break that could go now may wait behind a debrief.
+  It can still be started from the card.
 
 ## The rules that it keeps
 
