@@ -51,7 +51,15 @@ pub fn choose(tab: BrowserTab, name: Str, item: Str) {
 
 pub fn doing(tab: BrowserTab) -> List<Text> { tab.texts(css(".doing")) }
 
-pub fn owed(tab: BrowserTab) -> List<Text> { tab.texts(css(".owed strong")) }
+// The name on each row, once for each of its reasons.
+pub fn owed(tab: BrowserTab) -> List<Text> {
+  var names = List<Text>()
+  for i, name in tab.texts(css(".owed strong")) {
+    names += List.filled(tab.count(css(".person:nth-child({i + 1}) .reasons li")), name)
+  }
+
+  names
+}
 
 // The log's rows, with a comma between the cells and without the buttons.
 pub fn log_lines(tab: BrowserTab) -> List<Text> {

@@ -1,6 +1,6 @@
 // The handover as plain text, to paste into a message.
 import ./rules/coverage
-import ./rules/debriefs { Debrief }
+import ./rules/debriefs { Debrief, Row }
 import ./rules/loads { Load }
 import ./rules/shift { Shift }
 import ./words
@@ -21,7 +21,7 @@ pub fn write(shift: Shift, owed: [Debrief], now: Int, is_sample: Bool) -> Text {
       gaps.map(gap => "{words.span(gap)} ({words.exact_length(gap.length())})"),
     ),
     section("Load", loads.of(shift, now).map(load => load_line(load))),
-    section("Debriefs owed", owed.map(debrief => debrief_line(debrief))),
+    section("Debriefs owed", debriefs.rows(owed).map(row => debrief_line(row))),
   ]
   parts.join("\n\n")
 }
@@ -35,6 +35,10 @@ fn load_line(load: Load) -> Text {
   "{load.name}: {load.points}, from {calls} in {words.length(load.call_time)}"
 }
 
-fn debrief_line(debrief: Debrief) -> Text {
-  "{debrief.name}: {debrief.reason.label}, {words.clock(debrief.at)} on {words.date(debrief.at)}"
+fn debrief_line(row: Row) -> Text {
+  reasons = row.reasons.map(debrief => {
+    "{debrief.reason.label}, {words.clock(debrief.at)} on {words.date(debrief.at)}"
+  })
+
+  "{row.name}: {reasons.join("; ")}"
 }

@@ -3,6 +3,7 @@ import json { Json }
 import ./counselor { Counselor, Spell }
 import ./entry { Entry }
 import ./period { Period, minute }
+import ./shift { is_same_name }
 
 pub const hard_run = 90 * minute
 
@@ -45,6 +46,26 @@ pub fn Ledger.mark_done(edit self, debrief: Debrief, now: Int) {
 }
 
 pub fn Ledger.forget_done(edit self) { @done.clear() }
+
+pub fn owed_to(owed: [Debrief], name: Str) -> List<Debrief> {
+  owed.filter(debrief => is_same_name(debrief.name, name))
+}
+
+// All that one person is owed, oldest first.
+pub data Row { name: Text, reasons: List<Debrief> }
+
+// Those who are waiting for support come first, and then whoever has the oldest reason.
+pub fn rows(owed: [Debrief]) -> List<Row> {
+  oldest_first = owed.sorted_by(debrief => debrief.at)
+  var found = List<Row>()
+  for debrief in oldest_first {
+    if not found.any(row => is_same_name(row.name, debrief.name)) {
+      found.push(Row { name: debrief.name, reasons: owed_to(oldest_first, debrief.name) })
+    }
+  }
+
+  found.sorted_by(row => not row.reasons.any(debrief => debrief.reason == :asked))
+}
 
 // The debrief that an entry calls for. `counselor` is as they were before it.
 pub fn called_for(counselor: Counselor, entry: Entry, now: Int) -> Debrief? {

@@ -2,11 +2,12 @@
 import icons { Icon }
 import ../desk
 import ../rules/board { Change }
-import ../rules/debriefs { Debrief }
+import ../rules/debriefs { Debrief, Row }
 import ../words
 import ./tap { Tap }
 
 pub view DebriefList() {
+  live rows = debriefs.rows(desk.owed)
   live done = desk.current.debriefs.done
 
   <section class="panel debriefs" aria-label="Debriefs" tabindex="-1">
@@ -18,14 +19,14 @@ pub view DebriefList() {
       <p class="muted">"None are owed."</p>
     } else {
       <ul class="items owed">
-        for debrief in desk.owed key row_key(debrief) { <Owed debrief={debrief}/> }
+        for row in @rows key row.name { <Person row={row}/> }
       </ul>
     }
     if not @done.is_empty() {
       <details class="screen-only">
         <summary class="muted">"{@done.size} done"</summary>
         <ul class="items done">
-          for finished in @done key row_key(finished.debrief) {
+          for finished in @done key reason_key(finished.debrief) {
             debrief = finished.debrief
             <li>
               <div>
@@ -47,12 +48,18 @@ pub view DebriefList() {
   </section>
 }
 
+view Person(row: Row) {
+  <li class="person">
+    <div><strong>{row.name}</strong></div>
+    <ul class="reasons">
+      for debrief in row.reasons key reason_key(debrief) { <Owed debrief={debrief}/> }
+    </ul>
+  </li>
+}
+
 view Owed(debrief: Debrief) {
   <li>
-    <div>
-      <strong>{debrief.name}</strong>
-      <small>{cause(debrief)}</small>
-    </div>
+    <div><small>{cause(debrief)}</small></div>
     <Tap
       class="screen-only"
       aria-label="Mark done: {debrief.name}, {debrief.reason.label}"
@@ -73,4 +80,4 @@ pub fn cause(debrief: Debrief) -> Text {
   "{debrief.reason.label}, {words.clock(debrief.at)}{day}"
 }
 
-fn row_key(debrief: Debrief) -> Text { "{debrief.at} {debrief.reason.name} {debrief.name}" }
+fn reason_key(debrief: Debrief) -> Text { "{debrief.at} {debrief.reason.name} {debrief.name}" }

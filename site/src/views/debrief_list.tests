@@ -1,5 +1,5 @@
 import test_tabs { css }
-import ../lead { choose, come_back_after, owed, start_shift, take_call }
+import ../lead { change_shift, choose, come_back_after, owed, start_shift, take_call }
 
 with test_tabs
 
@@ -13,11 +13,11 @@ test "the board notices hard calls, and says why each debrief is owed" {
   choose(tab, "Bo", "Answered a call anyway")
   come_back_after(tab, 9h)
   tab.reload()
-  expect owed(tab) == ["Bo", "Ann", "Bo"]
+  expect owed(tab) == ["Bo", "Bo", "Ann"]
   expect tab.texts(css(".owed small")) == [
     "Harrowing call, 22:10",
-    "Two hard calls close together, 22:25",
     "Answered during recovery, 22:30",
+    "Two hard calls close together, 22:25",
   ]
 }
 
@@ -47,4 +47,29 @@ test "a double tap marks only one debrief done, and it can be reopened" {
   expect tab.is_visible("Asked for support, done at 22:07")
   tab.click("Reopen: Bo, Asked for support")
   expect owed(tab) == ["Ann", "Cy", "Bo"]
+}
+
+test "each person has one row, and those who are waiting for support come first" {
+  tab = start_shift()
+  take_call(tab, "Di", 5m, "Harrowing")
+  take_call(tab, "Bo", 5m, "Harrowing")
+  take_call(tab, "Ann", 5m, "Harrowing")
+  tab.click("Request support, Ann")
+  change_shift(tab, ["Ann", "BO", "Cy", "Di"], gap: 5m)
+  tab.click("Request support, BO")
+  expect tab.texts(css(".owed strong")) == ["Bo", "Ann", "Di"]
+  expect tab.texts(css(".debriefs .badge")) == ["5"]
+
+  for label in ["Handover", "Copy as text"] { tab.click(label) }
+  expect tab.texts(css(".owed strong")) == ["Bo", "Ann", "Di"]
+  expect tab.texts(css(".totals dd"))[3] == "5"
+  expect (tab.copied() else "").ends_with("""
+    Debriefs owed:
+    - Bo: Harrowing call, 22:05 on Mar 1; Asked for support, 22:20 on Mar 1
+    - Ann: Harrowing call, 22:10 on Mar 1; Asked for support, 22:15 on Mar 1
+    - Di: Harrowing call, 22:00 on Mar 1
+    """)
+
+  tab.click("Mark done: BO, Asked for support")
+  expect owed(tab) == ["Ann", "Ann", "Di", "Bo"]
 }
