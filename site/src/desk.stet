@@ -53,7 +53,8 @@ fn make(edit board: Board, wanted: Update) {
 
   // Neither a tap nor Undo loses a debrief, on the saved board or the sample's.
   claim every debrief in old board.debriefs.owed {
-    board.debriefs.owed.has(debrief) or (wanted is :apply(:mark_done(done), _) and done == debrief)
+    board.debriefs.owed.has(debrief)
+      or (wanted is :apply(change, _) and (old board).signs_off(change, debrief))
   }
 
   match wanted {

@@ -181,3 +181,28 @@ test "a call on a board in the first layout has its own recovery, but not what w
   tab.click("Board")
   expect lead.owed(tab).join(", ") == names
 }
+
+// Saved at 22:10, before the board held debriefs. Ann's harrowing call has just ended, she and Bo
+// have asked for support, and Di is on a break.
+const second_layout: Text = `{"shift":{"team":[`
+  + `{"stet_version":2,"name":"Ann",`
+  + `"spells":[{"kind":{"call":"harrowing"},"period":{"from":1803956400,"to":1803957000}}],`
+  + `"recoveries":[{"from":1803957000,"to":1803958200}],`
+  + `"grants":[{"period":{"from":1803957000,"to":1803958200},`
+  + `"call":{"kind":{"call":"harrowing"},"period":{"from":1803956400,"to":1803957000}}}],"earlier_calls":[]},`
+  + `{"stet_version":2,"name":"Bo","spells":[],"recoveries":[],"grants":[],"earlier_calls":[]},`
+  + `{"stet_version":2,"name":"Cy","spells":[],"recoveries":[],"grants":[],"earlier_calls":[]},`
+  + `{"stet_version":2,"name":"Di","ongoing":{"activity":{"absent":"on_break"},"since":1803957000},`
+  + `"spells":[],"recoveries":[],"grants":[],"earlier_calls":[]}],`
+  + `"started_at":1803956400,"changed_at":1803957000,"is_over":false},`
+  + `"debriefs":{"owed":[{"name":"Bo","reason":"asked","at":1803956400},`
+  + `{"name":"Ann","reason":"harrowing_call","at":1803956400},{"name":"Ann","reason":"asked","at":1803957000}],`
+  + `"done":[{"debrief":{"name":"Cy","reason":"asked","at":1803956400},"at":1803957000}]}}`
+
+test "a board from before it held debriefs opens with its shift and what's owed" {
+  tab = lead.open_board(at: "2027-03-02T03:15:00Z")
+  tab.store(:unsent, "night-line-board", second_layout)
+  tab.reload()
+  expect doing(tab) == ["Recovering", "Free", "Free", "On a break"]
+  expect lead.owed(tab) == ["Bo", "Ann", "Ann"] and tab.is_visible("1 done")
+}

@@ -3,18 +3,26 @@
 import json { Json }
 import ./debriefs { Debrief, Ledger }
 import ./entry { Entry, Refusal }
-import ./shift { Names, Seat, Shift, team_size }
+import ./shift { Names, Seat, Shift, is_same_name, team_size }
 import ./turns
 
 pub type Change =
   | start_shift(Names)
   | end_shift
   | enter(Seat, Entry)
+  // A debrief starts with an entry, as a break does. Any other way of ending it cuts it short.
+  | finish_debrief(Seat)
   | mark_done(Debrief)
   | reopen(Debrief)
 
-pub type Board { pub readonly shift: Shift? = none, pub readonly debriefs: Ledger = Ledger() }
-  // `apply` has its own claim, which lets off just the debrief that's marked done.
+pub type Board {
+  pub readonly shift: Shift? = none,
+  pub readonly debriefs: Ledger = Ledger(),
+  // What the person who's in a debrief was owed when it began. The reasons' own times can't say,
+  // since a correction or a reopening can list an old one later.
+  pub readonly agenda: List<Debrief> = [],
+}
+  // `apply` has its own claim, which lets off just the debriefs that are marked done.
   claim every method except [apply] {
     every debrief in old @debriefs.owed { @debriefs.owed.has(debrief) }
   }
@@ -53,9 +61,34 @@ pub spec fn Board.takes(self, change: Change, clock: Int) -> Bool {
     :end_shift => @shift is some(shift)
       and not shift.is_over
       and every counselor in shift.team { not counselor.is_on_call() }
+    :enter(seat, :start(:absent(:debrief))) => @shift is some(shift)
+      and not shift.is_over
+      and shift.team[seat].ongoing is none
+      and every counselor in shift.team { not counselor.is_in_debrief() }
+      and any debrief in @debriefs.owed { is_same_name(debrief.name, shift.team[seat].name) }
     :enter(seat, entry) => @shift is some(shift) and shift.takes(seat, entry, shift.now(clock))
+    :finish_debrief(seat) => @shift is some(shift) and shift.team[seat].is_in_debrief()
     :mark_done(_) | :reopen(_) => true
   }
+}
+
+// Whether a change marks this debrief done, as the board stands.
+pub spec fn Board.signs_off(self, change: Change, debrief: Debrief) -> Bool {
+  change == :mark_done(debrief) or (change is :finish_debrief(_) and @agenda.has(debrief))
+}
+
+// Why their debrief can't start now. It's none if it can.
+pub fn Board.debrief_refusal(self, seat: Seat) -> Refusal? {
+  claim every clock: Int {
+    (result is none) == @takes(:enter(seat, :start(:absent(:debrief))), clock)
+  }
+
+  shift = @shift else return :no_shift
+  if shift.is_over { return :no_shift }
+  if shift.team[seat].ongoing is not none { return :not_ready }
+  if shift.is_debriefing() { return :debrief_running }
+  if debriefs.owed_to(@debriefs.owed, shift.team[seat].name).is_empty() { return :nothing_owed }
+  none
 }
 
 pub fn Board.apply(edit self, change: Change, clock: Int) {
@@ -65,7 +98,7 @@ pub fn Board.apply(edit self, change: Change, clock: Int) {
 
   // An owed debrief stays listed until it's marked done.
   claim every debrief in old @debriefs.owed {
-    @debriefs.owed.has(debrief) == (change != :mark_done(debrief))
+    @debriefs.owed.has(debrief) == (fails or not (old self).signs_off(change, debrief))
   }
 
   claim if change is :reopen(debrief) { @debriefs.owed.has(debrief) }
@@ -94,19 +127,32 @@ pub fn Board.apply(edit self, change: Change, clock: Int) {
       shift.end(clock)
     }
     :enter(seat, entry) => {
+      starts_debrief = entry == :start(:absent(:debrief))
+      if starts_debrief and @debrief_refusal(seat) is some(refusal) { fail refusal }
       edit shift = @shift else fail Refusal.no_shift
       needed = debriefs.called_for(shift.team[seat], entry, shift.now(clock))
       shift.enter(seat, entry, clock)
       if needed is some(debrief) { @debriefs.owe(debrief) }
+      if starts_debrief {
+        @agenda = debriefs.owed_to(@debriefs.owed, shift.team[seat].name)
+      }
+    }
+    :finish_debrief(seat) => {
+      edit shift = @shift else fail Refusal.no_shift
+      if not shift.team[seat].is_in_debrief() { fail Refusal.not_in_debrief }
+      shift.enter(seat, :come_back, clock)
+      for debrief in @agenda { @debriefs.mark_done(debrief, clock) }
     }
     :mark_done(debrief) => @debriefs.mark_done(debrief, clock)
     :reopen(debrief) => @debriefs.owe(debrief)
   }
+
+  if @shift?.is_debriefing() != true { @agenda.clear() }
 }
 
 // This is Undo. Even that can't take a debrief off the list.
 pub fn Board.go_back_to(edit self, earlier: Board) {
-  claim @shift == earlier.shift
+  claim @shift == earlier.shift and @agenda == earlier.agenda
   claim every debrief in old @debriefs.owed { @debriefs.owed.has(debrief) }
   claim every debrief in earlier.debriefs.owed { @debriefs.owed.has(debrief) }
 
@@ -114,4 +160,5 @@ pub fn Board.go_back_to(edit self, earlier: Board) {
   for debrief in @debriefs.owed { ledger.owe(debrief) }
   @shift = earlier.shift
   @debriefs = ledger
+  @agenda = earlier.agenda
 }

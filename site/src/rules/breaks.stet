@@ -19,7 +19,7 @@ const expected_overrun = 5 * minute
 // When the next break is due. It's none for someone who's on a break or away.
 pub fn due_at(shift: Shift, seat: Seat) -> Int? {
   spec spells = shift.team[seat].spells
-  claim (result is none) == (shift.team[seat].ongoing?.activity is some(:absent(_)))
+  claim (result is none) == (shift.team[seat].ongoing?.activity is some(:absent(:on_break | :away)))
   claim if result is some(due) {
     every spell in spells { not is_rest(spell) or spell.period.to + 9000 <= due }
       and (due == (shift.team[seat].working_since else shift.started_at) + 9000
@@ -27,7 +27,7 @@ pub fn due_at(shift: Shift, seat: Seat) -> Int? {
   }
 
   counselor = shift.team[seat]
-  if counselor.ongoing?.activity is some(:absent(_)) { return none }
+  if counselor.ongoing?.activity is some(:absent(:on_break | :away)) { return none }
   rested_at(shift, counselor) + work_limit
 }
 
@@ -67,7 +67,7 @@ pub fn is_rest(spell: Spell) -> Bool {
   match spell.kind {
     :absent(:on_break) => spell.period.length() >= shortest_break
     :absent(:away) => spell.period.length() >= hour
-    :call(_) => false
+    :call(_) | :absent(:debrief) => false
   }
 }
 
@@ -77,7 +77,7 @@ fn expected_free(counselor: Counselor, now: Int) -> Int? {
   ongoing = counselor.ongoing else return recovered
   length = match ongoing.activity {
     :call => usual_call
-    :absent(:on_break) => break_length
+    :absent(:on_break | :debrief) => break_length
     :absent(:away) => return none
   }
 

@@ -19,7 +19,7 @@ pub fn Drain.is_hard(self) -> Bool {
 }
 
 // The ways to be off the phones, apart from recovery.
-pub type Absence = on_break | away
+pub type Absence = on_break | away | debrief
 Absence is Json
 
 pub type Activity = call | absent(Absence)
@@ -36,6 +36,7 @@ pub fn SpellKind.label(self) -> Text {
     :call(drain) => "{drain.label} call"
     :absent(:on_break) => "Break"
     :absent(:away) => "Away"
+    :absent(:debrief) => "Debrief"
   }
 }
 
@@ -129,6 +130,12 @@ pub fn Counselor.is_on_call(self) -> Bool {
   claim result == (@ongoing is some(ongoing) and ongoing.activity == :call)
 
   @ongoing?.activity is some(:call)
+}
+
+pub fn Counselor.is_in_debrief(self) -> Bool {
+  claim result == (@ongoing is some(ongoing) and ongoing.activity == :absent(:debrief))
+
+  @ongoing?.activity is some(:absent(:debrief))
 }
 
 pub fn Counselor.is_occupied(self, time: Int) -> Bool {

@@ -20,6 +20,10 @@ pub table Refusal   | message: Str {
   on_call           | "They’re on a call."
   not_on_call       | "They aren’t on a call."
   not_absent        | "They’re already back."
+  debrief_running   | "Another debrief is running."
+  not_ready         | "They have to be free or recovering."
+  nothing_owed      | "They aren’t owed a debrief."
+  not_in_debrief    | "They aren’t in a debrief."
   changed_meanwhile | "That entry has been changed since you opened it."
   outside_shift     | "Those times aren’t within the shift so far."
   overlap           | "That overlaps another call or break of theirs."

@@ -101,6 +101,16 @@ fn Night.leave(edit self, seat: Seat, absence: Absence) {
   if @dice.below(3) == 0 { @change_shift() } else { @apply(:enter(seat, :come_back)) }
 }
 
+// It takes time, but is no rest and no strain.
+fn Night.hold_debrief(edit self, seat: Seat) {
+  @apply(:enter(seat, :ask_for_support))
+  @apply(:enter(seat, :start(:absent(:debrief))))
+  @now += @pick([5, 10, 15, 60])
+  @compare()
+  @apply(:finish_debrief(seat))
+  expect @board.debriefs.owed.is_empty()
+}
+
 fn Night.give_recovery(edit self, seat: Seat) {
   from = max(@now, @team[seat].recoveries.map(it => it.to).max() else @now)
   @team[seat].recoveries.push(Recovery { from, to: from + 10, call_id: none })
@@ -181,13 +191,14 @@ test "strain, breaks and debriefs follow each person through any run of shifts" 
   for turn in 0..150 {
     night.turn = turn
     seat: Seat = night.pick([0, 0, 0, 1, 1, 2, 3])
-    match night.dice.below(17) {
+    match night.dice.below(18) {
       0..=3 => night.take_call(seat)
       4 => night.type_call(seat, none)
       5..=10 => night.correct_call(seat)
-      11 => night.leave(seat, night.pick(Absence.all))
+      11 => night.leave(seat, night.pick<Absence>([:on_break, :away]))
       12 => night.change_shift()
       13 => night.give_recovery(seat)
+      14 => night.hold_debrief(seat)
       else => night.now += night.pick([1, 5, 20, 45])
     }
 

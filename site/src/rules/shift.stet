@@ -132,6 +132,8 @@ pub fn Shift.now(self, clock: Int) -> Int {
   if @is_over { @changed_at } else { max(clock, @changed_at) }
 }
 
+pub fn Shift.is_debriefing(self) -> Bool { @team.any(counselor => counselor.is_in_debrief()) }
+
 pub fn Shift.so_far(self, now: Int) -> Period { Period.until(@started_at, now) }
 
 // A correction has to be within the shift so far, and anything else needs the shift to be running.

@@ -17,6 +17,7 @@ table describe(doing: Status) -> (Literal, Literal) {
   :recovering(_)        => ("recovery", "Recovering")
   :absent(:on_break, _) => ("on_break", "On a break")
   :absent(:away, _)     => ("away", "Away")
+  :absent(:debrief, _)  => ("debrief", "In a debrief")
 }
 
 pub view Card(shift: Shift, seat: Seat, is_next: Bool) {
