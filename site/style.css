@@ -19,6 +19,7 @@
   --on-call: light-dark(#1c63b7, #82baff);
   --recovery: light-dark(#6d45c4, #c0a8ff);
   --break: light-dark(#0b7480, #6cd3dd);
+  --debrief: light-dark(#55770a, #c2e56b);
   --away: light-dark(#5f6779, #98a2b8);
   --alarm: light-dark(#c0283c, #ff8794);
   --caution: light-dark(#935b00, #f5b866);
@@ -29,6 +30,7 @@
 [data-tone="on_call"] { --tone: var(--on-call) }
 [data-tone="recovery"] { --tone: var(--recovery) }
 [data-tone="on_break"], [data-tone="planned"] { --tone: var(--break) }
+[data-tone="debrief"] { --tone: var(--debrief) }
 [data-tone="away"] { --tone: var(--away) }
 [data-tone="light"] { --tone: light-dark(#8d8668, #e9e4cb) }
 [data-tone="steady"] { --tone: light-dark(#a88a12, #ecd06f) }

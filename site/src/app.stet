@@ -5,6 +5,7 @@ import widgets/tabs
 import widgets/toasts
 import widgets/tooltips
 import ./desk
+import ./views/card
 import ./views/debrief_list
 import ./views/handover { Handover }
 import ./views/help { Help }
@@ -17,12 +18,17 @@ import ./words
 // No handler, action or task can write to storage by any other route.
 claim never uses Storage.set except [desk.save]
 
-// Only a row in the list of debriefs can mark one done.
+// Only a reason's own button in the list, or Finish on a card, can mark a debrief done.
 claim before desk.save(wanted) {
   if wanted is :apply(:mark_done(debrief), _) { debrief_list.sign_off(debrief) returned _ }
 }
 
+claim before desk.save(wanted) {
+  if wanted is :apply(:finish_debrief(seat), _) { card.finish(seat) returned _ }
+}
+
 claim never uses debrief_list.sign_off except [debrief_list.Owed]
+claim never uses card.finish except [card.DebriefButtons]
 
 table Section | label: Str {
   board       | "Board"

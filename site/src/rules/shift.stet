@@ -118,6 +118,10 @@ pub fn Shift.namesakes(self, name: Str) -> List<Counselor> {
   @team.filter(counselor => is_same_name(counselor.name, name))
 }
 
+pub fn Shift.seat_of(self, name: Str) -> Seat? {
+  seats.first_where(seat => is_same_name(@team[seat].name, name))
+}
+
 pub fn is_same_name(a: Str, b: Str) -> Bool {
   claim if a == b { result }
 

@@ -2,6 +2,7 @@
 import icons { Icon }
 import widgets/menus { Menu, MenuItem }
 import ../desk
+import ../rules/board { Change }
 import ../rules/counselor { Drain }
 import ../rules/entry { extra_recovery }
 import ../rules/shift { Seat, Shift }
@@ -105,6 +106,7 @@ view Buttons(name: Str, seat: Seat, doing: Status) {
           <Icon name={icons.shield_plus}/>{more}
         </Tap>
       }
+      :absent(:debrief, _) => <DebriefButtons name={name} seat={seat}/>
       :absent(_, _) => {
         <Tap class="whole main" aria-label="Back now, {name}" on.tap={desk.enter(seat, :come_back)}>
           <Icon name={icons.headset}/>"Back now"
@@ -113,6 +115,18 @@ view Buttons(name: Str, seat: Seat, doing: Status) {
     }
   </div>
 }
+
+view DebriefButtons(name: Str, seat: Seat) {
+  <Tap class="whole main" aria-label="Finish debrief, {name}" on.tap={desk.apply(finish(seat))}>
+    <Icon name={icons.check}/>"Finish"
+  </Tap>
+  <Tap class="whole" aria-label="Cut short, {name}" on.tap={desk.enter(seat, :come_back)}>
+    "Cut short"
+  </Tap>
+}
+
+// app.stet claims that this is the only way to finish a debrief.
+fn finish(seat: Seat) -> Change { :finish_debrief(seat) }
 
 view MoreMenu(name: Str, seat: Seat, doing: Status) {
   <Menu class="ghost icon" aria-label="More for {name}" disabled={doing is :on_call(_)}>

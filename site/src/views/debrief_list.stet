@@ -49,8 +49,19 @@ pub view DebriefList() {
 }
 
 view Person(row: Row) {
+  live seat = desk.current.shift?.seat_of(row.name)
+
   <li class="person">
     <div><strong>{row.name}</strong></div>
+    if @seat is some(seat) and desk.current.debrief_refusal(seat) is none {
+      <Tap
+        class="screen-only"
+        aria-label="Start debrief, {row.name}"
+        on.tap={desk.enter(seat, :start(:absent(:debrief)))}
+      >
+        "Start debrief"
+      </Tap>
+    }
     <ul class="reasons">
       for debrief in row.reasons key reason_key(debrief) { <Owed debrief={debrief}/> }
     </ul>
@@ -70,7 +81,7 @@ view Owed(debrief: Debrief) {
   </li>
 }
 
-// app.stet claims that this is the only way to take a debrief off the saved list.
+// app.stet claims that this is the only way to mark a debrief done by hand.
 fn sign_off(debrief: Debrief) -> Change { :mark_done(debrief) }
 
 // A debrief from an earlier shift has its date too.

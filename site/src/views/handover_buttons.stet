@@ -33,7 +33,7 @@ action copy_text(text: Text) {
 action end_shift() {
   skip if running
 
-  detail = "Its clock stops, and any breaks end. Debriefs that are owed stay listed."
+  detail = "Its clock stops, any breaks end, and any debrief in progress is cut short. Debriefs that are owed stay listed."
   if await dialog.confirm("End the shift?", detail: detail, accept: "End it") {
     desk.apply(:end_shift)
   }

@@ -1,0 +1,112 @@
+// Holding a debrief on the page. Each shift starts at 22:00.
+import test_tabs { BrowserTab, css, open_tab }
+import ./lead {
+  change_shift, choose, come_back_after, doing, log_lines, owed, start_shift, take_call,
+}
+
+with test_tabs
+
+fn reasons(tab: BrowserTab) -> List<Text> { tab.texts(css(".owed small")) }
+
+fn logged_debriefs(tab: BrowserTab) -> List<Text> {
+  tab.click("Log")
+  log_lines(tab).filter(line => line.starts_with("Debrief"))
+}
+
+test "a request during a debrief stays owed, and recovery runs on through it" {
+  tab = start_shift()
+  take_call(tab, "Ann", 10m, "Harrowing")
+  come_back_after(tab, 2m)
+  tab.click("Start debrief, Ann")
+  come_back_after(tab, 3m)
+  expect doing(tab)[0] == "In a debrief" and tab.texts(css(".timer"))[0] == "3:00 since 22:12"
+  tab.click("Request support, Ann")
+  come_back_after(tab, 5m)
+  tab.click("Finish debrief, Ann")
+  expect reasons(tab) == ["Asked for support, 22:15"]
+  expect doing(tab)[0] == "Recovering" and tab.texts(css(".timer"))[0] == "10:00 until 22:30"
+}
+
+test "someone in a debrief is no cover, and a call that they answer anyway cuts it short" {
+  tab = start_shift()
+  for label in ["Request support, Bo", "Start debrief, Bo"] { tab.click(label) }
+  come_back_after(tab, 5m)
+  for name in ["Ann", "Cy", "Di"] { tab.click("Start call, {name}") }
+  expect tab.is_visible("Nobody is free")
+  come_back_after(tab, 5m)
+  choose(tab, "Bo", "Answered a call anyway")
+  come_back_after(tab, 10m)
+  for name in lead.team { tab.click("End call as Light, {name}") }
+  expect reasons(tab) == ["Asked for support, 22:00"]
+  expect logged_debriefs(tab) == ["Debrief, Bo, 22:00, 22:10, 10 min"]
+  tab.click("Handover")
+  expect tab.texts(css(".gaps li > *")) == ["22:05–22:20", "15 min"]
+}
+
+test "the end of the shift cuts a debrief short, and someone who has left can't start another" {
+  tab = start_shift()
+  tab.click("Request support, Bo")
+  come_back_after(tab, 10m)
+  tab.click("Start debrief, Bo")
+  come_back_after(tab, 10m)
+  for label in ["Handover", "End the shift", "End it"] { tab.click(label) }
+  expect owed(tab) == ["Bo"] and not tab.is_visible("Start debrief, Bo")
+  expect logged_debriefs(tab) == ["Debrief, Bo, 22:10, 22:20, 10 min"]
+
+  tab.click("Board")
+  lead.name_team(tab, ["Ann", "Cy", "Di", "Ed"])
+  expect owed(tab) == ["Bo"] and not tab.is_visible("Start debrief, Bo")
+  tab.click("Mark done: Bo, Asked for support")
+  expect owed(tab).is_empty()
+}
+
+test "marking its reasons done doesn't end a debrief, but being marked away does" {
+  tab = start_shift()
+  for label in ["Request support, Cy", "Start debrief, Cy", "Mark done: Cy, Asked for support"] {
+    tab.click(label)
+  }
+
+  come_back_after(tab, 4m)
+  expect doing(tab)[2] == "In a debrief" and owed(tab).is_empty()
+  for label in ["1 done", "Reopen: Cy, Asked for support"] { tab.click(label) }
+  choose(tab, "Cy", "Mark as away")
+  expect doing(tab)[2] == "Away" and owed(tab) == ["Cy"]
+  expect logged_debriefs(tab) == ["Debrief, Cy, 22:00, 22:04, 4 min"]
+}
+
+test "one Undo takes back a start or an end, with all that it marked done" {
+  tab = start_shift()
+  take_call(tab, "Ann", 10m, "Harrowing")
+  for label in ["Request support, Ann", "Start debrief, Ann"] { tab.click(label) }
+  come_back_after(tab, 5m)
+  for (label, left, undone) in [
+    ("Cut short, Ann", 2, "Undid cutting Ann’s debrief short."),
+    ("Finish debrief, Ann", 0, "Undid finishing Ann’s debrief."),
+  ] {
+    tab.click(label)
+    expect doing(tab)[0] == "Recovering" and owed(tab).size == left
+    tab.click("Undo")
+    expect tab.is_visible(undone) and owed(tab) == ["Ann", "Ann"] and not tab.is_visible("2 done")
+    expect doing(tab)[0] == "In a debrief" and tab.texts(css(".timer"))[0] == "5:00 since 22:10"
+  }
+
+  tab.click("Undo")
+  expect tab.is_visible("Undid the start of a debrief for Ann.") and doing(tab)[0] == "Recovering"
+  expect logged_debriefs(tab).is_empty()
+}
+
+test "two tabs can't start a debrief each, even before one has heard of the other's" {
+  tab = start_shift()
+  for label in ["Request support, Ann", "Request support, Bo", "Start debrief, Ann"] {
+    tab.click(label)
+  }
+
+  theirs = tab.stored(:unsent, "night-line-board")
+  tab.click("Undo")
+  tab.store(:unsent, "night-line-board", theirs, is_heard: false)
+  tab.click("Start debrief, Bo")
+  expect tab.is_visible("Another debrief is running.")
+  expect doing(tab) == ["In a debrief", "Free", "Free", "Free"]
+  open_tab("/").click("Finish debrief, Ann")
+  expect owed(tab) == ["Bo"]
+}
