@@ -110,3 +110,66 @@ test "two tabs can't start a debrief each, even before one has heard of the othe
   open_tab("/").click("Finish debrief, Ann")
   expect owed(tab) == ["Bo"]
 }
+
+fn save_times(tab: BrowserTab, from: Str, to: Str) {
+  tab.type("Started", from)
+  tab.type("Ended", to)
+  tab.click("Save")
+}
+
+test "a missed debrief marks nothing done, and a reload keeps one that's in progress" {
+  tab = start_shift()
+  take_call(tab, "Ann", 10m, "Harrowing")
+  come_back_after(tab, 50m)
+  for label in ["Log", "Add a missed entry"] { tab.click(label) }
+  tab.type("What it was", "Debrief")
+  save_times(tab, "22:05", "22:15")
+  expect tab.is_visible("That overlaps another call, break or debrief of theirs.")
+  save_times(tab, "22:30", "22:45")
+  expect logged_debriefs(tab) == ["Debrief, Ann, 22:30, 22:45, 15 min"]
+  tab.click("Board")
+  expect reasons(tab) == ["Harrowing call, 22:00"]
+
+  tab.click("Start debrief, Ann")
+  tab.reload()
+  come_back_after(tab, 10m)
+  tab.click("Finish debrief, Ann")
+  expect tab.is_visible("None are owed.")
+  tab.click("Undo")
+  expect doing(tab)[0] == "In a debrief" and tab.texts(css(".timer"))[0] == "10:00 since 23:00"
+  expect reasons(tab) == ["Harrowing call, 22:00"]
+}
+
+// Bo's line in the handover, on the page and as it's copied.
+fn bos_load(tab: BrowserTab) -> List<Text> {
+  for label in ["Handover", "Copy as text"] { tab.click(label) }
+  copied = (tab.copied() else "").lines().first_where(line => line.starts_with("- Bo")) else ""
+  [tab.texts(css(".loads tbody tr:nth-child(2) > *")).join("|"), copied]
+}
+
+test "correcting or removing a debrief changes the handover's time, and reopens nothing" {
+  tab = start_shift()
+  for label in ["Request support, Bo", "Start debrief, Bo"] { tab.click(label) }
+  for (length, labels) in [
+    (4m, ["Cut short, Bo", "Start debrief, Bo"]),
+    (20m, ["Finish debrief, Bo", "Start break, Bo"]),
+  ] {
+    come_back_after(tab, length)
+    for label in labels { tab.click(label) }
+  }
+
+  come_back_after(tab, 11m)
+  tab.click("Back now, Bo")
+  expect tab.attribute(css("[aria-label='Debrief, 22:04–22:24']"), "data-tone") == "debrief"
+  expect bos_load(tab) == [
+    "Bo|0|0|0 min|0 min|11 min|24 min|0",
+    "- Bo: 0, from 0 calls (0 hard) in 0 min; 24 min in debriefs",
+  ]
+
+  for label in ["Log", "Correct: Debrief, Bo, 22:04"] { tab.click(label) }
+  save_times(tab, "22:10", "22:24")
+  expect bos_load(tab)[0] == "Bo|0|0|0 min|0 min|11 min|18 min|0"
+  for label in ["Log", "Correct: Debrief, Bo, 22:10", "Remove"] { tab.click(label) }
+  expect bos_load(tab)[0] == "Bo|0|0|0 min|0 min|11 min|4 min|0"
+  expect tab.is_visible("None are owed.") and tab.is_visible("1 done")
+}

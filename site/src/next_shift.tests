@@ -28,7 +28,7 @@ test "a call from the last shift counts toward strain and a debrief, but isn't t
   tab.click("Log")
   expect tab.is_visible("Nothing has been recorded yet.")
   tab.click("Handover")
-  expect tab.texts(css(".loads tbody tr > *"))[..7].join("|") == "Ann|0|0|0 min|0 min|0 min|0"
+  expect tab.texts(css(".loads tbody tr > *"))[..8].join("|") == "Ann|0|0|0 min|0 min|0 min|0 min|0"
 
   tab.click("Board")
   take_call(tab, "Ann", 10m, "Heavy")

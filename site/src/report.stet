@@ -32,7 +32,8 @@ fn section(title: Str, lines: [Text]) -> Text {
 
 fn load_line(load: Load) -> Text {
   calls = "{load.calls.with_noun("call", "calls")} ({load.hard_calls} hard)"
-  "{load.name}: {load.points}, from {calls} in {words.length(load.call_time)}"
+  debriefed = "{words.length(load.debrief_time)} in debriefs"
+  "{load.name}: {load.points}, from {calls} in {words.length(load.call_time)}; {debriefed}"
 }
 
 fn debrief_line(row: Row) -> Text {

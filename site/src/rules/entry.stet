@@ -26,7 +26,7 @@ pub table Refusal   | message: Str {
   not_in_debrief    | "They aren’t in a debrief."
   changed_meanwhile | "That entry has been changed since you opened it."
   outside_shift     | "Those times aren’t within the shift so far."
-  overlap           | "That overlaps another call or break of theirs."
+  overlap           | "That overlaps another call, break or debrief of theirs."
 }
 
 // Whether it's a correction of what was going on at that time.

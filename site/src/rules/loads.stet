@@ -1,11 +1,11 @@
 // Adds up each counselor's night for the handover.
 import fields
-import ./counselor { Counselor }
+import ./counselor { Absence, Counselor }
 import ./period { Period }
 import ./shift { Shift }
 import ./strain
 
-// Calls and breaks count once they've ended. Times are in seconds.
+// Calls, breaks and debriefs count once they've ended. Times are in seconds.
 pub data Load {
   name: Text,
   calls: Int,
@@ -13,6 +13,7 @@ pub data Load {
   call_time: Int,
   recovery_time: Int,
   break_time: Int,
+  debrief_time: Int,
   points: Int,
 }
 
@@ -21,17 +22,22 @@ pub Load is fields.Fields
 pub fn of(shift: Shift, now: Int) -> List<Load> {
   shift.team.map(counselor => {
     calls = counselor.calls()
-    breaks = counselor.spells.filter(spell => spell.kind == :absent(:on_break))
     Load {
       name: counselor.name,
       calls: calls.size,
       hard_calls: calls.count(call => call.is_hard_call()),
       call_time: calls.sum(call => call.period.length()),
       recovery_time: recovery_had(counselor, shift.so_far(now)),
-      break_time: breaks.sum(spell => spell.period.length()),
+      break_time: time_in(counselor, :on_break),
+      debrief_time: time_in(counselor, :debrief),
       points: strain.load(counselor),
     }
   })
+}
+
+fn time_in(counselor: Counselor, absence: Absence) -> Int {
+  spells = counselor.spells.filter(spell => spell.kind == :absent(absence))
+  spells.sum(spell => spell.period.length())
 }
 
 // This leaves out recovery that's still to come, and any that a call broke into.

@@ -8,7 +8,7 @@ import ../typed_times { Typed }
 
 const kinds: List<SpellKind> = [
   :call(:light), :call(:steady), :call(:heavy), :call(:harrowing), :absent(:on_break),
-  :absent(:away),
+  :absent(:away), :absent(:debrief),
 ]
 
 // With no spell, it's a new entry.
@@ -62,7 +62,9 @@ pub view Correction(shift: Shift, target: Target, on.close) {
         <label>"Started" <input type="time" value={edit @from}/></label>
         <label>"Ended" <input type="time" value={edit @to}/></label>
       </div>
-      <small class="muted">"A correction never takes away recovery time or a debrief."</small>
+      <small class="muted">
+        "A correction never takes away recovery time, or marks a debrief done."
+      </small>
       if @problem is some(problem) { <p class="danger" role="alert">{problem}</p> }
       <footer>
         if target.spell is not none {

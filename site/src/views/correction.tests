@@ -53,7 +53,7 @@ test "times that can't be right are explained, and canceling changes nothing" {
     ("22:15", "", "Give the time that it started and the time that it ended."),
     ("22:20", "22:15", "It has to end after it starts."),
     ("22:20", "22:31", "Those times aren’t within the shift so far."),
-    ("22:09", "22:15", "That overlaps another call or break of theirs."),
+    ("22:09", "22:15", "That overlaps another call, break or debrief of theirs."),
     ("21:50", "21:55", "Those times aren’t within the shift so far."),
   ] {
     save_times(tab, from, to)

@@ -28,11 +28,11 @@ test "the handover has the uncovered periods, the loads and the debriefs" {
   expect tab.texts(css(".gaps li > *")) == ["22:35–22:55", "20 min", "23:00–23:01", "1 min 35 s"]
   expect owed(tab) == ["Bo"]
   expect width_of(tab, ".loads tbody tr:first-child .track span") == "53%"
-  expect tab.texts(css(".loads tbody tr > *")).chunks(7).map(row => row.join("|")) == [
-    "Ann|2|1|30 min|5 min|0 min|35",
-    "Bo|3|1|35 min|20 min|0 min|65",
-    "Cy|0|0|0 min|0 min|26 min|0",
-    "Di|0|0|0 min|0 min|0 min|0",
+  expect tab.texts(css(".loads tbody tr > *")).chunks(8).map(row => row.join("|")) == [
+    "Ann|2|1|30 min|5 min|0 min|0 min|35",
+    "Bo|3|1|35 min|20 min|0 min|0 min|65",
+    "Cy|0|0|0 min|0 min|26 min|0 min|0",
+    "Di|0|0|0 min|0 min|0 min|0 min|0",
   ]
 }
 
@@ -61,10 +61,10 @@ test "ending the shift stops its figures, and they can be copied" {
     - 23:00–23:01 (1 min 35 s)
 
     Load:
-    - Ann: 35, from 2 calls (1 hard) in 30 min
-    - Bo: 65, from 3 calls (1 hard) in 35 min
-    - Cy: 0, from 0 calls (0 hard) in 0 min
-    - Di: 0, from 0 calls (0 hard) in 0 min
+    - Ann: 35, from 2 calls (1 hard) in 30 min; 0 min in debriefs
+    - Bo: 65, from 3 calls (1 hard) in 35 min; 0 min in debriefs
+    - Cy: 0, from 0 calls (0 hard) in 0 min; 0 min in debriefs
+    - Di: 0, from 0 calls (0 hard) in 0 min; 0 min in debriefs
 
     Debriefs owed:
     - Bo: Harrowing call, 22:05 on Mar 1

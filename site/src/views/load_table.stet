@@ -12,6 +12,7 @@ pub view LoadTable(rows: List<Load>) {
     figure("call_time", "On calls"),
     figure("recovery_time", "Recovery"),
     figure("break_time", "Breaks"),
+    figure("debrief_time", "Debriefs"),
     figure("points", "Load"),
   ]
   live table = data_table.table(rows, load => load.name, @columns)
@@ -26,6 +27,7 @@ pub view LoadTable(rows: List<Load>) {
           "call_time" => "{words.length(load.call_time)}"
           "recovery_time" => "{words.length(load.recovery_time)}"
           "break_time" => "{words.length(load.break_time)}"
+          "debrief_time" => "{words.length(load.debrief_time)}"
           "points" => {
             <span class="load">
               <span class="track"><span style.width="{load.points * 100 / @most}%"></span></span>
@@ -37,7 +39,7 @@ pub view LoadTable(rows: List<Load>) {
       }
     </data_table.Table>
     <small class="muted">
-      "Load weighs each call by how draining and how long it was. A hard call is a heavy or harrowing one. Calls and breaks count once they’ve ended."
+      "Load weighs each call by how draining and how long it was. A hard call is a heavy or harrowing one. Calls, breaks and debriefs count once they’ve ended."
     </small>
   </section>
 }

@@ -1,4 +1,4 @@
-// Every call, break and recovery of the shift.
+// Every call, break, debrief and recovery of the shift.
 import fields
 import icons { Icon }
 import markup
@@ -44,7 +44,7 @@ pub view ShiftLog(shift: Shift) {
     <hgroup>
       <h2>"Shift log"</h2>
       <p class="muted">
-        "Calls and breaks appear here once they’ve ended. Correct any that were tapped late or wrongly."
+        "Calls, breaks and debriefs appear here once they’ve ended. Correct any that were tapped late or wrongly."
       </p>
     </hgroup>
     <button on.click={@target = Target {}}><Icon name={icons.plus}/>"Add a missed entry"</button>

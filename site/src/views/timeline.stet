@@ -102,6 +102,7 @@ view Legend(is_live: Bool) {
     if is_live { <Key tone="on_call">"On a call"</Key> }
     <Key tone="recovery">"Recovery"</Key>
     <Key tone="on_break">"Break"</Key>
+    <Key tone="debrief">"Debrief"</Key>
     <Key tone="away">"Away"</Key>
     <Key tone="gap">"Nobody free"</Key>
     <li><span class="slope"></span>"Strain"</li>
