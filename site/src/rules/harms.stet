@@ -2,10 +2,11 @@
 // the way through the board, and spells out its own numbers, so that it doesn't share a rule's
 // mistake.
 import ./board { Board, Change }
-import ./breaks { Opening }
+import ./breaks
 import ./counselor { Drain, Spell, protected_until_recovered }
 import ./coverage
 import ./debriefs { Debrief, Reason }
+import ./openings { Opening }
 import ./shift { Names, Seat, Shift, is_same_name, team_size }
 import ./strain
 import ./taps { after, are_a_pair }
@@ -291,7 +292,7 @@ pub proof fn no_gap_hidden(shift: Shift, owed: [Debrief], clock: Int, later: Int
 // Sending someone on the break that's offered works, and leaves somebody to answer the phone.
 pub proof fn line_not_left_empty(board: Board, shift: Shift, opening: Opening, clock: Int) {
   require board.shift == shift and not shift.is_over and opening.start == shift.now(clock)
-  require breaks.plan(shift, opening.start).has(opening)
+  require openings.plan(shift, opening.start).has(opening)
 
   spec send = Change.enter(opening.seat, :start(:absent(:on_break)))
   claim board.takes(send, clock)

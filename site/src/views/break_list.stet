@@ -1,7 +1,8 @@
 // The breaks that are overdue or nearly due, each with its opening.
 import icons { Icon }
 import ../desk
-import ../rules/breaks { Opening }
+import ../rules/breaks
+import ../rules/openings { Opening }
 import ../rules/shift { Seat, Shift, seats }
 import ../words
 import ./tap { Tap }

@@ -2,9 +2,9 @@
 import icons { Icon }
 import ../chart { Bar }
 import ../desk
-import ../rules/breaks { Opening }
 import ../rules/counselor { Counselor, Drain }
 import ../rules/coverage
+import ../rules/openings { Opening }
 import ../rules/period { Period, hour, minute }
 import ../rules/shift { Shift, seats }
 import ../words

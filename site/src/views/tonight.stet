@@ -1,6 +1,6 @@
 // The board, as it is while a shift is running.
 import ../desk
-import ../rules/breaks
+import ../rules/openings { plan }
 import ../rules/shift { Shift, seats }
 import ./break_list { BreakList }
 import ./card { Card }
@@ -9,7 +9,7 @@ import ./next_up { NextUp }
 import ./timeline { Timeline }
 
 pub view Tonight(shift: Shift) {
-  live openings = breaks.plan(shift, desk.now)
+  live openings = plan(shift, desk.now)
 
   <div class="tonight">
     <div class="floor">
