@@ -30,7 +30,7 @@
 [data-tone="on_call"] { --tone: var(--on-call) }
 [data-tone="recovery"] { --tone: var(--recovery) }
 [data-tone="on_break"], [data-tone="planned"] { --tone: var(--break) }
-[data-tone="debrief"] { --tone: var(--debrief) }
+[data-tone="debrief"], [data-tone="planned_debrief"] { --tone: var(--debrief) }
 [data-tone="away"] { --tone: var(--away) }
 [data-tone="light"] { --tone: light-dark(#8d8668, #e9e4cb) }
 [data-tone="steady"] { --tone: light-dark(#a88a12, #ecd06f) }

@@ -1,5 +1,6 @@
 // Works out what the timeline draws, and where.
 import ./rules/counselor { Counselor, SpellKind }
+import ./rules/openings { Opening }
 import ./rules/period { Period, hour }
 import ./rules/strain
 import ./words
@@ -16,6 +17,11 @@ pub fn bar_for(kind: SpellKind, period: Period) -> Bar {
 }
 
 pub fn recovery_bar(period: Period) -> Bar { Bar { tone: "recovery", label: "Recovery", period } }
+
+pub fn opening_bar(opening: Opening) -> Bar {
+  tone: Literal = if opening.purpose == :rest { "planned" } else { "planned_debrief" }
+  Bar { tone, label: opening.purpose.label, period: opening.period() }
+}
 
 // Recovery comes first, so that a call which broke into it is drawn on top.
 pub fn bars(counselor: Counselor, now: Int) -> List<Bar> {

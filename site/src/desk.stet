@@ -29,6 +29,7 @@ pub live owed = @current.debriefs.owed
 pub live shift_start = @current.shift?.started_at
 pub live now = @current.shift?.now(@clock) else @clock
 pub live order = @current.order(@clock)
+pub live openings = @current.openings(@clock)
 
 // The device's clock has been put back. A few seconds, as when it sets itself, don't count.
 pub live is_waiting_for_clock = @current.is_running() and @now - @clock >= minute

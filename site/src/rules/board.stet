@@ -3,6 +3,7 @@
 import json { Json }
 import ./debriefs { Debrief, Ledger }
 import ./entry { Entry, Refusal }
+import ./openings { Opening, plan }
 import ./shift { Names, Seat, Shift, is_same_name, team_size }
 import ./turns
 
@@ -52,6 +53,12 @@ pub fn Board.order(self, clock: Int) -> List<Seat> {
 
   shift = @shift else return []
   if shift.is_over { [] } else { turns.order(shift, @debriefs.owed, shift.now(clock)) }
+}
+
+// The openings for breaks and debriefs, soonest first. This is what the page shows.
+pub fn Board.openings(self, clock: Int) -> List<Opening> {
+  shift = @shift else return []
+  if shift.is_over { [] } else { plan(shift, @debriefs.owed, shift.now(clock)) }
 }
 
 // Whether a change makes sense, as the board stands.

@@ -289,12 +289,13 @@ pub proof fn no_gap_hidden(shift: Shift, owed: [Debrief], clock: Int, later: Int
   }
 }
 
-// Sending someone on the break that's offered works, and leaves somebody to answer the phone.
+// Taking the opening that's offered, for a break or a debrief, works, and leaves somebody to answer
+// the phone.
 pub proof fn line_not_left_empty(board: Board, shift: Shift, opening: Opening, clock: Int) {
   require board.shift == shift and not shift.is_over and opening.start == shift.now(clock)
-  require openings.plan(shift, opening.start).has(opening)
+  require board.openings(clock).has(opening)
 
-  spec send = Change.enter(opening.seat, :start(:absent(:on_break)))
+  spec send = Change.enter(opening.seat, :start(:absent(opening.purpose.absence)))
   claim board.takes(send, clock)
   claim may_be_suggested(after(board, send, clock), opening.cover, opening.start)
 }

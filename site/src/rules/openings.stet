@@ -1,17 +1,17 @@
-// Finds openings that leave the line covered.
-import ./breaks { break_length, due_at, due_soon, needs_break }
+// Finds openings for breaks and debriefs, in one queue, that leave the line covered.
+import ./breaks { break_length, due_at, due_soon, is_overdue, needs_break }
 import ./counselor { Absence, Counselor }
+import ./debriefs { Debrief }
 import ./period { Period, minute }
-import ./shift { Seat, Shift, seats, team_size }
+import ./shift { Seat, Shift, is_same_name, seats, team_size }
 
 // The plan has to guess when a call will end.
 const usual_call = 20 * minute
 const expected_overrun = 5 * minute
 
-// A guess at when they'll next be free. It's none for someone who's away.
-fn expected_free(counselor: Counselor, now: Int) -> Int? {
-  recovered = counselor.recovered_at(now)
-  ongoing = counselor.ongoing else return recovered
+// A guess at when they'll be done with what they're doing. It's none for someone who's away.
+fn expected_end(counselor: Counselor, now: Int) -> Int? {
+  ongoing = counselor.ongoing else return now
   length = match ongoing.activity {
     :call => usual_call
     :absent(:on_break | :debrief) => break_length
@@ -19,10 +19,20 @@ fn expected_free(counselor: Counselor, now: Int) -> Int? {
   }
 
   end = ongoing.since + length
-  max(recovered, if end > now { end } else { now + expected_overrun })
+  if end > now { end } else { now + expected_overrun }
 }
 
-pub data Opening { seat: Seat, start: Int, cover: Seat }
+// A guess at when they'll next be free, which is after their recovery too.
+fn expected_free(counselor: Counselor, now: Int) -> Int? {
+  max(counselor.recovered_at(now), try expected_end(counselor, now))
+}
+
+pub table Purpose | absence: Absence | label: Str {
+  rest            | :on_break        | "Opening for a break"
+  debrief         | :debrief         | "Opening for a debrief"
+}
+
+pub data Opening { seat: Seat, purpose: Purpose, start: Int, cover: Seat }
 
 pub fn Opening.period(self) -> Period { Period { from: @start, to: @start + break_length } }
 
@@ -30,11 +40,14 @@ spec fn is_absent(counselor: Counselor, absence: Absence) -> Bool {
   counselor.ongoing is some(ongoing) and ongoing.activity == :absent(absence)
 }
 
-// They aren't away, or recovering at `start`. If that's now, they aren't on a call or a break
-// either.
+// They aren't away. If `start` is now, they aren't on a call or a break, or in a debrief, either.
+spec fn can_be_there(counselor: Counselor, start: Int, now: Int) -> Bool {
+  not is_absent(counselor, :away) and (start > now or counselor.ongoing is none)
+}
+
+// Nor are they recovering at `start`.
 spec fn can_be_ready(counselor: Counselor, start: Int, now: Int) -> Bool {
-  not is_absent(counselor, :away)
-    and (start > now or counselor.ongoing is none)
+  can_be_there(counselor, start, now)
     and every recovery in counselor.recoveries { recovery.to <= start }
 }
 
@@ -42,91 +55,140 @@ spec fn can_be_ready(counselor: Counselor, start: Int, now: Int) -> Bool {
 spec fn is_safe(opening: Opening, shift: Shift, now: Int) -> Bool {
   opening.cover != opening.seat
     and opening.start >= now
-    and can_be_ready(shift.team[opening.seat], opening.start, now)
+    and can_be_there(shift.team[opening.seat], opening.start, now)
+    and (opening.purpose == :debrief or can_be_ready(shift.team[opening.seat], opening.start, now))
     and can_be_ready(shift.team[opening.cover], opening.start, now)
+}
+
+spec fn is_needed(shift: Shift, owed: [Debrief], seat: Seat, purpose: Purpose, now: Int) -> Bool {
+  counselor = shift.team[seat]
+  match purpose {
+    :rest => needs_break(shift, seat, now)
+    :debrief => not is_absent(counselor, :debrief)
+      and not is_absent(counselor, :away)
+      and any debrief in owed { is_same_name(debrief.name, counselor.name) }
+  }
 }
 
 spec fn has_colleague(shift: Shift, seat: Seat) -> Bool {
   any other in 0..team_size { other != seat and not is_absent(shift.team[other], :away) }
 }
 
-spec fn could_go_now(shift: Shift, seat: Seat, now: Int) -> Bool {
-  shift.team[seat].is_free(now)
+spec fn could_go_now(shift: Shift, seat: Seat, purpose: Purpose, now: Int) -> Bool {
+  shift.team[seat].ongoing is none
+    and (purpose == :debrief or shift.team[seat].is_free(now))
     and any other in 0..team_size { other != seat and shift.team[other].is_free(now) }
 }
 
-// Openings for the breaks that are overdue or nearly due, one at a time. Whoever can go soonest is
-// first, and then whoever has waited longest. Someone whom nobody can cover is left out.
-pub fn plan(shift: Shift, now: Int) -> List<Opening> {
+spec fn is_clear(shift: Shift) -> Bool {
+  every counselor in shift.team {
+    not is_absent(counselor, :on_break) and not is_absent(counselor, :debrief)
+  }
+}
+
+// Openings for the debriefs that are owed, and the breaks that are overdue or nearly due, one at a
+// time. Whoever can go soonest is first, and then the most pressing need. Someone whom nobody can
+// cover is left out.
+pub fn plan(shift: Shift, owed: [Debrief], now: Int) -> List<Opening> {
   claim every opening in result { is_safe(opening, shift, now) }
   claim every i in 1..result.size { result[i - 1].start + break_length <= result[i].start }
 
-  // Everyone who needs a break has one opening, unless all of the others are away.
+  // Each need has one opening, unless all of the others are away.
   claim every seat in 0..team_size {
-    result.count(opening => opening.seat == seat)
-      == if needs_break(shift, seat, now) and has_colleague(shift, seat) { 1 } else { 0 }
+    every purpose: Purpose {
+      result.count(opening => opening.seat == seat and opening.purpose == purpose)
+        == if is_needed(shift, owed, seat, purpose, now) and has_colleague(shift, seat) {
+          1
+        } else {
+          0
+        }
+    }
   }
 
-  // Someone is sent at once if anyone could be, unless another is on a break. `Shift.now` is never
-  // before `changed_at`.
-  spec is_clear = every counselor in shift.team { not is_absent(counselor, :on_break) }
+  // Someone is sent at once if anyone could be, unless a break or a debrief is going on.
+  // `Shift.now` is never before `changed_at`.
   spec is_anyone_ready = any seat in 0..team_size {
-    needs_break(shift, seat, now) and could_go_now(shift, seat, now)
+    any purpose: Purpose {
+      is_needed(shift, owed, seat, purpose, now) and could_go_now(shift, seat, purpose, now)
+    }
   }
 
   claim if now >= shift.changed_at {
-    (result.first()?.start == now) == (is_clear and is_anyone_ready)
+    (result.first()?.start == now) == (is_clear(shift) and is_anyone_ready)
   }
 
-  var waiting = due_soon(shift, now)
-  var openings = List<Opening>(), earliest = breaks_over_at(shift, now)
+  var waiting = needs(shift, owed, now)
+  var openings = List<Opening>(), earliest = clear_at(shift, now)
   loop {
-    invariant every seat in 0..team_size {
-      if waiting.has(seat) { needs_break(shift, seat, now) }
-    }
-
-    invariant every seat in 0..team_size {
-      openings.count(opening => opening.seat == seat)
-        == if needs_break(shift, seat, now) and not waiting.has(seat) { 1 } else { 0 }
-    }
-
-    invariant every seat in 0..team_size {
-      if needs_break(shift, seat, now) and not waiting.has(seat) { has_colleague(shift, seat) }
-    }
-
-    invariant if openings.is_empty() {
-      earliest == breaks_over_at(shift, now) and waiting == due_soon(shift, now)
-    } else if now >= shift.changed_at {
-      (openings[0].start == now) == (is_clear and is_anyone_ready)
-    }
-
-    choices = waiting.filter_map(seat => first_opening(shift, seat, earliest, now))
-    next = choices.min_by(it => (it.start, due_at(shift, it.seat) else now)) else return openings
-    prove needs_break(shift, next.seat, now) and is_safe(next, shift, now)
-    prove if next.start == now and now >= shift.changed_at { could_go_now(shift, next.seat, now) }
-    waiting.retain(seat => seat != next.seat)
+    choices = waiting.filter_map(need => first_opening(shift, need, earliest, now))
+    next = choices.min_by(opening => opening.start) else return openings
+    waiting.retain(need => need.seat != next.seat or need.purpose != next.purpose)
     earliest = next.start + break_length
     openings.push(next)
   }
 }
 
-fn breaks_over_at(shift: Shift, now: Int) -> Int {
-  claim result >= now
-  claim (result == now) == every counselor in shift.team { not is_absent(counselor, :on_break) }
+// The most pressing is first.
+type Urgency = support | overdue_break | other_debrief | other_break
 
-  resting = shift.team.filter(it => it.ongoing?.activity is some(:absent(:on_break)))
-  max(now, resting.filter_map(it => expected_free(it, now)).max() else now)
+// `since` is the time of the oldest reason, or when the break is due.
+data Need { seat: Seat, purpose: Purpose, urgency: Urgency, since: Int }
+
+// The most pressing is first, then whoever has waited longest, and then the order of the cards.
+fn needs(shift: Shift, owed: [Debrief], now: Int) -> List<Need> {
+  found = seats.filter_map(seat => debrief_need(shift, owed, seat))
+    + due_soon(shift, now).filter_map(seat => break_need(shift, seat, now))
+  found.sorted_by(need => (Int(need.urgency), need.since, need.seat))
 }
 
-fn first_opening(shift: Shift, seat: Seat, earliest: Int, now: Int) -> Opening? {
-  claim if result is some(opening) { is_safe(opening, shift, now) and opening.start >= earliest }
-  claim if result is some(opening) { opening.seat == seat }
-  claim (result is none) == (is_absent(shift.team[seat], :away) or not has_colleague(shift, seat))
-  claim if earliest <= now and could_go_now(shift, seat, now) { result?.start == now }
+fn debrief_need(shift: Shift, owed: [Debrief], seat: Seat) -> Need? {
+  if shift.team[seat].ongoing?.activity is some(:absent(:debrief | :away)) { return none }
+  reasons = debriefs.owed_to(owed, shift.team[seat].name)
+  urgency: Urgency = if reasons.any(it => it.reason == :asked) { :support } else { :other_debrief }
+  Need { seat, purpose: :debrief, urgency, since: try reasons.map(it => it.at).min() }
+}
 
-  ready = max(earliest, try expected_free(shift.team[seat], now))
+fn break_need(shift: Shift, seat: Seat, now: Int) -> Need? {
+  urgency: Urgency = if is_overdue(shift, seat, now) { :overdue_break } else { :other_break }
+  Need { seat, purpose: :rest, urgency, since: try due_at(shift, seat) }
+}
+
+// A guess at when the breaks and the debrief that are going on will be over. A break is taken to
+// last through any recovery. A debrief, which often begins in recovery, isn't.
+fn clear_at(shift: Shift, now: Int) -> Int {
+  claim result >= now
+  claim (result == now) == is_clear(shift)
+
+  ends = shift.team.filter_map(counselor => match counselor.ongoing?.activity {
+    some(:absent(:on_break)) => expected_free(counselor, now)
+    some(:absent(:debrief)) => expected_end(counselor, now)
+    else => none
+  })
+
+  max(now, ends.max() else now)
+}
+
+fn first_opening(shift: Shift, need: Need, earliest: Int, now: Int) -> Opening? {
+  claim if result is some(opening) { is_safe(opening, shift, now) and opening.start >= earliest }
+  claim if result is some(opening) {
+    opening.seat == need.seat and opening.purpose == need.purpose
+  }
+
+  claim (result is none)
+    == (is_absent(shift.team[need.seat], :away) or not has_colleague(shift, need.seat))
+  claim if earliest <= now and could_go_now(shift, need.seat, need.purpose, now) {
+    result?.start == now
+  }
+
+  (seat, purpose) = (need.seat, need.purpose)
+  ready = match purpose {
+    :rest => try expected_free(shift.team[seat], now)
+    :debrief => try expected_end(shift.team[seat], now)
+  }
+
   choices = seats.filter(other => other != seat).filter_map(cover => {
-    Opening { seat, cover, start: max(ready, try expected_free(shift.team[cover], now)) }
+    start = max(max(earliest, ready), try expected_free(shift.team[cover], now))
+    Opening { seat, purpose, start, cover }
   })
 
   choices.min_by(opening => opening.start)

@@ -25,13 +25,13 @@ polygon { fill: var(--away); fill-opacity: 0.25 }
 .block[data-tone="light"] { height: 0.45rem }
 .block[data-tone="heavy"] { height: 1.2rem }
 .block[data-tone="harrowing"] { height: 1.8rem }
-.block[data-tone="planned"] { border: 1px dashed var(--tone); background: none }
+.block[data-tone^="planned"] { border: 1px dashed var(--tone); background: none }
 .block[data-tone="recovery"] {
   background: repeating-linear-gradient(135deg, var(--tone) 0 3px, color-mix(in srgb, var(--tone) 35%, transparent) 3px 5px);
 }
 
 /* A debrief rides above the lane's floor, so that recovery which runs on can be seen under it. */
-.block[data-tone="debrief"] { bottom: calc(var(--bar) + 2px); border-radius: var(--bar) }
+.block[data-tone$="debrief"] { bottom: calc(var(--bar) + 2px); border-radius: var(--bar) }
 
 .cover { height: 1.8rem }
 .covered { position: absolute; bottom: 0.3rem; height: 0.4rem; border-radius: 3px; background: var(--free); opacity: 0.55 }

@@ -38,7 +38,7 @@ pub view Timeline(shift: Shift, openings: List<Opening> = []) {
         for seat in seats {
           <Lane
             counselor={shift.team[seat]}
-            opening={openings.first_where(it => it.seat == seat)}
+            openings={openings.filter(it => it.seat == seat)}
             window={@window}
           />
         }
@@ -57,17 +57,14 @@ fn window_end(shift: Shift, openings: [Opening], now: Int) -> Int {
   max(end, shift.started_at + shortest_window)
 }
 
-view Lane(counselor: Counselor, opening: Opening?, window: Period) {
+view Lane(counselor: Counselor, openings: List<Opening>, window: Period) {
   <div class="lane" role="group" aria-label="{counselor.name}’s night">
     <svg viewBox="0 0 100 {chart.full_strain}" preserveAspectRatio="none" aria-hidden="true">
       <polygon points={chart.strain_outline(counselor, window, desk.now)}/>
     </svg>
     for i, bar in chart.bars(counselor, desk.now) key i { <Block bar={bar} window={window}/> }
-    if opening is some(planned) {
-      <Block
-        bar={Bar { tone: "planned", label: "Opening for a break", period: planned.period() }}
-        window={window}
-      />
+    for opening in openings key opening.purpose {
+      <Block bar={chart.opening_bar(opening)} window={window}/>
     }
   </div>
 }

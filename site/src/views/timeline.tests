@@ -57,3 +57,11 @@ test "a shift that was left running for days still has only a few labels" {
   come_back_after(tab, 99h)
   expect tab.count(css(".hours small")) == 10
 }
+
+test "someone can have an opening for a debrief and another for a break" {
+  tab = start_shift()
+  come_back_after(tab, 125m)
+  tab.click("Request support, Di")
+  expect place(tab, "Di’s night", "Opening for a debrief, 00:05–00:20") == "left:62.5% width:7.5%"
+  expect place(tab, "Di’s night", "Opening for a break, 01:05–01:20") == "left:92.5% width:7.5%"
+}

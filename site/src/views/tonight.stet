@@ -1,6 +1,5 @@
 // The board, as it is while a shift is running.
 import ../desk
-import ../rules/openings { plan }
 import ../rules/shift { Shift, seats }
 import ./break_list { BreakList }
 import ./card { Card }
@@ -9,8 +8,6 @@ import ./next_up { NextUp }
 import ./timeline { Timeline }
 
 pub view Tonight(shift: Shift) {
-  live openings = plan(shift, desk.now)
-
   <div class="tonight">
     <div class="floor">
       <NextUp shift={shift} order={desk.order}/>
@@ -22,8 +19,8 @@ pub view Tonight(shift: Shift) {
     </div>
     <aside>
       <DebriefList/>
-      <BreakList shift={shift} openings={@openings}/>
+      <BreakList shift={shift} openings={desk.openings.filter(it => it.purpose == :rest)}/>
     </aside>
   </div>
-  <Timeline shift={shift} openings={@openings}/>
+  <Timeline shift={shift} openings={desk.openings}/>
 }
