@@ -8,6 +8,11 @@ with test_tabs
 
 fn reasons(tab: BrowserTab) -> List<Text> { tab.texts(css(".owed small")) }
 
+// Each row's name, and what it says of an opening.
+fn prospects(tab: BrowserTab) -> List<Text> { tab.texts(css(".owed strong, .owed .opening")) }
+
+fn breaks_listed(tab: BrowserTab) -> List<Text> { tab.texts(css(".breaks strong, .breaks small")) }
+
 fn logged_debriefs(tab: BrowserTab) -> List<Text> {
   tab.click("Log")
   log_lines(tab).filter(line => line.starts_with("Debrief"))
@@ -55,6 +60,7 @@ test "the end of the shift cuts a debrief short, and someone who has left can't 
 
   tab.click("Board")
   lead.name_team(tab, ["Ann", "Cy", "Di", "Ed"])
+  expect prospects(tab) == ["Bo", "No opening, as they aren’t on this shift"]
   expect owed(tab) == ["Bo"] and not tab.is_visible("Start debrief, Bo")
   tab.click("Mark done: Bo, Asked for support")
   expect owed(tab).is_empty()
@@ -71,6 +77,7 @@ test "marking its reasons done doesn't end a debrief, but being marked away does
   for label in ["1 done", "Reopen: Cy, Asked for support"] { tab.click(label) }
   choose(tab, "Cy", "Mark as away")
   expect doing(tab)[2] == "Away" and owed(tab) == ["Cy"]
+  expect prospects(tab) == ["Cy", "No opening while they’re away"]
   expect logged_debriefs(tab) == ["Debrief, Cy, 22:00, 22:04, 4 min"]
 }
 
@@ -172,4 +179,92 @@ test "correcting or removing a debrief changes the handover's time, and reopens 
   for label in ["Log", "Correct: Debrief, Bo, 22:10", "Remove"] { tab.click(label) }
   expect bos_load(tab)[0] == "Bo|0|0|0 min|0 min|11 min|4 min|0"
   expect tab.is_visible("None are owed.") and tab.is_visible("1 done")
+}
+
+test "one debrief settles three reasons, and is neither load nor a break" {
+  tab = start_shift()
+  take_call(tab, "Ann", 10m, "Harrowing")
+  come_back_after(tab, 30m)
+  take_call(tab, "Ann", 10m, "Heavy")
+  tab.click("Request support, Ann")
+  expect reasons(tab)
+    == ["Harrowing call, 22:00", "Two hard calls close together, 22:40", "Asked for support, 22:50"]
+  expect tab.texts(css(".debriefs .badge")) == ["3"] and doing(tab)[0] == "Recovering"
+  expect prospects(tab) == ["Ann", "Can start now, with Bo free"]
+
+  tab.click("Start debrief, Ann")
+  come_back_after(tab, 15m)
+  tab.click("Finish debrief, Ann")
+  expect tab.is_visible("None are owed.") and doing(tab)[0] == "Free"
+  expect logged_debriefs(tab) == ["Debrief, Ann, 22:50, 23:05, 15 min"]
+  tab.click("Handover")
+  expect tab.texts(css(".loads th"))[5..8] == ["Breaks", "Debriefs", "Load"]
+  expect tab.texts(css(".loads tbody tr > *"))[5..8] == ["0 min", "15 min", "74"]
+  tab.click("Board")
+  come_back_after(tab, 40m)
+  expect tab.texts(css(".breaks p"))[0] == "Ann due at 00:30"
+}
+
+test "a debrief goes before breaks that are nearly due, and after overdue ones unless it's asked for" {
+  tab = start_shift()
+  take_call(tab, "Cy", 10m, "Harrowing")
+  come_back_after(tab, 110m)
+  expect prospects(tab) == ["Cy", "Can start now, with Ann free"]
+  expect breaks_listed(tab) == [
+    "Ann", "Likely opening at 00:15", "Bo", "Likely opening at 00:30",
+    "Cy", "Likely opening at 00:45", "Di", "Likely opening at 01:00",
+  ]
+  expect tab.count(css(".breaks button")) == 0 and tab.is_visible("Start break, Ann")
+
+  come_back_after(tab, 35m)
+  tab.click("Request support, Bo")
+  expect prospects(tab) == ["Bo", "Can start now, with Ann free", "Cy", "Likely opening at 01:50"]
+  expect breaks_listed(tab) == [
+    "Ann", "Likely opening at 00:50", "Bo", "Likely opening at 01:05",
+    "Cy", "Likely opening at 01:20", "Di", "Likely opening at 01:35",
+  ]
+}
+
+test "a second debrief waits for the first, which keeps its place if it's cut short" {
+  tab = start_shift()
+  for (label, pause) in [
+    ("Request support, Cy", 1m),
+    ("Request support, Bo", 1m),
+    ("Start debrief, Cy", 3m),
+  ] {
+    tab.click(label)
+    come_back_after(tab, pause)
+  }
+
+  expect prospects(tab) == ["Cy", "In a debrief now", "Bo", "Likely opening at 22:17"]
+  expect not tab.is_visible("Start debrief, Bo")
+  come_back_after(tab, 5m)
+  tab.click("Cut short, Cy")
+  expect reasons(tab) == ["Asked for support, 22:00", "Asked for support, 22:01"]
+  expect prospects(tab) == ["Cy", "Can start now, with Ann free", "Bo", "Likely opening at 22:25"]
+}
+
+test "a debrief's opening needs cover, but it can be started without one" {
+  tab = start_shift()
+  (are_away, prospect) =
+    each((false, "Likely opening at 22:25"), (true, "No opening while everyone else is away"))
+  tab.click("Start call, Ann")
+  come_back_after(tab, 5m)
+  for name in ["Bo", "Cy", "Di"] {
+    if are_away { choose(tab, name, "Mark as away") } else { tab.click("Start call, {name}") }
+  }
+
+  come_back_after(tab, 5m)
+  tab.click("End call as Harrowing, Ann")
+  expect prospects(tab) == ["Ann", prospect]
+  tab.click("Start debrief, Ann")
+  expect doing(tab)[0] == "In a debrief" and tab.is_visible("Nobody is free")
+}
+
+test "a break falls due during a debrief, and is listed even if it has no opening" {
+  tab = start_shift()
+  for name in ["Ann", "Bo", "Di"] { choose(tab, name, "Mark as away") }
+  for label in ["Request support, Cy", "Start debrief, Cy"] { tab.click(label) }
+  come_back_after(tab, 3h)
+  expect breaks_listed(tab) == ["Cy", "No opening while everyone else is away"]
 }

@@ -3,6 +3,7 @@ import icons { Icon }
 import ../desk
 import ../rules/board { Change }
 import ../rules/debriefs { Debrief, Row }
+import ../rules/shift { Seat, Shift }
 import ../words
 import ./tap { Tap }
 
@@ -52,7 +53,12 @@ view Person(row: Row) {
   live seat = desk.current.shift?.seat_of(row.name)
 
   <li class="person">
-    <div><strong>{row.name}</strong></div>
+    <div>
+      <strong>{row.name}</strong>
+      if desk.current.shift is some(shift) and not shift.is_over {
+        <p class="opening screen-only">{prospect(shift, @seat)}</p>
+      }
+    </div>
     if @seat is some(seat) and desk.current.debrief_refusal(seat) is none {
       <Tap
         class="screen-only"
@@ -66,6 +72,21 @@ view Person(row: Row) {
       for debrief in row.reasons key reason_key(debrief) { <Owed debrief={debrief}/> }
     </ul>
   </li>
+}
+
+// When their debrief can be held, or why it has no opening.
+fn prospect(shift: Shift, place: Seat?) -> Text {
+  seat = place else return "No opening, as they aren’t on this shift"
+  if desk.openings.first_where(it => it.seat == seat and it.purpose == :debrief) is some(opening) {
+    if opening.start > desk.now { return "Likely opening at {words.clock(opening.start)}" }
+    return "Can start now, with {shift.team[opening.cover].name} free"
+  }
+
+  match shift.team[seat].ongoing?.activity {
+    some(:absent(:debrief)) => "In a debrief now"
+    some(:absent(:away)) => "No opening while they’re away"
+    else => "No opening while everyone else is away"
+  }
 }
 
 view Owed(debrief: Debrief) {

@@ -38,7 +38,32 @@ pub view Help(on.close, children: view()) {
     <h3 data-tone="harrowing">"Debriefs"</h3>
     <p>
       "One is owed after a harrowing call, two hard calls within {length(debriefs.hard_run)}, a call during recovery, or a request for support. "
-      "It stays listed, from shift to shift, until you mark it done."
+      "It stays listed, from shift to shift, until you mark it done. "
+      "Each person has one row. Those who are waiting for support come first, and then whoever has the oldest reason."
+    </p>
+    <h3 data-tone="debrief">"Holding a debrief"</h3>
+    <p>
+      "Start one from their row while they’re free or recovering, with or without an opening. You hold it, so only one runs at a time. "
+      "They aren’t suggested and don’t count as cover. Their recovery runs on, and so does their count toward a break. It adds no strain or load."
+    </p>
+    <p>
+      "Finish, on their card, marks done all that they were owed when it began. "
+      "Cut short marks nothing done, and a call, time away or the end of the shift cuts it short too. "
+      "Marking reasons done by hand doesn’t end it. Undo takes back a start or an end."
+    </p>
+    <p>
+      "Either way it’s in the log, the timeline and the handover. Correcting, removing or adding one there never marks a reason done or reopens one."
+    </p>
+    <h3 data-tone="debrief">"Openings"</h3>
+    <p>
+      "Each person who’s owed a debrief gets {length(breaks.break_length)} for it, with someone else free. It may begin during their own recovery. "
+      "There’s none if they’re away or not on this shift, or if everyone else is away."
+    </p>
+    <p>
+      "Debriefs and breaks share one queue, and none is offered for now while either is going on. "
+      "Whoever can go soonest is first. Then it’s debriefs for those waiting for support, overdue breaks, other debriefs and other breaks. "
+      "Within each, it’s the oldest reason or the earliest due time, and then the order of the cards. "
+      "So a break may wait behind a debrief, but you can still start it from the card."
     </p>
     <h3 data-tone="away">"Staying on"</h3>
     <p>
