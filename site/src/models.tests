@@ -16,10 +16,11 @@ table Rating | label: Str  | recovery: Int {
   harrowing  | "Harrowing" | 20
 }
 
-type Task = call(Rating) | rest | leave | recover
+type Task = call(Rating) | rest | leave | recover | debrief
 
 const tasks: List<Task> = [
   :call(:light), :call(:steady), :call(:heavy), :call(:harrowing), :rest, :leave, :recover,
+  :debrief,
 ]
 
 data Card { task: Task? = none, recovery: Int = 0 }
@@ -29,6 +30,7 @@ fn Card.text(self) -> Text {
     some(:call(_)) => "On a call"
     some(:rest) => "On a break"
     some(:leave) => "Away"
+    some(:debrief) => "In a debrief"
     else => if @recovery > 0 { "Recovering" } else { "Free" }
   }
 }
@@ -40,6 +42,8 @@ fn take_turn(tab: BrowserTab, edit card: Card, name: Str, task: Task) {
       tab.click("End call as {rating.label}, {name}")
       card.recovery = max(card.recovery, rating.recovery)
     }
+    (some(:debrief), :rest | :leave) => tab.click("Cut short, {name}")
+    (some(:debrief), _) => tab.click("Finish debrief, {name}")
     (some(_), _) => tab.click("Back now, {name}")
     (none, :recover) => {
       choose(tab, name, "Give 10 min of recovery")
@@ -51,6 +55,10 @@ fn take_turn(tab: BrowserTab, edit card: Card, name: Str, task: Task) {
         :call(_) => tab.click("Start call, {name}")
         :rest if card.recovery > 0 => choose(tab, name, "Start a break")
         :rest => tab.click("Start break, {name}")
+        :debrief => {
+          if not owed(tab).has(name) { tab.click("Request support, {name}") }
+          tab.click("Start debrief, {name}")
+        }
         else => choose(tab, name, "Mark as away")
       }
 
@@ -67,7 +75,9 @@ test "the cards, the suggestion and the handover agree with a count of the minut
   for turn in 0..40 {
     // Everyone begins busy, which makes a gap likelier.
     seat = if turn < 4 { turn } else { dice.below(4) }
-    take_turn(tab, edit cards[seat], team[seat], tasks[dice.below(tasks.size)])
+    is_lead_busy = cards.any(card => card.task == :debrief)
+    choices = tasks.filter(task => task != :debrief or not is_lead_busy)
+    take_turn(tab, edit cards[seat], team[seat], choices[dice.below(choices.size)])
     minutes = dice.below(6)
     come_back_after(tab, 1m * minutes)
     for _ in 0..minutes {
