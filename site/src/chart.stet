@@ -19,8 +19,11 @@ pub fn bar_for(kind: SpellKind, period: Period) -> Bar {
 pub fn recovery_bar(period: Period) -> Bar { Bar { tone: "recovery", label: "Recovery", period } }
 
 pub fn opening_bar(opening: Opening) -> Bar {
-  tone: Literal = if opening.purpose == :rest { "planned" } else { "planned_debrief" }
-  Bar { tone, label: opening.purpose.label, period: opening.period() }
+  period = opening.period()
+  match opening.purpose {
+    :rest => Bar { tone: "planned", label: "Opening for a break", period }
+    :debrief => Bar { tone: "planned_debrief", label: "Opening for a debrief", period }
+  }
 }
 
 // Recovery comes first, so that a call which broke into it is drawn on top.

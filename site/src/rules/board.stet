@@ -23,6 +23,14 @@ pub type Board {
   // since a correction or a reopening can list an old one later.
   pub readonly agenda: List<Debrief> = [],
 }
+  // The lead holds one debrief at a time. This is also tested whenever a saved board is read.
+  claim if @shift is some(shift) {
+    every later in 0..team_size {
+      every earlier in 0..later {
+        not (shift.team[earlier].is_in_debrief() and shift.team[later].is_in_debrief())
+      }
+    }
+  }
   // `apply` has its own claim, which lets off just the debriefs that are marked done.
   claim every method except [apply] {
     every debrief in old @debriefs.owed { @debriefs.owed.has(debrief) }
@@ -148,7 +156,7 @@ pub fn Board.apply(edit self, change: Change, clock: Int) {
       edit shift = @shift else fail Refusal.no_shift
       if not shift.team[seat].is_in_debrief() { fail Refusal.not_in_debrief }
       shift.enter(seat, :come_back, clock)
-      for debrief in @agenda { @debriefs.mark_done(debrief, clock) }
+      @debriefs.mark_all_done(@agenda, clock)
     }
     :mark_done(debrief) => @debriefs.mark_done(debrief, clock)
     :reopen(debrief) => @debriefs.owe(debrief)

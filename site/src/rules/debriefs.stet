@@ -30,6 +30,7 @@ pub fn Ledger.new() -> Ledger { Ledger {} }
 
 pub fn Ledger.owe(edit self, debrief: Debrief) {
   claim @owed.has(debrief) and every other in old @owed { @owed.has(other) }
+  claim every other in @owed { other == debrief or (old @owed).has(other) }
 
   @done.retain(done => done.debrief != debrief)
   if not @owed.has(debrief) { @owed.push(debrief) }
@@ -45,9 +46,21 @@ pub fn Ledger.mark_done(edit self, debrief: Debrief, now: Int) {
   @done.push(Done { debrief, at: now })
 }
 
+pub fn Ledger.mark_all_done(edit self, finished: [Debrief], now: Int) {
+  claim every other: Debrief {
+    @owed.has(other) == ((old @owed).has(other) and not finished.has(other))
+  }
+
+  for debrief in finished { @mark_done(debrief, now) }
+}
+
 pub fn Ledger.forget_done(edit self) { @done.clear() }
 
 pub fn owed_to(owed: [Debrief], name: Str) -> List<Debrief> {
+  claim every debrief: Debrief {
+    result.has(debrief) == (owed.has(debrief) and is_same_name(debrief.name, name))
+  }
+
   owed.filter(debrief => is_same_name(debrief.name, name))
 }
 
@@ -56,9 +69,29 @@ pub data Row { name: Text, reasons: List<Debrief> }
 
 // Those who are waiting for support come first, and then whoever has the oldest reason.
 pub fn rows(owed: [Debrief]) -> List<Row> {
+  // Everyone who's owed a debrief has just one row, with all of their reasons and no others.
+  claim every debrief in owed {
+    any row in result { is_same_name(row.name, debrief.name) }
+  }
+
+  claim every later in 0..result.size {
+    every earlier in 0..later { not is_same_name(result[earlier].name, result[later].name) }
+  }
+
+  claim every row in result {
+    not row.reasons.is_empty() and every debrief: Debrief {
+      row.reasons.has(debrief) == (owed.has(debrief) and is_same_name(debrief.name, row.name))
+    }
+  }
+
   oldest_first = owed.sorted_by(debrief => debrief.at)
+  prove every debrief: Debrief { oldest_first.has(debrief) == owed.has(debrief) }
   var found = List<Row>()
   for debrief in oldest_first {
+    invariant every row in found {
+      not row.reasons.is_empty() and row.reasons == owed_to(oldest_first, row.name)
+    }
+
     if not found.any(row => is_same_name(row.name, debrief.name)) {
       found.push(Row { name: debrief.name, reasons: owed_to(oldest_first, debrief.name) })
     }

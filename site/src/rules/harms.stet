@@ -3,7 +3,7 @@
 // mistake.
 import ./board { Board, Change }
 import ./breaks
-import ./counselor { Drain, Spell, protected_until_recovered }
+import ./counselor { Absence, Drain, Spell, protected_until_recovered }
 import ./coverage
 import ./debriefs { Debrief, Reason }
 import ./openings { Opening }
@@ -74,7 +74,7 @@ pub proof fn night_not_forgotten(
 ) {
   require board.shift == last and board.takes(:end_shift, clock)
   require is_same_name(last.team[old_seat].name, names[seat])
-    and last.team[old_seat].ongoing is none
+    and (last.team[old_seat].ongoing is none or last.team[old_seat].is_in_debrief())
   require after(after(board, :end_shift, clock), :start_shift(names), clock).shift == next
 
   claim strain.of(next, seat, clock) >= strain.of(last, old_seat, last.now(clock))
@@ -295,7 +295,84 @@ pub proof fn line_not_left_empty(board: Board, shift: Shift, opening: Opening, c
   require board.shift == shift and not shift.is_over and opening.start == shift.now(clock)
   require board.openings(clock).has(opening)
 
-  spec send = Change.enter(opening.seat, :start(:absent(opening.purpose.absence)))
+  spec absence = if opening.purpose == :rest { Absence.on_break } else { Absence.debrief }
+  spec send = Change.enter(opening.seat, :start(:absent(absence)))
   claim board.takes(send, clock)
   claim may_be_suggested(after(board, send, clock), opening.cover, opening.start)
+}
+
+// Someone in a debrief is never suggested, and is never counted or named as cover.
+pub proof fn not_called_out_of_a_debrief(board: Board, shift: Shift, seat: Seat, clock: Int) {
+  require board.shift == shift and shift.team[seat].is_in_debrief()
+
+  spec now = shift.now(clock)
+  claim not board.order(clock).has(seat) and not shift.team[seat].is_available(now)
+  claim every opening in board.openings(clock) { opening.start > now }
+}
+
+// A debrief isn't rest, or work. Neither its start nor its end moves a break or changes strain.
+pub proof fn debrief_is_not_a_break(
+  board: Board,
+  shift: Shift,
+  seat: Seat,
+  entry: Entry,
+  clock: Int,
+  changed: Shift,
+  time: Int,
+) {
+  require board.shift == shift and board.takes(:enter(seat, entry), clock)
+  require after(board, :enter(seat, entry), clock).shift == changed
+  require entry == :start(:absent(:debrief))
+    or (entry == :come_back and shift.team[seat].is_in_debrief())
+
+  claim breaks.due_at(changed, seat) == breaks.due_at(shift, seat)
+  claim strain.of(changed, seat, time) == strain.of(shift, seat, time)
+}
+
+// Only Finish and Mark done take a debrief off the list, so one that's cut short marks nothing.
+pub proof fn not_done_unless_finished(board: Board, change: Change, clock: Int, debrief: Debrief) {
+  require change is not :finish_debrief(_) and change != :mark_done(debrief)
+  require board.debriefs.owed.has(debrief)
+  claim after(board, change, clock).debriefs.owed.has(debrief)
+}
+
+fn after_all(take board: Board, changes: [(Change, Int)]) -> Board {
+  (change, clock) = changes.last() else return board
+  after(after_all(board, changes[..changes.size - 1]), change, clock)
+}
+
+// Whatever is tapped during a debrief, finishing it marks done just what that person was owed when
+// it began.
+pub proof fn only_what_was_owed_is_finished(
+  board: Board,
+  shift: Shift,
+  seat: Seat,
+  clock: Int,
+  meanwhile: [(Change, Int)],
+  later: Int,
+  debrief: Debrief,
+) {
+  spec start = Change.enter(seat, :start(:absent(:debrief)))
+
+  require board.shift == shift and board.takes(start, clock)
+  require every tap in meanwhile { tap.0 is not :enter(_, :start(:absent(:debrief))) }
+
+  spec during = after_all(after(board, start, clock), meanwhile)
+  spec was_theirs =
+    board.debriefs.owed.has(debrief) and is_same_name(debrief.name, shift.team[seat].name)
+  claim if during.takes(:finish_debrief(seat), later) {
+    after(during, :finish_debrief(seat), later).debriefs.owed.has(debrief)
+      == (during.debriefs.owed.has(debrief) and not was_theirs)
+  }
+
+  agenda_is_kept(after(board, start, clock), meanwhile)
+}
+
+proof fn agenda_is_kept(board: Board, changes: [(Change, Int)]) {
+  require every tap in changes { tap.0 is not :enter(_, :start(:absent(:debrief))) }
+  claim if after_all(board, changes).shift is some(shift) and shift.is_debriefing() {
+    after_all(board, changes).agenda == board.agenda
+  }
+
+  if changes.size > 0 { agenda_is_kept(board, changes[..changes.size - 1]) }
 }

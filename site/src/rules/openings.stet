@@ -27,10 +27,7 @@ fn expected_free(counselor: Counselor, now: Int) -> Int? {
   max(counselor.recovered_at(now), try expected_end(counselor, now))
 }
 
-pub table Purpose | absence: Absence | label: Str {
-  rest            | :on_break        | "Opening for a break"
-  debrief         | :debrief         | "Opening for a debrief"
-}
+pub type Purpose = rest | debrief
 
 pub data Opening { seat: Seat, purpose: Purpose, start: Int, cover: Seat }
 
@@ -60,13 +57,17 @@ spec fn is_safe(opening: Opening, shift: Shift, now: Int) -> Bool {
     and can_be_ready(shift.team[opening.cover], opening.start, now)
 }
 
-spec fn is_needed(shift: Shift, owed: [Debrief], seat: Seat, purpose: Purpose, now: Int) -> Bool {
+spec fn needs_debrief(shift: Shift, owed: [Debrief], seat: Seat) -> Bool {
   counselor = shift.team[seat]
+  not is_absent(counselor, :debrief)
+    and not is_absent(counselor, :away)
+    and any debrief in owed { is_same_name(debrief.name, counselor.name) }
+}
+
+spec fn is_needed(shift: Shift, owed: [Debrief], seat: Seat, purpose: Purpose, now: Int) -> Bool {
   match purpose {
     :rest => needs_break(shift, seat, now)
-    :debrief => not is_absent(counselor, :debrief)
-      and not is_absent(counselor, :away)
-      and any debrief in owed { is_same_name(debrief.name, counselor.name) }
+    :debrief => needs_debrief(shift, owed, seat)
   }
 }
 
@@ -120,8 +121,40 @@ pub fn plan(shift: Shift, owed: [Debrief], now: Int) -> List<Opening> {
   var waiting = needs(shift, owed, now)
   var openings = List<Opening>(), earliest = clear_at(shift, now)
   loop {
+    invariant every need in waiting { is_needed(shift, owed, need.seat, need.purpose, now) }
+    invariant every seat in 0..team_size {
+      every purpose: Purpose {
+        openings.count(opening => opening.seat == seat and opening.purpose == purpose)
+          == if is_needed(shift, owed, seat, purpose, now)
+              and not has_need(waiting, seat, purpose) {
+                1
+              } else {
+                0
+              }
+      }
+    }
+
+    invariant every seat in 0..team_size {
+      every purpose: Purpose {
+        if is_needed(shift, owed, seat, purpose, now) and not has_need(waiting, seat, purpose) {
+          has_colleague(shift, seat)
+        }
+      }
+    }
+
+    invariant if openings.is_empty() {
+      earliest == clear_at(shift, now) and waiting == needs(shift, owed, now)
+    } else if now >= shift.changed_at {
+      (openings[0].start == now) == (is_clear(shift) and is_anyone_ready)
+    }
+
     choices = waiting.filter_map(need => first_opening(shift, need, earliest, now))
     next = choices.min_by(opening => opening.start) else return openings
+    prove is_needed(shift, owed, next.seat, next.purpose, now) and is_safe(next, shift, now)
+    prove if next.start == now and now >= shift.changed_at {
+      could_go_now(shift, next.seat, next.purpose, now)
+    }
+
     waiting.retain(need => need.seat != next.seat or need.purpose != next.purpose)
     earliest = next.start + break_length
     openings.push(next)
@@ -134,14 +167,35 @@ type Urgency = support | overdue_break | other_debrief | other_break
 // `since` is the time of the oldest reason, or when the break is due.
 data Need { seat: Seat, purpose: Purpose, urgency: Urgency, since: Int }
 
+spec fn has_need(found: [Need], seat: Seat, purpose: Purpose) -> Bool {
+  any need in found { need.seat == seat and need.purpose == purpose }
+}
+
 // The most pressing is first, then whoever has waited longest, and then the order of the cards.
 fn needs(shift: Shift, owed: [Debrief], now: Int) -> List<Need> {
+  claim every seat in 0..team_size {
+    every purpose: Purpose {
+      has_need(result, seat, purpose) == is_needed(shift, owed, seat, purpose, now)
+    }
+  }
+
   found = seats.filter_map(seat => debrief_need(shift, owed, seat))
     + due_soon(shift, now).filter_map(seat => break_need(shift, seat, now))
+  prove every seat in 0..team_size {
+    has_need(found, seat, :debrief) == needs_debrief(shift, owed, seat)
+  }
+
+  prove every seat in 0..team_size {
+    has_need(found, seat, :rest) == needs_break(shift, seat, now)
+  }
+
   found.sorted_by(need => (Int(need.urgency), need.since, need.seat))
 }
 
 fn debrief_need(shift: Shift, owed: [Debrief], seat: Seat) -> Need? {
+  claim (result is not none) == needs_debrief(shift, owed, seat)
+  claim if result is some(need) { need.seat == seat and need.purpose == :debrief }
+
   if shift.team[seat].ongoing?.activity is some(:absent(:debrief | :away)) { return none }
   reasons = debriefs.owed_to(owed, shift.team[seat].name)
   urgency: Urgency = if reasons.any(it => it.reason == :asked) { :support } else { :other_debrief }

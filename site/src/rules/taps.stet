@@ -90,6 +90,14 @@ pub proof fn end_is_stored(board: Board, shift: Shift, clock: Int, seat: Seat) {
     and has_logged_any_absence(shift.team[seat], ended.team[seat], shift.now(clock))
 }
 
+// Finishing leaves the shift just as cutting the debrief short would.
+pub proof fn finish_is_stored(board: Board, seat: Seat, clock: Int) {
+  require board.takes(:finish_debrief(seat), clock)
+  claim board.takes(:enter(seat, :come_back), clock)
+  claim after(board, :finish_debrief(seat), clock).shift
+    == after(board, :enter(seat, :come_back), clock).shift
+}
+
 pub proof fn shift_is_kept(board: Board, change: Change, clock: Int) {
   claim if board.shift is not none { after(board, change, clock).shift is not none }
   claim if change is :mark_done(_) | :reopen(_) { after(board, change, clock).shift == board.shift }
@@ -284,4 +292,6 @@ pub proof fn debrief_is_stored(
     and cause(counselor, entry, shift.now(clock)) == some((debrief.reason, debrief.at))
   claim after(board, :enter(seat, entry), clock).debriefs.owed.has(debrief)
     == (board.debriefs.owed.has(debrief) or is_called_for)
+
+  prove (debriefs.called_for(counselor, entry, shift.now(clock)) == debrief) == is_called_for
 }
