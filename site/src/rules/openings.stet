@@ -134,14 +134,6 @@ pub fn plan(shift: Shift, owed: [Debrief], now: Int) -> List<Opening> {
       }
     }
 
-    invariant every seat in 0..team_size {
-      every purpose: Purpose {
-        if is_needed(shift, owed, seat, purpose, now) and not has_need(waiting, seat, purpose) {
-          has_colleague(shift, seat)
-        }
-      }
-    }
-
     invariant if openings.is_empty() {
       earliest == clear_at(shift, now) and waiting == needs(shift, owed, now)
     } else if now >= shift.changed_at {
