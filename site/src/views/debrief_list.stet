@@ -61,7 +61,7 @@ view Person(row: Row) {
     </div>
     if @seat is some(seat) and desk.current.debrief_refusal(seat) is none {
       <Tap
-        class="screen-only"
+        class="start screen-only"
         aria-label="Start debrief, {row.name}"
         on.tap={desk.enter(seat, :start(:absent(:debrief)))}
       >

@@ -8,7 +8,7 @@ dd { margin: 0; font-family: var(--font-heading); font-size: clamp(1.5rem, 2.6vw
 
 .findings { grid-template-columns: minmax(0, 1fr) 15rem 19.5rem }
 
-@media (width < 76rem) {
+@media (width < 84rem) {
   .findings { grid-template-columns: repeat(2, minmax(0, 1fr)) }
   .findings :global(.loads) { grid-column: 1 / -1 }
 }

@@ -142,3 +142,17 @@ test "a question that's left open in one tab can't end the next shift" {
   if tab.count(css("dialog")) > 0 { tab.click("End it") }
   expect other.is_visible("Ann answers next")
 }
+
+test "the load isn't pushed out of its panel by the time in debriefs" {
+  set_time_limit(120s)
+  tab = open_board()
+  lead.name_team(tab, ["Alexandra M", "Bo", "Cy", "Di"])
+  take_call(tab, "Bo", 130m, "Harrowing")
+  tab.click("Start debrief, Bo")
+  come_back_after(tab, 65m)
+  for label in ["Finish debrief, Bo", "Handover"] { tab.click(label) }
+  for width in [700, 1220, 1280, 1350] {
+    tab.resize(width, 800)
+    expect tab.bounding_box(css(".loads table")).width < tab.bounding_box(css(".loads")).width - 30
+  }
+}
