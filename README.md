@@ -54,38 +54,44 @@ Undo takes back a wrong tap. Press `?` for the keys, and for how the board decid
 
 Each numbered rule is proved, for every call that returns. Its files are named after it.
 
-1. **Someone on a call or in protected recovery is never suggested,** and nor is someone on a break
-   or away. While a shift runs, everyone else is in the running, and has the status "free". Within a
-   shift, only Undo can cut recovery short (board.stet, turns.stet, status.stet, harms.stet).
+1. **Someone on a call or in protected recovery is never suggested,** and nor is someone on a break,
+   in a debrief or away. While a shift runs, everyone else is in the running, and has the status
+   "free". Within a shift, only Undo can cut recovery short (board.stet, turns.stet, status.stet,
+   harms.stet).
 2. **Each tap gives just the recovery that it earns.** That's 10 minutes from the end of a heavy
    call, 20 from a harrowing one, and 10 more when it's added by hand. A call that's added or
    corrected later earns what would still be left. Recovery that's been given stays, even if its
    call is corrected or removed. A new shift keeps what was left to someone of the same name
    (taps.stet).
-3. **An owed debrief stays listed until it's marked done.** No other change removes it, including a
-   correction, a new shift and Undo (board.stet).
+3. **An owed debrief stays listed until it's marked done,** by hand or by Finish. No other change
+   removes it, including a correction, a new shift and Undo (board.stet). Each person who's owed one
+   has just one row, with all of their reasons and no others (debriefs.stet).
 4. **A debrief is listed for** a request for support, a harrowing call, a second hard call within 90
    minutes, and answering during recovery. A correction lists one if the corrected call has a reason
    that it didn't before, and each hard call that it's close to is a reason of its own. Recovery
    that only this call earned doesn't count against it. Of several new reasons, only the gravest is
    listed. No other entry for a counselor lists one (taps.stet, harms.stet).
 5. **Uncovered time is exactly the time when no counselor was available.** A second of the shift is
-   in a listed period just when the board has all four on a call, recovering, on a break or away. No
-   second is in two periods (coverage.stet).
-6. **A tap stores what happened.** A call, a break or time away is logged for that person, from the
-   tap that began it to the tap that ended it, or the end of the shift (taps.stet). Apart from Undo,
-   only a correction changes who was available earlier in a shift, and only for the person and the
-   times that it names (harms.stet).
-7. **One person's calls, breaks and time away never overlap,** and are within the shift (shift.stet).
+   in a listed period just when the board has all four on a call, recovering, on a break, in a
+   debrief or away. No second is in two periods (coverage.stet).
+6. **A tap stores what happened.** A call, a break, a debrief or time away is logged for that
+   person, from the tap that began it to the tap that ended it, or the end of the shift (taps.stet).
+   Apart from Undo, only a correction changes who was available earlier in a shift, and only for the
+   person and the times that it names (harms.stet).
+7. **One person's calls, breaks, debriefs and time away never overlap,** and are within the shift
+   (shift.stet).
 8. **A refused change leaves the board as it was,** and a change is refused only if it doesn't make
    sense, as `Board.takes` spells out (board.stet).
 9. **Each break that's overdue, or due within 45 minutes, has one opening,** unless all the others
-   are away. Openings don't overlap. As one begins, neither the person who's sent nor their cover is
-   away or recovering. One is offered for now just when such a person and another are free, and
-   nobody is on a break (breaks.stet). Taking it leaves someone to answer (harms.stet).
+   are away. So does each person on the shift who's owed a debrief, and isn't away or in one.
+   Openings don't overlap. As one begins, neither the person nor their cover is away or recovering,
+   except that a debrief may begin in the person's own recovery. One is offered for now just when
+   such a person could go, another is free, and nobody is on a break or in a debrief
+   (openings.stet). Taking it works, and leaves someone free to answer (harms.stet).
 10. **The page writes to storage only through `desk.save`,** and never during the sample night. A tap
-    or an Undo that it's given keeps every owed debrief, except one that's marked done from the
-    list (app.stet, desk.stet). A board's JSON reads back as the same board (board.stet).
+    or an Undo that it's given keeps every owed debrief, except those that are marked done from the
+    list or by Finish on a card (app.stet, desk.stet). A board's JSON reads back as the same board
+    (board.stet).
 11. **Someone who's waiting for support goes last,** in whichever shift they asked, until that
     debrief is done. They're suggested only when everyone who's free is waiting too (harms.stet).
 12. **A change of shift doesn't forget someone who stays on.** Ending a shift and at once starting
@@ -93,6 +99,13 @@ Each numbered rule is proved, for every call that returns. Its files are named a
     A hard call on each side of the change, within 90 minutes, lists a debrief (harms.stet). Each new
     shift keeps their calls of the last three hours, and their count toward a break unless there was
     an hour between the shifts. Someone new gets neither (taps.stet, carry.stet).
+13. **Finishing a debrief marks done just what that person was owed when it began,** whatever is
+    tapped meanwhile. One that's cut short marks nothing done (harms.stet). Undo restores a debrief
+    together with what it would mark done (board.stet).
+14. **Someone in a debrief is never suggested, and never counts as available.** Its start and its
+    end neither move their break nor change their strain (harms.stet). One starts just for someone
+    on the running shift who's owed one and is free or recovering, while no other is running
+    (board.stet).
 
 ### Where the proofs stop
 
@@ -108,16 +121,19 @@ Each numbered rule is proved, for every call that returns. Its files are named a
   that different names are told apart, is only tested.
 - **At boards from before the page kept what each recovery was for.** That they open, and the guess
   at which recovery was a call's own, is only tested.
-- **At later openings,** which guess when a call or a break will end.
+- **At later openings,** which guess when a call, a break or a debrief will end.
 
 **Also only tested:** the exact strain and load figures, and so who comes first among those who are
-free and aren't waiting; who gets which opening, and how soon the later ones are; the handover's
-totals, and its mark on a sample; and reading typed times. models.tests taps random nights into the
-page, and compares its cards, suggestion, uncovered time and debriefs with plain models.
-rules/people.tests does the same for strain, load, breaks and debriefs, through runs of shifts.
+free and aren't waiting; the order of the debriefs' rows; who gets which opening, how long it is and
+how soon the later ones are; the handover's totals, and its mark on a sample; reading typed times;
+and that a board from before it held debriefs opens. models.tests taps random nights into the page,
+and compares its cards, suggestion, uncovered time and debriefs with plain models.
+rules/people.tests does the same for strain, load, breaks and debriefs, through runs of shifts, and
+rules/queue.tests for the openings and what Finish marks done.
 
-**Checked at run time:** a saved board is tested against rule 7, and the other claims on `Shift`, as
-it's read. One that fails, as it could after an edit by hand, counts as unreadable.
+**Checked at run time:** a saved board is tested against rule 7, the other claims on `Shift`, and
+having one debrief at a time, as it's read. One that fails, as it could after an edit by hand,
+counts as unreadable.
 
 ## What else it does
 
@@ -138,10 +154,14 @@ The numbers here aren't clinical guidance. They're constants in site/src/rules.
 - Neither Undo nor a correction withdraws a debrief, even one that a wrong tap raised.
 - A break is due after two and a half hours. A break of 10 minutes, or an hour away, starts that
   count again. Openings last 15 minutes, and are planned from 45 minutes before one is due. Later
-  ones are guesses, which take a call to last 20 minutes.
-- A new end for a call or a break is read as less than a day after its start. When the clocks go
-  back, a typed time that comes twice is read as the one nearer to what's being corrected. A new
-  entry gets the shortest reading, and then the latest.
+  ones are guesses, which take a call to last 20 minutes, a break or a debrief 15, and any that has
+  overrun 5 more. The queue is guessed to wait for the recovery of someone on a break, but not of
+  someone in a debrief.
+- A new end for a call, a break or a debrief is read as less than a day after its start. When the
+  clocks go back, a typed time that comes twice is read as the one nearer to what's being corrected.
+  A new entry gets the shortest reading, and then the latest.
+- A debrief that's added or corrected in the log is checked as a break is, against that person's own
+  entries. It needs no reason, and may overlap someone else's debrief.
 - Typed times have no seconds. An entry that starts in the minute when another of that person's
   ended begins just after it. So does a call that starts in the minute when their recovery ended.
 - A shift can't end during a call. Once it has ended, it can still be corrected. The next shift
@@ -166,7 +186,8 @@ The numbers here aren't clinical guidance. They're constants in site/src/rules.
   copy of the debriefs is a handover that's been copied or printed.
 - On a board from before the page kept what each recovery was for, a hard call's own recovery is
   taken to be the one that ends just when its 10 or 20 minutes would. That older page can't read
-  what this one saves, so reload any tab that still has it open.
+  what this one saves, so reload any tab that still has it open. Nor can a page from before the
+  board held debriefs read a shift that has one.
 - The sample night shows only its own debriefs. The real ones are back when it's left. Its
   handover says that it's a sample when it's printed, and in its first line when it's copied.
 
