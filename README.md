@@ -14,12 +14,30 @@ or press **Try a sample night** to practice on one that isn't saved.
 
 - **Board.** Tap when someone picks up. When the call is over, tap how it was: light, steady, heavy
   or harrowing. Each card also records breaks, time away, extra recovery and requests for support.
-  Start a debrief from the person's row in **Debriefs owed**, and end it on their card.
+  Start a debrief from the person's row in **Debriefs owed**, and end it on their card. A card's
+  **⋯** menu has **Correct the name**, even during a call.
 - **Log.** Correct or remove a call, a break or a debrief, or add one that was missed.
 - **Handover.** See the periods with nobody free, each person's load and time in debriefs, and the
   debriefs still owed. Copy or print it, and end the shift.
 
 Undo takes back a wrong tap. Press `?` for the keys, and for how the board decides.
+
+### Names
+
+- **A name** has the spaces around it dropped, and has 1 to 24 characters. No two of the four match,
+  whatever their capitals.
+- **Correcting one** works whenever a shift is running, and may change only its capitals. They're
+  still the same person, with the same times, strain and load. The page, the handover and the form
+  for the next shift all use the new name.
+- **Their debriefs take the new name,** whether owed, done or in progress, and whichever shift they
+  came from. So it's for mending a slip, and not for giving the card to someone else.
+- **A name that's already owed a debrief,** from an earlier shift, brings that debrief to them, as it
+  would at the start of a shift. The form says so before it's saved. From then on it follows them
+  like their own, and only Undo parts them. They get none of that name's earlier strain or recovery.
+- **Two debriefs never become one.** A correction is refused if both names have one listed for the
+  same reason at the same second.
+- **One Undo** takes a correction back, and a debrief that was raised since stays listed, under the
+  old name. Cancel, a refusal, or saving the name as it was isn't a step for Undo.
 
 ### Debriefs
 
