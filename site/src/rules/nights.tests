@@ -2,9 +2,9 @@
 import ./counselor { Drain, Spell }
 import ./entry { Entry }
 import ./period { Period, minute }
-import ./shift { Names, Seat, Shift }
+import ./shift { Seat, Shift }
 
-pub const names: Names = ["Ann", "Bo", "Cy", "Di"]
+pub const names: List<Text> = ["Ann", "Bo", "Cy", "Di"]
 
 pub data Step { minutes: Int, seat: Seat, entry: Entry }
 

@@ -13,7 +13,8 @@ pub type Seat = Int where 0 <= it < team_size
 
 pub const seats: List<Seat> = [0, 1, 2, 3]
 
-pub type Names = List<Text> where it.size == team_size
+// Debriefs are owed by name, so two people can't share one.
+pub type Names = List<Text> where it.size == team_size and are_all_different(it)
 pub type Team = List<Counselor> where it.size == team_size
 
 pub type Shift {
@@ -24,6 +25,9 @@ pub type Shift {
 }
   // These are also tested whenever a saved shift is read.
   claim @started_at <= @changed_at
+  claim every later in 0..team_size {
+    every earlier in 0..later { not is_same_name(@team[earlier].name, @team[later].name) }
+  }
   claim every counselor in @team { counselor.does_one_thing_at_a_time() }
   claim every counselor in @team { counselor.is_recorded_within(@started_at, @changed_at) }
   claim every counselor in @team { counselor.recovers_in_one_stretch(@changed_at) }
@@ -126,6 +130,18 @@ pub fn is_same_name(a: Str, b: Str) -> Bool {
   claim if a == b { result }
 
   unicode.name_key(a) == unicode.name_key(b)
+}
+
+fn are_all_different(names: [Text]) -> Bool {
+  claim result == every later in 0..names.size {
+    every earlier in 0..later { not is_same_name(names[earlier], names[later]) }
+  }
+
+  for i, name in names {
+    if names[..i].any(earlier => is_same_name(earlier, name)) { return false }
+  }
+
+  true
 }
 
 // The shift's own time. It stops when the shift ends, and it never goes back past something that's

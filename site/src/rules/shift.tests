@@ -42,6 +42,15 @@ test "a saved shift is read back, unless it has someone doing two things at once
   expect json.try_decode<Shift>(saved.replace(`"since":420`, `"since":299`)) is none
 }
 
+test "a shift can't be made, or read back, with two of the same name" {
+  expect Names.of(["Ann", "Bo", "Cy", "Ann K"]) is not none
+  expect Names.of(["Ann", "Bo", "Cy", each("Ann", "bo", "CY")]) is none
+
+  saved = json.encode(night([]))
+  expect json.try_decode<Shift>(saved.replace(`"Di"`, `"Dee"`)) is not none
+  expect json.try_decode<Shift>(saved.replace(`"Di"`, `"ANN"`)) is none
+}
+
 test is_same_name {
   "Ann", "ANN"   => true
   "Ann", "Anne"  => false

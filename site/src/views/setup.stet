@@ -35,10 +35,9 @@ pub view Setup() {
   </form>
 }
 
-// Debriefs are owed by name, so two people can't share one.
 fn problem_with(names: [Text]) -> Text? {
   if names.any(name => name.is_empty()) { return "Give all four counselors a name." }
-  if Set.of(names.map(name => unicode.name_key(name))).size < names.size {
+  if Names.of(names) is none {
     return "Two names are the same. Add an initial to tell them apart."
   }
 
