@@ -46,21 +46,27 @@ task tick {
 fn read_clock() { @clock = Clock.now().seconds() + @clock_offset }
 
 // The two ways to change a board. Unlike a closure, one of these can be named in a claim.
-type Update = apply(Change, clock: Int) | go_back_to(Board)
+type Update = apply(Change, clock: Int) | go_back_to(Board, undone: Change)
 
 fn make(edit board: Board, wanted: Update) {
   claim if wanted is :apply(change, time) { Board.apply(_, change, time) called }
-  claim if wanted is :go_back_to(earlier) { board.shift == earlier.shift }
+  claim if wanted is :go_back_to(earlier, _) { board.shift == earlier.shift }
 
   // Neither a tap nor Undo loses a debrief, on the saved board or the sample's.
   claim every debrief in old board.debriefs.owed {
-    board.debriefs.owed.has(debrief)
-      or (wanted is :apply(change, _) and (old board).signs_off(change, debrief))
+    match wanted {
+      :apply(change, _) => board.debriefs.owed.has(
+        if fails { debrief } else { change.relabel(debrief) }
+      ) or (old board).signs_off(change, debrief)
+      :go_back_to(_, undone) => any kept in board.debriefs.owed {
+        undone.relabel(kept) == undone.relabel(debrief)
+      }
+    }
   }
 
   match wanted {
     :apply(change, time) => board.apply(change, time)
-    :go_back_to(earlier) => board.go_back_to(earlier)
+    :go_back_to(earlier, undone) => board.go_back_to(earlier, undone)
   }
 }
 
@@ -107,7 +113,7 @@ pub fn take_back() {
   var step = Step { before: Board(), change: :end_shift }
   if not @history.undo(edit step) { return }
   earlier = step.before
-  update(:go_back_to(earlier))
+  update(:go_back_to(earlier, step.change))
 
   is_kept = @owed.size > earlier.debriefs.owed.size
   caveat = if is_kept { " A debrief stays listed until it’s marked done." } else { "" }

@@ -17,6 +17,7 @@ pub fn Step.describe(self) -> Text {
     :finish_debrief(seat) => "finishing {@counselor(seat).name}’s debrief"
     :mark_done(debrief) => "marking {debrief.name}’s debrief done"
     :reopen(debrief) => "reopening {debrief.name}’s debrief"
+    :rename(_, wrong, right) => "correcting {wrong}’s name to {right}"
   }
 }
 

@@ -15,6 +15,12 @@ pub type Change =
   | finish_debrief(Seat)
   | mark_done(Debrief)
   | reopen(Debrief)
+  | rename(Seat, wrong: Text, right: Text)
+
+// A debrief as it's listed after this change. Only a corrected name makes any difference.
+pub fn Change.relabel(self, debrief: Debrief) -> Debrief {
+  if self is :rename(_, wrong, right) { debrief.renamed(wrong, right) } else { debrief }
+}
 
 pub type Board {
   pub readonly shift: Shift? = none,
@@ -31,9 +37,12 @@ pub type Board {
       }
     }
   }
-  // `apply` has its own claim, which lets off just the debriefs that are marked done.
+  // `apply` has its own claim, which lets off just the debriefs that are marked done. Undo may put
+  // back a name, and its own claim says which.
   claim every method except [apply] {
-    every debrief in old @debriefs.owed { @debriefs.owed.has(debrief) }
+    every debrief in old @debriefs.owed {
+      any kept in @debriefs.owed { kept.reason == debrief.reason and kept.at == debrief.at }
+    }
   }
 
 pub Board is Json { is_saved = true }
@@ -84,6 +93,9 @@ pub spec fn Board.takes(self, change: Change, clock: Int) -> Bool {
     :enter(seat, entry) => @shift is some(shift) and shift.takes(seat, entry, shift.now(clock))
     :finish_debrief(seat) => @shift is some(shift) and shift.team[seat].is_in_debrief()
     :mark_done(_) | :reopen(_) => true
+    :rename(seat, wrong, right) => @shift is some(shift)
+      and shift.takes_name(seat, wrong, right)
+      and not @debriefs.would_merge(wrong, right)
   }
 }
 
@@ -113,7 +125,8 @@ pub fn Board.apply(edit self, change: Change, clock: Int) {
 
   // An owed debrief stays listed until it's marked done.
   claim every debrief in old @debriefs.owed {
-    @debriefs.owed.has(debrief) == (fails or not (old self).signs_off(change, debrief))
+    fails
+      or @debriefs.owed.has(change.relabel(debrief)) == not (old self).signs_off(change, debrief)
   }
 
   claim if change is :reopen(debrief) { @debriefs.owed.has(debrief) }
@@ -160,20 +173,47 @@ pub fn Board.apply(edit self, change: Change, clock: Int) {
     }
     :mark_done(debrief) => @debriefs.mark_done(debrief, clock)
     :reopen(debrief) => @debriefs.owe(debrief)
+    :rename(seat, wrong, right) => {
+      // The work is done on a copy, so that a refusal changes nothing.
+      var shift = @shift else fail Refusal.no_shift
+      shift.rename(seat, wrong, right)
+      if @debriefs.would_merge(wrong, right) { fail Refusal.same_debrief }
+      @shift = shift
+      @debriefs.rename(wrong, right)
+      @agenda = @agenda.map(debrief => debrief.renamed(wrong, right))
+    }
   }
 
   if @shift?.is_debriefing() != true { @agenda.clear() }
 }
 
-// This is Undo. Even that can't take a debrief off the list.
-pub fn Board.go_back_to(edit self, earlier: Board) {
+// This is Undo, and `earlier` is the board just before `undone`. Even that can't take a debrief off
+// the list, though it puts back a name that was corrected.
+pub fn Board.go_back_to(edit self, earlier: Board, undone: Change) {
   claim @shift == earlier.shift and @agenda == earlier.agenda
-  claim every debrief in old @debriefs.owed { @debriefs.owed.has(debrief) }
+  claim every debrief in old @debriefs.owed {
+    any kept in @debriefs.owed { undone.relabel(kept) == undone.relabel(debrief) }
+  }
+
   claim every debrief in earlier.debriefs.owed { @debriefs.owed.has(debrief) }
 
   var ledger = earlier.debriefs
-  for debrief in @debriefs.owed { ledger.owe(debrief) }
+  listed = earlier.debriefs.listed()
+  for debrief in @debriefs.owed {
+    former = as_before(debrief, undone, listed)
+
+    // If a later shift left the same debrief under the old name, these two stay apart.
+    ledger.owe(if former != debrief and @debriefs.owed.has(former) { debrief } else { former })
+  }
+
   @shift = earlier.shift
   @debriefs = ledger
   @agenda = earlier.agenda
+}
+
+// A debrief goes back to the name that it had in `listed`. One that's newer goes with the person.
+fn as_before(debrief: Debrief, undone: Change, listed: [Debrief]) -> Debrief {
+  :rename(_, wrong, right) = undone else return debrief
+  original = listed.first_where(it => it.at == debrief.at and it.renamed(wrong, right) == debrief)
+  original else debrief.renamed(right, wrong)
 }

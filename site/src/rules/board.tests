@@ -113,8 +113,9 @@ test "a correction to the shift that has ended is carried into the next" {
 test "going back brings back a debrief that was marked done" {
   earlier = board_after([step(0, 1, :ask_for_support)])
   var board = copy earlier
-  board.apply(:mark_done(earlier.debriefs.owed[0]), 200)
-  board.go_back_to(earlier)
+  change = Change.mark_done(earlier.debriefs.owed[0])
+  board.apply(change, 200)
+  board.go_back_to(earlier, change)
   expect board == earlier
 }
 
@@ -186,4 +187,81 @@ test "a reason from another shift is finished too, whatever its capitals and its
   }
 
   expect board.debriefs.owed.is_empty()
+}
+
+fn owed_names(board: Board) -> List<Text> { board.debriefs.owed.map(debrief => debrief.name) }
+
+fn follow_on(edit board: Board, team: Names, clock: Int) {
+  board.apply(:end_shift, clock)
+  board.apply(:start_shift(team), clock)
+}
+
+test "a name is corrected only in a running shift, and only to one that could have started it" {
+  var board = board_after([])
+  expect board.apply(:rename(0, "Ann", ""), 0) fails Refusal.no_name
+  expect board.apply(:rename(0, "Ann", "é".repeat(25)), 0) fails Refusal.long_name
+  expect board.apply(:rename(2, "Cy", each("ann", "Bo", "DI")), 0) fails Refusal.same_name
+  board.apply(:rename(0, "Ann", "é".repeat(24)), 0)
+  board.apply(:rename(1, "Bo", "BO"), 0)
+  expect board.apply(:rename(1, "Bo", "Beau"), 0) fails Refusal.renamed_meanwhile
+  board.apply(:end_shift, 0)
+  expect board.apply(:rename(2, "Cy", "Sy"), 0) fails Refusal.no_shift
+  expect board.shift?.team.map(it => it.name) == some(["é".repeat(24), "BO", "Cy", "Di"])
+}
+
+test "debriefs that are owed, done or in progress take a corrected name, from any shift" {
+  var board = board_after([step(0, 1, :ask_for_support), step(1, 2, :ask_for_support)])
+  follow_on(edit board, ["Bo", "ANN", "Cy", "Di"], 180)
+  board.apply(:enter(1, :ask_for_support), 240)
+  board.apply(:mark_done(board.debriefs.owed[2]), 250)
+  board.apply(:enter(1, start_debrief), 260)
+
+  (earlier, change) = (copy board, Change.rename(1, "ANN", "Anna"))
+  board.apply(change, 300)
+  expect owed_names(board) == ["Anna", "Bo"]
+  expect board.debriefs.done.map(done => (done.debrief.name, done.at)) == [("Anna", 250)]
+
+  var undone = copy board
+  undone.go_back_to(earlier, change)
+  expect undone == earlier
+
+  board.apply(:finish_debrief(1), 400)
+  expect owed_names(board) == ["Bo"]
+}
+
+test "a name that's already owed a debrief brings it to them, and Undo gives it back" {
+  var board = board_after([step(1, 1, :ask_for_support)])
+  follow_on(edit board, ["Ann", "Ed", "Cy", "Di"], 120)
+  board.apply(:enter(0, :ask_for_support), 180)
+  bos = copy board.debriefs.owed[0]
+  was_done = each(false, true)
+  if was_done { board.apply(:mark_done(bos), 190) }
+
+  (earlier, change) = (copy board, Change.rename(0, "Ann", "BO"))
+  board.apply(change, 200)
+  if was_done { board.apply(:reopen(board.debriefs.done[0].debrief), 210) }
+  board.apply(:enter(0, :ask_for_support), 240)
+  expect owed_names(board) == ["BO", "BO", "BO"]
+
+  board.go_back_to(earlier, change)
+  expect board.debriefs.owed.map(it => (it.at, it.name[..])).sorted()
+    == [(60, "Bo"), (180, "Ann"), (240, "Ann")]
+}
+
+test "a corrected name never makes two debriefs into one" {
+  var board = board_after([step(0, 1, :ask_for_support), step(1, 1, :ask_for_support)])
+  follow_on(edit board, ["Ann", "Ed", "Cy", "Di"], 120)
+  if each(false, true) { board.apply(:mark_done(board.debriefs.owed[0]), 130) }
+  expect board.apply(:rename(0, "Ann", "Bo"), 140) fails Refusal.same_debrief
+  expect board.shift?.team[0].name == "Ann"
+}
+
+test "nor does taking it back, though a later shift had both names" {
+  (earlier, change) = (board_after([]), Change.rename(0, "Ann", "Anna"))
+  var board = copy earlier
+  board.apply(change, 0)
+  follow_on(edit board, ["Anna", "Ann", "Cy", "Di"], 60)
+  for seat in [0, 1] { board.apply(:enter(seat, :ask_for_support), 120) }
+  board.go_back_to(earlier, change)
+  expect owed_names(board) == ["Anna", "Ann"]
 }

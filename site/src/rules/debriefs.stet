@@ -20,6 +20,13 @@ Reason is Json
 pub data Debrief { name: Text, reason: Reason, at: Int }
 Debrief is Json
 
+// As it's listed once the name `wrong` is corrected to `right`. One that was already under that
+// name is now theirs too, so it takes the same capitals.
+pub fn Debrief.renamed(self, wrong: Str, right: Str) -> Debrief {
+  is_theirs = is_same_name(@name, wrong) or is_same_name(@name, right)
+  if is_theirs { Debrief { ..self, name: right } } else { self }
+}
+
 pub data Done { debrief: Debrief, at: Int }
 Done is Json
 
@@ -55,6 +62,25 @@ pub fn Ledger.mark_all_done(edit self, finished: [Debrief], now: Int) {
 }
 
 pub fn Ledger.forget_done(edit self) { @done.clear() }
+
+pub fn Ledger.listed(self) -> List<Debrief> { @owed + @done.map(done => done.debrief) }
+
+pub fn Ledger.rename(edit self, wrong: Str, right: Str) {
+  @owed = @owed.map(debrief => debrief.renamed(wrong, right))
+  @done = @done.map(done => Done { ..done, debrief: done.debrief.renamed(wrong, right) })
+}
+
+// Whether two debriefs would become one, as nothing but those names tells them apart.
+pub fn Ledger.would_merge(self, wrong: Str, right: Str) -> Bool {
+  claim result == any a in @listed() {
+    any b in @listed() {
+      a != b and a.renamed(wrong, right) == b.renamed(wrong, right)
+    }
+  }
+
+  theirs = @listed().filter(it => is_same_name(it.name, wrong) or is_same_name(it.name, right))
+  theirs.any(a => theirs.any(b => a.at == b.at and a.reason == b.reason and a.name != b.name))
+}
 
 pub fn owed_to(owed: [Debrief], name: Str) -> List<Debrief> {
   claim every debrief: Debrief {

@@ -1,6 +1,7 @@
 // What the shift lead can record about one counselor.
 import ./counselor { Activity, Counselor, Drain, Grant, Ongoing, Spell }
 import ./period { Period, minute }
+import ./shift { longest_name }
 
 pub const extra_recovery = 10 * minute
 
@@ -27,6 +28,11 @@ pub table Refusal   | message: Str {
   changed_meanwhile | "That entry has been changed since you opened it."
   outside_shift     | "Those times aren’t within the shift so far."
   overlap           | "That overlaps another call, break or debrief of theirs."
+  no_name           | "A name can’t be empty."
+  long_name         | "A name can have {longest_name} characters at most."
+  same_name         | "Two names are the same. Add an initial to tell them apart."
+  same_debrief      | "Both names have a debrief for the same reason and time. Add an initial to keep them apart."
+  renamed_meanwhile | "That name has been changed since you opened it."
 }
 
 // Whether it's a correction of what was going on at that time.

@@ -333,7 +333,18 @@ pub proof fn debrief_is_not_a_break(
 pub proof fn not_done_unless_finished(board: Board, change: Change, clock: Int, debrief: Debrief) {
   require change is not :finish_debrief(_) and change != :mark_done(debrief)
   require board.debriefs.owed.has(debrief)
-  claim after(board, change, clock).debriefs.owed.has(debrief)
+  claim after(board, change, clock).debriefs.owed.has(as_listed(board, change, clock, debrief))
+}
+
+// The same debrief after a tap, which may have corrected its name.
+spec fn as_listed(board: Board, change: Change, clock: Int, debrief: Debrief) -> Debrief {
+  if board.takes(change, clock) { change.relabel(debrief) } else { debrief }
+}
+
+spec fn as_listed_after_all(board: Board, changes: [(Change, Int)], debrief: Debrief) -> Debrief {
+  (change, clock) = changes.last() else return debrief
+  earlier = changes[..changes.size - 1]
+  as_listed(after_all(board, earlier), change, clock, as_listed_after_all(board, earlier, debrief))
 }
 
 fn after_all(take board: Board, changes: [(Change, Int)]) -> Board {
@@ -342,7 +353,7 @@ fn after_all(take board: Board, changes: [(Change, Int)]) -> Board {
 }
 
 // Whatever is tapped during a debrief, finishing it marks done just what that person was owed when
-// it began.
+// it began, under whatever name it now has.
 pub proof fn only_what_was_owed_is_finished(
   board: Board,
   shift: Shift,
@@ -358,8 +369,11 @@ pub proof fn only_what_was_owed_is_finished(
   require every tap in meanwhile { tap.0 is not :enter(_, :start(:absent(:debrief))) }
 
   spec during = after_all(after(board, start, clock), meanwhile)
-  spec was_theirs =
-    board.debriefs.owed.has(debrief) and is_same_name(debrief.name, shift.team[seat].name)
+  spec was_theirs = any owed in board.debriefs.owed {
+    is_same_name(owed.name, shift.team[seat].name)
+      and as_listed_after_all(after(board, start, clock), meanwhile, owed) == debrief
+  }
+
   claim if during.takes(:finish_debrief(seat), later) {
     after(during, :finish_debrief(seat), later).debriefs.owed.has(debrief)
       == (during.debriefs.owed.has(debrief) and not was_theirs)
@@ -371,7 +385,8 @@ pub proof fn only_what_was_owed_is_finished(
 proof fn agenda_is_kept(board: Board, changes: [(Change, Int)]) {
   require every tap in changes { tap.0 is not :enter(_, :start(:absent(:debrief))) }
   claim if after_all(board, changes).shift is some(shift) and shift.is_debriefing() {
-    after_all(board, changes).agenda == board.agenda
+    after_all(board, changes).agenda
+      == board.agenda.map(debrief => as_listed_after_all(board, changes, debrief))
   }
 
   if changes.size > 0 { agenda_is_kept(board, changes[..changes.size - 1]) }

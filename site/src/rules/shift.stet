@@ -7,6 +7,7 @@ import ./entry { Entry, Refusal, end_absence, enter, fits }
 import ./period { Period }
 
 pub const team_size = 4
+pub const longest_name = 24
 
 // A counselor's place on the board.
 pub type Seat = Int where 0 <= it < team_size
@@ -178,6 +179,27 @@ pub fn Shift.enter(edit self, seat: Seat, entry: Entry, clock: Int) {
 
   enter(edit @team[seat], entry, now)
   @changed_at = now
+}
+
+pub spec fn Shift.takes_name(self, seat: Seat, wrong: Str, right: Str) -> Bool {
+  not @is_over
+    and @team[seat].name == wrong
+    and not right.is_empty()
+    and right.char_count() <= 24
+    and every other in 0..team_size { other == seat or not is_same_name(@team[other].name, right) }
+}
+
+// `wrong` is the name that the lead saw, which another tab may have changed since.
+pub fn Shift.rename(edit self, seat: Seat, wrong: Str, right: Str) {
+  claim succeeds == (old self).takes_name(seat, wrong, right)
+  claim if fails { identical(self, old self) }
+
+  if @is_over { fail Refusal.no_shift }
+  if @team[seat].name != wrong { fail Refusal.renamed_meanwhile }
+  if right.is_empty() { fail Refusal.no_name }
+  if right.char_count() > longest_name { fail Refusal.long_name }
+  if @seat_of(right) is some(other) and other != seat { fail Refusal.same_name }
+  @team[seat].name = right
 }
 
 pub fn Shift.end(edit self, clock: Int) {

@@ -1,7 +1,8 @@
 // The form that starts a shift.
 import unicode
 import ../desk
-import ../rules/shift { Names, team_size }
+import ../rules/entry { Refusal }
+import ../rules/shift { Names, longest_name, team_size }
 
 pub view Setup() {
   var typed =
@@ -22,7 +23,7 @@ pub view Setup() {
       for seat in 0..team_size {
         <label>
           "Counselor {seat + 1}"
-          <input autocomplete="off" maxlength="24" value={edit @typed[seat]}/>
+          <input autocomplete="off" maxlength={longest_name} value={edit @typed[seat]}/>
         </label>
       }
     </div>
@@ -37,9 +38,7 @@ pub view Setup() {
 
 fn problem_with(names: [Text]) -> Text? {
   if names.any(name => name.is_empty()) { return "Give all four counselors a name." }
-  if Names.of(names) is none {
-    return "Two names are the same. Add an initial to tell them apart."
-  }
+  if Names.of(names) is none { return Refusal.same_name.message }
 
   none
 }
