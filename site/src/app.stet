@@ -90,7 +90,11 @@ view Page() {
       if desk.current.shift is some(shift) {
         <tabs.Panel id="sections" class="section">
           match @section {
-            :board => if shift.is_over { <Welcome/> } else { <Tonight shift={shift}/> }
+            :board => if shift.is_over {
+              <Welcome/>
+            } else {
+              <Tonight key={shift.started_at} shift={shift}/>
+            }
             :log => <ShiftLog shift={shift}/>
             :handover => <Handover shift={shift}/>
           }

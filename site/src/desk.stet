@@ -92,8 +92,9 @@ pub fn attempt(change: Change) -> Refusal? {
   (time, before) = (@clock, @current)
   update(:apply(change, time)) catch refusal { return refusal }
   @history.record(Step { before, change })
+  known = before.debriefs.owed.map(debrief => change.relabel(debrief))
   for debrief in @owed {
-    if not before.debriefs.owed.has(debrief) { toasts.show("{debrief.name} is owed a debrief.") }
+    if not known.has(debrief) { toasts.show("{debrief.name} is owed a debrief.") }
   }
 
   none

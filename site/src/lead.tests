@@ -49,6 +49,12 @@ pub fn choose(tab: BrowserTab, name: Str, item: Str) {
   tab.click(item)
 }
 
+pub fn rename(tab: BrowserTab, wrong: Str, right: Str) {
+  choose(tab, wrong, "Correct the name")
+  tab.type("Name", right)
+  tab.click("Save")
+}
+
 pub fn doing(tab: BrowserTab) -> List<Text> { tab.texts(css(".doing")) }
 
 // The name on each row, once for each of its reasons.

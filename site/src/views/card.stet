@@ -21,7 +21,7 @@ table describe(doing: Status) -> (Literal, Literal) {
   :absent(:debrief, _)  => ("debrief", "In a debrief")
 }
 
-pub view Card(shift: Shift, seat: Seat, is_next: Bool) {
+pub view Card(shift: Shift, seat: Seat, is_next: Bool, on.rename) {
   live name = shift.team[seat].name
   live doing = status.of(shift, seat, desk.now)
 
@@ -30,7 +30,11 @@ pub view Card(shift: Shift, seat: Seat, is_next: Bool) {
   <article class="counselor" class.next={is_next} aria-label={@name} data-tone={tone} tabindex="-1">
     <header>
       <h2>{@name}</h2>
-      <MoreMenu name={@name} seat={seat} doing={@doing}/>
+      <Menu class="ghost icon" aria-label="More for {@name}">
+        view label() { <Icon name={icons.ellipsis}/> }
+        if @doing is not :on_call(_) { <MoreEntries seat={seat} doing={@doing}/> }
+        <MenuItem on.click={on.rename()}>"Correct the name"</MenuItem>
+      </Menu>
     </header>
     <div>
       <p class="doing"><span class="swatch"></span>{label}</p>
@@ -128,23 +132,21 @@ view DebriefButtons(name: Str, seat: Seat) {
 // app.stet claims that this is the only way to finish a debrief.
 fn finish(seat: Seat) -> Change { :finish_debrief(seat) }
 
-view MoreMenu(name: Str, seat: Seat, doing: Status) {
-  <Menu class="ghost icon" aria-label="More for {name}" disabled={doing is :on_call(_)}>
-    view label() { <Icon name={icons.ellipsis}/> }
-    <MenuItem on.click={desk.enter(seat, :give_recovery)}>
-      "Give {words.length(extra_recovery)} of recovery"
-    </MenuItem>
-    if doing is :recovering(_) {
-      <MenuItem on.click={desk.enter(seat, :start(:absent(:on_break)))}>"Start a break"</MenuItem>
-    }
-    if doing is not :absent(:away, _) {
-      <MenuItem on.click={desk.enter(seat, :start(:absent(:away)))}>"Mark as away"</MenuItem>
-    }
-    // The board never suggests this, but it has to be able to record what really happened.
-    if doing is not :free(_) {
-      <MenuItem on.click={desk.enter(seat, :start(:call))}>"Answered a call anyway"</MenuItem>
-    }
-  </Menu>
+view MoreEntries(seat: Seat, doing: Status) {
+  <MenuItem on.click={desk.enter(seat, :give_recovery)}>
+    "Give {words.length(extra_recovery)} of recovery"
+  </MenuItem>
+  if doing is :recovering(_) {
+    <MenuItem on.click={desk.enter(seat, :start(:absent(:on_break)))}>"Start a break"</MenuItem>
+  }
+  if doing is not :absent(:away, _) {
+    <MenuItem on.click={desk.enter(seat, :start(:absent(:away)))}>"Mark as away"</MenuItem>
+  }
+
+  // The board never suggests this, but it has to be able to record what really happened.
+  if doing is not :free(_) {
+    <MenuItem on.click={desk.enter(seat, :start(:call))}>"Answered a call anyway"</MenuItem>
+  }
 }
 
 view Support(name: Str, seat: Seat, is_waiting: Bool) {

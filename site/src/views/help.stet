@@ -70,6 +70,11 @@ pub view Help(on.close, children: view()) {
       "Someone whose name was in the last shift keeps their strain, their recovery, their recent hard calls and their count toward a break. "
       "The time between the shifts counts as time away."
     </p>
+    <h3 data-tone="away">"Correcting a name"</h3>
+    <p>
+      "Choose “Correct the name” from the ⋯ on their card, even during a call. It can’t be empty, or match another of the four. "
+      "They’re still the same person, with the same calls, strain and debriefs, and the handover and the next shift use the new name. Undo takes it back."
+    </p>
     <h3>"Keys"</h3>
     children()
   </dialog.Sheet>

@@ -1,0 +1,2 @@
+h2 { margin-bottom: 1rem; font-size: 1.4rem }
+p { overflow-wrap: anywhere }

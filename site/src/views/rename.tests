@@ -1,0 +1,210 @@
+// Each shift starts at 22:00.
+import test_tabs { BrowserTab, css, open_tab, role }
+import ../lead {
+  change_shift, choose, come_back_after, doing, log_lines, owed, rename, start_shift, take_call,
+}
+
+with test_tabs
+
+fn cards(tab: BrowserTab) -> List<Text> { tab.texts(css(".counselor h2")) }
+
+// Its name, what they're doing, the timer, the strain and the count of calls.
+fn card(tab: BrowserTab, seat: Int) -> Text {
+  tab.texts(css(".counselor h2, .doing, .timer, .strain > span"))[seat * 5..][..5].join(", ")
+}
+
+fn copied_handover(tab: BrowserTab) -> List<Text> {
+  for label in ["Handover", "Copy as text"] { tab.click(label) }
+  (tab.copied() else "").lines().map(line => Text(line))
+}
+
+test "the new name has the whole shift's calls, everywhere, and a reload keeps it" {
+  tab = start_shift()
+  take_call(tab, "Ann", 10m, "Steady")
+  rename(tab, "Ann", " Anna ")
+  if each(false, true) { tab.reload() }
+  expect card(tab, 0) == "Anna, Free, 0:00 since 22:10, Strain 12, 1 call"
+  expect tab.texts(css(".names span")) == ["Anna", "Bo", "Cy", "Di", "Cover"]
+  expect tab.attribute(css("[aria-label='Anna’s night'] .block"), "aria-label")
+    == "Steady call, 22:00–22:10"
+
+  tab.click("Log")
+  expect log_lines(tab) == ["Steady call, Anna, 22:00, 22:10, 10 min"]
+  expect copied_handover(tab).filter(line => line.contains("Ann"))
+    == ["- Anna: 12, from 1 call (0 hard) in 10 min; 0 min in debriefs"]
+  expect tab.texts(css(".loads tbody strong")) == ["Anna", "12", "Bo", "0", "Cy", "0", "Di", "0"]
+}
+
+test "a call goes on through a correction, which is all that the menu offers then" {
+  tab = start_shift()
+  tab.click("Start call, Bo")
+  come_back_after(tab, 5m)
+  tab.click("More for Bo")
+  expect tab.texts(css("[role=menuitem]")) == ["Correct the name"]
+  tab.press("escape")
+
+  rename(tab, "Bo", "Beau")
+  expect card(tab, 1) == "Beau, On a call, 5:00 since 22:00, Strain 0, 0 calls"
+  come_back_after(tab, 5m)
+  for label in ["End call as Light, Beau", "Log"] { tab.click(label) }
+  expect log_lines(tab) == ["Light call, Beau, 22:00, 22:10, 10 min"]
+}
+
+test "recovery goes on through a correction" {
+  tab = start_shift()
+  take_call(tab, "Cy", 10m, "Heavy")
+  come_back_after(tab, 2m)
+  rename(tab, "Cy", "Sy")
+  expect card(tab, 2) == "Sy, Recovering, 8:00 until 22:20, Strain 27, 1 call"
+  expect tab.is_visible("Ann answers next")
+}
+
+test "a refusal gives its reason, and neither that nor Cancel is a step for Undo" {
+  tab = start_shift()
+  tab.reload()  // Undo now has no steps.
+  choose(tab, "Ann", "Correct the name")
+  expect tab.value("Name") == "Ann" and tab.is_focused("Name")
+  for (typed, reason) in [
+    ("", "A name can’t be empty."),
+    ("bo", "Two names are the same. Add an initial to tell them apart."),
+    ("   ", "A name can’t be empty."),
+  ] {
+    tab.type("Name", typed)
+    tab.click("Save")
+    expect tab.texts(css("dialog [role=alert]")) == [reason]
+  }
+
+  tab.type("Name", "Anna")
+  tab.click("Cancel")
+  expect cards(tab) == lead.team and tab.is_disabled("Undo")
+  expect doing(tab) == List.filled(4, Text("Free"))  // N is also the key that starts a call.
+  rename(tab, "Ann", "ANN")
+  expect tab.is_visible("ANN answers next") and not tab.is_disabled("Undo")
+}
+
+test "the field takes 24 characters, as it does at the start of a shift" {
+  tab = start_shift()
+  rename(tab, "Ann", "W".repeat(25))
+  expect cards(tab)[0] == "W".repeat(24)
+}
+
+test "one Undo takes it back, and saving the name as it was isn't a step" {
+  tab = start_shift()
+  come_back_after(tab, 5m)
+  tab.click("Start break, Di")
+  come_back_after(tab, 5m)
+  rename(tab, "Di", "Dee")
+  tab.click("Undo")
+  expect tab.is_visible("Undid correcting Di’s name to Dee.")
+  expect card(tab, 3) == "Di, On a break, 5:00 since 22:05, Strain 0, 0 calls"
+  rename(tab, "Di", each("Di", " Di "))
+  tab.click("Undo")
+  expect tab.is_visible("Undid the start of a break for Di.") and doing(tab)[3] == "Free"
+}
+
+test "the next shift offers the new name, and they stay on under it" {
+  tab = start_shift()
+  take_call(tab, "Ann", 10m, "Steady")
+  rename(tab, "Ann", "Anna")
+  for label in ["Handover", "End the shift", "End it", "Board"] { tab.click(label) }
+  expect [1, 2, 3, 4].map(i => tab.value("Counselor {i}")) == ["Anna", "Bo", "Cy", "Di"]
+  tab.click("Start the shift")
+  expect card(tab, 0) == "Anna, Free, 0:00 since 22:10, Strain 12, 0 calls"
+  come_back_after(tab, 95m)
+  expect tab.texts(css(".breaks p"))[0] == "Anna due at 00:30"
+}
+
+test "they keep their place in the turns and the breaks" {
+  tab = start_shift()
+  come_back_after(tab, 2h)
+  rename(tab, "Ann", "Zoe")
+  expect tab.is_visible("Zoe answers next")
+  expect tab.texts(css(".breaks p, .breaks small"))[..2]
+    == ["Zoe due at 00:30", "Can go now, with Bo free"]
+}
+
+test "someone who's waiting for support still is, and isn't announced as newly owed" {
+  tab = start_shift()
+  tab.click("Request support, Ann")
+  expect tab.is_visible("Ann is owed a debrief.")
+  rename(tab, "Ann", "Anna")
+  expect not tab.is_visible("Anna is owed a debrief.")
+  expect tab.texts(css(".support"))[0] == "Waiting for support"
+    and tab.is_visible("Bo answers next")
+  expect tab.texts(css(".owed strong, .owed .opening")) == ["Anna", "Can start now, with Bo free"]
+  expect copied_handover(tab).last() == "- Anna: Asked for support, 22:00 on Mar 1"
+  tab.click("Undo")
+  expect owed(tab) == ["Ann"]
+}
+
+test "a debrief that's in progress is finished under the new name, and can be reopened" {
+  tab = start_shift()
+  take_call(tab, "Ann", 10m, "Harrowing")
+  tab.click("Start debrief, Ann")
+  rename(tab, "Ann", "Anna")
+  tab.reload()
+  for label in ["Request support, Anna", "Finish debrief, Anna"] { tab.click(label) }
+  expect tab.texts(css(".owed strong, .owed small")) == ["Anna", "Asked for support, 22:10"]
+  rename(tab, "Anna", "Hanna")
+  for label in ["1 done", "Reopen: Hanna, Harrowing call"] { tab.click(label) }
+  expect owed(tab) == ["Hanna", "Hanna"]
+}
+
+test "a debrief that outlasts Undo goes back to the old name with them" {
+  tab = start_shift()
+  rename(tab, "Ann", "Anna")
+  for label in ["Request support, Anna", "Undo", "Undo"] { tab.click(label) }
+  expect owed(tab) == ["Ann"] and tab.texts(css(".support"))[0] == "Waiting for support"
+}
+
+test "the form says so if a name would bring a debrief from an earlier shift" {
+  tab = start_shift()
+  for name in ["Ann", "Bo"] { tab.click("Request support, {name}") }
+  change_shift(tab, ["Ann", "Bp", "Cy", "Di"])
+  choose(tab, "Bp", "Correct the name")
+  for typed in ["Ann", "Beau"] {
+    tab.type("Name", typed)
+    expect tab.count(css("dialog .warning")) == 0
+  }
+
+  tab.type("Name", "Bo")
+  expect tab.texts(css("dialog .warning"))
+    == ["Bo is owed a debrief from an earlier shift. With this name, it becomes theirs."]
+  tab.click("Save")
+  expect tab.texts(css(".support"))[1] == "Waiting for support"
+  tab.click("Undo")
+  expect owed(tab) == ["Ann", "Bo"] and tab.texts(css(".support"))[1] == "Request support"
+}
+
+test "two tabs can't give two people one name, even before one has heard of the other's" {
+  tab = start_shift()
+  rename(tab, "Bo", "Jo")
+  theirs = tab.stored(:unsent, "night-line-board")
+  tab.click("Undo")
+  tab.store(:unsent, "night-line-board", theirs, is_heard: false)
+  rename(tab, "Cy", "jo")
+  expect tab.has_text(role(:alert), "Two names are the same.")
+  expect tab.stored(:unsent, "night-line-board") == theirs
+}
+
+test "a form that's left open doesn't overwrite another tab's correction" {
+  (other, tab) = (start_shift(), open_tab("/"))
+  choose(tab, "Ann", "Correct the name")
+  rename(other, "Ann", "Anna")
+  tab.type("Name", "Anne")
+  tab.click("Save")
+  expect tab.is_visible("That name has been changed since you opened it.")
+  expect cards(other)[0] == "Anna"
+}
+
+test "it closes if another shift has replaced this one, though the end was never seen" {
+  tab = start_shift()
+  come_back_after(tab, 1m)
+  change_shift(tab, ["Ann", "Flo", "Gus", "Hal"])
+  theirs = tab.stored(:unsent, "night-line-board")
+  for _ in 0..2 { tab.click("Undo") }
+  choose(tab, "Bo", "Correct the name")
+  expect tab.count(css("dialog")) == 1
+  tab.store(:unsent, "night-line-board", theirs)
+  expect tab.count(css("dialog")) == 0
+}
