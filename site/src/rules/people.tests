@@ -106,9 +106,22 @@ fn Night.hold_debrief(edit self, seat: Seat) {
   @apply(:enter(seat, :ask_for_support))
   @apply(:enter(seat, :start(:absent(:debrief))))
   @now += @pick([5, 10, 15, 60])
+  if @dice.below(2) == 0 { @rename(seat) }
   @compare()
   @apply(:finish_debrief(seat))
   expect @board.debriefs.owed.is_empty()
+}
+
+// They're the same person, whoever had that name before. Nobody else on the shift may have it.
+fn Night.rename(edit self, seat: Seat) {
+  name = @pick<Text>(["Ann", "ANN", "Anne", "bo", "Flo", "Ed", "Zoe"])
+  change = Change.rename(seat, @team[seat].name, name)
+  if seats.any(other => other != seat and @team[other].name.lower_ascii() == name.lower_ascii()) {
+    expect @apply(change) fails _
+  } else {
+    @apply(change)
+    @team[seat].name = name
+  }
 }
 
 fn Night.give_recovery(edit self, seat: Seat) {
@@ -129,6 +142,7 @@ fn Night.take_call(edit self, seat: Seat) {
   @apply(:enter(seat, :start(:call)))
   @expect_debrief(seat, unrated, none)
   @now = call.to
+  if @dice.below(10) == 0 { @rename(seat) }
   @apply(:enter(seat, :end_call(call.drain)))
   @record(seat, call, unrated)
 }
@@ -176,6 +190,7 @@ fn Night.compare(self) {
   shift = @board.shift else panic("no shift")
   for seat in seats {
     person = @team[seat]
+    expect shift.team[seat].name == person.name
     expect strain.of(shift, seat, @seconds(@now)) == person.strain(@now)
     expect breaks.due_at(shift, seat) == @seconds(person.rested_at + 150)
 
@@ -191,7 +206,7 @@ test "strain, breaks and debriefs follow each person through any run of shifts" 
   for turn in 0..150 {
     night.turn = turn
     seat: Seat = night.pick([0, 0, 0, 1, 1, 2, 3])
-    match night.dice.below(18) {
+    match night.dice.below(19) {
       0..=3 => night.take_call(seat)
       4 => night.type_call(seat, none)
       5..=10 => night.correct_call(seat)
@@ -199,6 +214,7 @@ test "strain, breaks and debriefs follow each person through any run of shifts" 
       12 => night.change_shift()
       13 => night.give_recovery(seat)
       14 => night.hold_debrief(seat)
+      15 => night.rename(seat)
       else => night.now += night.pick([1, 5, 20, 45])
     }
 
