@@ -19,7 +19,7 @@
   --on-call: light-dark(#1c63b7, #82baff);
   --recovery: light-dark(#6d45c4, #c0a8ff);
   --break: light-dark(#0b7480, #6cd3dd);
-  --debrief: light-dark(#55770a, #c2e56b);
+  --debrief: light-dark(#a316b5, #e86dfb);
   --away: light-dark(#5f6779, #98a2b8);
   --alarm: light-dark(#c0283c, #ff8794);
   --caution: light-dark(#935b00, #f5b866);

@@ -38,6 +38,13 @@ button.main { min-height: 3.6rem; font-size: 1rem }
 .main:hover, .drain:hover { background: color-mix(in srgb, var(--tone) 24%, transparent) }
 .drain { padding-inline: 0; font-size: 0.85rem }
 
+/* Only a debrief's card is filled in, so that it can be told apart without relying on its color. */
+.counselor[data-tone="debrief"] { background: color-mix(in srgb, var(--tone) 18%, var(--card)) }
+[data-tone="debrief"] :is(.doing, .main) { background: var(--tone); color: var(--background); font-weight: 600 }
+[data-tone="debrief"] .doing { padding-inline: 0.5rem; border-radius: 6px }
+[data-tone="debrief"] .swatch { background: currentColor }
+[data-tone="debrief"] .main:hover { background: color-mix(in srgb, var(--tone) 85%, white) }
+
 .support { width: 100%; height: 2rem; min-height: 0; padding: 0; color: var(--muted-foreground); font-size: 0.85rem }
 .waiting { display: flex; align-items: center; justify-content: center; gap: 0.4rem; color: var(--caution) }
 

@@ -42,3 +42,11 @@ test "a phone shows the initial that tells two names apart" {
   tab.resize(360, 800)
   expect not tab.overflows_horizontally(css(".counselor h2"))
 }
+
+test "a card in a debrief has a tone of its own, and its buttons stay level with the others" {
+  tab = start_shift()
+  for label in ["Request support, Bo", "Start debrief, Bo"] { tab.click(label) }
+  expect tab.attribute(css(".counselor[aria-label=Bo]"), "data-tone") == "debrief"
+  tab.resize(360, 800)
+  expect tab.bounding_box("Finish debrief, Bo").y == tab.bounding_box("Start call, Ann").y
+}
