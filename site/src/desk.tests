@@ -206,3 +206,25 @@ test "a board from before it held debriefs opens with its shift and what's owed"
   expect doing(tab) == ["Recovering", "Free", "Free", "On a break"]
   expect lead.owed(tab) == ["Bo", "Ann", "Ann"] and tab.is_visible("1 done")
 }
+
+// Saved at 22:05, before a name could be corrected. Ann asked for support in the last shift, stayed
+// on as "ann", and has just begun her debrief.
+const third_layout: Text = `{"shift":{"team":[`
+  + `{"stet_version":2,"name":"ann","ongoing":{"activity":{"absent":"debrief"},"since":1803956700},`
+  + `"spells":[],"recoveries":[],"grants":[],"earlier_calls":[],"working_since":1803956400},`
+  + `{"stet_version":2,"name":"Bo","spells":[],"recoveries":[],"grants":[],"earlier_calls":[],"working_since":1803956400},`
+  + `{"stet_version":2,"name":"Cy","spells":[],"recoveries":[],"grants":[],"earlier_calls":[],"working_since":1803956400},`
+  + `{"stet_version":2,"name":"Di","spells":[],"recoveries":[],"grants":[],"earlier_calls":[],"working_since":1803956400}],`
+  + `"started_at":1803956700,"changed_at":1803956700,"is_over":false},`
+  + `"debriefs":{"owed":[{"name":"Ann","reason":"asked","at":1803956400}],"done":[]},`
+  + `"agenda":[{"name":"Ann","reason":"asked","at":1803956400}]}`
+
+test "a board from before names could be corrected opens, and its names can be" {
+  tab = lead.open_board(at: "2027-03-02T03:15:00Z")
+  tab.store(:unsent, "night-line-board", third_layout)
+  tab.reload()
+  lead.rename(tab, "ann", "Anna")
+  expect doing(tab) == ["In a debrief", "Free", "Free", "Free"] and lead.owed(tab) == ["Anna"]
+  tab.click("Finish debrief, Anna")
+  expect tab.is_visible("None are owed.")
+}
