@@ -53,14 +53,13 @@ fn make(edit board: Board, wanted: Update) {
   claim if wanted is :go_back_to(earlier, _) { board.shift == earlier.shift }
 
   // Neither a tap nor Undo loses a debrief, on the saved board or the sample's.
-  claim every debrief in old board.debriefs.owed {
-    match wanted {
-      :apply(change, _) => board.debriefs.owed.has(
-        if fails { debrief } else { change.relabel(debrief) }
-      ) or (old board).signs_off(change, debrief)
-      :go_back_to(_, undone) => any kept in board.debriefs.owed {
-        undone.relabel(kept) == undone.relabel(debrief)
-      }
+  claim match wanted {
+    :apply(change, _) => every debrief in old board.debriefs.owed {
+      board.debriefs.owed.has(if fails { debrief } else { change.relabel(debrief) })
+        or (old board).signs_off(change, debrief)
+    }
+    :go_back_to(earlier, undone) => every debrief in (old board).owed_before(earlier, undone) {
+      board.debriefs.owed.has(debrief)
     }
   }
 

@@ -190,30 +190,32 @@ pub fn Board.apply(edit self, change: Change, clock: Int) {
 // This is Undo, and `earlier` is the board just before `undone`. Even that can't take a debrief off
 // the list, though it puts back a name that was corrected.
 pub fn Board.go_back_to(edit self, earlier: Board, undone: Change) {
+  spec kept = (old self).owed_before(earlier, undone)
   claim @shift == earlier.shift and @agenda == earlier.agenda
-  claim every debrief in old @debriefs.owed {
-    any kept in @debriefs.owed { undone.relabel(kept) == undone.relabel(debrief) }
+  claim every debrief: Debrief {
+    @debriefs.owed.has(debrief) == (earlier.debriefs.owed.has(debrief) or kept.has(debrief))
   }
-
-  claim every debrief in earlier.debriefs.owed { @debriefs.owed.has(debrief) }
 
   var ledger = earlier.debriefs
-  listed = earlier.debriefs.listed()
-  for debrief in @debriefs.owed {
-    former = as_before(debrief, undone, listed)
-
-    // If a later shift left the same debrief under the old name, these two stay apart.
-    ledger.owe(if former != debrief and @debriefs.owed.has(former) { debrief } else { former })
-  }
-
+  for debrief in @owed_before(earlier, undone) { ledger.owe(debrief) }
   @shift = earlier.shift
   @debriefs = ledger
   @agenda = earlier.agenda
 }
 
-// A debrief goes back to the name that it had in `listed`. One that's newer goes with the person.
-fn as_before(debrief: Debrief, undone: Change, listed: [Debrief]) -> Debrief {
-  :rename(_, wrong, right) = undone else return debrief
-  original = listed.first_where(it => it.at == debrief.at and it.renamed(wrong, right) == debrief)
-  original else debrief.renamed(right, wrong)
+// All that's owed now, under the names from before `undone`. A debrief goes back to the name that
+// it had then, and one that's newer goes with the person.
+pub fn Board.owed_before(self, earlier: Board, undone: Change) -> List<Debrief> {
+  claim result.size == @debriefs.owed.size
+  claim every i, debrief in @debriefs.owed { undone.relabel(result[i]) == undone.relabel(debrief) }
+
+  :rename(_, wrong, right) = undone else return @debriefs.owed
+  listed = earlier.debriefs.listed()
+  @debriefs.owed.map(debrief => {
+    original = listed.first_where(it => it.at == debrief.at and it.renamed(wrong, right) == debrief)
+    former = original else debrief.renamed(right, wrong)
+
+    // If a later shift left the same debrief under the old name, these two stay apart.
+    if former != debrief and @debriefs.owed.has(former) { debrief } else { former }
+  })
 }

@@ -8,6 +8,7 @@ import ./coverage
 import ./debriefs { Debrief, Reason }
 import ./openings { Opening }
 import ./shift { Names, Seat, Shift, is_same_name, team_size }
+import ./status
 import ./strain
 import ./taps { after, are_a_pair }
 import ./turns
@@ -271,6 +272,13 @@ pub proof fn past_not_rewritten(
   if change == :end_shift and board.takes(change, clock) {
     taps.end_is_stored(board, shift, clock, seat)
   }
+
+  if change is :rename(whose, wrong, right) and board.takes(change, clock) {
+    taps.name_is_stored(board, shift, whose, wrong, right, clock)
+    prove changed.team[seat].spells == shift.team[seat].spells
+    prove changed.team[seat].recoveries == shift.team[seat].recoveries
+    prove changed.team[seat].ongoing == shift.team[seat].ongoing
+  }
 }
 
 // The banner says that nobody is free at just the seconds that the handover will call uncovered.
@@ -333,18 +341,9 @@ pub proof fn debrief_is_not_a_break(
 pub proof fn not_done_unless_finished(board: Board, change: Change, clock: Int, debrief: Debrief) {
   require change is not :finish_debrief(_) and change != :mark_done(debrief)
   require board.debriefs.owed.has(debrief)
-  claim after(board, change, clock).debriefs.owed.has(as_listed(board, change, clock, debrief))
-}
 
-// The same debrief after a tap, which may have corrected its name.
-spec fn as_listed(board: Board, change: Change, clock: Int, debrief: Debrief) -> Debrief {
-  if board.takes(change, clock) { change.relabel(debrief) } else { debrief }
-}
-
-spec fn as_listed_after_all(board: Board, changes: [(Change, Int)], debrief: Debrief) -> Debrief {
-  (change, clock) = changes.last() else return debrief
-  earlier = changes[..changes.size - 1]
-  as_listed(after_all(board, earlier), change, clock, as_listed_after_all(board, earlier, debrief))
+  spec listed = if board.takes(change, clock) { change.relabel(debrief) } else { debrief }
+  claim after(board, change, clock).debriefs.owed.has(listed)
 }
 
 fn after_all(take board: Board, changes: [(Change, Int)]) -> Board {
@@ -352,8 +351,20 @@ fn after_all(take board: Board, changes: [(Change, Int)]) -> Board {
   after(after_all(board, changes[..changes.size - 1]), change, clock)
 }
 
+// The same debriefs after a tap, which may have corrected their name.
+fn follow(theirs: [Debrief], take board: Board, change: Change, clock: Int) -> List<Debrief> {
+  board.apply(change, clock) catch _ { return theirs }
+  theirs.map(debrief => change.relabel(debrief))
+}
+
+fn follow_all(theirs: [Debrief], board: Board, changes: [(Change, Int)]) -> List<Debrief> {
+  (change, clock) = changes.last() else return copy theirs
+  earlier = changes[..changes.size - 1]
+  follow(follow_all(theirs, board, earlier), after_all(copy board, earlier), change, clock)
+}
+
 // Whatever is tapped during a debrief, finishing it marks done just what that person was owed when
-// it began, under whatever name it now has.
+// it began, under whatever name they now have.
 pub proof fn only_what_was_owed_is_finished(
   board: Board,
   shift: Shift,
@@ -369,25 +380,125 @@ pub proof fn only_what_was_owed_is_finished(
   require every tap in meanwhile { tap.0 is not :enter(_, :start(:absent(:debrief))) }
 
   spec during = after_all(after(board, start, clock), meanwhile)
-  spec was_theirs = any owed in board.debriefs.owed {
-    is_same_name(owed.name, shift.team[seat].name)
-      and as_listed_after_all(after(board, start, clock), meanwhile, owed) == debrief
-  }
-
+  spec theirs = debriefs.owed_to(board.debriefs.owed, shift.team[seat].name)
+  spec was_theirs = follow_all(theirs, after(board, start, clock), meanwhile).has(debrief)
   claim if during.takes(:finish_debrief(seat), later) {
     after(during, :finish_debrief(seat), later).debriefs.owed.has(debrief)
       == (during.debriefs.owed.has(debrief) and not was_theirs)
   }
 
+  prove after(board, start, clock).agenda == theirs
   agenda_is_kept(after(board, start, clock), meanwhile)
 }
 
 proof fn agenda_is_kept(board: Board, changes: [(Change, Int)]) {
   require every tap in changes { tap.0 is not :enter(_, :start(:absent(:debrief))) }
   claim if after_all(board, changes).shift is some(shift) and shift.is_debriefing() {
-    after_all(board, changes).agenda
-      == board.agenda.map(debrief => as_listed_after_all(board, changes, debrief))
+    after_all(board, changes).agenda == follow_all(board.agenda, board, changes)
   }
 
-  if changes.size > 0 { agenda_is_kept(board, changes[..changes.size - 1]) }
+  if changes.last() is some((change, clock)) {
+    agenda_is_kept(board, changes[..changes.size - 1])
+    agenda_follows(after_all(board, changes[..changes.size - 1]), change, clock)
+  }
+}
+
+proof fn agenda_follows(board: Board, change: Change, clock: Int) {
+  require change is not :enter(_, :start(:absent(:debrief)))
+
+  spec next = after(board, change, clock)
+  claim if next.shift is some(shift) and shift.is_debriefing() {
+    board.shift is some(before)
+      and before.is_debriefing()
+      and next.agenda == follow(board.agenda, board, change, clock)
+  }
+}
+
+// Correcting a name changes nobody's times, strain or load, what they're doing or when their break
+// is due.
+pub proof fn still_the_same_person(
+  board: Board,
+  shift: Shift,
+  change: Change,
+  clock: Int,
+  changed: Shift,
+  seat: Seat,
+  time: Int,
+) {
+  require change is :rename(_, _, _)
+  require board.shift == shift and after(board, change, clock).shift == changed
+
+  spec was = shift.team[seat]
+  spec next = changed.team[seat]
+  claim next.spells == was.spells and next.recoveries == was.recoveries
+  claim status.of(changed, seat, time) == status.of(shift, seat, time)
+  claim strain.of(changed, seat, time) == strain.of(shift, seat, time)
+  claim strain.load(next) == strain.load(was)
+  claim breaks.due_at(changed, seat) == breaks.due_at(shift, seat)
+}
+
+// Whatever name is corrected, each of the four is still owed all that they were. Nobody else's
+// debrief is touched, and none is added or made one with another.
+pub proof fn debriefs_not_left_behind(
+  board: Board,
+  shift: Shift,
+  seat: Seat,
+  wrong: Text,
+  right: Text,
+  clock: Int,
+) {
+  spec change = Change.rename(seat, wrong, right)
+
+  require board.shift == shift and board.takes(change, clock)
+
+  spec was = board.debriefs.owed
+  spec next = after(board, change, clock).debriefs.owed
+  claim next.size == was.size
+  claim every i, debrief in was {
+    if is_same_name(debrief.name, shift.team[seat].name) or is_same_name(debrief.name, right) {
+      next[i] == Debrief { ..debrief, name: right }
+    } else {
+      next[i] == debrief
+    }
+  }
+
+  claim every i, debrief in was {
+    every other in 0..team_size {
+      if other != seat and is_same_name(debrief.name, shift.team[other].name) { next[i] == debrief }
+    }
+  }
+
+  claim every i, a in was {
+    every j, b in was { a == b or next[i] != next[j] }
+  }
+}
+
+fn after_undo(take board: Board, earlier: Board, undone: Change) -> Board {
+  board.go_back_to(earlier, undone)
+  board
+}
+
+// Undoing a corrected name at once leaves the shift as it was, and each owed debrief under the name
+// that it had. None is listed under both.
+pub proof fn name_is_taken_back(board: Board, change: Change, clock: Int, debrief: Debrief) {
+  require change is :rename(_, _, _) and board.takes(change, clock)
+
+  spec undone = after_undo(after(board, change, clock), board, change)
+  claim undone.shift == board.shift and undone.agenda == board.agenda
+  claim undone.debriefs.owed.has(debrief) == board.debriefs.owed.has(debrief)
+
+  spec renamed = after(board, change, clock).debriefs.owed
+  spec listed = board.debriefs.listed()
+  prove renamed.size == board.debriefs.owed.size
+  prove every i, was in board.debriefs.owed {
+    renamed[i] == change.relabel(was) and listed.has(was)
+  }
+
+  prove every i, was in board.debriefs.owed {
+    if renamed.has(was) { renamed[i] == was }
+  }
+
+  prove if after(board, change, clock).owed_before(board, change) returns kept {
+    kept.size == renamed.size and every i, was in board.debriefs.owed { kept[i] == was }
+  }
 }

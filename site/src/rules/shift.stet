@@ -26,9 +26,7 @@ pub type Shift {
 }
   // These are also tested whenever a saved shift is read.
   claim @started_at <= @changed_at
-  claim every later in 0..team_size {
-    every earlier in 0..later { not is_same_name(@team[earlier].name, @team[later].name) }
-  }
+  claim are_all_different(@team.map(counselor => counselor.name))
   claim every counselor in @team { counselor.does_one_thing_at_a_time() }
   claim every counselor in @team { counselor.is_recorded_within(@started_at, @changed_at) }
   claim every counselor in @team { counselor.recovers_in_one_stretch(@changed_at) }
@@ -138,6 +136,10 @@ fn are_all_different(names: [Text]) -> Bool {
     every earlier in 0..later { not is_same_name(names[earlier], names[later]) }
   }
 
+  // Reading a saved shift calls this.
+  claim never panics
+  claim terminates
+
   for i, name in names {
     if names[..i].any(earlier => is_same_name(earlier, name)) { return false }
   }
@@ -198,8 +200,12 @@ pub fn Shift.rename(edit self, seat: Seat, wrong: Str, right: Str) {
   if @team[seat].name != wrong { fail Refusal.renamed_meanwhile }
   if right.is_empty() { fail Refusal.no_name }
   if right.char_count() > longest_name { fail Refusal.long_name }
-  if @seat_of(right) is some(other) and other != seat { fail Refusal.same_name }
+
+  var names = @team.map(counselor => counselor.name)
+  names[seat] = right
+  if not are_all_different(names) { fail Refusal.same_name }
   @team[seat].name = right
+  prove @team.map(counselor => counselor.name) == names
 }
 
 pub fn Shift.end(edit self, clock: Int) {

@@ -98,6 +98,24 @@ pub proof fn finish_is_stored(board: Board, seat: Seat, clock: Int) {
     == after(board, :enter(seat, :come_back), clock).shift
 }
 
+// Correcting a name changes that, and nothing else in the shift.
+pub proof fn name_is_stored(
+  board: Board,
+  shift: Shift,
+  seat: Seat,
+  wrong: Text,
+  right: Text,
+  clock: Int,
+) {
+  require board.shift == shift and board.takes(:rename(seat, wrong, right), clock)
+  claim after(board, :rename(seat, wrong, right), clock).shift is some(changed)
+    and changed.team[seat] == Counselor { ..shift.team[seat], name: right }
+    and changed.started_at == shift.started_at
+    and changed.changed_at == shift.changed_at
+    and not changed.is_over
+    and every other in 0..team_size { other == seat or changed.team[other] == shift.team[other] }
+}
+
 pub proof fn shift_is_kept(board: Board, change: Change, clock: Int) {
   claim if board.shift is not none { after(board, change, clock).shift is not none }
   claim if change is :mark_done(_) | :reopen(_) { after(board, change, clock).shift == board.shift }
