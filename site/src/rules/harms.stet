@@ -273,10 +273,8 @@ pub proof fn past_not_rewritten(
     taps.end_is_stored(board, shift, clock, seat)
   }
 
-  if change is :rename(whose, wrong, right) and board.takes(change, clock) {
-    taps.name_is_stored(board, shift, whose, wrong, right, clock)
-    prove changed.team[seat].spells == shift.team[seat].spells
-    prove changed.team[seat].recoveries == shift.team[seat].recoveries
+  // A corrected name leaves what they're doing as it was.
+  if change is :rename(_, _, _) and board.takes(change, clock) {
     prove changed.team[seat].ongoing == shift.team[seat].ongoing
   }
 }

@@ -205,7 +205,6 @@ pub fn Shift.rename(edit self, seat: Seat, wrong: Str, right: Str) {
   names[seat] = right
   if not are_all_different(names) { fail Refusal.same_name }
   @team[seat].name = right
-  prove @team.map(counselor => counselor.name) == names
 }
 
 pub fn Shift.end(edit self, clock: Int) {

@@ -311,5 +311,14 @@ pub proof fn debrief_is_stored(
   claim after(board, :enter(seat, entry), clock).debriefs.owed.has(debrief)
     == (board.debriefs.owed.has(debrief) or is_called_for)
 
-  prove (debriefs.called_for(counselor, entry, shift.now(clock)) == debrief) == is_called_for
+  cause_is_called_for(counselor, entry, shift.now(clock), debrief)
+}
+
+// This is apart from the board, whose own claims would only slow the search.
+proof fn cause_is_called_for(counselor: Counselor, entry: Entry, now: Int, debrief: Debrief) {
+  claim if debriefs.called_for(counselor, entry, now) returns found {
+    (found == debrief)
+      == (debrief.name == counselor.name
+        and cause(counselor, entry, now) == some((debrief.reason, debrief.at)))
+  }
 }
