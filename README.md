@@ -34,10 +34,15 @@ Undo takes back a wrong tap. Press `?` for the keys, and for how the board decid
 - **A name that's already owed a debrief,** from an earlier shift, brings that debrief to them, as it
   would at the start of a shift. The form says so before it's saved. From then on it follows them
   like their own, and only Undo parts them. They get none of that name's earlier strain or recovery.
-- **Two debriefs never become one.** A correction is refused if both names have one listed for the
-  same reason at the same second.
+- **A correction is refused** if both names have a debrief listed for the same reason at the same
+  second, since those two would become one. It's also refused if another tab has changed that name
+  since the form was opened.
 - **One Undo** takes a correction back, and a debrief that was raised since stays listed, under the
   old name. Cancel, a refusal, or saving the name as it was isn't a step for Undo.
+
+**Open question:** the board knows people only by name, so it can't tell a mended slip from a
+different person. If last night's Ed is left in the form and then corrected to Flo, Flo gets Ed's
+strain and owed debriefs. Should a debrief from an earlier shift stay under its old name instead?
 
 ### Debriefs
 
@@ -82,8 +87,9 @@ Each numbered rule is proved, for every call that returns. Its files are named a
    call is corrected or removed. A new shift keeps what was left to someone of the same name
    (taps.stet).
 3. **An owed debrief stays listed until it's marked done,** by hand or by Finish. No other change
-   removes it, including a correction, a new shift and Undo (board.stet). Each person who's owed one
-   has just one row, with all of their reasons and no others (debriefs.stet).
+   removes it, including a correction, a new shift and Undo. Its name changes only when a name is
+   corrected, or that's undone (board.stet). Each person who's owed one has just one row, with all
+   of their reasons and no others (debriefs.stet).
 4. **A debrief is listed for** a request for support, a harrowing call, a second hard call within 90
    minutes, and answering during recovery. A correction lists one if the corrected call has a reason
    that it didn't before, and each hard call that it's close to is a reason of its own. Recovery
@@ -118,12 +124,19 @@ Each numbered rule is proved, for every call that returns. Its files are named a
     shift keeps their calls of the last three hours, and their count toward a break unless there was
     an hour between the shifts. Someone new gets neither (taps.stet, carry.stet).
 13. **Finishing a debrief marks done just what that person was owed when it began,** whatever is
-    tapped meanwhile. One that's cut short marks nothing done (harms.stet). Undo restores a debrief
-    together with what it would mark done (board.stet).
+    tapped meanwhile, and under whatever name they now have. One that's cut short marks nothing done
+    (harms.stet). Undo restores a debrief together with what it would mark done (board.stet).
 14. **Someone in a debrief is never suggested, and never counts as available.** Its start and its
     end neither move their break nor change their strain (harms.stet). One starts just for someone
     on the running shift who's owed one and is free or recovering, while no other is running
     (board.stet).
+15. **Correcting a name changes nobody's recorded times, strain or load,** what they're doing or
+    when their break is due (harms.stet). Nothing in the shift changes but that name (taps.stet).
+    Each debrief that they're owed takes the new name, the other three's stay as they were, and no
+    two become one. Undoing it at once restores the shift, and just what was owed, under the old
+    names (harms.stet).
+16. **No two of the four ever have the same name,** in any shift, however it was started, corrected
+    or restored (shift.stet).
 
 ### Where the proofs stop
 
@@ -136,7 +149,7 @@ Each numbered rule is proved, for every call that returns. Its files are named a
 - **At the device's clock,** which is taken on trust. One that jumps ahead ends recovery early. One
   that's put back behind the last tap stops the board's time, so no uncovered time is counted.
 - **At names.** The same spelling is proved to be the same name. That capitals don't matter, and
-  that different names are told apart, is only tested.
+  that different names are told apart, is only tested. So is dropping the spaces around one.
 - **At boards from before the page kept what each recovery was for.** That they open, and the guess
   at which recovery was a call's own, is only tested.
 - **At later openings,** which guess when a call, a break or a debrief will end.
@@ -144,14 +157,16 @@ Each numbered rule is proved, for every call that returns. Its files are named a
 **Also only tested:** the exact strain and load figures, and so who comes first among those who are
 free and aren't waiting; the order of the debriefs' rows; who gets which opening, how long it is and
 how soon the later ones are; the handover's totals, and its mark on a sample; reading typed times;
-and that a board from before it held debriefs opens. models.tests taps random nights into the page,
-and compares its cards, suggestion, uncovered time and debriefs with plain models.
-rules/people.tests does the same for strain, load, breaks and debriefs, through runs of shifts, and
-rules/queue.tests for the openings and what Finish marks done.
+that done debriefs take a corrected name; which name Undo gives a debrief that was raised or
+reopened after a correction; and that boards from earlier versions open. models.tests taps random
+nights into the page, and compares its cards, suggestion, uncovered time and debriefs with plain
+models. rules/people.tests does the same for strain, load, breaks and debriefs, through runs of
+shifts, rules/queue.tests for the openings and what Finish marks done, and rules/names.tests for
+whose each debrief is, through corrected names and Undo.
 
-**Checked at run time:** a saved board is tested against rule 7, the other claims on `Shift`, and
-having one debrief at a time, as it's read. One that fails, as it could after an edit by hand,
-counts as unreadable.
+**Checked at run time:** a saved board is tested against rules 7 and 16, the other claims on
+`Shift`, and having one debrief at a time, as it's read. One that fails, as it could after an edit
+by hand, counts as unreadable.
 
 ## What else it does
 
