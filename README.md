@@ -75,98 +75,110 @@ strain and owed debriefs. Should a debrief from an earlier shift stay under its 
 
 ## The rules that it keeps
 
-Each numbered rule is proved, for every call that returns. Its files are named after it.
+Each numbered rule is proved, within the limits under "Where the proofs stop". The files in brackets
+hold its claims. A proof says nothing about a tap that crashes or never finishes.
 
 1. **Someone on a call or in protected recovery is never suggested,** and nor is someone on a break,
-   in a debrief or away. While a shift runs, everyone else is in the running, and has the status
-   "free". Within a shift, only Undo can cut recovery short (board.stet, turns.stet, status.stet,
+   in a debrief or away. While a shift runs, everyone else counts as free, and can be suggested.
+   Within a shift, only Undo can cut recovery short (board.stet, turns.stet, status.stet,
    harms.stet).
 2. **Each tap gives just the recovery that it earns.** That's 10 minutes from the end of a heavy
    call, 20 from a harrowing one, and 10 more when it's added by hand. A call that's added or
    corrected later earns what would still be left. Recovery that's been given stays, even if its
    call is corrected or removed. A new shift keeps what was left to someone of the same name
    (taps.stet).
-3. **An owed debrief stays listed until it's marked done,** by hand or by Finish. No other change
-   removes it, including a correction, a new shift and Undo. Its name changes only when a name is
-   corrected, or that's undone (board.stet). Each person who's owed one has just one row, with all
-   of their reasons and no others (debriefs.stet).
+3. **An owed debrief stays listed until it's marked done,** by hand or by Finish. Nothing else
+   removes it, not even a corrected entry, a new shift or Undo. It moves to another name only when a
+   name is corrected, or that's undone (board.stet). Each name that's owed one has just one row, with
+   all of its reasons and no others (debriefs.stet).
 4. **A debrief is listed for** a request for support, a harrowing call, a second hard call within 90
-   minutes, and answering during recovery. A correction lists one if the corrected call has a reason
-   that it didn't before, and each hard call that it's close to is a reason of its own. Recovery
-   that only this call earned doesn't count against it. Of several new reasons, only the gravest is
-   listed. No other entry for a counselor lists one (taps.stet, harms.stet).
+   minutes, and answering during recovery. Adding or correcting a call lists one if that gives it a
+   new reason, such as being close to a hard call that it wasn't close to before. A call never counts
+   as breaking recovery that it alone earned. Of several new reasons, only the gravest is listed.
+   Nothing else that's recorded for a counselor lists one (taps.stet, harms.stet).
 5. **Uncovered time is exactly the time when no counselor was available.** A second of the shift is
    in a listed period just when the board has all four on a call, recovering, on a break, in a
    debrief or away. No second is in two periods (coverage.stet).
 6. **A tap stores what happened.** A call, a break, a debrief or time away is logged for that
    person, from the tap that began it to the tap that ended it, or the end of the shift (taps.stet).
-   Apart from Undo, only a correction changes who was available earlier in a shift, and only for the
-   person and the times that it names (harms.stet).
+   Apart from Undo, only a change to the log alters who was available earlier in a shift, and only
+   for the person and the times that it names (harms.stet).
 7. **One person's calls, breaks, debriefs and time away never overlap,** and are within the shift
    (shift.stet).
-8. **A refused change leaves the board as it was,** and a change is refused only if it doesn't make
-   sense, as `Board.takes` spells out (board.stet).
-9. **Each break that's overdue, or due within 45 minutes, has one opening,** unless all the others
-   are away. So does each person on the shift who's owed a debrief, and isn't away or in one.
-   Openings don't overlap. As one begins, neither the person nor their cover is away or recovering,
-   except that a debrief may begin in the person's own recovery. One is offered for now just when
-   such a person could go, another is free, and nobody is on a break or in a debrief
-   (openings.stet). Taking it works, and leaves someone free to answer (harms.stet).
-10. **The page writes to storage only through `desk.save`,** and never during the sample night. A tap
-    or an Undo that it's given keeps every owed debrief, except those that are marked done from the
-    list or by Finish on a card (app.stet, desk.stet). A board's JSON reads back as the same board
-    (board.stet).
+8. **A refused change leaves the board as it was.** A change is refused only for one of a fixed list
+   of reasons, such as overlapping another entry (`Board.takes` in board.stet).
+9. **The plan has one opening for each break that's overdue, or due within 45 minutes,** and one for
+   each person on the shift who's owed a debrief, and isn't away or in one. There's none if all the
+   others are away. Openings don't overlap. As one begins, neither the person nor their cover is
+   away or recovering, except that a debrief may begin in the person's own recovery. There's an
+   opening for right now exactly when such a person could go, another is free, and nobody is on a
+   break or in a debrief (openings.stet). Taking it works, and leaves someone free to answer
+   (harms.stet). That the board shows the whole of this plan is only tested.
+10. **The sample night never changes the saved board.** At other times, the only way to save a
+    debrief as done is its own Mark done button, or Finish on a card (app.stet, desk.stet). What's
+    saved reads back as the same board (board.stet).
 11. **Someone who's waiting for support goes last,** in whichever shift they asked, until that
     debrief is done. They're suggested only when everyone who's free is waiting too (harms.stet).
-12. **A change of shift doesn't forget someone who stays on.** Ending a shift and at once starting
-    another never lowers their strain or puts off their break, unless they were on a break or away.
-    A hard call on each side of the change, within 90 minutes, lists a debrief (harms.stet). Each new
-    shift keeps their calls of the last three hours, and their count toward a break unless there was
-    an hour between the shifts. Someone new gets neither (taps.stet, carry.stet).
+12. **A change of shift doesn't forget someone who stays on.** They keep their calls of the last
+    three hours, and their count toward a break unless the shifts are an hour or more apart. A new
+    name starts with neither (taps.stet, carry.stet). Ending a shift and at once starting another
+    never lowers their strain or puts off their break, unless they were on a break or away. A hard
+    call on each side of the change, within 90 minutes, lists a debrief (harms.stet).
 13. **Finishing a debrief marks done just what that person was owed when it began,** whatever is
     tapped meanwhile, and under whatever name they now have. One that's cut short marks nothing done
     (harms.stet). Undo restores a debrief together with what it would mark done (board.stet).
-14. **Someone in a debrief is never suggested, and never counts as available.** Its start and its
-    end neither move their break nor change their strain (harms.stet). One starts just for someone
-    on the running shift who's owed one and is free or recovering, while no other is running
-    (board.stet).
+14. **Someone in a debrief is never suggested, and never counts as available.** Starting one,
+    finishing it or tapping Cut short doesn't move their break or change their strain (harms.stet).
+    One can start exactly when that person is on the running shift, is owed one and is free or
+    recovering, and no other is running (board.stet).
 15. **Correcting a name changes nobody's recorded times, strain or load,** what they're doing or
     when their break is due (harms.stet). Nothing in the shift changes but that name (taps.stet).
-    Each debrief that they're owed takes the new name, the other three's stay as they were, and no
-    two become one. Undoing it at once restores the shift, and just what was owed, under the old
-    names (harms.stet).
+    Each debrief that's owed under the old name takes the new one, the other three's stay as they
+    were, and no two become one. Undoing it at once restores the shift, and just what was owed, under
+    the old names (harms.stet).
 16. **No two of the four ever have the same name,** in any shift, however it was started, corrected
     or restored (shift.stet).
 
 ### Where the proofs stop
 
 - **At the screen.** No claim says what a view draws, or that a button sends the change on its label.
-- **At the browser's storage.** `desk.save` is proved to call `make`, which keeps the debriefs. That
-  it does nothing else to the board, and that the result is stored and reaches other tabs, is only
-  tested. The claims in app.stet and desk.stet rest on Stet's experimental model of a page.
+- **At the browser's storage.** Saving is proved to run the code that keeps the debriefs. That it
+  adds no change of its own, and that the result is stored and reaches other tabs, is only tested.
+  The claims in app.stet and desk.stet rest on Stet's experimental model of a page.
 - **At Undo's history.** Undo keeps the debriefs whichever board it goes back to. That it picks the
   right one is only tested.
 - **At the device's clock,** which is taken on trust. One that jumps ahead ends recovery early. One
   that's put back behind the last tap stops the board's time, so no uncovered time is counted.
-- **At names.** The same spelling is proved to be the same name. That capitals don't matter, and
-  that different names are told apart, is only tested. So is dropping the spaces around one.
+- **At who someone is.** The rules are proved of names, and not of people. Recovery, strain and
+  recent hard calls carry over only to the name that's typed as a shift starts. So someone whose name
+  is mistyped then can be suggested during their recovery, even after it's corrected. And correcting
+  a name moves every debrief under it, even one that's owed to someone else from an earlier shift.
+- **At which names match.** Only the very same spelling is proved to be the same name. Ignoring
+  capitals, dropping the spaces around a name and telling different names apart are only tested.
+  [REVIEWS.md](REVIEWS.md) has two cases where names that should match don't.
 - **At boards from before the page kept what each recovery was for.** That they open, and the guess
   at which recovery was a call's own, is only tested.
 - **At later openings,** which guess when a call, a break or a debrief will end.
 
-**Also only tested:** the exact strain and load figures, and so who comes first among those who are
-free and aren't waiting; the order of the debriefs' rows; who gets which opening, how long it is and
-how soon the later ones are; the handover's totals, and its mark on a sample; reading typed times;
-that done debriefs take a corrected name; which name Undo gives a debrief that was raised or
-reopened after a correction; and that boards from earlier versions open. models.tests taps random
-nights into the page, and compares its cards, suggestion, uncovered time and debriefs with plain
-models. rules/people.tests does the same for strain, load, breaks and debriefs, through runs of
-shifts, rules/queue.tests for the openings and what Finish marks done, and rules/names.tests for
-whose each debrief is, through corrected names and Undo.
+**Also only tested:**
 
-**Checked at run time:** a saved board is tested against rules 7 and 16, the other claims on
-`Shift`, and having one debrief at a time, as it's read. One that fails, as it could after an edit
-by hand, counts as unreadable.
+- the exact strain and load figures, and so who's first among those who are free and aren't waiting
+- the order of the debriefs' rows
+- who gets which opening, how long it is, and how soon the later ones are
+- the handover's totals, and its mark on a sample
+- reading typed times
+- that done debriefs take a corrected name
+- which name Undo gives a debrief that was raised or reopened after a name was corrected
+- that boards from earlier versions open
+
+models.tests taps random nights into the page, and compares its cards, suggestion, uncovered time and
+debriefs with plain models. rules/people.tests does the same for strain, load, breaks and debriefs,
+through runs of shifts, rules/queue.tests for the openings and what Finish marks done, and
+rules/names.tests for whose each debrief is, through corrected names and Undo.
+
+**Checked at run time:** each time a saved board is read, it's checked against rules 7 and 16, and
+for having its times in order and one debrief at a time. One that fails, as it could after an edit by
+hand, counts as unreadable.
 
 ## What else it does
 
@@ -200,11 +212,11 @@ The numbers here aren't clinical guidance. They're constants in site/src/rules.
 - A shift can't end during a call. Once it has ended, it can still be corrected. The next shift
   replaces it, and keeps the owed debriefs. Everyone starts it present. Load, the count of calls,
   the log and uncovered time belong to one shift alone.
-- Someone **stays on** if their name is in the shift just before, whatever its capitals. Through any
-  number of shifts in a row, they keep their recovery, their calls count toward strain and toward
-  two hard calls, and their count toward a break keeps running. The time between two shifts is one
-  spell away, which isn't joined to a break or time away that the shift's end cut off. Anyone else
-  starts afresh, apart from their owed debriefs.
+- Someone **stays on** if the name that they start a shift with is in the shift just before, whatever
+  its capitals. Through any number of shifts in a row, they keep their recovery, their calls count
+  toward strain and toward two hard calls, and their count toward a break keeps running. The time
+  between two shifts is one spell away, which isn't joined to a break or time away that the shift's
+  end cut off. Anyone else starts afresh, apart from their owed debriefs.
 - A shift's start and end can't be set. One that's left running for over a day shows its times
   without their dates.
 - If the device's clock is put back, the board's time waits at the last tap until it catches up.
