@@ -60,3 +60,58 @@ README.md names each of these, so they aren't counted as bugs.
 6. **Should recovery move with a corrected call?** With the others away, Ann's heavy call is ended at
    23:00 and corrected to end at 22:10. The handover has nobody free at 23:00–23:10, and counts
    22:10–22:20 as covered.
+
+## 2027-01-08, a second look, of 0a939ae
+
+I found two more bugs, both rare. The first two questions for the owner are likelier to come up. The
+code hasn't changed since the review above, so its findings stand.
+
+**Tried,** on the released site in Chromium: killing the browser just after a tap, also with the
+clock put back and with two tabs; a frozen tab, and one brought back by Back; blocked storage; a slow
+load; double taps by touch at three sizes; Enter pressed twice; times typed key by key; sorting,
+searching and filtering the log, and correcting a sorted row; typed times across clock changes and
+New Year; four other browser languages; and a shift that nobody ended. No owed debrief was lost.
+Through three random nights of 120 taps, with reloads, a separate model agreed that whoever was
+suggested was free, and agreed with the copied handover's uncovered time to the second.
+
+### Bugs
+
+1. **A tab that slept through a shift offers the names from before it.**
+   - Input: in one tab, end a shift of Ann, Bo, Cy and Di, and go to Board, which shows the form.
+     Leave that tab for another page. In a second tab, start a shift at 22:00 and correct Ann to
+     Anna. She takes a heavy call until 22:10, and that shift ends. At 22:11, press Back in the first
+     tab, and start the shift that it offers.
+   - Right: it offers Anna, who's then recovering until 22:20, with strain 27. README.md says that
+     tabs share the board, and that the form for the next shift uses the new name.
+   - Seen: it offers Ann, with no warning, and then says "Ann answers next", with strain 0, during
+     her recovery. The same happens if the first tab is frozen, as browsers do to idle ones. A tab
+     that's only hidden gets it right.
+2. **After the clocks change by half an hour, an earlier time is refused.** Only Lord Howe Island's
+   clocks do that.
+   - Input: in the zone Australia/Lord_Howe, start a shift at 22:00 on 2027-04-03. At 04:00, add a
+     missed call for 23:00–23:10.
+   - Right: it's logged, since it's within the shift and overlaps nothing.
+   - Seen: "Those times aren’t within the shift so far." Changes of a whole hour worked, in London,
+     New York and Santiago.
+
+### For the owner to decide
+
+README.md gives the rule behind each of these, so they aren't counted as bugs. Each shift starts at
+22:00.
+
+1. **Should someone who's away still be away after a change of shift?** Di is missing, and is marked
+   away, as the form advises. At 23:30 the shift is ended, and another starts at once with the same
+   names. Nothing says that she was away, and the banner says "Di answers next". The other three are
+   then on calls for 20 minutes, and the handover says "Someone was free the whole time."
+2. **Should a shift that nobody ended count as a day's work?** It's left running in the morning, and
+   is ended at 21:55 so that the next can start at 22:00. Ann and Bo work both nights. They arrive
+   with strain 15, and Bo's break is "overdue by 21 h 30 min", so the two new people are suggested
+   first. The old handover counts the whole day as covered, and its end can't be corrected.
+3. **Should mending a call's rating notice a call in the recovery that it would have earned?** Ann's
+   call ends at 22:10 and is tapped as steady by mistake. She picks up again at 22:12, and at 22:13
+   the first call is corrected to heavy. Her recovery is logged as 22:13–22:20, all of it on the
+   phone, and no debrief is listed. With the right tap she'd be owed one for answering in recovery.
+4. **Should debriefs be kept apart while the board's time is stopped?** The clock is an hour fast for
+   one tap, at 23:10, and is then put right. Ann has harrowing calls at 22:11 and 22:55. Just one
+   "Harrowing call" is listed, at 23:10, with an "Answered during recovery" that didn't happen. The
+   page does warn that nothing is being timed, but not that reasons may merge.
