@@ -208,3 +208,11 @@ test "it closes if another shift has replaced this one, though the end was never
   tab.store(:unsent, "night-line-board", theirs)
   expect tab.count(css("dialog")) == 0
 }
+
+test "a name that's left in the form, and then corrected, keeps last night's debrief" {
+  tab = start_shift()
+  take_call(tab, "Di", 10m, "Harrowing")
+  change_shift(tab, lead.team, gap: 23h + 50m)
+  rename(tab, "Di", "Flo")
+  expect owed(tab) == ["Di"]
+}
