@@ -471,6 +471,27 @@ pub proof fn debriefs_not_left_behind(
   }
 }
 
+// Whatever is tapped in a shift, correcting a name never gives away a debrief that was already owed
+// when that shift began. That holds whatever time the debrief bears.
+pub proof fn earlier_debrief_not_given_away(
+  board: Board,
+  names: Names,
+  clock: Int,
+  meanwhile: [(Change, Int)],
+  correction: Change,
+  later: Int,
+) {
+  require board.takes(:start_shift(names), clock) and correction is :rename(_, _, _)
+  require every tap in meanwhile { tap.0 is not :start_shift(_) }
+
+  spec during = after_all(after(board, :start_shift(names), clock), meanwhile)
+  claim every i, debrief in during.debriefs.owed {
+    if board.debriefs.owed.has(debrief) {
+      after(during, correction, later).debriefs.owed.get(i) == debrief
+    }
+  }
+}
+
 fn after_undo(take board: Board, earlier: Board, undone: Change) -> Board {
   board.go_back_to(earlier, undone)
   board

@@ -5,7 +5,7 @@ import ./board { Board, Change }
 import ./shift { Seat, seats }
 
 // `owner` is in lower case.
-data Request { at: Int, owner: Text, is_owed: Bool = true }
+data Request { at: Int, owner: Text, is_owed: Bool = true, is_earlier: Bool = false }
 
 data Step { board: Board, change: Change, team: List<Text>, requests: List<Request> }
 
@@ -29,9 +29,14 @@ fn Night.start_shift(edit self) {
   var names = copy people
   @dice.shuffle(edit names)
   names.truncate(4)
+
+  // Sometimes the clock has been put back, so that last night's times are still to come.
+  is_put_back = @dice.below(4) == 0
+  if is_put_back { @now -= 1000 }
   @apply(:start_shift(names))
+  if is_put_back { @steps.clear() }
   @team = names
-  @requests.retain(request => request.is_owed)
+  @requests = @requests.filter(it => it.is_owed).map(it => Request { ..it, is_earlier: true })
 }
 
 fn Night.ask(edit self, seat: Seat) {
@@ -47,7 +52,7 @@ fn Night.rename(edit self, seat: Seat) {
   @apply(:rename(seat, @team[seat], name))
   @team[seat] = name
   for edit request in @requests {
-    if request.owner == was { request.owner = key }
+    if request.owner == was and not request.is_earlier { request.owner = key }
   }
 }
 
@@ -89,8 +94,8 @@ fn Night.compare(self) {
 
 test "each debrief is listed once, for the right person, through corrections and Undo" (seed: u32) {
   var night = Night { dice: random.new(seed) }
-  for turn in 0..100 {
-    night.now = turn
+  for _ in 0..100 {
+    night.now += 1
     match night.dice.below(14) {
       0..=4 => night.undo()
       _ if not night.board.is_running() => night.start_shift()
