@@ -29,20 +29,17 @@ Undo takes back a wrong tap. Press `?` for the keys, and for how the board decid
 - **Correcting one** works whenever a shift is running, and may change only its capitals. They're
   still the same person, with the same times, strain and load. The page, the handover and the form
   for the next shift all use the new name.
-- **Their debriefs take the new name,** whether owed, done or in progress, and whichever shift they
-  came from. So it's for mending a slip, and not for giving the card to someone else.
-- **A name that's already owed a debrief,** from an earlier shift, brings that debrief to them, as it
-  would at the start of a shift. The form says so before it's saved. From then on it follows them
-  like their own, and only Undo parts them. They get none of that name's earlier strain or recovery.
-- **A correction is refused** if both names have a debrief listed for the same reason at the same
-  second, since those two would become one. It's also refused if another tab has changed that name
-  since the form was opened.
+- **This shift's debriefs take the new name,** whether owed, done or in progress.
+- **A debrief that was first listed in an earlier shift stays under its name,** since it may be owed
+  to someone else. The form says so before it's saved. So a slip from an earlier shift stays on that
+  shift's debriefs, which then have a row of their own, and are marked done by hand. If a debrief
+  has already begun, Finish still marks done all that was owed when it began.
+- **A name that's already owed a debrief,** from an earlier shift, brings that debrief to them for as
+  long as they have that name, as it would at the start of a shift. The form says that too.
+- **A correction is refused** if it would make two debriefs into one, with the same name, reason and
+  second. It's also refused if another tab has changed that name since the form was opened.
 - **One Undo** takes a correction back, and a debrief that was raised since stays listed, under the
   old name. Cancel, a refusal, or saving the name as it was isn't a step for Undo.
-
-**Open question:** the board knows people only by name, so it can't tell a mended slip from a
-different person. If last night's Ed is left in the form and then corrected to Flo, Flo gets Ed's
-strain and owed debriefs. Should a debrief from an earlier shift stay under its old name instead?
 
 ### Debriefs
 

@@ -55,7 +55,7 @@ fn make(edit board: Board, wanted: Update) {
   // Neither a tap nor Undo loses a debrief, on the saved board or the sample's.
   claim match wanted {
     :apply(change, _) => every debrief in old board.debriefs.owed {
-      board.debriefs.owed.has(if fails { debrief } else { change.relabel(debrief) })
+      board.debriefs.owed.has(if fails { debrief } else { (old board).relabel(change, debrief) })
         or (old board).signs_off(change, debrief)
     }
     :go_back_to(earlier, undone) => every debrief in (old board).owed_before(earlier, undone) {
@@ -91,7 +91,7 @@ pub fn attempt(change: Change) -> Refusal? {
   (time, before) = (@clock, @current)
   update(:apply(change, time)) catch refusal { return refusal }
   @history.record(Step { before, change })
-  known = before.debriefs.owed.map(debrief => change.relabel(debrief))
+  known = before.debriefs.owed.map(debrief => before.relabel(change, debrief))
   for debrief in @owed {
     if not known.has(debrief) { toasts.show("{debrief.name} is owed a debrief.") }
   }

@@ -224,7 +224,7 @@ test "a board from before names could be corrected opens, and its names can be" 
   tab.store(:unsent, "night-line-board", third_layout)
   tab.reload()
   lead.rename(tab, "ann", "Anna")
-  expect doing(tab) == ["In a debrief", "Free", "Free", "Free"] and lead.owed(tab) == ["Anna"]
+  expect doing(tab) == ["In a debrief", "Free", "Free", "Free"] and lead.owed(tab) == ["Ann"]
   tab.click("Finish debrief, Anna")
   expect tab.is_visible("None are owed.")
 }

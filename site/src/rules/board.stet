@@ -17,17 +17,15 @@ pub type Change =
   | reopen(Debrief)
   | rename(Seat, wrong: Text, right: Text)
 
-// A debrief as it's listed after this change. Only a corrected name makes any difference.
-pub fn Change.relabel(self, debrief: Debrief) -> Debrief {
-  if self is :rename(_, wrong, right) { debrief.renamed(wrong, right) } else { debrief }
-}
-
 pub type Board {
   pub readonly shift: Shift? = none,
   pub readonly debriefs: Ledger = Ledger(),
   // What the person who's in a debrief was owed when it began. The reasons' own times can't say,
   // since a correction or a reopening can list an old one later.
   pub readonly agenda: List<Debrief> = [],
+  // What was owed as this shift began, but bears a time that isn't before that, as it can if the
+  // clock was put back.
+  pub readonly postdated: List<Debrief> = [],
 }
   // The lead holds one debrief at a time. This is also tested whenever a saved board is read.
   claim if @shift is some(shift) {
@@ -52,6 +50,30 @@ pub proof fn reads_back(board: Board) { claim json.try_decode<Board>(json.encode
 pub fn Board.new() -> Board { Board {} }
 
 pub fn Board.is_running(self) -> Bool { @shift is some(shift) and not shift.is_over }
+
+// Whether a debrief was first listed before this shift began.
+pub fn Board.is_from_earlier_shift(self, debrief: Debrief) -> Bool {
+  @shift is some(shift) and (debrief.at < shift.started_at or @postdated.has(debrief))
+}
+
+// A debrief as it's listed after this change. Only a corrected name makes any difference, and only
+// to this shift's debriefs, since an earlier one may be owed to someone else.
+pub fn Board.relabel(self, change: Change, debrief: Debrief) -> Debrief {
+  :rename(_, wrong, right) = change else return debrief
+  if @is_from_earlier_shift(debrief) { debrief } else { debrief.renamed(wrong, right) }
+}
+
+// Whether two debriefs would become one, as nothing but their names tells them apart.
+fn Board.would_merge(self, change: Change) -> Bool {
+  claim result == any a in @debriefs.listed() {
+    any b in @debriefs.listed() { a != b and @relabel(change, a) == @relabel(change, b) }
+  }
+
+  listed = @debriefs.listed()
+  listed.any(a => {
+    listed.any(b => a.at == b.at and a != b and @relabel(change, a) == @relabel(change, b))
+  })
+}
 
 // Everyone who could take the next call, with the best choice first. This is what the page shows.
 pub fn Board.order(self, clock: Int) -> List<Seat> {
@@ -93,9 +115,8 @@ pub spec fn Board.takes(self, change: Change, clock: Int) -> Bool {
     :enter(seat, entry) => @shift is some(shift) and shift.takes(seat, entry, shift.now(clock))
     :finish_debrief(seat) => @shift is some(shift) and shift.team[seat].is_in_debrief()
     :mark_done(_) | :reopen(_) => true
-    :rename(seat, wrong, right) => @shift is some(shift)
-      and shift.takes_name(seat, wrong, right)
-      and not @debriefs.would_merge(wrong, right)
+    :rename(seat, wrong, right) =>
+      @shift is some(shift) and shift.takes_name(seat, wrong, right) and not @would_merge(change)
   }
 }
 
@@ -126,7 +147,8 @@ pub fn Board.apply(edit self, change: Change, clock: Int) {
   // An owed debrief stays listed until it's marked done.
   claim every debrief in old @debriefs.owed {
     fails
-      or @debriefs.owed.has(change.relabel(debrief)) == not (old self).signs_off(change, debrief)
+      or @debriefs.owed.has((old self).relabel(change, debrief))
+        == not (old self).signs_off(change, debrief)
   }
 
   claim if change is :reopen(debrief) { @debriefs.owed.has(debrief) }
@@ -149,6 +171,7 @@ pub fn Board.apply(edit self, change: Change, clock: Int) {
 
       @shift = next
       @debriefs.forget_done()
+      @postdated = @debriefs.owed.filter(debrief => debrief.at >= clock)
     }
     :end_shift => {
       edit shift = @shift else fail Refusal.no_shift
@@ -177,10 +200,10 @@ pub fn Board.apply(edit self, change: Change, clock: Int) {
       // The work is done on a copy, so that a refusal changes nothing.
       var shift = @shift else fail Refusal.no_shift
       shift.rename(seat, wrong, right)
-      if @debriefs.would_merge(wrong, right) { fail Refusal.same_debrief }
+      if @would_merge(change) { fail Refusal.same_debrief }
+      @debriefs = @debriefs.map(debrief => @relabel(change, debrief))
+      @agenda = @agenda.map(debrief => @relabel(change, debrief))
       @shift = shift
-      @debriefs.rename(wrong, right)
-      @agenda = @agenda.map(debrief => debrief.renamed(wrong, right))
     }
   }
 
@@ -191,7 +214,7 @@ pub fn Board.apply(edit self, change: Change, clock: Int) {
 // the list, though it puts back a name that was corrected.
 pub fn Board.go_back_to(edit self, earlier: Board, undone: Change) {
   spec kept = (old self).owed_before(earlier, undone)
-  claim @shift == earlier.shift and @agenda == earlier.agenda
+  claim @shift == earlier.shift and @agenda == earlier.agenda and @postdated == earlier.postdated
   claim every debrief: Debrief {
     @debriefs.owed.has(debrief) == (earlier.debriefs.owed.has(debrief) or kept.has(debrief))
   }
@@ -201,19 +224,23 @@ pub fn Board.go_back_to(edit self, earlier: Board, undone: Change) {
   @shift = earlier.shift
   @debriefs = ledger
   @agenda = earlier.agenda
+  @postdated = earlier.postdated
 }
 
 // All that's owed now, under the names from before `undone`. A debrief goes back to the name that
 // it had then, and one that's newer goes with the person.
 pub fn Board.owed_before(self, earlier: Board, undone: Change) -> List<Debrief> {
   claim result.size == @debriefs.owed.size
-  claim every i, debrief in @debriefs.owed { undone.relabel(result[i]) == undone.relabel(debrief) }
+  claim every i, debrief in @debriefs.owed {
+    earlier.relabel(undone, result[i]) == earlier.relabel(undone, debrief)
+  }
 
-  :rename(_, wrong, right) = undone else return @debriefs.owed
+  :rename(seat, wrong, right) = undone else return @debriefs.owed
   listed = earlier.debriefs.listed()
   @debriefs.owed.map(debrief => {
-    original = listed.first_where(it => it.at == debrief.at and it.renamed(wrong, right) == debrief)
-    former = original else debrief.renamed(right, wrong)
+    original =
+      listed.first_where(it => it.at == debrief.at and earlier.relabel(undone, it) == debrief)
+    former = original else earlier.relabel(:rename(seat, right, wrong), debrief)
 
     // If a later shift left the same debrief under the old name, these two stay apart.
     if former != debrief and @debriefs.owed.has(former) { debrief } else { former }

@@ -209,24 +209,34 @@ test "a name is corrected only in a running shift, and only to one that could ha
   expect board.shift?.team.map(it => it.name) == some(["é".repeat(24), "BO", "Cy", "Di"])
 }
 
-test "debriefs that are owed, done or in progress take a corrected name, from any shift" {
+test "this shift's debriefs take a corrected name, whether owed, done or in progress" {
   var board = board_after([step(0, 1, :ask_for_support), step(1, 2, :ask_for_support)])
   follow_on(edit board, ["Bo", "ANN", "Cy", "Di"], 180)
   board.apply(:enter(1, :ask_for_support), 240)
   board.apply(:mark_done(board.debriefs.owed[2]), 250)
+  board.apply(:enter(1, :ask_for_support), 255)
   board.apply(:enter(1, start_debrief), 260)
 
   (earlier, change) = (copy board, Change.rename(1, "ANN", "Anna"))
   board.apply(change, 300)
-  expect owed_names(board) == ["Anna", "Bo"]
+  expect owed_names(board) == ["Ann", "Bo", "Anna"]
   expect board.debriefs.done.map(done => (done.debrief.name, done.at)) == [("Anna", 250)]
 
   var undone = copy board
   undone.go_back_to(earlier, change)
   expect undone == earlier
 
+  // Finish marks done what was owed when it began, under either name.
   board.apply(:finish_debrief(1), 400)
   expect owed_names(board) == ["Bo"]
+}
+
+test "an earlier shift's debrief stays under its name, whatever time it bears" {
+  var board = board_after([step(3, 10, :ask_for_support)])
+  follow_on(edit board, names, each(0, 600, 601))
+  board.apply(:enter(3, :ask_for_support), 700)
+  board.apply(:rename(3, "Di", "Flo"), 800)
+  expect owed_names(board) == ["Di", "Flo"]
 }
 
 test "a name that's already owed a debrief brings it to them, and Undo gives it back" {
@@ -241,7 +251,7 @@ test "a name that's already owed a debrief brings it to them, and Undo gives it 
   board.apply(change, 200)
   if was_done { board.apply(:reopen(board.debriefs.done[0].debrief), 210) }
   board.apply(:enter(0, :ask_for_support), 240)
-  expect owed_names(board) == ["BO", "BO", "BO"]
+  expect owed_names(board).sorted() == ["BO", "BO", "Bo"]
 
   board.go_back_to(earlier, change)
   expect board.debriefs.owed.map(it => (it.at, it.name[..])).sorted()
@@ -249,8 +259,9 @@ test "a name that's already owed a debrief brings it to them, and Undo gives it 
 }
 
 test "a corrected name never makes two debriefs into one" {
-  var board = board_after([step(0, 1, :ask_for_support), step(1, 1, :ask_for_support)])
-  follow_on(edit board, ["Ann", "Ed", "Cy", "Di"], 120)
+  var board = board_after([step(1, 1, :ask_for_support)])
+  follow_on(edit board, ["Ann", "Ed", "Cy", "Di"], 60)
+  board.apply(:enter(0, :ask_for_support), 60)
   if each(false, true) { board.apply(:mark_done(board.debriefs.owed[0]), 130) }
   expect board.apply(:rename(0, "Ann", "Bo"), 140) fails Refusal.same_debrief
   expect board.shift?.team[0].name == "Ann"

@@ -65,21 +65,11 @@ pub fn Ledger.forget_done(edit self) { @done.clear() }
 
 pub fn Ledger.listed(self) -> List<Debrief> { @owed + @done.map(done => done.debrief) }
 
-pub fn Ledger.rename(edit self, wrong: Str, right: Str) {
-  @owed = @owed.map(debrief => debrief.renamed(wrong, right))
-  @done = @done.map(done => Done { ..done, debrief: done.debrief.renamed(wrong, right) })
-}
-
-// Whether two debriefs would become one, as nothing but those names tells them apart.
-pub fn Ledger.would_merge(self, wrong: Str, right: Str) -> Bool {
-  claim result == any a in @listed() {
-    any b in @listed() {
-      a != b and a.renamed(wrong, right) == b.renamed(wrong, right)
-    }
+pub fn Ledger.map(self, relabel: fn(Debrief) -> Debrief) -> Ledger {
+  Ledger {
+    owed: @owed.map(debrief => relabel(debrief)),
+    done: @done.map(done => Done { ..done, debrief: relabel(done.debrief) }),
   }
-
-  theirs = @listed().filter(it => is_same_name(it.name, wrong) or is_same_name(it.name, right))
-  theirs.any(a => theirs.any(b => a.at == b.at and a.reason == b.reason and a.name != b.name))
 }
 
 pub fn owed_to(owed: [Debrief], name: Str) -> List<Debrief> {

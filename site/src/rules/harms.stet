@@ -340,7 +340,7 @@ pub proof fn not_done_unless_finished(board: Board, change: Change, clock: Int, 
   require change is not :finish_debrief(_) and change != :mark_done(debrief)
   require board.debriefs.owed.has(debrief)
 
-  spec listed = if board.takes(change, clock) { change.relabel(debrief) } else { debrief }
+  spec listed = if board.takes(change, clock) { board.relabel(change, debrief) } else { debrief }
   claim after(board, change, clock).debriefs.owed.has(listed)
 }
 
@@ -350,9 +350,10 @@ fn after_all(take board: Board, changes: [(Change, Int)]) -> Board {
 }
 
 // The same debriefs after a tap, which may have corrected their name.
-fn follow(theirs: [Debrief], take board: Board, change: Change, clock: Int) -> List<Debrief> {
-  board.apply(change, clock) catch _ { return theirs }
-  theirs.map(debrief => change.relabel(debrief))
+fn follow(theirs: [Debrief], board: Board, change: Change, clock: Int) -> List<Debrief> {
+  var next = copy board
+  next.apply(change, clock) catch _ { return theirs }
+  theirs.map(debrief => board.relabel(change, debrief))
 }
 
 fn follow_all(theirs: [Debrief], board: Board, changes: [(Change, Int)]) -> List<Debrief> {
@@ -435,8 +436,8 @@ pub proof fn still_the_same_person(
   claim breaks.due_at(changed, seat) == breaks.due_at(shift, seat)
 }
 
-// Whatever name is corrected, each of the four is still owed all that they were. Nobody else's
-// debrief is touched, and none is added or made one with another.
+// Whatever name is corrected, this shift's debriefs follow the card. No other debrief is touched,
+// and none is added or made one with another.
 pub proof fn debriefs_not_left_behind(
   board: Board,
   shift: Shift,
@@ -453,7 +454,8 @@ pub proof fn debriefs_not_left_behind(
   spec next = after(board, change, clock).debriefs.owed
   claim next.size == was.size
   claim every i, debrief in was {
-    if is_same_name(debrief.name, shift.team[seat].name) or is_same_name(debrief.name, right) {
+    if (is_same_name(debrief.name, shift.team[seat].name) or is_same_name(debrief.name, right))
+        and not board.is_from_earlier_shift(debrief) {
       next[i] == Debrief { ..debrief, name: right }
     } else {
       next[i] == debrief
@@ -510,7 +512,7 @@ pub proof fn name_is_taken_back(board: Board, change: Change, clock: Int, debrie
   spec listed = board.debriefs.listed()
   prove renamed.size == board.debriefs.owed.size
   prove every i, was in board.debriefs.owed {
-    renamed[i] == change.relabel(was) and listed.has(was)
+    renamed[i] == board.relabel(change, was) and listed.has(was)
   }
 
   prove every i, was in board.debriefs.owed {

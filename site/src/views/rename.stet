@@ -14,6 +14,8 @@ pub view Rename(shift: Shift, seat: Seat, on.close) {
   live right = Text(unicode.trim(@typed))
   live brings_debrief =
     shift.seat_of(@right) is none and not debriefs.owed_to(desk.owed, @right).is_empty()
+  live leaves_debrief = debriefs.owed_to(desk.current.debriefs.listed(), @wrong)
+    .any(debrief => desk.current.is_from_earlier_shift(debrief))
 
   fn save() {
     if @right == @wrong { return on.close() }
@@ -28,9 +30,15 @@ pub view Rename(shift: Shift, seat: Seat, on.close) {
         "Name"
         <input autocomplete="off" maxlength={longest_name} value={edit @typed}/>
       </label>
-      <small class="muted">
-        "They’re still the same person, with the same calls and debriefs."
-      </small>
+      <small class="muted">"This shift’s calls and debriefs stay with the card."</small>
+      if @leaves_debrief {
+        <p class="warning" role="status">
+          "{@wrong}’s debriefs from earlier shifts stay under that name."
+          if shift.team[seat].is_in_debrief() {
+            " Finish will still mark done all that was owed when this debrief began."
+          }
+        </p>
+      }
       if @brings_debrief {
         <p class="warning" role="status">
           "{@right} is owed a debrief from an earlier shift. With this name, it becomes theirs."

@@ -216,3 +216,17 @@ test "a name that's left in the form, and then corrected, keeps last night's deb
   rename(tab, "Di", "Flo")
   expect owed(tab) == ["Di"]
 }
+
+test "a debrief that has begun is finished whole, and the form says so" {
+  tab = start_shift()
+  tab.click("Request support, Di")
+  change_shift(tab, lead.team)
+  tab.click("Start debrief, Di")
+  choose(tab, "Di", "Correct the name")
+  expect tab.has_text(css("dialog .warning"), "Finish will still mark done all that was owed")
+  tab.type("Name", "Flo")
+  tab.click("Save")
+  expect owed(tab) == ["Di"]
+  tab.click("Finish debrief, Flo")
+  expect tab.is_visible("None are owed.")
+}
