@@ -47,6 +47,8 @@ Undo takes back a wrong tap. Press `?` for the keys, and for how the board decid
   waiting for support come first, and then whoever has the oldest reason. A tie goes to the one that
   was listed first. Each reason can be marked done or reopened by itself, and the count counts
   reasons.
+- **Asking again.** A card that's waiting for support only from an earlier shift has a **+**, which
+  lists a request of this shift's too.
 - **Starting.** Anyone on the running shift who's owed a debrief, and is free or recovering, can
   start one, with or without an opening. The lead holds it, so only one runs at a time. They aren't
   available during it, and their recovery runs on. It adds no strain or load, and isn't a break, so

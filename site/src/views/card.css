@@ -46,7 +46,8 @@ button.main { min-height: 3.6rem; font-size: 1rem }
 [data-tone="debrief"] .main:hover { background: color-mix(in srgb, var(--tone) 85%, white) }
 
 .support { width: 100%; height: 2rem; min-height: 0; padding: 0; color: var(--muted-foreground); font-size: 0.85rem }
-.waiting { display: flex; align-items: center; justify-content: center; gap: 0.4rem; color: var(--caution) }
+.waiting { display: flex; align-items: center; justify-content: center; gap: 0.4rem; color: var(--caution); line-height: 1.1 }
+.again { flex: none; width: 2rem; height: 2rem; min-height: 0; padding: 0 }
 
 @media (width < 28rem) {
   .counselor { padding-inline: 0.6rem }

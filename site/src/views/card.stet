@@ -4,6 +4,7 @@ import widgets/menus { Menu, MenuItem }
 import ../desk
 import ../rules/board { Change }
 import ../rules/counselor { Drain }
+import ../rules/debriefs
 import ../rules/entry { extra_recovery }
 import ../rules/shift { Seat, Shift }
 import ../rules/status { Status }
@@ -150,9 +151,10 @@ view MoreEntries(seat: Seat, doing: Status) {
 }
 
 view Support(name: Str, seat: Seat, is_waiting: Bool) {
-  if is_waiting {
-    <p class="support waiting"><Icon name={icons.hand}/>"Waiting for support"</p>
-  } else {
+  live has_asked_this_shift = debriefs.owed_to(desk.owed, name)
+    .any(debrief => debrief.reason == :asked and not desk.current.is_from_earlier_shift(debrief))
+
+  if not is_waiting {
     <Tap
       class="support ghost"
       aria-label="Request support, {name}"
@@ -160,5 +162,20 @@ view Support(name: Str, seat: Seat, is_waiting: Bool) {
     >
       <Icon name={icons.hand}/>"Request support"
     </Tap>
+  } else if @has_asked_this_shift {
+    <p class="support waiting"><Icon name={icons.hand}/>"Waiting for support"</p>
+  } else {
+    // An earlier shift's request stays with the name, so whoever has the card can make their own.
+    <p class="support waiting">
+      "Waiting for support"
+      <Tap
+        class="again"
+        aria-label="Request support, {name}"
+        data-tip="Request support again"
+        on.tap={desk.enter(seat, :ask_for_support)}
+      >
+        <Icon name={icons.plus}/>
+      </Tap>
+    </p>
   }
 }

@@ -217,6 +217,36 @@ test "a name that's left in the form, and then corrected, keeps last night's deb
   expect owed(tab) == ["Di"]
 }
 
+test "last night's reasons stay owed to Di, and tonight's request goes to Flo" {
+  tab = start_shift()
+  take_call(tab, "Di", 10m, "Harrowing")
+  tab.click("Request support, Di")
+  change_shift(tab, lead.team, gap: 23h + 50m)
+  come_back_after(tab, 5m)
+  tab.click("Request support, Di")
+  expect not tab.is_visible("Request support, Di")
+  come_back_after(tab, 1m)
+  choose(tab, "Di", "Correct the name")
+  tab.type("Name", "Flo")
+  expect tab.texts(css("dialog .warning"))
+    == ["Di’s debriefs from earlier shifts stay under that name."]
+  tab.click("Save")
+  expect tab.texts(css(".owed strong, .owed .opening, .owed small")) == [
+    "Di",
+    "No opening, as they aren’t on this shift",
+    "Harrowing call, 22:00 on Mar 1",
+    "Asked for support, 22:10 on Mar 1",
+    "Flo",
+    "Can start now, with Ann free",
+    "Asked for support, 22:05",
+  ]
+
+  for label in ["Start debrief, Flo", "Finish debrief, Flo"] { tab.click(label) }
+  expect owed(tab) == ["Di", "Di"]
+  expect copied_handover(tab).last()
+    == "- Di: Harrowing call, 22:00 on Mar 1; Asked for support, 22:10 on Mar 1"
+}
+
 test "a debrief that has begun is finished whole, and the form says so" {
   tab = start_shift()
   tab.click("Request support, Di")
