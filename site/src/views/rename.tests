@@ -260,3 +260,47 @@ test "a debrief that has begun is finished whole, and the form says so" {
   tab.click("Finish debrief, Flo")
   expect tab.is_visible("None are owed.")
 }
+
+// Bo's heavy call ended at 22:10. It's 22:11, and the next shift has him as "Bp".
+fn start_with_a_slip() -> BrowserTab {
+  tab = start_shift()
+  take_call(tab, "Bo", 10m, "Heavy")
+  change_shift(tab, ["Ann", "Bp", "Cy", "Di"], gap: 1m)
+  tab
+}
+
+test "someone whose name is mended to the one that they had in the last shift stays on" {
+  tab = start_with_a_slip()
+  tab.reload()
+  come_back_after(tab, 1m)
+  rename(tab, "Bp", "Bo")
+  expect card(tab, 1) == "Bo, Recovering, 8:00 until 22:20, Strain 27, 0 calls"
+  expect copied_handover(tab).has("- Bo: 0, from 0 calls (0 hard) in 0 min; 0 min in debriefs")
+  for label in ["Board", "Undo"] { tab.click(label) }
+  expect card(tab, 1) == "Bp, Free, 1:00 since 22:11, Strain 0, 0 calls"
+
+  rename(tab, "Bp", "Bo")
+  expect owed(tab).is_empty()
+  come_back_after(tab, 18m)
+  take_call(tab, "Bo", 10m, "Heavy")
+  expect tab.texts(css(".owed strong, .owed small"))
+    == ["Bo", "Two hard calls close together, 22:30"]
+  come_back_after(tab, 65m)
+  expect tab.texts(css(".breaks p")).has("Bo due at 00:30")
+}
+
+test "they stay on only from that moment, and nothing is counted twice" {
+  tab = start_with_a_slip()
+  for name in ["Ann", "Cy", "Di"] { tab.click("Start call, {name}") }
+  come_back_after(tab, 4m)
+  rename(tab, "Bp", "Bo")
+  expect tab.is_visible("Nobody is free")
+  come_back_after(tab, 15m)
+  tab.click("Handover")
+  expect tab.texts(css(".gaps li > *")) == ["22:15–22:20", "5 min"]
+  tab.click("Board")
+  for (wrong, right) in [("Bo", "Bo"), ("Bo", "Beau"), ("Beau", "Bo")] {
+    rename(tab, wrong, right)
+    expect card(tab, 1) == "{right}, Free, 10:00 since 22:20, Strain 24, 0 calls"
+  }
+}
