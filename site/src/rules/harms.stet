@@ -494,6 +494,33 @@ pub proof fn earlier_debrief_not_given_away(
   }
 }
 
+// Someone whose card has their name from the last shift is never suggested during the recovery that
+// they had left, however the card came by that name, and whatever else has been tapped.
+pub proof fn recovery_follows_the_name(
+  board: Board,
+  last: Shift,
+  old_seat: Seat,
+  names: Names,
+  clock: Int,
+  meanwhile: [(Change, Int)],
+  shift: Shift,
+  seat: Seat,
+  later: Int,
+) {
+  spec during = after_all(after(board, :start_shift(names), clock), meanwhile)
+
+  require board.shift == last and last.is_over and during.shift == shift
+  require every tap in meanwhile { tap.0 is not :start_shift(_) }
+  require is_same_name(last.team[old_seat].name, shift.team[seat].name)
+
+  // If the clock was put back, what they had left counts from the new shift's start.
+  claim every recovery in last.team[old_seat].recoveries {
+    if shift.now(later) - clock < recovery.to - max(clock, last.changed_at) {
+      not during.order(later).has(seat)
+    }
+  }
+}
+
 fn after_undo(take board: Board, earlier: Board, undone: Change) -> Board {
   board.go_back_to(earlier, undone)
   board

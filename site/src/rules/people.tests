@@ -51,6 +51,8 @@ data Night {
   dice: Rng,
   board: Board = Board(),
   team: List<Person> = [],
+  // Those who were in the shift just before, as they were when this one began.
+  last_team: List<Person> = [],
   now: Int = 0,
   turn: Int = 0,
   shift: Int = 0,
@@ -77,14 +79,15 @@ fn Night.start_shift(edit self, gap: Int) {
   names.swap(0, @dice.below(4))
   if gap < 0 { @lag -= gap } else { @now += gap }
   now = @now
-  @team = names.map(name => {
-    known = @team.first_where(it => it.name.lower_ascii() == name.lower_ascii())
-    person = known else Person { name, rested_at: now }
-    Person { ..person, name, rested_at: if gap >= 60 { now } else { person.rested_at } }
-  })
-
+  @last_team =
+    @team.map(it => Person { ..it, rested_at: if gap >= 60 { now } else { it.rested_at } })
+  @team = names.map(name => Person { ..@known_as(name) else Person { name, rested_at: now }, name })
   (@shift, @started_at) = (@shift + 1, now)
   @apply(:start_shift(names))
+}
+
+fn Night.known_as(self, name: Str) -> Person? {
+  @last_team.first_where(it => it.name.lower_ascii() == name.lower_ascii())
 }
 
 fn Night.change_shift(edit self) {
@@ -112,7 +115,7 @@ fn Night.hold_debrief(edit self, seat: Seat) {
   expect @board.debriefs.owed.is_empty()
 }
 
-// They're the same person, whoever had that name before. Nobody else on the shift may have it.
+// Nobody else on the shift may have the name. If the last shift had it, that person stays on.
 fn Night.rename(edit self, seat: Seat) {
   name = @pick<Text>(["Ann", "ANN", "Anne", "bo", "Flo", "Ed", "Zoe"])
   change = Change.rename(seat, @team[seat].name, name)
@@ -121,7 +124,16 @@ fn Night.rename(edit self, seat: Seat) {
   } else {
     @apply(change)
     @team[seat].name = name
+    if @known_as(name) is some(known) { @stay_on(seat, known) }
   }
+}
+
+fn Night.stay_on(edit self, seat: Seat, known: Person) {
+  (now, shift, started_at) = (@now, @shift, @started_at)
+  edit person = @team[seat]
+  person.calls = known.calls + person.calls.filter(call => call.shift == shift)
+  if person.rested_at <= started_at { person.rested_at = known.rested_at }
+  person.recoveries += known.recoveries.map(it => Recovery { ..it, from: max(now, it.from) })
 }
 
 fn Night.give_recovery(edit self, seat: Seat) {
@@ -193,6 +205,8 @@ fn Night.compare(self) {
     expect shift.team[seat].name == person.name
     expect strain.of(shift, seat, @seconds(@now)) == person.strain(@now)
     expect breaks.due_at(shift, seat) == @seconds(person.rested_at + 150)
+    expect shift.team[seat].is_protected(@seconds(@now))
+      == person.recoveries.any(it => it.from <= @now < it.to)
 
     tonight = person.calls.filter(call => call.shift == @shift)
     expect shift.team[seat].calls() == tonight.map(call => @spell(call))
