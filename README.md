@@ -26,9 +26,13 @@ Undo takes back a wrong tap. Press `?` for the keys, and for how the board decid
 
 - **A name** has the spaces around it dropped, and has 1 to 24 characters. No two of the four match,
   whatever their capitals.
-- **Correcting one** works whenever a shift is running, and may change only its capitals. They're
-  still the same person, with the same times, strain and load. The page, the handover and the form
-  for the next shift all use the new name.
+- **Correcting one** works whenever a shift is running, and may change only its capitals. This
+  shift's entries, load and uncovered time so far don't change, and it lists no debrief. The page,
+  the handover and the form for the next shift all use the new name.
+- **If the new name was in the shift just before,** that person stays on from that moment. They get
+  what's left of that name's recovery, and lose none that they have. That name's earlier calls and
+  count toward a break replace any that the card brought into this shift, though a rest that they've
+  had since still counts. Any other correction changes nobody's times or strain.
 - **This shift's debriefs take the new name,** whether owed, done or in progress.
 - **A debrief that was first listed in an earlier shift stays under its name,** since it may be owed
   to someone else. The form says so before it's saved. So a slip from an earlier shift stays on that

@@ -163,13 +163,7 @@ pub fn Board.apply(edit self, change: Change, clock: Int) {
   match change {
     :start_shift(names) => {
       if @is_running() { fail Refusal.shift_running }
-      var next = Shift(names, clock)
-      if @shift is some(last) {
-        next.carry_recovery(last)
-        next.carry_work(last)
-      }
-
-      @shift = next
+      @shift = if @shift is some(last) { last.next(names, clock) } else { Shift(names, clock) }
       @debriefs.forget_done()
       @postdated = @debriefs.owed.filter(debrief => debrief.at >= clock)
     }
@@ -199,7 +193,7 @@ pub fn Board.apply(edit self, change: Change, clock: Int) {
     :rename(seat, wrong, right) => {
       // The work is done on a copy, so that a refusal changes nothing.
       var shift = @shift else fail Refusal.no_shift
-      shift.rename(seat, wrong, right)
+      shift.rename(seat, wrong, right, clock)
       if @would_merge(change) { fail Refusal.same_debrief }
       @debriefs = @debriefs.map(debrief => @relabel(change, debrief))
       @agenda = @agenda.map(debrief => @relabel(change, debrief))

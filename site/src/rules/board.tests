@@ -1,3 +1,4 @@
+import ./breaks
 import ./counselor { Activity, Spell }
 import ./debriefs { Reason }
 import ./nights { Step, call, minutes, names, past_call, step }
@@ -275,4 +276,27 @@ test "nor does taking it back, though a later shift had both names" {
   for seat in [0, 1] { board.apply(:enter(seat, :ask_for_support), 120) }
   board.go_back_to(earlier, change)
   expect owed_names(board) == ["Anna", "Ann"]
+}
+
+test "a name from the last shift replaces what the card brought, but not a rest or more recovery" {
+  var board = board_after([call(0, 0, 10, :harrowing), call(1, 10, 15, :heavy)])
+  follow_on(edit board, ["Ann", "Ed", "Cy", "Di"], 15 * minute)
+  board.apply(:enter(0, :start(:absent(:on_break))), 15 * minute)
+  board.apply(:enter(0, :come_back), 25 * minute)
+  board.apply(:rename(0, "Ann", "bo"), 26 * minute)
+  shift = copy board.shift else panic("no shift")
+  expect shift.team[0].earlier_calls == [past_call(10, 15, :heavy)]
+  expect shift.team[0].recoveries == [minutes(15, 30)]
+  expect breaks.due_at(shift, 0) == (25 + 150) * minute
+}
+
+test "a name from two shifts ago brings nothing" {
+  var board = board_after([call(1, 0, 10, :harrowing)])
+  for _ in 0..2 {
+    follow_on(edit board, ["Ann", "Ed", "Cy", "Di"], 10 * minute)
+  }
+
+  board.apply(:rename(1, "Ed", "Bo"), 11 * minute)
+  expect board.shift?.team[1].is_free(11 * minute) == true
+  expect board.shift?.team[1].earlier_calls.size == 0
 }

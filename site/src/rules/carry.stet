@@ -1,4 +1,5 @@
 // What someone who stays on brings from the last shift into one that starts at `clock`.
+import json { Json }
 import ./breaks
 import ./counselor { Counselor, Spell }
 import ./debriefs
@@ -9,7 +10,47 @@ import ./strain { weighed }
 // An older call can't count for anything, so it's dropped, or the saved board would grow forever.
 const memory = max(strain.fade_time, debriefs.hard_run)
 
-pub fn calls(last: Shift, name: Str, clock: Int) -> List<Spell> {
+// What one name brings, in the new shift's times.
+pub data Carried { name: Text, recovered_at: Int, calls: List<Spell>, working_since: Int? }
+Carried is Json
+
+pub fn of(last: Shift, name: Str, clock: Int) -> Carried {
+  Carried {
+    name,
+    recovered_at: clock + recovery_left(last, name, clock),
+    calls: calls(last, name, clock),
+    working_since: working_since(last, name, clock),
+  }
+}
+
+pub fn find(last_team: [Carried], name: Str) -> read Carried? {
+  last_team.first_where(carried => is_same_name(carried.name, name))
+}
+
+// They lose no recovery that they have. The rest replaces whatever the card brought into the shift.
+pub fn Carried.give_to(self, edit counselor: Counselor, now: Int) {
+  counselor.protect(now, @recovered_at)
+  counselor.earlier_calls = @calls
+  counselor.working_since = @working_since
+}
+
+// The seconds of recovery that someone of this name has left. If the clock has been put back, they
+// count from the last tap, so that recovery that they've already had doesn't come round again.
+fn recovery_left(last: Shift, name: Str, clock: Int) -> Int {
+  spec from = max(clock, last.changed_at)
+  claim every counselor in last.team {
+    if is_same_name(counselor.name, name) { counselor.recovered_at(from) <= from + result }
+  }
+
+  claim result == 0 or any counselor in last.team {
+    is_same_name(counselor.name, name) and counselor.recovered_at(from) == from + result
+  }
+
+  now = max(clock, last.changed_at)
+  (last.namesakes(name).map(counselor => counselor.recovered_at(now)).max() else now) - now
+}
+
+fn calls(last: Shift, name: Str, clock: Int) -> List<Spell> {
   claim are_carried(result, last, name, clock)
 
   var found = List<Spell>()
@@ -42,7 +83,7 @@ fn recent(spells: [Spell], seconds: Int, clock: Int) -> List<Spell> {
 }
 
 // When their count toward a break began. It's none if that starts afresh.
-pub fn working_since(last: Shift, name: Str, clock: Int) -> Int? {
+fn working_since(last: Shift, name: Str, clock: Int) -> Int? {
   claim is_count_carried(result, last, name, clock)
 
   between = Spell { kind: :absent(:away), period: Period.until(last.changed_at, clock) }

@@ -413,8 +413,8 @@ proof fn agenda_follows(board: Board, change: Change, clock: Int) {
   }
 }
 
-// Correcting a name changes nobody's times, strain or load, what they're doing or when their break
-// is due.
+// Correcting a name changes nobody's entries or load. Nor does it change their recovery or strain,
+// what they're doing or when their break is due, unless it gives them a name from the last shift.
 pub proof fn still_the_same_person(
   board: Board,
   shift: Shift,
@@ -429,11 +429,16 @@ pub proof fn still_the_same_person(
 
   spec was = shift.team[seat]
   spec next = changed.team[seat]
-  claim next.spells == was.spells and next.recoveries == was.recoveries
-  claim status.of(changed, seat, time) == status.of(shift, seat, time)
-  claim strain.of(changed, seat, time) == strain.of(shift, seat, time)
+  claim next.spells == was.spells and next.ongoing == was.ongoing
   claim strain.load(next) == strain.load(was)
-  claim breaks.due_at(changed, seat) == breaks.due_at(shift, seat)
+
+  spec stays_on = change is :rename(whose, _, right)
+    and whose == seat
+    and any carried in shift.last_team { is_same_name(carried.name, right) }
+  claim stays_on or next.recoveries == was.recoveries
+  claim stays_on or status.of(changed, seat, time) == status.of(shift, seat, time)
+  claim stays_on or strain.of(changed, seat, time) == strain.of(shift, seat, time)
+  claim stays_on or breaks.due_at(changed, seat) == breaks.due_at(shift, seat)
 }
 
 // Whatever name is corrected, this shift's debriefs follow the card. No other debrief is touched,

@@ -1,7 +1,7 @@
 // One night, with its four counselors.
 import json { Json }
 import unicode
-import ./carry
+import ./carry { Carried }
 import ./counselor { Counselor }
 import ./entry { Entry, Refusal, end_absence, enter, fits }
 import ./period { Period }
@@ -23,6 +23,8 @@ pub type Shift {
   pub readonly started_at: Int,
   pub readonly changed_at: Int,
   pub readonly is_over: Bool = false,
+  // What each name in the shift just before brings, since a card may yet be corrected to it.
+  pub readonly last_team: List<Carried> = [],
 }
   // These are also tested whenever a saved shift is read.
   claim @started_at <= @changed_at
@@ -33,6 +35,12 @@ pub type Shift {
   claim if @is_over {
     every counselor in @team { counselor.ongoing is none }
   }
+  // However a card came by its name, it has what's left of that name's recovery.
+  claim every counselor in @team {
+    if carry.find(@last_team, counselor.name) is some(carried) {
+      carried.recovered_at <= counselor.recovered_at(@changed_at)
+    }
+  }
 
 pub Shift is Json
 
@@ -40,81 +48,17 @@ pub fn Shift.new(names: Names, now: Int) -> Shift {
   Shift { team: names.map(name => Counselor { name }), started_at: now, changed_at: now }
 }
 
-// Someone who stays on from the last shift keeps the recovery that they have left.
-pub fn Shift.carry_recovery(edit self, last: Shift) {
-  claim identical(self, Shift { ..old self, team: @team })
-  claim every seat in 0..team_size {
-    @team[seat] == Counselor {
-      ..old @team[seat],
-      recoveries: @team[seat].recoveries,
-      grants: @team[seat].grants,
+// The shift that follows this one. Whoever has a name from this one stays on.
+pub fn Shift.next(self, names: Names, now: Int) -> Shift {
+  last_team = @team.map(counselor => carry.of(self, counselor.name, now))
+  var team: Team = names.map(name => Counselor { name })
+  for edit counselor in team {
+    if carry.find(last_team, counselor.name) is some(carried) {
+      carried.give_to(edit counselor, now)
     }
   }
 
-  claim every seat in 0..team_size {
-    @team[seat].recovered_at(@started_at) == max(
-      old @team[seat].recovered_at(@started_at),
-      @started_at + last.recovery_left(@team[seat].name, @started_at),
-    )
-  }
-
-  claim every seat in 0..team_size {
-    every grant in @team[seat].grants { grant.call is none or (old @team[seat].grants).has(grant) }
-  }
-
-  // So no recovery of theirs is cut short.
-  claim every seat in 0..team_size {
-    every earlier in last.team {
-      if is_same_name(earlier.name, @team[seat].name) {
-        every recovery in earlier.recoveries {
-          recovery.to - max(@started_at, last.changed_at)
-            <= @team[seat].recovered_at(@started_at) - @started_at
-        }
-      }
-    }
-  }
-
-  for edit counselor in @team {
-    counselor.protect(@started_at, @started_at + last.recovery_left(counselor.name, @started_at))
-  }
-}
-
-// The seconds of recovery that someone of this name has left. If the clock has been put back, they
-// count from the last tap, so that recovery that they've already had doesn't come round again.
-fn Shift.recovery_left(self, name: Str, clock: Int) -> Int {
-  spec from = max(clock, @changed_at)
-  claim every counselor in @team {
-    if is_same_name(counselor.name, name) { counselor.recovered_at(from) <= from + result }
-  }
-
-  claim result == 0 or any counselor in @team {
-    is_same_name(counselor.name, name) and counselor.recovered_at(from) == from + result
-  }
-
-  now = max(clock, @changed_at)
-  (@namesakes(name).map(counselor => counselor.recovered_at(now)).max() else now) - now
-}
-
-// Someone who stays on also keeps their recent calls, and their count toward a break.
-pub fn Shift.carry_work(edit self, last: Shift) {
-  claim identical(self, Shift { ..old self, team: @team })
-  claim every seat in 0..team_size {
-    @team[seat] == Counselor {
-      ..old @team[seat],
-      earlier_calls: @team[seat].earlier_calls,
-      working_since: @team[seat].working_since,
-    }
-  }
-
-  claim every counselor in @team {
-    carry.are_carried(counselor.earlier_calls, last, counselor.name, @started_at)
-      and carry.is_count_carried(counselor.working_since, last, counselor.name, @started_at)
-  }
-
-  for edit counselor in @team {
-    counselor.earlier_calls = carry.calls(last, counselor.name, @started_at)
-    counselor.working_since = carry.working_since(last, counselor.name, @started_at)
-  }
+  Shift { team, started_at: now, changed_at: now, last_team }
 }
 
 pub fn Shift.namesakes(self, name: Str) -> List<Counselor> {
@@ -191,8 +135,9 @@ pub spec fn Shift.takes_name(self, seat: Seat, wrong: Str, right: Str) -> Bool {
     and every other in 0..team_size { other == seat or not is_same_name(@team[other].name, right) }
 }
 
-// `wrong` is the name that the lead saw, which another tab may have changed since.
-pub fn Shift.rename(edit self, seat: Seat, wrong: Str, right: Str) {
+// `wrong` is the name that the lead saw, which another tab may have changed since. If `right` was
+// in the last shift, that person stays on from now.
+pub fn Shift.rename(edit self, seat: Seat, wrong: Str, right: Str, clock: Int) {
   claim succeeds == (old self).takes_name(seat, wrong, right)
   claim if fails { identical(self, old self) }
 
@@ -204,7 +149,13 @@ pub fn Shift.rename(edit self, seat: Seat, wrong: Str, right: Str) {
   var names = @team.map(counselor => counselor.name)
   names[seat] = right
   if not are_all_different(names) { fail Refusal.same_name }
+
+  now = @now(clock)
   @team[seat].name = right
+  if carry.find(@last_team, right) is some(carried) {
+    carried.give_to(edit @team[seat], now)
+    @changed_at = now
+  }
 }
 
 pub fn Shift.end(edit self, clock: Int) {

@@ -98,7 +98,8 @@ pub proof fn finish_is_stored(board: Board, seat: Seat, clock: Int) {
     == after(board, :enter(seat, :come_back), clock).shift
 }
 
-// Correcting a name changes that, and nothing else in the shift.
+// Correcting a name changes that, and nothing else in the shift, unless the last shift had the new
+// name. Then they also get what that name brings, from now on.
 pub proof fn name_is_stored(
   board: Board,
   shift: Shift,
@@ -106,14 +107,26 @@ pub proof fn name_is_stored(
   wrong: Text,
   right: Text,
   clock: Int,
+  changed: Shift,
+  time: Int,
 ) {
   require board.shift == shift and board.takes(:rename(seat, wrong, right), clock)
-  claim after(board, :rename(seat, wrong, right), clock).shift is some(changed)
-    and changed.team[seat] == Counselor { ..shift.team[seat], name: right }
-    and changed.started_at == shift.started_at
-    and changed.changed_at == shift.changed_at
-    and not changed.is_over
-    and every other in 0..team_size { other == seat or changed.team[other] == shift.team[other] }
+  require after(board, :rename(seat, wrong, right), clock).shift == changed
+
+  spec now = shift.now(clock)
+  spec was = shift.team[seat]
+  spec next = changed.team[seat]
+  claim next.name == right and next.ongoing == was.ongoing and next.spells == was.spells
+  claim match carry.find(shift.last_team, right) {
+    none => next == Counselor { ..was, name: right } and changed.changed_at == shift.changed_at
+    some(carried) => next.earlier_calls == carried.calls
+      and next.working_since == carried.working_since
+      and next.is_protected(time) == (was.is_protected(time) or now <= time < carried.recovered_at)
+      and changed.changed_at == now
+  }
+
+  claim changed.started_at == shift.started_at and not changed.is_over
+  claim every other in 0..team_size { other == seat or changed.team[other] == shift.team[other] }
 }
 
 pub proof fn shift_is_kept(board: Board, change: Change, clock: Int) {
