@@ -1,6 +1,6 @@
 // What the page remembers when one shift follows on from another. The first starts at 22:00.
 import test_tabs { BrowserTab, css }
-import ./lead { change_shift, come_back_after, owed, start_shift, take_call, team }
+import ./lead { change_shift, choose, come_back_after, doing, owed, start_shift, take_call, team }
 
 with test_tabs
 
@@ -71,4 +71,28 @@ test "an hour between shifts starts the count toward a break again" {
   change_shift(tab, ["Ann", "Bo", "Cy", "Ed"], gap: 1h)
   come_back_after(tab, 105m)
   expect tab.texts(css(".breaks p")) == ["Ann", "Bo", "Cy", "Ed"].map(it => "{it} due at 03:50")
+}
+
+test "someone who's away is still away in the next shift, and isn't counted as cover" {
+  tab = start_shift()
+  choose(tab, "Di", "Mark as away")
+  come_back_after(tab, 90m)
+  change_shift(tab, team)
+  expect doing(tab) == ["Free", "Free", "Free", "Away"]
+  for name in team[..3] { tab.click("Start call, {name}") }
+  expect tab.is_visible("Nobody is free")
+  come_back_after(tab, 20m)
+  for name in team[..3] { tab.click("End call as Light, {name}") }
+  tab.click("Handover")
+  expect tab.texts(css(".gaps li > *")) == ["23:30–23:50", "20 min"]
+}
+
+test "time away is carried over a gap of less than an hour, and a break never is" {
+  tab = start_shift()
+  choose(tab, "Di", "Mark as away")
+  tab.click("Start break, Cy")
+  come_back_after(tab, 90m)
+  (gap, expected) = each((59m, "Away"), (60m, "Free"))
+  change_shift(tab, team, gap: gap)
+  expect doing(tab) == ["Free", "Free", "Free", expected]
 }
