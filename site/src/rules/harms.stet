@@ -100,6 +100,27 @@ pub proof fn night_not_forgotten(
     <= breaks.exact_rested_at(last, was) - now
 }
 
+// Ending a shift and at once starting another never makes someone who's away available, whatever
+// the clock says.
+pub proof fn not_brought_back(
+  board: Board,
+  last: Shift,
+  old_seat: Seat,
+  names: Names,
+  seat: Seat,
+  clock: Int,
+  next: Shift,
+  later: Int,
+) {
+  spec started = after(after(board, :end_shift, clock), :start_shift(names), clock)
+
+  require board.shift == last and board.takes(:end_shift, clock) and started.shift == next
+  require is_same_name(last.team[old_seat].name, names[seat])
+  require last.team[old_seat].ongoing is some(ongoing) and ongoing.activity == :absent(:away)
+
+  claim not next.team[seat].is_available(next.now(later)) and not started.order(later).has(seat)
+}
+
 // A change of shift between two hard calls doesn't hide that they were within 90 minutes.
 pub proof fn hard_call_not_forgotten(
   board: Board,

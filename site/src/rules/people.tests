@@ -4,7 +4,7 @@
 import random { Rng }
 import ./board { Board, Change }
 import ./breaks
-import ./counselor { Absence, Drain, Spell }
+import ./counselor { Absence, Activity, Drain, Spell }
 import ./debriefs { Debrief, Reason }
 import ./nights { past_call }
 import ./shift { Names, Seat, seats }
@@ -20,7 +20,13 @@ fn Call.points(self) -> Int { [4, 10, 25, 45][Int(@drain)] + (@to - @from) / 5 }
 // These may overlap. One that was given by hand has no call.
 data Recovery { from: Int, to: Int, call_id: Int? }
 
-data Person { name: Text, rested_at: Int, calls: List<Call> = [], recoveries: List<Recovery> = [] }
+data Person {
+  name: Text,
+  rested_at: Int,
+  calls: List<Call> = [],
+  recoveries: List<Recovery> = [],
+  is_away: Bool = false,
+}
 
 fn Person.was_recovering(self, call: Call) -> Bool {
   @recoveries.any(it => it.from <= call.from < it.to and it.call_id != call.id)
@@ -80,7 +86,7 @@ fn Night.start_shift(edit self, gap: Int) {
   if gap < 0 { @lag -= gap } else { @now += gap }
   now = @now
   @last_team =
-    @team.map(it => Person { ..it, rested_at: if gap >= 60 { now } else { it.rested_at } })
+    @team.map(it => if gap < 60 { it } else { Person { ..it, rested_at: now, is_away: false } })
   @team = names.map(name => Person { ..@known_as(name) else Person { name, rested_at: now }, name })
   (@shift, @started_at) = (@shift + 1, now)
   @apply(:start_shift(names))
@@ -90,18 +96,34 @@ fn Night.known_as(self, name: Str) -> Person? {
   @last_team.first_where(it => it.name.lower_ascii() == name.lower_ascii())
 }
 
+// Whoever starts away may stay so through another change, and then comes back.
 fn Night.change_shift(edit self) {
-  @apply(:end_shift)
-  @start_shift(@pick([0, 0, 5, 59, 60, 170, -1, -600]))
+  loop {
+    @apply(:end_shift)
+    @start_shift(@pick([0, 0, 5, 59, 60, 170, -1, -600]))
+    expect @board.shift?.team.map(it => it.ongoing?.activity)
+      == @team.map(it => if it.is_away { some(Activity.absent(:away)) } else { none })
+    if @dice.below(4) > 0 { break }
+  }
+
+  for seat in seats {
+    if @team[seat].is_away { @come_back(seat) }
+  }
 }
 
-// Sometimes it's the end of the shift that ends it.
+fn Night.come_back(edit self, seat: Seat) {
+  @apply(:enter(seat, :come_back))
+  @team[seat].is_away = false
+}
+
+// Sometimes the shift ends before they're back.
 fn Night.leave(edit self, seat: Seat, absence: Absence) {
   length = @pick([5, 9, 10, 40, 59, 60])
   @apply(:enter(seat, :start(:absent(absence))))
+  @team[seat].is_away = absence == :away
   @now += length
   if length >= if absence == :away { 60 } else { 10 } { @team[seat].rested_at = @now }
-  if @dice.below(3) == 0 { @change_shift() } else { @apply(:enter(seat, :come_back)) }
+  if @dice.below(3) == 0 { @change_shift() } else { @come_back(seat) }
 }
 
 // It takes time, but is no rest and no strain.
