@@ -213,8 +213,11 @@ The numbers here aren't clinical guidance. They're constants in site/src/rules.
 - Typed times have no seconds. An entry that starts in the minute when another of that person's
   ended begins just after it. So does a call that starts in the minute when their recovery ended.
 - A shift can't end during a call. Once it has ended, it can still be corrected. The next shift
-  replaces it, and keeps the owed debriefs. Everyone starts it present. Load, the count of calls,
-  the log and uncovered time belong to one shift alone.
+  replaces it, and keeps the owed debriefs. Load, the count of calls, the log and uncovered time
+  belong to one shift alone.
+- Someone who was away when a shift ended, by its log as that now stands, starts the next one away
+  if it starts with their name less than an hour later. Everyone else starts present, even if their
+  name is then corrected to that of someone who was away. A break or a debrief ends with its shift.
 - Someone **stays on** if the name that they start a shift with is in the shift just before, whatever
   its capitals. Through any number of shifts in a row, they keep their recovery, their calls count
   toward strain and toward two hard calls, and their count toward a break keeps running. The time

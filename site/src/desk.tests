@@ -164,7 +164,7 @@ test "a board in the first layout opens with its shift and its debriefs, and can
   expect doing(tab) == ["Recovering", "Free", "Recovering", "Away"]
   expect lead.owed(tab) == ["Bo"] and tab.is_visible("1 done")
   lead.change_shift(tab, lead.team)
-  expect doing(tab) == ["Recovering", "Free", "Recovering", "Free"]
+  expect doing(tab) == ["Recovering", "Free", "Recovering", "Away"]
   expect tab.texts(css(".points")) == ["Strain 27", "Strain 0", "Strain 46", "Strain 0"]
   expect tab.is_visible("None are due. The next is due at 00:30.")
 }

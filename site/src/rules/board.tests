@@ -300,3 +300,27 @@ test "a name from two shifts ago brings nothing" {
   expect board.shift?.team[1].is_free(11 * minute) == true
   expect board.shift?.team[1].earlier_calls.size == 0
 }
+
+fn away(board: Board) -> List<Text> {
+  board.shift?.team.filter(it => it.is_away()).map(it => it.name) else []
+}
+
+test "someone who came back as the shift ended starts present, and so does a new name" {
+  leave = Entry.start(:absent(:away))
+  var board =
+    board_after([step(1, 0, leave), step(2, 0, leave), step(3, 0, leave), step(2, 5, :come_back)])
+  follow_on(edit board, ["DI", "Ed", "Cy", "Ann"], 5 * minute)
+  expect away(board) == ["DI"]
+  board.apply(:rename(1, "Ed", "Bo"), 6 * minute)
+  expect away(board) == ["DI"]
+}
+
+test "who was away at the end goes by the log, if that's corrected before the next shift" {
+  var board = board_after([step(3, 0, :start(:absent(:away)))])
+  board.apply(:end_shift, 30 * minute)
+  logged = Spell { kind: :absent(:away), period: minutes(0, 30) }
+  (period, count) = each((minutes(10, 30), 1), (minutes(0, 20), 0))
+  board.apply(:enter(3, :correct(logged, Spell { ..logged, period })), 31 * minute)
+  board.apply(:start_shift(names), 32 * minute)
+  expect away(board).size == count
+}

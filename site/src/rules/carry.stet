@@ -3,7 +3,7 @@ import json { Json }
 import ./breaks
 import ./counselor { Counselor, Spell }
 import ./debriefs
-import ./period { Period }
+import ./period { Period, hour }
 import ./shift { Shift, is_same_name }
 import ./strain { weighed }
 
@@ -90,6 +90,15 @@ fn working_since(last: Shift, name: Str, clock: Int) -> Int? {
   if breaks.is_rest(between) { return none }
   rested_at = try last.namesakes(name).map(counselor => breaks.rested_at(last, counselor)).min()
   rested_at - setback(last, clock)
+}
+
+// Whether they were away when the last shift ended, less than an hour ago. It goes by that shift's
+// log, which may have been corrected since.
+pub fn is_still_away(last: Shift, name: Str, clock: Int) -> Bool {
+  seat = last.seat_of(name) else return false
+  last.team[seat].was_away_until(last.changed_at)
+    and not last.just_back.has(seat)
+    and clock - last.changed_at < hour
 }
 
 // If the clock has been put back, what's carried moves back with it, and so keeps its age.

@@ -138,6 +138,12 @@ pub fn Counselor.is_in_debrief(self) -> Bool {
   @ongoing?.activity is some(:absent(:debrief))
 }
 
+pub fn Counselor.is_away(self) -> Bool { @ongoing?.activity is some(:absent(:away)) }
+
+pub fn Counselor.was_away_until(self, time: Int) -> Bool {
+  @spells.any(spell => spell.kind == :absent(:away) and spell.period.to == time)
+}
+
 pub fn Counselor.is_occupied(self, time: Int) -> Bool {
   if @ongoing is some(ongoing) and ongoing.since <= time { return true }
   @spells.any(spell => spell.period.has(time))

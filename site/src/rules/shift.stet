@@ -2,7 +2,7 @@
 import json { Json }
 import unicode
 import ./carry { Carried }
-import ./counselor { Counselor }
+import ./counselor { Counselor, Ongoing }
 import ./entry { Entry, Refusal, end_absence, enter, fits }
 import ./period { Period }
 
@@ -25,6 +25,9 @@ pub type Shift {
   pub readonly is_over: Bool = false,
   // What each name in the shift just before brings, since a card may yet be corrected to it.
   pub readonly last_team: List<Carried> = [],
+  // Those who came back in the very second that the shift ended. The log alone can't tell them from
+  // those who were still away.
+  pub readonly just_back: List<Seat> = [],
 }
   // These are also tested whenever a saved shift is read.
   claim @started_at <= @changed_at
@@ -55,6 +58,10 @@ pub fn Shift.next(self, names: Names, now: Int) -> Shift {
   for edit counselor in team {
     if carry.find(last_team, counselor.name) is some(carried) {
       carried.give_to(edit counselor, now)
+    }
+
+    if carry.is_still_away(self, counselor.name, now) {
+      counselor.ongoing = Ongoing { activity: :absent(:away), since: now }
     }
   }
 
@@ -164,6 +171,7 @@ pub fn Shift.end(edit self, clock: Int) {
 
   // Only the lead can say how draining a call was, and that may decide whether a debrief is owed.
   if @team.any(counselor => counselor.is_on_call()) { fail Refusal.calls_in_progress }
+  @just_back = seats.filter(seat => @team[seat].was_away_until(now) and not @team[seat].is_away())
   for edit counselor in @team { end_absence(edit counselor, now) }
   @changed_at = now
   @is_over = true

@@ -71,7 +71,8 @@ pub proof fn start_is_stored(board: Board, names: Names, clock: Int, seat: Seat)
     and shift.changed_at == clock
     and not shift.is_over
     and shift.team[seat].name == names[seat]
-    and shift.team[seat].ongoing is none
+    and (shift.team[seat].ongoing is none
+      or shift.team[seat].ongoing == Ongoing { activity: :absent(:away), since: clock })
     and shift.team[seat].spells.is_empty()
     and every grant in shift.team[seat].grants { grant.call is none }
 }
@@ -251,6 +252,32 @@ pub proof fn work_is_carried(board: Board, names: Names, clock: Int, next: Shift
       and carry.is_count_carried(since, last, names[seat], clock)
     none => calls.is_empty() and since is none
   }
+}
+
+// Someone starts a shift away just if they were away when the last one ended, less than an hour
+// before. Everyone else starts present.
+pub proof fn absence_is_carried(
+  board: Board,
+  last: Shift,
+  end: Int,
+  names: Names,
+  clock: Int,
+  next: Shift,
+  seat: Seat,
+) {
+  require board.shift == last and board.takes(:end_shift, end)
+  require after(after(board, :end_shift, end), :start_shift(names), clock).shift == next
+
+  spec was_away = any earlier in last.team {
+    is_same_name(earlier.name, names[seat]) and earlier.ongoing?.activity is some(:absent(:away))
+  }
+
+  claim next.team[seat].ongoing
+    == if was_away and clock - last.now(end) < 3600 {
+      some(Ongoing { activity: :absent(:away), since: clock })
+    } else {
+      none
+    }
 }
 
 spec fn is_hard(spell: Spell) -> Bool { spell.kind is :call(:heavy | :harrowing) }
