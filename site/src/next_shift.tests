@@ -96,3 +96,16 @@ test "time away is carried over a gap of less than an hour, and a break never is
   change_shift(tab, team, gap: gap)
   expect doing(tab) == ["Free", "Free", "Free", expected]
 }
+
+test "someone stays on though their name is typed with other spaces, or another I" {
+  tab = lead.open_board()
+  lead.name_team(tab, ["Mary Jo", "Aydın", "Cy", "Di"])
+  for name in ["Mary Jo", "Aydın"] { tab.click("Start call, {name}") }
+  come_back_after(tab, 10m)
+  for name in ["Mary Jo", "Aydın"] { tab.click("End call as Heavy, {name}") }
+  change_shift(tab, ["Mary  Jo", "AYDIN", "Cy", "Di"], gap: 1m)
+  expect doing(tab) == ["Recovering", "Recovering", "Free", "Free"]
+  expect tab.texts(css(".timer"))[..2] == ["9:00 until 22:20", "9:00 until 22:20"]
+  expect tab.texts(css(".points"))[..2] == ["Strain 27", "Strain 27"]
+  expect tab.is_visible("Cy answers next")
+}
