@@ -24,8 +24,10 @@ Undo takes back a wrong tap. Press `?` for the keys, and for how the board decid
 
 ### Names
 
-- **A name** has the spaces around it dropped, and has 1 to 24 characters. No two of the four match,
-  whatever their capitals.
+- **A name** has the spaces around it dropped, and has 1 to 24 characters. One with nothing visible
+  is empty. No two of the four match.
+- **Two names match** if they differ only in capitals, invisible characters, or the kind and number
+  of spaces between words. I, İ, ı and i are one letter. Accents count, and so does having a space.
 - **Correcting one** works whenever a shift is running, and may change only its capitals. This
   shift's entries, load and uncovered time so far don't change, and it lists no debrief. The page,
   the handover and the form for the next shift all use the new name.

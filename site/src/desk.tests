@@ -228,3 +228,25 @@ test "a board from before names could be corrected opens, and its names can be" 
   tab.click("Finish debrief, Anna")
   expect tab.is_visible("None are owed.")
 }
+
+// Saved at 22:02, while two spaces still made another name. Each Mary Jo has asked for support.
+const fourth_layout: Text = `{"shift":{"team":[`
+  + `{"stet_version":2,"name":"Mary Jo","spells":[],"recoveries":[],"grants":[],"earlier_calls":[]},`
+  + `{"stet_version":2,"name":"Mary  Jo","spells":[],"recoveries":[],"grants":[],"earlier_calls":[]},`
+  + `{"stet_version":2,"name":"Cy","spells":[],"recoveries":[],"grants":[],"earlier_calls":[]},`
+  + `{"stet_version":2,"name":"Di","spells":[],"recoveries":[],"grants":[],"earlier_calls":[]}],`
+  + `"started_at":1803956400,"changed_at":1803956520,"is_over":false},`
+  + `"debriefs":{"owed":[{"name":"Mary Jo","reason":"asked","at":1803956460},`
+  + `{"name":"Mary  Jo","reason":"asked","at":1803956520}],"done":[]},"agenda":[]}`
+
+test "a board with two names that now match opens, and each keeps their own debrief" {
+  tab = lead.open_board(at: "2027-03-02T03:15:00Z")
+  tab.store(:unsent, "night-line-board", fourth_layout)
+  tab.reload()
+  expect tab.texts(css(".counselor h2")) == ["Mary Jo", "Mary Jo (2)", "Cy", "Di"]
+  expect tab.texts(css(".owed strong, .owed small"))
+    == ["Mary Jo", "Asked for support, 22:01", "Mary Jo (2)", "Asked for support, 22:02"]
+  lead.rename(tab, "Mary Jo (2)", "Jo")
+  tab.reload()
+  expect lead.owed(tab) == ["Mary Jo", "Jo"]
+}

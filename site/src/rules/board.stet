@@ -3,6 +3,7 @@
 import json { Json }
 import ./debriefs { Debrief, Ledger }
 import ./entry { Entry, Refusal }
+import ./old_boards { BoardV1 }
 import ./openings { Opening, plan }
 import ./shift { Names, Seat, Shift, is_same_name, team_size }
 import ./turns
@@ -43,7 +44,20 @@ pub type Board {
     }
   }
 
-pub Board is Json { is_saved = true }
+pub Board is Json {
+  is_saved = true
+  version = 2
+
+  fn upgrade(take old: BoardV1) -> Board {
+    saved = old.shift else return Board { debriefs: old.debriefs, agenda: old.agenda }
+    names = saved.names_apart(old.debriefs.listed())
+    Board {
+      shift: Shift.upgraded(saved, names),
+      debriefs: old.debriefs.map(debrief => saved.relabel(debrief, names)),
+      agenda: old.agenda.map(debrief => saved.relabel(debrief, names)),
+    }
+  }
+}
 
 pub proof fn reads_back(board: Board) { claim json.try_decode<Board>(json.encode(board)) == board }
 

@@ -1,10 +1,11 @@
 // One night, with its four counselors.
 import json { Json }
-import unicode
 import ./carry { Carried }
 import ./counselor { Counselor, Ongoing }
 import ./entry { Entry, Refusal, end_absence, enter, fits }
+import ./old_boards { ShiftV1 }
 import ./period { Period }
+import ./spelling
 
 pub const team_size = 4
 pub const longest_name = 24
@@ -51,6 +52,16 @@ pub fn Shift.new(names: Names, now: Int) -> Shift {
   Shift { team: names.map(name => Counselor { name }), started_at: now, changed_at: now }
 }
 
+// A shift that an older page saved, under names that don't match.
+pub fn Shift.upgraded(saved: ShiftV1, names: Names) -> Shift {
+  Shift {
+    team: seats.map(seat => Counselor { ..saved.team[seat], name: names[seat] }),
+    started_at: saved.started_at,
+    changed_at: saved.changed_at,
+    is_over: saved.is_over,
+  }
+}
+
 // The shift that follows this one. Whoever has a name from this one stays on.
 pub fn Shift.next(self, names: Names, now: Int) -> Shift {
   last_team = @team.map(counselor => carry.of(self, counselor.name, now))
@@ -79,7 +90,7 @@ pub fn Shift.seat_of(self, name: Str) -> Seat? {
 pub fn is_same_name(a: Str, b: Str) -> Bool {
   claim if a == b { result }
 
-  unicode.name_key(a) == unicode.name_key(b)
+  spelling.key(a) == spelling.key(b)
 }
 
 fn are_all_different(names: [Text]) -> Bool {
@@ -137,7 +148,7 @@ pub fn Shift.enter(edit self, seat: Seat, entry: Entry, clock: Int) {
 pub spec fn Shift.takes_name(self, seat: Seat, wrong: Str, right: Str) -> Bool {
   not @is_over
     and @team[seat].name == wrong
-    and not right.is_empty()
+    and not spelling.is_blank(right)
     and right.char_count() <= 24
     and every other in 0..team_size { other == seat or not is_same_name(@team[other].name, right) }
 }
@@ -150,7 +161,7 @@ pub fn Shift.rename(edit self, seat: Seat, wrong: Str, right: Str, clock: Int) {
 
   if @is_over { fail Refusal.no_shift }
   if @team[seat].name != wrong { fail Refusal.renamed_meanwhile }
-  if right.is_empty() { fail Refusal.no_name }
+  if spelling.is_blank(right) { fail Refusal.no_name }
   if right.char_count() > longest_name { fail Refusal.long_name }
 
   var names = @team.map(counselor => counselor.name)

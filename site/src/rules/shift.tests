@@ -112,3 +112,10 @@ test "names match just if they have the same letters and words, however they're 
     }
   }
 }
+
+test "a name is empty just if it has nothing visible" (seed: u32) {
+  var dice = random.new(seed)
+  for words in plain_names {
+    expect spelling.is_blank(type_out(edit dice, words)) == words.is_empty()
+  }
+}

@@ -3,6 +3,7 @@ import unicode
 import ../desk
 import ../rules/entry { Refusal }
 import ../rules/shift { Names, longest_name, team_size }
+import ../rules/spelling
 
 pub view Setup() {
   var typed =
@@ -37,7 +38,7 @@ pub view Setup() {
 }
 
 fn problem_with(names: [Text]) -> Text? {
-  if names.any(name => name.is_empty()) { return "Give all four counselors a name." }
+  if names.any(name => spelling.is_blank(name)) { return "Give all four counselors a name." }
   if Names.of(names) is none { return Refusal.same_name.message }
 
   none
