@@ -1,5 +1,5 @@
-import test_tabs { css, role }
-import ../lead { name_team, open_board }
+import test_tabs { BrowserTab, css, open_tab, role }
+import ../lead { come_back_after, name_team, open_board }
 
 with test_tabs
 
@@ -39,4 +39,40 @@ test "neither form takes a name that only looks like another, or has nothing vis
   tab.type("Name", "MaryJo")
   tab.click("Save")
   expect tab.texts(css(".counselor h2")) == ["Mary Jo", "Aydın", "MaryJo", "Di"]
+}
+
+fn fields(tab: BrowserTab) -> List<Text> { [1, 2, 3, 4].map(i => tab.value("Counselor {i}")) }
+
+fn end_shift(tab: BrowserTab) {
+  for label in ["Handover", "End the shift", "End it", "Board"] { tab.click(label) }
+}
+
+test "a tab that slept through a shift offers that shift's names" {
+  tab = lead.start_shift()
+  end_shift(tab)
+
+  // The other tab has a browser of its own, so that this one hears nothing until it wakes.
+  other = open_tab("/", browser: "other")
+  name_team(other, lead.team)
+  lead.rename(other, "Ann", "Anna")
+  lead.take_call(other, "Anna", 10m, "Heavy")
+  end_shift(other)
+  come_back_after(other, 1m)
+  is_heard = each(true, false)
+  tab.store(
+    :unsent,
+    "night-line-board",
+    other.stored(:unsent, "night-line-board"),
+    is_heard: is_heard,
+  )
+  if not is_heard {
+    tab.click("Start the shift")
+    expect tab.texts(role(:alert))
+      == ["This form was out of date, so nothing was started. The last shift had Anna, Bo, Cy, Di."]
+  }
+
+  expect fields(tab) == ["Anna", "Bo", "Cy", "Di"]
+  tab.click("Start the shift")
+  expect tab.texts(css(".counselor h2, .doing, .timer, .points"))[..4]
+    == ["Anna", "Recovering", "9:00 until 22:20", "Strain 27"]
 }
