@@ -1,5 +1,8 @@
+import json
+import random
 import test_tabs { BrowserTab, css, open_tab, role }
 import ../lead { come_back_after, name_team, open_board }
+import ../rules/board { Board, Change }
 
 with test_tabs
 
@@ -75,4 +78,55 @@ test "a tab that slept through a shift offers that shift's names" {
   tab.click("Start the shift")
   expect tab.texts(css(".counselor h2, .doing, .timer, .points"))[..4]
     == ["Anna", "Recovering", "9:00 until 22:20", "Strain 27"]
+}
+
+// Saves a whole shift of these names, as another tab would have.
+fn run_elsewhere(tab: BrowserTab, names: Names, is_heard: Bool) {
+  var board = Board()
+  for change in [Change.start_shift(names), :end_shift] {
+    board.apply(change, Clock.now().seconds())
+  }
+
+  tab.store(:unsent, "night-line-board", json.encode(board), is_heard: is_heard)
+}
+
+test "a shift starts only with the names on show, which are those typed or else the latest" {
+  set_time_limit(120s)
+  tab = open_board()
+  var dice = random.new(each(0..8)), typed: List<Text?> = [none, none, none, none]
+  var latest = List.filled(4, Text("")), shown = copy latest
+  for turn in 0..20 {
+    come_back_after(tab, 2s)
+    match dice.below(3) {
+      0 => {
+        seat = dice.below(4)
+        tab.type("Counselor {seat + 1}", "Typed {turn}")
+        typed[seat] = "Typed {turn}"
+      }
+      1 => {
+        latest = lead.team.map(name => "{name} {turn}")
+        is_heard = dice.below(2) == 0
+        run_elsewhere(tab, latest, is_heard)
+        if is_heard { shown = latest }
+      }
+      else => {
+        offered = fields(tab)
+        tab.click("Start the shift")
+        if shown == latest and not offered.has("") {
+          expect tab.texts(css(".counselor h2")) == offered
+          end_shift(tab)
+          (latest, typed) = (offered, [none, none, none, none])
+        } else {
+          expect tab.has_text(
+            role(:alert),
+            if shown == latest { "all four" } else { "out of date" },
+          )
+        }
+
+        shown = latest
+      }
+    }
+
+    expect fields(tab) == [0, 1, 2, 3].map(seat => typed[seat] else shown[seat])
+  }
 }
