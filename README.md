@@ -28,7 +28,10 @@ Undo takes back a wrong tap. Press `?` for the keys, and for how the board decid
   is empty. No two of the four match.
 - **Two names match** if they differ only in capitals, invisible characters, or the kind and number
   of spaces between words. I, İ, ı and i are one letter. Accents count, and so does having a space.
-- **Correcting one** works whenever a shift is running, and may change only its capitals. This
+- **The form for the next shift** offers the latest shift's name in each field that hasn't been typed
+  in, whichever tab ran that shift. If it only finds that it's out of date as Start is pressed, it
+  starts nothing, says so and shows the latest names.
+- **Correcting a name** works whenever a shift is running, and may change only its capitals. This
   shift's entries, load and uncovered time so far don't change, and it lists no debrief. The page,
   the handover and the form for the next shift all use the new name.
 - **If the new name was in the shift just before,** that person stays on from that moment. They get

@@ -43,6 +43,16 @@ task tick {
   }
 }
 
+// A tab that's frozen, or left for another page, doesn't hear what the others save.
+task catch_up_on_waking {
+  loop {
+    await Window.wait_for(["visibilitychange", "pageshow"])
+    catch_up()
+  }
+}
+
+pub fn catch_up() { @saved.read_again() }
+
 fn read_clock() { @clock = Clock.now().seconds() + @clock_offset }
 
 // The two ways to change a board. Unlike a closure, one of these can be named in a claim.

@@ -64,6 +64,7 @@ test "the board keeps working while the browser can't save, and catches up after
   tab.set_storage_full(true)
   tab.click("Request support, Bo")
   tab.click("Start call, Ann")
+  come_back_after(tab, 1m)
   expect lead.owed(tab) == ["Bo"] and doing(tab)[0] == "On a call"
   expect tab.has_text(css("body"), "Your changes couldn't be saved on this device.")
   tab.set_storage_full(false)

@@ -1,6 +1,6 @@
 import json
 import random
-import test_tabs { BrowserTab, css, open_tab, role }
+import test_tabs { BrowserTab, css, open_tab, role, wait }
 import ../lead { come_back_after, name_team, open_board }
 import ../rules/board { Board, Change }
 
@@ -51,6 +51,7 @@ fn end_shift(tab: BrowserTab) {
 }
 
 test "a tab that slept through a shift offers that shift's names" {
+  set_time_limit(120s)
   tab = lead.start_shift()
   end_shift(tab)
 
@@ -93,15 +94,15 @@ fn run_elsewhere(tab: BrowserTab, names: Names, is_heard: Bool) {
 test "a shift starts only with the names on show, which are those typed or else the latest" {
   set_time_limit(120s)
   tab = open_board()
-  var dice = random.new(each(0..8)), typed: List<Text?> = [none, none, none, none]
+  var dice = random.new(each(0..8)), edits: List<Text?> = [none, none, none, none]
   var latest = List.filled(4, Text("")), shown = copy latest
   for turn in 0..20 {
-    come_back_after(tab, 2s)
+    wait(2s)
     match dice.below(3) {
       0 => {
         seat = dice.below(4)
         tab.type("Counselor {seat + 1}", "Typed {turn}")
-        typed[seat] = "Typed {turn}"
+        edits[seat] = "Typed {turn}"
       }
       1 => {
         latest = lead.team.map(name => "{name} {turn}")
@@ -115,7 +116,7 @@ test "a shift starts only with the names on show, which are those typed or else 
         if shown == latest and not offered.has("") {
           expect tab.texts(css(".counselor h2")) == offered
           end_shift(tab)
-          (latest, typed) = (offered, [none, none, none, none])
+          (latest, edits) = (offered, [none, none, none, none])
         } else {
           expect tab.has_text(
             role(:alert),
@@ -127,6 +128,25 @@ test "a shift starts only with the names on show, which are those typed or else 
       }
     }
 
-    expect fields(tab) == [0, 1, 2, 3].map(seat => typed[seat] else shown[seat])
+    expect fields(tab) == [0, 1, 2, 3].map(seat => edits[seat] else shown[seat])
   }
+}
+
+test "the form follows the latest shift as soon as its tab wakes" {
+  tab = open_board()
+  tab.type("Counselor 2", "Flo")
+  tab.hide()
+  run_elsewhere(tab, lead.team, false)
+  tab.show()
+  expect fields(tab) == ["Ann", "Flo", "Cy", "Di"]
+}
+
+test "Start says so if another tab's shift is still running, and leaves it alone" {
+  tab = lead.start_shift()
+  theirs = tab.stored(:unsent, "night-line-board")
+  tab.click("Undo")
+  tab.store(:unsent, "night-line-board", theirs, is_heard: false)
+  name_team(tab, ["Ed", "Flo", "Gus", "Hal"])
+  expect tab.is_visible("A shift is already running.")
+  expect tab.texts(css(".counselor h2")) == lead.team
 }
