@@ -32,6 +32,7 @@ test "the keys start the suggested call once, undo it and change the section" {
   expect tab.has_text(css("dialog"), "light 4, steady 10, heavy 25, harrowing 45")
   expect tab.has_text(css("dialog"), "Each person who’s owed a debrief gets 15 min for it")
   expect tab.has_text(css("dialog"), "Choose “Correct the name”")
+  expect tab.has_text(css("dialog"), "A debrief from an earlier shift stays under its old name.")
 }
 
 test "nothing is cut off, on a phone, a tablet or a laptop" {

@@ -38,7 +38,7 @@ pub view Help(on.close, children: view()) {
     <h3 data-tone="harrowing">"Debriefs"</h3>
     <p>
       "One is owed after a harrowing call, two hard calls within {length(debriefs.hard_run)}, a call during recovery, or a request for support. "
-      "It stays listed, from shift to shift, until you mark it done. "
+      "It stays listed, from shift to shift, until you mark it done. If they’re still waiting from an earlier shift, the + on their card requests support again. "
       "Each person has one row. Those who are waiting for support come first, and then whoever has the oldest reason."
     </p>
     <h3 data-tone="debrief">"Holding a debrief"</h3>
@@ -68,12 +68,23 @@ pub view Help(on.close, children: view()) {
     <h3 data-tone="away">"Staying on"</h3>
     <p>
       "Someone whose name was in the last shift keeps their strain, their recovery, their recent hard calls and their count toward a break. "
-      "The time between the shifts counts as time away."
+      "The time between the shifts counts as time away. "
+      "If they were away when it ended, less than an hour ago, they start away. Everyone else starts present, and a break or a debrief ends with its shift."
+    </p>
+    <h3 data-tone="away">"Names"</h3>
+    <p>
+      "Capitals, extra spaces and invisible characters don’t make another name, and I, İ, ı and i are one letter. "
+      "The form for the next shift offers the latest shift’s name wherever you haven’t typed. If it finds that it’s out of date as you press Start, it says so and starts nothing."
     </p>
     <h3 data-tone="away">"Correcting a name"</h3>
     <p>
       "Choose “Correct the name” from the ⋯ on their card, even during a call. It can’t be empty, or match another of the four. "
-      "They’re still the same person, with the same calls, strain and debriefs, and the handover and the next shift use the new name. Undo takes it back."
+      "This shift’s calls and debriefs stay with the card, and the handover and the next shift use the new name. A debrief from an earlier shift stays under its old name. "
+      "Finish still marks done all that was owed when that debrief began."
+    </p>
+    <p>
+      "If the new name was in the last shift, they stay on from that moment. They get what’s left of its recovery, and its recent calls and count toward a break replace any that the card brought. "
+      "No other correction changes anyone’s times or strain. One Undo takes it all back."
     </p>
     <h3>"Keys"</h3>
     children()
