@@ -41,7 +41,7 @@ pub fn ShiftV1.names_apart(self, listed: [Debrief]) -> Names {
   var names = @team.map(counselor => counselor.name)
   for seat in seats {
     if names[..seat].any(earlier => is_same_name(earlier, names[seat])) {
-      names[seat] = numbered(names[seat], names + listed.map(debrief => debrief.name))
+      names[seat] = numbered(names[seat], names, listed)
     }
   }
 
@@ -50,7 +50,8 @@ pub fn ShiftV1.names_apart(self, listed: [Debrief]) -> Names {
 }
 
 // Such as "Mary Jo (2)". It's cut to fit, and isn't a name that's taken.
-fn numbered(name: Str, taken: [Text]) -> Text {
+fn numbered(name: Str, names: [Text], listed: [Debrief]) -> Text {
+  taken = names + listed.map(debrief => debrief.name)
   var choice = Text(name)
   for number in 2..taken.size + 3 {
     suffix = " ({number})"

@@ -90,7 +90,7 @@ pub fn Shift.seat_of(self, name: Str) -> Seat? {
 pub fn is_same_name(a: Str, b: Str) -> Bool {
   claim if a == b { result }
 
-  spelling.key(a) == spelling.key(b)
+  a == b or spelling.key(a) == spelling.key(b)
 }
 
 fn are_all_different(names: [Text]) -> Bool {

@@ -6,24 +6,35 @@ const blank_braille = '\u{2800}'
 
 // Two names match if they have the same key.
 pub fn key(name: Str) -> Text {
-  // The board matches names every second, and most are one word of plain ASCII.
-  if name.bytes.all(byte => byte is '!'..='~') { return name.lower_ascii() }
+  // The board matches names every second, and most need only their capitals changed.
+  if is_plain(name) { return name.lower_ascii() }
 
   var visible = ""
   for char in name.chars {
     if char.is_space() or char == blank_braille {
-      visible.push(' ')
+      if not visible.ends_with(" ") { visible.push(' ') }
     } else if not is_invisible(char) {
       visible.push_char(char)
     }
   }
 
-  with_one_i(unicode.nfd(unicode.name_key(unicode.words(visible).join(" "))))
+  with_one_i(unicode.nfd(unicode.name_key(visible)))
+}
+
+// Whether it's ASCII, with just one space between its words and none around them.
+fn is_plain(name: Str) -> Bool {
+  for i, byte in name.bytes {
+    is_one_space = byte == ' ' and 0 < i < name.size - 1 and name[i - 1] != ' '
+    if byte is not '!'..='~' and not is_one_space { return false }
+  }
+
+  true
 }
 
 pub fn is_blank(name: Str) -> Bool { key(name).is_empty() }
 
 fn is_invisible(char: Char) -> Bool {
+  if char is '!'..='~' { return false }
   unicode.is_default_ignorable(char) or unicode.category(char) is :control | :format
 }
 
