@@ -73,6 +73,8 @@ pub fn Board.is_from_earlier_shift(self, debrief: Debrief) -> Bool {
 // A debrief as it's listed after this change. Only a corrected name makes any difference, and only
 // to this shift's debriefs, since an earlier one may be owed to someone else.
 pub fn Board.relabel(self, change: Change, debrief: Debrief) -> Debrief {
+  claim result.at == debrief.at and result.reason == debrief.reason
+
   :rename(_, wrong, right) = change else return debrief
   if @is_from_earlier_shift(debrief) { debrief } else { debrief.renamed(wrong, right) }
 }
@@ -84,7 +86,8 @@ fn Board.would_merge(self, change: Change) -> Bool {
   }
 
   listed = @debriefs.listed()
-  listed.any(a => {
+  moved = listed.filter(debrief => @relabel(change, debrief) != debrief)
+  moved.any(a => {
     listed.any(b => a.at == b.at and a != b and @relabel(change, a) == @relabel(change, b))
   })
 }
@@ -240,17 +243,36 @@ pub fn Board.go_back_to(edit self, earlier: Board, undone: Change) {
 pub fn Board.owed_before(self, earlier: Board, undone: Change) -> List<Debrief> {
   claim result.size == @debriefs.owed.size
   claim every i, debrief in @debriefs.owed {
-    earlier.relabel(undone, result[i]) == earlier.relabel(undone, debrief)
+    result[i].at == debrief.at
+      and result[i].reason == debrief.reason
+      and earlier.are_alike_after(undone, result[i], debrief)
   }
 
-  :rename(seat, wrong, right) = undone else return @debriefs.owed
+  if undone is not :rename(_, _, _) { return @debriefs.owed }
   listed = earlier.debriefs.listed()
   @debriefs.owed.map(debrief => {
-    original =
-      listed.first_where(it => it.at == debrief.at and earlier.relabel(undone, it) == debrief)
-    former = original else earlier.relabel(:rename(seat, right, wrong), debrief)
+    former = earlier.former(listed, undone, debrief)
 
     // If a later shift left the same debrief under the old name, these two stay apart.
     if former != debrief and @debriefs.owed.has(former) { debrief } else { former }
   })
+}
+
+// What a debrief was, or would have been, before `change` relabeled those in `listed`.
+fn Board.former(self, listed: [Debrief], change: Change, debrief: Debrief) -> Debrief {
+  claim result.at == debrief.at and result.reason == debrief.reason
+  claim @are_alike_after(change, result, debrief)
+
+  :rename(seat, wrong, right) = change else return debrief
+  original = listed.first_where(it => it.at == debrief.at and @relabel(change, it) == debrief)
+  former = original else @relabel(:rename(seat, right, wrong), debrief)
+
+  // A newer one mustn't become one that an earlier shift left under the old name.
+  if @is_from_earlier_shift(former) { debrief } else { former }
+}
+
+spec fn Board.are_alike_after(self, change: Change, a: Debrief, b: Debrief) -> Bool {
+  if @relabel(change, a) returns one {
+    if @relabel(change, b) returns other { one == other }
+  }
 }

@@ -3,6 +3,7 @@
 // mistake.
 import ./board { Board, Change }
 import ./breaks
+import ./carry
 import ./counselor { Absence, Drain, Spell, protected_until_recovered }
 import ./coverage
 import ./debriefs { Debrief, Reason }
@@ -60,6 +61,10 @@ pub proof fn recovery_outlasts_the_shift(
   require is_same_name(last.team[old_seat].name, names[seat])
   require last.changed_at <= clock <= later and last.team[old_seat].is_protected(later)
   claim not may_be_suggested(after(board, :start_shift(names), clock), seat, later)
+
+  if after(board, :start_shift(names), clock).shift is some(next) {
+    taps.recovery_is_carried(board, names, clock, next, seat, later)
+  }
 }
 
 // Ending a shift and at once starting another never lowers the strain, or puts off the break, of
@@ -87,6 +92,8 @@ pub proof fn night_not_forgotten(
   taps.end_is_stored(board, last, clock, old_seat)
   taps.start_is_stored(ended, names, clock, seat)
   taps.work_is_carried(ended, names, clock, next, seat)
+  taps.absence_is_carried(board, last, clock, names, clock, next, seat)
+  prove next.team[seat].ongoing is none
 
   spec was = last.team[old_seat]
   spec now = last.now(clock)
@@ -119,6 +126,8 @@ pub proof fn not_brought_back(
   require last.team[old_seat].ongoing is some(ongoing) and ongoing.activity == :absent(:away)
 
   claim not next.team[seat].is_available(next.now(later)) and not started.order(later).has(seat)
+
+  taps.absence_is_carried(board, last, clock, names, clock, next, seat)
 }
 
 // A change of shift between two hard calls doesn't hide that they were within 90 minutes.
@@ -518,6 +527,13 @@ pub proof fn earlier_debrief_not_given_away(
       after(during, correction, later).debriefs.owed.get(i) == debrief
     }
   }
+
+  spec started = after(board, :start_shift(names), clock)
+  if started.shift is some(first) {
+    prove every debrief in board.debriefs.owed { started.is_from_earlier_shift(debrief) }
+    last_shift_is_remembered(started, first, meanwhile)
+    prove every debrief in board.debriefs.owed { during.is_from_earlier_shift(debrief) }
+  }
 }
 
 // Someone whose card has their name from the last shift is never suggested during the recovery that
@@ -539,11 +555,66 @@ pub proof fn recovery_follows_the_name(
   require every tap in meanwhile { tap.0 is not :start_shift(_) }
   require is_same_name(last.team[old_seat].name, shift.team[seat].name)
 
+  // This only supposes that matching their name doesn't run out of memory.
+  require carry.find(shift.last_team, shift.team[seat].name) returns _
+
   // If the clock was put back, what they had left counts from the new shift's start.
   claim every recovery in last.team[old_seat].recoveries {
     if shift.now(later) - clock < recovery.to - max(clock, last.changed_at) {
       not during.order(later).has(seat)
     }
+  }
+
+  spec started = after(board, :start_shift(names), clock)
+  if started.shift is some(first) and board.shift is some(ended) {
+    taps.last_shift_is_stored(board, names, clock, first)
+    last_shift_is_remembered(started, first, meanwhile)
+    name_has_its_recovery(shift, seat, ended, old_seat, clock, later)
+  }
+}
+
+// This is apart from the board, whose own claims would only slow the search.
+proof fn name_has_its_recovery(
+  shift: Shift,
+  seat: Seat,
+  last: Shift,
+  old_seat: Seat,
+  clock: Int,
+  later: Int,
+) {
+  require carry.are_all_carried(shift.last_team, last, clock)
+  require is_same_name(last.team[old_seat].name, shift.team[seat].name)
+  require carry.find(shift.last_team, shift.team[seat].name) returns _
+
+  spec now = shift.now(later)
+  claim every recovery in last.team[old_seat].recoveries {
+    if now - clock < recovery.to - max(clock, last.changed_at) {
+      shift.team[seat].is_protected(now)
+    }
+  }
+
+  carry.found_is_theirs(shift.last_team, last, shift.team[seat].name, clock)
+  prove carry.has_recovery(shift.team[seat], shift.last_team, shift.changed_at)
+  protected_until_recovered(shift.team[seat], shift.changed_at, now)
+  if carry.find(shift.last_team, shift.team[seat].name) is some(carried) {
+    prove carry.is_recovery_carried(carried.recovered_at, last, shift.team[seat].name, clock)
+    prove if now < carried.recovered_at { shift.team[seat].is_protected(now) }
+  }
+}
+
+proof fn last_shift_is_remembered(board: Board, shift: Shift, changes: [(Change, Int)]) {
+  require board.shift == shift and every tap in changes { tap.0 is not :start_shift(_) }
+
+  spec next = after_all(board, changes)
+  claim next.postdated == board.postdated
+  claim next.shift is some(changed)
+    and changed.started_at == shift.started_at
+    and changed.last_team == shift.last_team
+
+  if changes.last() is some((change, clock)) {
+    spec before = after_all(board, changes[..changes.size - 1])
+    last_shift_is_remembered(board, shift, changes[..changes.size - 1])
+    if before.shift is some(was) { taps.last_shift_is_kept(before, was, change, clock) }
   }
 }
 

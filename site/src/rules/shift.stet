@@ -1,7 +1,7 @@
 // One night, with its four counselors.
 import json { Json }
 import ./carry { Carried }
-import ./counselor { Counselor, Ongoing }
+import ./counselor { Counselor }
 import ./entry { Entry, Refusal, end_absence, enter, fits }
 import ./old_boards { ShiftV1 }
 import ./period { Period }
@@ -40,11 +40,7 @@ pub type Shift {
     every counselor in @team { counselor.ongoing is none }
   }
   // However a card came by its name, it has what's left of that name's recovery.
-  claim every counselor in @team {
-    if carry.find(@last_team, counselor.name) is some(carried) {
-      carried.recovered_at <= counselor.recovered_at(@changed_at)
-    }
-  }
+  claim every counselor in @team { carry.has_recovery(counselor, @last_team, @changed_at) }
 
 pub Shift is Json
 
@@ -64,18 +60,12 @@ pub fn Shift.upgraded(saved: ShiftV1, names: Names) -> Shift {
 
 // The shift that follows this one. Whoever has a name from this one stays on.
 pub fn Shift.next(self, names: Names, now: Int) -> Shift {
+  claim result.started_at == now and result.changed_at == now and not result.is_over
+  claim carry.are_all_carried(result.last_team, self, now)
+  claim every seat in 0..team_size { carry.has_arrived(result.team[seat], self, names[seat], now) }
+
   last_team = @team.map(counselor => carry.of(self, counselor.name, now))
-  var team: Team = names.map(name => Counselor { name })
-  for edit counselor in team {
-    if carry.find(last_team, counselor.name) is some(carried) {
-      carried.give_to(edit counselor, now)
-    }
-
-    if carry.is_still_away(self, counselor.name, now) {
-      counselor.ongoing = Ongoing { activity: :absent(:away), since: now }
-    }
-  }
-
+  team = names.map(name => carry.arrive(self, last_team, name, now))
   Shift { team, started_at: now, changed_at: now, last_team }
 }
 
@@ -90,7 +80,7 @@ pub fn Shift.seat_of(self, name: Str) -> Seat? {
 pub fn is_same_name(a: Str, b: Str) -> Bool {
   claim if a == b { result }
 
-  a == b or spelling.key(a) == spelling.key(b)
+  spelling.key(a) == spelling.key(b)
 }
 
 fn are_all_different(names: [Text]) -> Bool {
@@ -182,8 +172,16 @@ pub fn Shift.end(edit self, clock: Int) {
 
   // Only the lead can say how draining a call was, and that may decide whether a debrief is owed.
   if @team.any(counselor => counselor.is_on_call()) { fail Refusal.calls_in_progress }
-  @just_back = seats.filter(seat => @team[seat].was_away_until(now) and not @team[seat].is_away())
+  @just_back = back_at(@team, now)
   for edit counselor in @team { end_absence(edit counselor, now) }
   @changed_at = now
   @is_over = true
+}
+
+fn back_at(team: Team, now: Int) -> List<Seat> {
+  claim every seat in 0..team_size {
+    result.has(seat) == (team[seat].was_away_until(now) and not team[seat].is_away())
+  }
+
+  seats.filter(seat => team[seat].was_away_until(now) and not team[seat].is_away())
 }

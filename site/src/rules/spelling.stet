@@ -4,17 +4,26 @@ import unicode
 const dot_above = '\u{307}'
 const blank_braille = '\u{2800}'
 
-// Two names match if they have the same key.
-pub fn key(name: Str) -> Text {
-  // The board matches names every second, and most need only their capitals changed.
-  if is_plain(name) { return name.lower_ascii() }
+// Two names match if they have the same key. One with nothing visible has none.
+pub fn key(name: Str) -> Text? {
+  // Reading a saved shift calls this.
+  claim never panics
+  claim terminates
 
-  var visible = ""
+  // The board matches names every second, and most need only their capitals changed.
+  folded = if is_plain(name) { name.lower_ascii() } else { fold(name) }
+  if folded.is_empty() { none } else { folded }
+}
+
+fn fold(name: Str) -> Text {
+  var visible = "", is_after_space = false
   for char in name.chars {
     if char.is_space() or char == blank_braille {
-      if not visible.ends_with(" ") { visible.push(' ') }
+      if not is_after_space { visible.push(' ') }
+      is_after_space = true
     } else if not is_invisible(char) {
       visible.push_char(char)
+      is_after_space = false
     }
   }
 
@@ -31,7 +40,7 @@ fn is_plain(name: Str) -> Bool {
   true
 }
 
-pub fn is_blank(name: Str) -> Bool { key(name).is_empty() }
+pub fn is_blank(name: Str) -> Bool { key(name) is none }
 
 fn is_invisible(char: Char) -> Bool {
   if char is '!'..='~' { return false }

@@ -89,6 +89,30 @@ pub proof fn end_is_stored(board: Board, shift: Shift, clock: Int, seat: Seat) {
     and ended.team[seat].earlier_calls == shift.team[seat].earlier_calls
     and ended.team[seat].working_since == shift.team[seat].working_since
     and has_logged_any_absence(shift.team[seat], ended.team[seat], shift.now(clock))
+    and ended.just_back.has(seat)
+      == (shift.team[seat].was_away_until(shift.now(clock)) and not shift.team[seat].is_away())
+
+  prove after(board, :end_shift, clock).shift == after_end(shift, clock)
+
+  ending_is_stored(shift, clock, seat)
+}
+
+fn after_end(take shift: Shift, clock: Int) -> Shift {
+  shift.end(clock) catch _ {}
+  shift
+}
+
+// This is apart from the board, whose own claims would only slow the search.
+proof fn ending_is_stored(shift: Shift, clock: Int, seat: Seat) {
+  require not shift.is_over and every counselor in shift.team { not counselor.is_on_call() }
+
+  spec ended = after_end(shift, clock)
+  spec was = shift.team[seat]
+  spec now = shift.now(clock)
+  claim ended.is_over and ended.started_at == shift.started_at and ended.changed_at == now
+  claim ended.team[seat] == Counselor { ..was, ongoing: none, spells: ended.team[seat].spells }
+  claim has_logged_any_absence(was, ended.team[seat], now)
+  claim ended.just_back.has(seat) == (was.was_away_until(now) and not was.is_away())
 }
 
 // Finishing leaves the shift just as cutting the debrief short would.
@@ -128,11 +152,25 @@ pub proof fn name_is_stored(
 
   claim changed.started_at == shift.started_at and not changed.is_over
   claim every other in 0..team_size { other == seat or changed.team[other] == shift.team[other] }
+
+  protected_until_recovered(was, now, time)
+  protected_until_recovered(next, now, time)
 }
 
 pub proof fn shift_is_kept(board: Board, change: Change, clock: Int) {
   claim if board.shift is not none { after(board, change, clock).shift is not none }
   claim if change is :mark_done(_) | :reopen(_) { after(board, change, clock).shift == board.shift }
+}
+
+// What a shift knows of the one before stays as it was, until the next begins.
+pub proof fn last_shift_is_kept(board: Board, shift: Shift, change: Change, clock: Int) {
+  require board.shift == shift and change is not :start_shift(_)
+
+  spec next = after(board, change, clock)
+  claim next.postdated == board.postdated
+  claim next.shift is some(changed)
+    and changed.started_at == shift.started_at
+    and changed.last_team == shift.last_team
 }
 
 spec fn seconds_earned(drain: Drain) -> Int {
@@ -236,7 +274,41 @@ pub proof fn recovery_is_carried(
 
   claim next.team[seat].is_protected(time) == has_some_left
 
+  if board.shift is some(last) {
+    prove carry.has_arrived(next.team[seat], last, names[seat], clock)
+    some_is_left(next.team[seat].recovered_at(clock), last, names[seat], clock, time)
+  }
+
   protected_until_recovered(next.team[seat], clock, time)
+}
+
+proof fn some_is_left(until: Int, last: Shift, name: Str, clock: Int, time: Int) {
+  require carry.is_recovery_carried(until, last, name, clock) and time >= clock
+  require every earlier in last.team { is_same_name(earlier.name, name) returns _ }
+  claim (time < until) == any earlier in last.team {
+    is_same_name(earlier.name, name) and any recovery in earlier.recoveries {
+      time - clock < recovery.to - max(clock, last.changed_at)
+    }
+  }
+
+  prove every earlier in last.team {
+    every recovery in earlier.recoveries {
+      if recovery.to == until + max(0, last.changed_at - clock) and time < until {
+        time - clock < recovery.to - max(clock, last.changed_at)
+      }
+    }
+  }
+}
+
+// A new shift keeps what each name in the last one brings, for a card that's corrected to it later.
+pub proof fn last_shift_is_stored(board: Board, names: Names, clock: Int, next: Shift) {
+  require board.takes(:start_shift(names), clock)
+  require after(board, :start_shift(names), clock).shift == next
+
+  claim match board.shift {
+    some(last) => carry.are_all_carried(next.last_team, last, clock)
+    none => next.last_team.is_empty()
+  }
 }
 
 // A new shift gives someone the recent calls, and the count toward a break, that the last had for
@@ -251,6 +323,10 @@ pub proof fn work_is_carried(board: Board, names: Names, clock: Int, next: Shift
     some(last) => carry.are_carried(calls, last, names[seat], clock)
       and carry.is_count_carried(since, last, names[seat], clock)
     none => calls.is_empty() and since is none
+  }
+
+  if board.shift is some(last) {
+    prove carry.has_arrived(next.team[seat], last, names[seat], clock)
   }
 }
 
@@ -268,8 +344,9 @@ pub proof fn absence_is_carried(
   require board.shift == last and board.takes(:end_shift, end)
   require after(after(board, :end_shift, end), :start_shift(names), clock).shift == next
 
-  spec was_away = any earlier in last.team {
-    is_same_name(earlier.name, names[seat]) and earlier.ongoing?.activity is some(:absent(:away))
+  spec was_away = any other in 0..team_size {
+    is_same_name(last.team[other].name, names[seat])
+      and last.team[other].ongoing?.activity is some(:absent(:away))
   }
 
   claim next.team[seat].ongoing
@@ -278,6 +355,22 @@ pub proof fn absence_is_carried(
     } else {
       none
     }
+
+  spec stopped = after(board, :end_shift, end)
+  if stopped.shift is some(ended) {
+    prove every other in 0..team_size {
+      ended.team[other].name == last.team[other].name
+        and (ended.team[other].was_away_until(ended.changed_at) and not ended.just_back.has(other))
+          == last.team[other].is_away()
+    } by {
+      end_is_stored(board, last, end, other)
+    }
+
+    end_is_stored(board, last, end, seat)
+    prove carry.has_arrived(next.team[seat], ended, names[seat], clock)
+    prove carry.is_still_away(ended, names[seat], clock)
+      == (was_away and clock - last.now(end) < 3600)
+  }
 }
 
 spec fn is_hard(spell: Spell) -> Bool { spell.kind is :call(:heavy | :harrowing) }
