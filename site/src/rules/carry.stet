@@ -149,6 +149,7 @@ pub spec fn has_arrived(card: Counselor, last: Shift, name: Str, clock: Int) -> 
     and is_count_carried(card.working_since, last, name, clock)
     and is_recovery_carried(card.recovered_at(clock), last, name, clock)
     and every grant in card.grants { grant.call is none }
+    // Later proofs need to know that matching these names didn't run out of memory.
     and every earlier in last.team { is_same_name(earlier.name, name) returns _ }
 }
 

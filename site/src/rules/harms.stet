@@ -594,12 +594,7 @@ proof fn name_has_its_recovery(
   }
 
   carry.found_is_theirs(shift.last_team, last, shift.team[seat].name, clock)
-  prove carry.has_recovery(shift.team[seat], shift.last_team, shift.changed_at)
   protected_until_recovered(shift.team[seat], shift.changed_at, now)
-  if carry.find(shift.last_team, shift.team[seat].name) is some(carried) {
-    prove carry.is_recovery_carried(carried.recovered_at, last, shift.team[seat].name, clock)
-    prove if now < carried.recovered_at { shift.team[seat].is_protected(now) }
-  }
 }
 
 proof fn last_shift_is_remembered(board: Board, shift: Shift, changes: [(Change, Int)]) {
@@ -612,9 +607,7 @@ proof fn last_shift_is_remembered(board: Board, shift: Shift, changes: [(Change,
     and changed.last_team == shift.last_team
 
   if changes.last() is some((change, clock)) {
-    spec before = after_all(board, changes[..changes.size - 1])
     last_shift_is_remembered(board, shift, changes[..changes.size - 1])
-    if before.shift is some(was) { taps.last_shift_is_kept(before, was, change, clock) }
   }
 }
 

@@ -92,8 +92,6 @@ pub proof fn end_is_stored(board: Board, shift: Shift, clock: Int, seat: Seat) {
     and ended.just_back.has(seat)
       == (shift.team[seat].was_away_until(shift.now(clock)) and not shift.team[seat].is_away())
 
-  prove after(board, :end_shift, clock).shift == after_end(shift, clock)
-
   ending_is_stored(shift, clock, seat)
 }
 
@@ -153,7 +151,6 @@ pub proof fn name_is_stored(
   claim changed.started_at == shift.started_at and not changed.is_over
   claim every other in 0..team_size { other == seat or changed.team[other] == shift.team[other] }
 
-  protected_until_recovered(was, now, time)
   protected_until_recovered(next, now, time)
 }
 
@@ -276,28 +273,9 @@ pub proof fn recovery_is_carried(
 
   if board.shift is some(last) {
     prove carry.has_arrived(next.team[seat], last, names[seat], clock)
-    some_is_left(next.team[seat].recovered_at(clock), last, names[seat], clock, time)
   }
 
   protected_until_recovered(next.team[seat], clock, time)
-}
-
-proof fn some_is_left(until: Int, last: Shift, name: Str, clock: Int, time: Int) {
-  require carry.is_recovery_carried(until, last, name, clock) and time >= clock
-  require every earlier in last.team { is_same_name(earlier.name, name) returns _ }
-  claim (time < until) == any earlier in last.team {
-    is_same_name(earlier.name, name) and any recovery in earlier.recoveries {
-      time - clock < recovery.to - max(clock, last.changed_at)
-    }
-  }
-
-  prove every earlier in last.team {
-    every recovery in earlier.recoveries {
-      if recovery.to == until + max(0, last.changed_at - clock) and time < until {
-        time - clock < recovery.to - max(clock, last.changed_at)
-      }
-    }
-  }
 }
 
 // A new shift keeps what each name in the last one brings, for a card that's corrected to it later.
@@ -323,10 +301,6 @@ pub proof fn work_is_carried(board: Board, names: Names, clock: Int, next: Shift
     some(last) => carry.are_carried(calls, last, names[seat], clock)
       and carry.is_count_carried(since, last, names[seat], clock)
     none => calls.is_empty() and since is none
-  }
-
-  if board.shift is some(last) {
-    prove carry.has_arrived(next.team[seat], last, names[seat], clock)
   }
 }
 
