@@ -278,6 +278,17 @@ test "nor does taking it back, though a later shift had both names" {
   expect owed_names(board) == ["Anna", "Ann"]
 }
 
+test "nor does it reopen one that an earlier shift left under the old name" {
+  var earlier = board_after([step(3, 10, :ask_for_support)])
+  follow_on(edit earlier, names, 10 * minute)
+  earlier.apply(:mark_done(earlier.debriefs.owed[0]), 10 * minute)
+  var board = copy earlier
+  change = Change.rename(3, "Di", "Flo")
+  for next in [change, :enter(3, :ask_for_support)] { board.apply(next, 10 * minute) }
+  board.go_back_to(earlier, change)
+  expect owed_names(board) == ["Flo"] and board.debriefs.done == earlier.debriefs.done
+}
+
 test "a name from the last shift replaces what the card brought, but not a rest or more recovery" {
   var board = board_after([call(0, 0, 10, :harrowing), call(1, 10, 15, :heavy)])
   follow_on(edit board, ["Ann", "Ed", "Cy", "Di"], 15 * minute)
