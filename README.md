@@ -93,8 +93,8 @@ hold its claims. A proof says nothing about a tap that crashes or never finishes
 2. **Each tap gives just the recovery that it earns.** That's 10 minutes from the end of a heavy
    call, 20 from a harrowing one, and 10 more when it's added by hand. A call that's added or
    corrected later earns what would still be left. Recovery that's been given stays, even if its
-   call is corrected or removed. A new shift keeps what was left to someone of the same name
-   (taps.stet).
+   call is corrected or removed. A new shift keeps what was left to someone of the same name, and a
+   card that's corrected to that name gets what's left of it then (taps.stet).
 3. **An owed debrief stays listed until it's marked done,** by hand or by Finish. Nothing else
    removes it, not even a corrected entry, a new shift or Undo. It moves to another name only when a
    name is corrected, or that's undone (board.stet). Each name that's owed one has just one row, with
@@ -129,23 +129,33 @@ hold its claims. A proof says nothing about a tap that crashes or never finishes
     debrief is done. They're suggested only when everyone who's free is waiting too (harms.stet).
 12. **A change of shift doesn't forget someone who stays on.** They keep their calls of the last
     three hours, and their count toward a break unless the shifts are an hour or more apart. A new
-    name starts with neither (taps.stet, carry.stet). Ending a shift and at once starting another
+    name starts with neither, and a card that's corrected to a name from the last shift has both
+    replaced by that name's (taps.stet, carry.stet). Ending a shift and at once starting another
     never lowers their strain or puts off their break, unless they were on a break or away. A hard
     call on each side of the change, within 90 minutes, lists a debrief (harms.stet).
 13. **Finishing a debrief marks done just what that person was owed when it began,** whatever is
-    tapped meanwhile, and under whatever name they now have. One that's cut short marks nothing done
-    (harms.stet). Undo restores a debrief together with what it would mark done (board.stet).
+    tapped meanwhile, and whichever name each reason is now under. One that's cut short marks
+    nothing done (harms.stet). Undo restores a debrief together with what it would mark done
+    (board.stet).
 14. **Someone in a debrief is never suggested, and never counts as available.** Starting one,
     finishing it or tapping Cut short doesn't move their break or change their strain (harms.stet).
     One can start exactly when that person is on the running shift, is owed one and is free or
     recovering, and no other is running (board.stet).
-15. **Correcting a name changes nobody's recorded times, strain or load,** what they're doing or
-    when their break is due (harms.stet). Nothing in the shift changes but that name (taps.stet).
-    Each debrief that's owed under the old name takes the new one, the other three's stay as they
-    were, and no two become one. Undoing it at once restores the shift, and just what was owed, under
-    the old names (harms.stet).
+15. **Correcting a name changes nobody's entries or load.** Nor does it change anyone's recovery or
+    strain, what they're doing or when their break is due, apart from that card's if the new name was
+    in the last shift (harms.stet, taps.stet). This shift's owed debriefs take the new name, the
+    other three's stay as they were, none is added, and no two become one. Undoing it at once
+    restores the shift, and just what was owed, under the old names (harms.stet).
 16. **No two of the four ever have the same name,** in any shift, however it was started, corrected
     or restored (shift.stet).
+17. **Correcting a name never gives an earlier shift's debrief to another name.** That covers each
+    one that was owed when the shift began, whatever time it bears (harms.stet).
+18. **Someone whose card has their name from the last shift is never suggested during the recovery
+    that they had left,** whether the shift started with that name or it was corrected later
+    (shift.stet, harms.stet).
+19. **Ending a shift and at once starting another never makes someone who's away available,** if it
+    starts with their name (harms.stet). They start away if it's less than an hour later, and
+    everyone else starts present (taps.stet).
 
 ### Where the proofs stop
 
@@ -157,15 +167,15 @@ hold its claims. A proof says nothing about a tap that crashes or never finishes
   right one is only tested.
 - **At the device's clock,** which is taken on trust. One that jumps ahead ends recovery early. One
   that's put back behind the last tap stops the board's time, so no uncovered time is counted.
-- **At who someone is.** The rules are proved of names, and not of people. Recovery, strain and
-  recent hard calls carry over only to the name that's typed as a shift starts. So someone whose name
-  is mistyped then can be suggested during their recovery, even after it's corrected. And correcting
-  a name moves every debrief under it, even one that's owed to someone else from an earlier shift.
+- **At who someone is.** The rules are proved of names, and not of people. Someone whose name is
+  mistyped as a shift starts can be suggested during their recovery until it's corrected. If they
+  were away, they start present, and have to be marked away again.
 - **At which names match.** Only the very same spelling is proved to be the same name. Ignoring
-  capitals, dropping the spaces around a name and telling different names apart are only tested.
-  [REVIEWS.md](REVIEWS.md) has two cases where names that should match don't.
-- **At boards from before the page kept what each recovery was for.** That they open, and the guess
-  at which recovery was a call's own, is only tested.
+  capitals, spaces and invisible characters, telling different names apart and finding that one is
+  empty are only tested.
+- **At boards from earlier versions.** That they open, the guess at which recovery was a call's own,
+  and the numbers that part two names are only tested. Rules 17 and 18 are proved of shifts that this
+  version started.
 - **At later openings,** which guess when a call, a break or a debrief will end.
 
 **Also only tested:**
@@ -175,16 +185,17 @@ hold its claims. A proof says nothing about a tap that crashes or never finishes
 - who gets which opening, how long it is, and how soon the later ones are
 - the handover's totals, and its mark on a sample
 - reading typed times
-- that done debriefs take a corrected name
+- which done debriefs take a corrected name
 - which name Undo gives a debrief that was raised or reopened after a name was corrected
-- that boards from earlier versions open
+- who starts away if the last shift's log was corrected after it ended
+- which names the form offers, and that it starts nothing when it's out of date
 
-models.tests taps random nights into the page, and compares its cards, suggestion, uncovered time and
-debriefs with plain models. rules/people.tests does the same for strain, load, breaks and debriefs,
-through runs of shifts, rules/queue.tests for the openings and what Finish marks done, and
-rules/names.tests for whose each debrief is, through corrected names and Undo.
+models.tests taps random nights into the page, and compares its cards, suggestion, uncovered time
+and debriefs with plain models. rules/people.tests does the same for strain, load, recovery, breaks,
+time away and debriefs, through runs of shifts, rules/queue.tests for the openings and what Finish
+marks done, and rules/names.tests for whose each debrief is, through corrected names and Undo.
 
-**Checked at run time:** each time a saved board is read, it's checked against rules 7 and 16, and
+**Checked at run time:** each time a saved board is read, it's checked against rules 7, 16 and 18, and
 for having its times in order and one debrief at a time. One that fails, as it could after an edit by
 hand, counts as unreadable.
 
@@ -223,11 +234,11 @@ The numbers here aren't clinical guidance. They're constants in site/src/rules.
 - Someone who was away when a shift ended, by its log as that now stands, starts the next one away
   if it starts with their name less than an hour later. Everyone else starts present, even if their
   name is then corrected to that of someone who was away. A break or a debrief ends with its shift.
-- Someone **stays on** if the name that they start a shift with is in the shift just before, whatever
-  its capitals. Through any number of shifts in a row, they keep their recovery, their calls count
-  toward strain and toward two hard calls, and their count toward a break keeps running. The time
-  between two shifts is one spell away, which isn't joined to a break or time away that the shift's
-  end cut off. Anyone else starts afresh, apart from their owed debriefs.
+- Someone **stays on** if the name that they start a shift with, or are corrected to, matches one in
+  the shift just before. Through any number of shifts in a row, they keep their recovery, their calls
+  count toward strain and toward two hard calls, and their count toward a break keeps running. The
+  time between two shifts is one spell away, which isn't joined to a break or time away on either
+  side of it. Anyone else starts afresh, apart from their owed debriefs.
 - A shift's start and end can't be set. One that's left running for over a day shows its times
   without their dates.
 - If the device's clock is put back, the board's time waits at the last tap until it catches up.
@@ -241,11 +252,36 @@ The numbers here aren't clinical guidance. They're constants in site/src/rules.
   saves first. If two tabs save within a few milliseconds, one tap may be lost. The only other
   copy of the debriefs is a handover that's been copied or printed.
 - On a board from before the page kept what each recovery was for, a hard call's own recovery is
-  taken to be the one that ends just when its 10 or 20 minutes would. That older page can't read
-  what this one saves, so reload any tab that still has it open. Nor can a page from before the
-  board held debriefs read a shift that has one.
+  taken to be the one that ends just when its 10 or 20 minutes would.
+- On a board from before names were matched as they are now, two cards may match. The later one gets
+  a number, as in "Mary Jo (2)", and so do its debriefs. Such a board kept no names from the shift
+  before, so correcting one brings nothing until the next shift. Its debriefs count as an earlier
+  shift's if their time is before this one began.
+- An older page can't read what this one saves, so reload any tab that still has one open.
 - The sample night shows only its own debriefs. The real ones are back when it's left. Its
   handover says that it's a sample when it's printed, and in its first line when it's copied.
+
+## Limits
+
+[REVIEWS.md](REVIEWS.md) has an example of most of these.
+
+- **A slip from an earlier shift stays on that shift's debriefs.** No correction moves them.
+- **A tab that once couldn't save never catches up** if another tab saves first. The two then show
+  different boards, and a reload loses what wasn't saved, even a request for support.
+- **The warning about an unreadable board goes once a shift is started.** Nothing then says that owed
+  debriefs may be missing. The old text is still in the browser's storage, but isn't offered.
+- **A typed ten-minute break may not count.** If it starts in the minute when another entry ended, it
+  begins just after that, so it's logged as 9 min, and nothing says why the break is still due.
+- **Recovery doesn't move with a corrected call,** and uncovered time follows the recovery.
+- **Correcting a call to a hard one doesn't look back.** A call that had already begun in the recovery
+  that it would have earned lists no debrief for that.
+- **A shift that nobody ended counts as work** until it's ended, and its end can't be corrected. Its
+  handover counts the day as covered, and those who return that night arrive overdue for a break,
+  with 15 more strain.
+- **Reasons can merge while the board's time is stopped** by a clock that was put back. Two harrowing
+  calls are then listed as one, and a call may be listed as answered during recovery when it wasn't.
+- **After the clocks change by half an hour,** as only Lord Howe Island's do, a missed entry from
+  before the change is refused as outside the shift.
 
 ## The code
 
