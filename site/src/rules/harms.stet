@@ -441,6 +441,13 @@ proof fn agenda_follows(board: Board, change: Change, clock: Int) {
       and before.is_debriefing()
       and next.agenda == follow(board.agenda, board, change, clock)
   }
+
+  // Nobody starts a shift in a debrief.
+  if change is :start_shift(names) and board.takes(change, clock) and next.shift is some(started) {
+    prove every seat in 0..team_size { not started.team[seat].is_in_debrief() } by {
+      taps.start_is_stored(board, names, clock, seat)
+    }
+  }
 }
 
 // Correcting a name changes nobody's entries or load. Nor does it change their recovery or strain,
