@@ -1,5 +1,5 @@
 import test_tabs { css, open_tab }
-import ./lead { doing, name_team, open_board, start_shift, take_call }
+import ./lead { doing, end_shift, name_team, open_board, start_shift, take_call }
 
 with test_tabs
 
@@ -76,9 +76,13 @@ test "nothing that's opened for one shift is still open once another has replace
   expect tab.count(css("dialog")) == 1
 
   // The other tab ends the shift, or takes it back altogether.
-  labels: List<Text> =
-    each(["Handover", "End the shift", "End it", "Board"], ["Undo", "Undo", "Undo"])
-  for label in labels { other.click(label) }
+  if each(true, false) {
+    end_shift(other)
+    other.click("Board")
+  } else {
+    for _ in 0..3 { other.click("Undo") }
+  }
+
   name_team(other, ["Ed", "Flo", "Gus", "Hal"])
   expect tab.count(css("dialog")) == 0
 }

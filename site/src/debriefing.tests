@@ -1,17 +1,11 @@
 // Holding a debrief on the page. Each shift starts at 22:00.
 import test_tabs { BrowserTab, css, open_tab }
 import ./lead {
-  change_shift, choose, come_back_after, doing, log_lines, owed, start_shift, take_call,
+  breaks_listed, change_shift, choose, come_back_after, copy_handover, doing, end_shift, log_lines,
+  owed, prospects, reasons, save_times, start_shift, take_call,
 }
 
 with test_tabs
-
-fn reasons(tab: BrowserTab) -> List<Text> { tab.texts(css(".owed small")) }
-
-// Each row's name, and what it says of an opening.
-fn prospects(tab: BrowserTab) -> List<Text> { tab.texts(css(".owed strong, .owed .opening")) }
-
-fn breaks_listed(tab: BrowserTab) -> List<Text> { tab.texts(css(".breaks strong, .breaks small")) }
 
 fn logged_debriefs(tab: BrowserTab) -> List<Text> {
   tab.click("Log")
@@ -54,7 +48,7 @@ test "the end of the shift cuts a debrief short, and someone who has left can't 
   come_back_after(tab, 10m)
   tab.click("Start debrief, Bo")
   come_back_after(tab, 10m)
-  for label in ["Handover", "End the shift", "End it"] { tab.click(label) }
+  end_shift(tab)
   expect owed(tab) == ["Bo"] and not tab.is_visible("Start debrief, Bo")
   expect logged_debriefs(tab) == ["Debrief, Bo, 22:10, 22:20, 10 min"]
 
@@ -118,12 +112,6 @@ test "two tabs can't start a debrief each, even before one has heard of the othe
   expect owed(tab) == ["Bo"]
 }
 
-fn save_times(tab: BrowserTab, from: Str, to: Str) {
-  tab.type("Started", from)
-  tab.type("Ended", to)
-  tab.click("Save")
-}
-
 test "a missed debrief marks nothing done, and a reload keeps one that's in progress" {
   tab = start_shift()
   take_call(tab, "Ann", 10m, "Harrowing")
@@ -147,11 +135,10 @@ test "a missed debrief marks nothing done, and a reload keeps one that's in prog
   expect reasons(tab) == ["Harrowing call, 22:00"]
 }
 
-// Bo's line in the handover, on the page and as it's copied.
-fn bos_load(tab: BrowserTab) -> List<Text> {
-  for label in ["Handover", "Copy as text"] { tab.click(label) }
-  copied = (tab.copied() else "").lines().first_where(line => line.starts_with("- Bo")) else ""
-  [tab.texts(css(".loads tbody tr:nth-child(2) > *")).join("|"), copied]
+// Bo's line in the handover's table.
+fn bos_load(tab: BrowserTab) -> Text {
+  tab.click("Handover")
+  tab.texts(css(".loads tbody tr:nth-child(2) > *")).join("|")
 }
 
 test "correcting or removing a debrief changes the handover's time, and reopens nothing" {
@@ -168,16 +155,15 @@ test "correcting or removing a debrief changes the handover's time, and reopens 
   come_back_after(tab, 11m)
   tab.click("Back now, Bo")
   expect tab.attribute(css("[aria-label='Debrief, 22:04–22:24']"), "data-tone") == "debrief"
-  expect bos_load(tab) == [
-    "Bo|0|0|0 min|0 min|11 min|24 min|0",
-    "- Bo: 0, from 0 calls (0 hard) in 0 min; 24 min in debriefs",
-  ]
+  expect bos_load(tab) == "Bo|0|0|0 min|0 min|11 min|24 min|0"
+  expect copy_handover(tab).lines().first_where(line => line.starts_with("- Bo"))
+    == "- Bo: 0, from 0 calls (0 hard) in 0 min; 24 min in debriefs"
 
   for label in ["Log", "Correct: Debrief, Bo, 22:04"] { tab.click(label) }
   save_times(tab, "22:10", "22:24")
-  expect bos_load(tab)[0] == "Bo|0|0|0 min|0 min|11 min|18 min|0"
+  expect bos_load(tab) == "Bo|0|0|0 min|0 min|11 min|18 min|0"
   for label in ["Log", "Correct: Debrief, Bo, 22:10", "Remove"] { tab.click(label) }
-  expect bos_load(tab)[0] == "Bo|0|0|0 min|0 min|11 min|4 min|0"
+  expect bos_load(tab) == "Bo|0|0|0 min|0 min|11 min|4 min|0"
   expect tab.is_visible("None are owed.") and tab.is_visible("1 done")
 }
 
@@ -211,8 +197,10 @@ test "a debrief goes before breaks that are nearly due, and after overdue ones u
   come_back_after(tab, 110m)
   expect prospects(tab) == ["Cy", "Can start now, with Ann free"]
   expect breaks_listed(tab) == [
-    "Ann", "Likely opening at 00:15", "Bo", "Likely opening at 00:30",
-    "Cy", "Likely opening at 00:45", "Di", "Likely opening at 01:00",
+    "Ann due at 00:30", "Likely opening at 00:15",
+    "Bo due at 00:30", "Likely opening at 00:30",
+    "Cy due at 00:30", "Likely opening at 00:45",
+    "Di due at 00:30", "Likely opening at 01:00",
   ]
   expect tab.count(css(".breaks button")) == 0 and tab.is_visible("Start break, Ann")
 
@@ -220,8 +208,10 @@ test "a debrief goes before breaks that are nearly due, and after overdue ones u
   tab.click("Request support, Bo")
   expect prospects(tab) == ["Bo", "Can start now, with Ann free", "Cy", "Likely opening at 01:50"]
   expect breaks_listed(tab) == [
-    "Ann", "Likely opening at 00:50", "Bo", "Likely opening at 01:05",
-    "Cy", "Likely opening at 01:20", "Di", "Likely opening at 01:35",
+    "Ann overdue by 5 min", "Likely opening at 00:50",
+    "Bo overdue by 5 min", "Likely opening at 01:05",
+    "Cy overdue by 5 min", "Likely opening at 01:20",
+    "Di overdue by 5 min", "Likely opening at 01:35",
   ]
 }
 
@@ -266,5 +256,5 @@ test "a break falls due during a debrief, and is listed even if it has no openin
   for name in ["Ann", "Bo", "Di"] { choose(tab, name, "Mark as away") }
   for label in ["Request support, Cy", "Start debrief, Cy"] { tab.click(label) }
   come_back_after(tab, 3h)
-  expect breaks_listed(tab) == ["Cy", "No opening while everyone else is away"]
+  expect breaks_listed(tab) == ["Cy overdue by 30 min", "No opening while everyone else is away"]
 }

@@ -176,9 +176,7 @@ test "a call on a board in the first layout has its own recovery, but not what w
   (from, names) = each(("22:12", "Bo"), ("22:22", "Bo, Ann"))
   tab.click("Log")
   tab.click("Correct: Heavy call, Ann, 22:00")
-  tab.type("Started", from)
-  tab.type("Ended", "22:25")
-  tab.click("Save")
+  lead.save_times(tab, from, "22:25")
   tab.click("Board")
   expect lead.owed(tab).join(", ") == names
 }

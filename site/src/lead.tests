@@ -1,4 +1,4 @@
-// What a shift lead does, for the page tests to share.
+// What a shift lead does and reads, for the page tests to share.
 import test_tabs { BrowserTab, css, open_blank_tab, wait }
 import time
 
@@ -24,9 +24,15 @@ pub fn start_shift() -> BrowserTab {
   tab
 }
 
+// This leaves the tab on the handover.
+pub fn end_shift(tab: BrowserTab) {
+  for label in ["Handover", "End the shift", "End it"] { tab.click(label) }
+}
+
 // Ends the shift, and starts another once `gap` has passed.
 pub fn change_shift(tab: BrowserTab, names: [Text], gap: Duration = 0s) {
-  for label in ["Handover", "End the shift", "End it", "Board"] { tab.click(label) }
+  end_shift(tab)
+  tab.click("Board")
   come_back_after(tab, gap)
   name_team(tab, names)
 }
@@ -55,6 +61,24 @@ pub fn rename(tab: BrowserTab, wrong: Str, right: Str) {
   tab.click("Save")
 }
 
+// Fills in the open form for a missed or corrected entry.
+pub fn save_times(tab: BrowserTab, from: Str, to: Str) {
+  tab.type("Started", from)
+  tab.type("Ended", to)
+  tab.click("Save")
+}
+
+// This leaves the tab on the handover.
+pub fn copy_handover(tab: BrowserTab) -> Text {
+  for label in ["Handover", "Copy as text"] { tab.click(label) }
+  tab.copied() else panic("nothing was copied")
+}
+
+// A card's name, what they're doing, the timer, the strain and the count of calls.
+pub fn card(tab: BrowserTab, seat: Int) -> Text {
+  tab.texts(css(".counselor h2, .doing, .timer, .strain > span"))[seat * 5..][..5].join(", ")
+}
+
 pub fn doing(tab: BrowserTab) -> List<Text> { tab.texts(css(".doing")) }
 
 // The name on each row, once for each of its reasons.
@@ -66,6 +90,14 @@ pub fn owed(tab: BrowserTab) -> List<Text> {
 
   names
 }
+
+pub fn reasons(tab: BrowserTab) -> List<Text> { tab.texts(css(".owed small")) }
+
+// Each row's name, and what it says of an opening.
+pub fn prospects(tab: BrowserTab) -> List<Text> { tab.texts(css(".owed strong, .owed .opening")) }
+
+// When each break is due, and what's said of its opening.
+pub fn breaks_listed(tab: BrowserTab) -> List<Text> { tab.texts(css(".breaks p, .breaks small")) }
 
 // The log's rows, with a comma between the cells and without the buttons.
 pub fn log_lines(tab: BrowserTab) -> List<Text> {

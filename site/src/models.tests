@@ -2,7 +2,7 @@
 // into the page, and compare what it shows with plain models that use nothing from rules/.
 import random
 import test_tabs { BrowserTab, css, open_tab }
-import ./lead { choose, come_back_after, doing, name_team, owed, start_shift, team }
+import ./lead { choose, come_back_after, doing, end_shift, name_team, owed, start_shift, team }
 
 with test_tabs
 
@@ -153,7 +153,8 @@ fn Office.make(edit self, tab: BrowserTab, move: Move) {
     :switch_tab => @current = 1 - @current
     :change_shift => {
       if is_running {
-        for label in ["Handover", "End the shift", "End it", "Board"] { tab.click(label) }
+        end_shift(tab)
+        tab.click("Board")
       } else {
         name_team(tab, team)
       }

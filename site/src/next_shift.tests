@@ -1,6 +1,9 @@
 // What the page remembers when one shift follows on from another. The first starts at 22:00.
 import test_tabs { BrowserTab, css }
-import ./lead { change_shift, choose, come_back_after, doing, owed, start_shift, take_call, team }
+import ./lead {
+  breaks_listed, change_shift, choose, come_back_after, doing, owed, reasons, start_shift,
+  take_call, team,
+}
 
 with test_tabs
 
@@ -33,7 +36,7 @@ test "a call from the last shift counts toward strain and a debrief, but isn't t
   tab.click("Board")
   take_call(tab, "Ann", 10m, "Heavy")
   expect owed(tab) == ["Ann"]
-  expect tab.texts(css(".owed small")) == ["Two hard calls close together, 22:30"]
+  expect reasons(tab) == ["Two hard calls close together, 22:30"]
 }
 
 test "hard calls count as close through two changes of shift, for up to 90 minutes" {
@@ -49,8 +52,6 @@ test "hard calls count as close through two changes of shift, for up to 90 minut
   take_call(tab, "Ann", 50m - pause, "Heavy")
   expect owed(tab).size == debriefs
 }
-
-fn breaks_listed(tab: BrowserTab) -> List<Text> { tab.texts(css(".breaks p, .breaks small")) }
 
 test "a break that's nearly due is still due in the next shift" {
   tab = start_shift()

@@ -1,5 +1,5 @@
 import test_tabs { BrowserTab, css, open_tab, wait }
-import ./lead { doing, name_team, open_board, owed, start_shift, team }
+import ./lead { copy_handover, doing, end_shift, name_team, open_board, owed, start_shift, team }
 
 with test_tabs
 
@@ -42,11 +42,6 @@ test "a debrief that another tab raises during the sample is listed afterward" {
   expect owed(tab) == ["Bo"]
 }
 
-fn copy_handover(tab: BrowserTab) -> Text {
-  for label in ["Handover", "Copy as text"] { tab.click(label) }
-  tab.copied() else panic("nothing was copied")
-}
-
 test "the sample's copied handover says that it's a sample, and a real one after it doesn't" {
   tab = open_board()
   tab.click("Try a sample night")
@@ -67,9 +62,7 @@ test "whatever leaves the page, on paper or as text, says that it's a sample jus
     name_team(tab, team)
   }
 
-  if each(false, true) {
-    for label in ["Handover", "End the shift", "End it"] { tab.click(label) }
-  }
+  if each(false, true) { end_shift(tab) }
 
   for section in ["Board", "Log", "Handover"] {
     tab.click(section)

@@ -1,19 +1,17 @@
 import test_tabs { BrowserTab, css }
-import ../lead { choose, come_back_after, doing, start_shift }
+import ../lead { breaks_listed, choose, come_back_after, doing, start_shift }
 
 with test_tabs
 
-fn listed(tab: BrowserTab) -> List<Text> { tab.texts(css(".breaks p, .breaks small")) }
-
 test "overdue breaks get openings one at a time, around a call" {
   tab = start_shift()
-  expect listed(tab) == ["None are due. The next is due at 00:30."]
+  expect breaks_listed(tab) == ["None are due. The next is due at 00:30."]
   tab.click("Start break, Di")
   come_back_after(tab, 20m)
   tab.click("Back now, Di")
   come_back_after(tab, 140m)
   tab.click("Start call, Ann")
-  expect listed(tab) == [
+  expect breaks_listed(tab) == [
     "Bo overdue by 10 min", "Can go now, with Cy free",
     "Cy overdue by 10 min", "Likely opening at 00:55",
     "Ann overdue by 10 min", "Likely opening at 01:10",
@@ -23,7 +21,7 @@ test "overdue breaks get openings one at a time, around a call" {
 
   tab.click("Send Bo on a break")
   expect doing(tab) == ["On a call", "On a break", "Free", "Free"]
-  expect listed(tab)[..2] == ["Cy overdue by 10 min", "Likely opening at 00:55"]
+  expect breaks_listed(tab)[..2] == ["Cy overdue by 10 min", "Likely opening at 00:55"]
   expect tab.count(css(".breaks button")) == 0
 }
 
@@ -31,5 +29,5 @@ test "an overdue break is listed even if it has no opening" {
   tab = start_shift()
   for name in ["Ann", "Bo", "Di"] { choose(tab, name, "Mark as away") }
   come_back_after(tab, 3h)
-  expect listed(tab) == ["Cy overdue by 30 min", "No opening while everyone else is away"]
+  expect breaks_listed(tab) == ["Cy overdue by 30 min", "No opening while everyone else is away"]
 }

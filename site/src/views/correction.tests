@@ -1,15 +1,10 @@
 import test_tabs { BrowserTab, css, role }
 import ../lead {
-  choose, come_back_after, log_lines, name_team, open_board, owed, start_shift, take_call, team,
+  choose, come_back_after, log_lines, name_team, open_board, owed, reasons, save_times, start_shift,
+  take_call, team,
 }
 
 with test_tabs
-
-fn save_times(tab: BrowserTab, from: Str, to: Str) {
-  tab.type("Started", from)
-  tab.type("Ended", to)
-  tab.click("Save")
-}
 
 fn begin_adding(tab: BrowserTab) {
   tab.click("Log")
@@ -158,7 +153,7 @@ test "a hard call that's moved close to a second one lists another debrief, and 
 
   move_call(tab, "Heavy call, Ann, 22:40", "23:20", "23:30")
   expect owed(tab) == ["Ann"]
-  expect tab.texts(css(".owed small")) == ["Two hard calls close together, 23:20"]
+  expect reasons(tab) == ["Two hard calls close together, 23:20"]
   tab.click("Mark done: Ann, Two hard calls close together")
   move_call(tab, "Heavy call, Ann, 23:20", "23:20", "23:31")
   expect owed(tab).is_empty()
@@ -187,5 +182,5 @@ test "a call that's moved into another call's recovery did break into it" {
   take_call(tab, "Ann", 5m, "Light")
   move_call(tab, "Light call, Ann, 22:30", "22:15", "22:35")
   expect owed(tab) == ["Ann"]
-  expect tab.texts(css(".owed small")) == ["Answered during recovery, 22:15"]
+  expect reasons(tab) == ["Answered during recovery, 22:15"]
 }

@@ -1,5 +1,7 @@
 import test_tabs { css }
-import ../lead { change_shift, choose, come_back_after, owed, start_shift, take_call }
+import ../lead {
+  change_shift, choose, come_back_after, copy_handover, owed, reasons, start_shift, take_call,
+}
 
 with test_tabs
 
@@ -14,7 +16,7 @@ test "the board notices hard calls, and says why each debrief is owed" {
   come_back_after(tab, 9h)
   tab.reload()
   expect owed(tab) == ["Bo", "Bo", "Ann"]
-  expect tab.texts(css(".owed small")) == [
+  expect reasons(tab) == [
     "Harrowing call, 22:10",
     "Answered during recovery, 22:30",
     "Two hard calls close together, 22:25",
@@ -60,10 +62,10 @@ test "each person has one row, and those who are waiting for support come first"
   expect tab.texts(css(".owed strong")) == ["Bo", "Ann", "Di"]
   expect tab.texts(css(".debriefs .badge")) == ["5"]
 
-  for label in ["Handover", "Copy as text"] { tab.click(label) }
+  copied = copy_handover(tab)
   expect tab.texts(css(".owed strong")) == ["Bo", "Ann", "Di"]
   expect tab.texts(css(".totals dd"))[3] == "5"
-  expect (tab.copied() else "").ends_with("""
+  expect copied.ends_with("""
     Debriefs owed:
     - Bo: Harrowing call, 22:05 on Mar 1; Asked for support, 22:20 on Mar 1
     - Ann: Harrowing call, 22:10 on Mar 1; Asked for support, 22:15 on Mar 1

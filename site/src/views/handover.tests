@@ -1,6 +1,9 @@
 import json
 import test_tabs { BrowserTab, css, open_tab }
-import ../lead { choose, come_back_after, open_board, owed, start_shift, take_call, width_of }
+import ../lead {
+  choose, come_back_after, copy_handover, end_shift, open_board, owed, start_shift, take_call,
+  width_of,
+}
 import ../rules/board { Board }
 import ../rules/shift { seats }
 
@@ -43,17 +46,11 @@ test "a night with nothing in it has a handover too" {
   expect tab.is_visible("Someone was free the whole time.")
 }
 
-fn end_shift(tab: BrowserTab) {
-  tab.click("End the shift")
-  tab.click("End it")
-}
-
 test "ending the shift stops its figures, and they can be copied" {
   tab = work_a_night()
   end_shift(tab)
   come_back_after(tab, 2h)
-  tab.click("Copy as text")
-  expect tab.copied() == """
+  expect copy_handover(tab) == """
     Night Line handover: Mar 1, 22:00–23:05
 
     Nobody free (21 min 35 s):
@@ -78,7 +75,6 @@ test "a shift doesn't end if the lead thinks better of it, or during a call" {
   tab.press("escape")
   tab.click("Board")
   tab.click("Start call, Cy")
-  tab.click("Handover")
   end_shift(tab)
   expect tab.is_visible("End the calls in progress first.") and tab.is_visible("End the shift")
 }
@@ -99,7 +95,6 @@ test "a real shift can't be started by mistake inside the sample, where it would
   tab = open_board()
   tab.click("Try a sample night")
   tab.click("End call as Light, Tom")
-  tab.click("Handover")
   end_shift(tab)
   tab.click("Board")
   expect not tab.is_visible("Start the shift")
@@ -134,7 +129,6 @@ test "a question that's left open in one tab can't end the next shift" {
   tab.click("Handover")
   tab.click("End the shift")
   other = open_tab("/")
-  other.click("Handover")
   end_shift(other)
   come_back_after(other, 1m)
   other.click("Board")

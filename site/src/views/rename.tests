@@ -1,22 +1,13 @@
 // Each shift starts at 22:00.
 import test_tabs { BrowserTab, css, open_tab, role }
 import ../lead {
-  change_shift, choose, come_back_after, doing, log_lines, owed, rename, start_shift, take_call,
+  breaks_listed, card, change_shift, choose, come_back_after, copy_handover, doing, end_shift,
+  log_lines, owed, prospects, rename, start_shift, take_call,
 }
 
 with test_tabs
 
 fn cards(tab: BrowserTab) -> List<Text> { tab.texts(css(".counselor h2")) }
-
-// Its name, what they're doing, the timer, the strain and the count of calls.
-fn card(tab: BrowserTab, seat: Int) -> Text {
-  tab.texts(css(".counselor h2, .doing, .timer, .strain > span"))[seat * 5..][..5].join(", ")
-}
-
-fn copied_handover(tab: BrowserTab) -> List<Text> {
-  for label in ["Handover", "Copy as text"] { tab.click(label) }
-  (tab.copied() else "").lines().map(line => Text(line))
-}
 
 test "the new name has the whole shift's calls, everywhere, and a reload keeps it" {
   tab = start_shift()
@@ -30,7 +21,7 @@ test "the new name has the whole shift's calls, everywhere, and a reload keeps i
 
   tab.click("Log")
   expect log_lines(tab) == ["Steady call, Anna, 22:00, 22:10, 10 min"]
-  expect copied_handover(tab).filter(line => line.contains("Ann"))
+  expect copy_handover(tab).lines().filter(line => line.contains("Ann"))
     == ["- Anna: 12, from 1 call (0 hard) in 10 min; 0 min in debriefs"]
   expect tab.texts(css(".loads tbody strong")) == ["Anna", "12", "Bo", "0", "Cy", "0", "Di", "0"]
 }
@@ -106,7 +97,8 @@ test "the next shift offers the new name, and they stay on under it" {
   tab = start_shift()
   take_call(tab, "Ann", 10m, "Steady")
   rename(tab, "Ann", "Anna")
-  for label in ["Handover", "End the shift", "End it", "Board"] { tab.click(label) }
+  end_shift(tab)
+  tab.click("Board")
   expect [1, 2, 3, 4].map(i => tab.value("Counselor {i}")) == ["Anna", "Bo", "Cy", "Di"]
   tab.click("Start the shift")
   expect card(tab, 0) == "Anna, Free, 0:00 since 22:10, Strain 12, 0 calls"
@@ -119,8 +111,7 @@ test "they keep their place in the turns and the breaks" {
   come_back_after(tab, 2h)
   rename(tab, "Ann", "Zoe")
   expect tab.is_visible("Zoe answers next")
-  expect tab.texts(css(".breaks p, .breaks small"))[..2]
-    == ["Zoe due at 00:30", "Can go now, with Bo free"]
+  expect breaks_listed(tab)[..2] == ["Zoe due at 00:30", "Can go now, with Bo free"]
 }
 
 test "someone who's waiting for support still is, and isn't announced as newly owed" {
@@ -131,8 +122,8 @@ test "someone who's waiting for support still is, and isn't announced as newly o
   expect not tab.is_visible("Anna is owed a debrief.")
   expect tab.texts(css(".support"))[0] == "Waiting for support"
     and tab.is_visible("Bo answers next")
-  expect tab.texts(css(".owed strong, .owed .opening")) == ["Anna", "Can start now, with Bo free"]
-  expect copied_handover(tab).last() == "- Anna: Asked for support, 22:00 on Mar 1"
+  expect prospects(tab) == ["Anna", "Can start now, with Bo free"]
+  expect copy_handover(tab).lines().last() == "- Anna: Asked for support, 22:00 on Mar 1"
   tab.click("Undo")
   expect owed(tab) == ["Ann"]
 }
@@ -243,7 +234,7 @@ test "last night's reasons stay owed to Di, and tonight's request goes to Flo" {
 
   for label in ["Start debrief, Flo", "Finish debrief, Flo"] { tab.click(label) }
   expect owed(tab) == ["Di", "Di"]
-  expect copied_handover(tab).last()
+  expect copy_handover(tab).lines().last()
     == "- Di: Harrowing call, 22:00 on Mar 1; Asked for support, 22:10 on Mar 1"
 }
 
@@ -275,7 +266,9 @@ test "someone whose name is mended to the one that they had in the last shift st
   come_back_after(tab, 1m)
   rename(tab, "Bp", "Bo")
   expect card(tab, 1) == "Bo, Recovering, 8:00 until 22:20, Strain 27, 0 calls"
-  expect copied_handover(tab).has("- Bo: 0, from 0 calls (0 hard) in 0 min; 0 min in debriefs")
+  expect copy_handover(tab)
+    .lines()
+    .has("- Bo: 0, from 0 calls (0 hard) in 0 min; 0 min in debriefs")
   for label in ["Board", "Undo"] { tab.click(label) }
   expect card(tab, 1) == "Bp, Free, 1:00 since 22:11, Strain 0, 0 calls"
 

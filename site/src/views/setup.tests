@@ -1,7 +1,7 @@
 import json
 import random
 import test_tabs { BrowserTab, css, open_tab, role, wait }
-import ../lead { come_back_after, name_team, open_board }
+import ../lead { come_back_after, end_shift, name_team, open_board }
 import ../rules/board { Board, Change }
 
 with test_tabs
@@ -46,14 +46,11 @@ test "neither form takes a name that only looks like another, or has nothing vis
 
 fn fields(tab: BrowserTab) -> List<Text> { [1, 2, 3, 4].map(i => tab.value("Counselor {i}")) }
 
-fn end_shift(tab: BrowserTab) {
-  for label in ["Handover", "End the shift", "End it", "Board"] { tab.click(label) }
-}
-
 test "a tab that slept through a shift offers that shift's names" {
   set_time_limit(120s)
   tab = lead.start_shift()
   end_shift(tab)
+  tab.click("Board")
 
   // The other tab has a browser of its own, so that this one hears nothing until it wakes.
   other = open_tab("/", browser: "other")
@@ -116,6 +113,7 @@ test "a shift starts only with the names on show, which are those typed or else 
         if shown == latest and not offered.has("") {
           expect tab.texts(css(".counselor h2")) == offered
           end_shift(tab)
+          tab.click("Board")
           (latest, edits) = (offered, [none, none, none, none])
         } else {
           expect tab.has_text(
