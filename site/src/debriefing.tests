@@ -4,6 +4,7 @@ import ./lead {
   breaks_listed, change_shift, choose, come_back_after, copy_handover, doing, end_shift, log_lines,
   owed, prospects, reasons, save_times, start_shift, take_call,
 }
+import ./other_tab { make_last_tap_unheard }
 
 with test_tabs
 
@@ -102,9 +103,7 @@ test "two tabs can't start a debrief each, even before one has heard of the othe
     tab.click(label)
   }
 
-  theirs = tab.stored(:unsent, "night-line-board")
-  tab.click("Undo")
-  tab.store(:unsent, "night-line-board", theirs, is_heard: false)
+  _ = make_last_tap_unheard(tab)
   tab.click("Start debrief, Bo")
   expect tab.is_visible("Another debrief is running.")
   expect doing(tab) == ["In a debrief", "Free", "Free", "Free"]

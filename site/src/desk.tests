@@ -1,6 +1,7 @@
 import json
 import test_tabs { css, open_tab }
 import ./lead { come_back_after, doing, start_shift, take_call }
+import ./other_tab { make_last_tap_unheard, save_elsewhere, saved_text }
 import ./rules/shift { seats }
 
 with test_tabs
@@ -42,9 +43,7 @@ test "Undo can't erase what another tab has done" {
 test "nor can it if the other tab's save hasn't been heard of yet" {
   tab = start_shift()
   tab.click("Start call, Di")
-  theirs = tab.stored(:unsent, "night-line-board")
-  tab.click("Undo")
-  tab.store(:unsent, "night-line-board", theirs, is_heard: false)
+  _ = make_last_tap_unheard(tab)
   if each(false, true) { tab.click("Start call, Ann") }
   tab.click("Undo")
   expect doing(tab) == ["Free", "Free", "Free", "On a call"]
@@ -54,7 +53,7 @@ test "nor can it if the other tab's save hasn't been heard of yet" {
 test "the page says so if what was saved can't be read" {
   tab = start_shift()
   expect tab.count(css(".alert")) == 0
-  tab.store(:unsent, "night-line-board", `{"shift": {"team": []}}`)
+  save_elsewhere(tab, `{"shift": {"team": []}}`)
   tab.reload()
   expect tab.has_text(css(".alert"), "couldn’t be read")
 }
@@ -74,12 +73,13 @@ test "the board keeps working while the browser can't save, and catches up after
 }
 
 test "a tap keeps a debrief that another tab has saved, before it's heard of" {
+  // Undo would leave Di's debrief listed, so the page is put back by a save that it does hear.
   tab = start_shift()
-  ours = tab.stored(:unsent, "night-line-board")
+  ours = saved_text(tab)
   tab.click("Request support, Di")
-  theirs = tab.stored(:unsent, "night-line-board")
-  tab.store(:unsent, "night-line-board", ours)
-  tab.store(:unsent, "night-line-board", theirs, is_heard: false)
+  theirs = saved_text(tab)
+  save_elsewhere(tab, ours)
+  save_elsewhere(tab, theirs, is_heard: false)
   expect lead.owed(tab).is_empty()
   tab.click("Request support, Ann")
   tab.reload()
@@ -89,12 +89,10 @@ test "a tap keeps a debrief that another tab has saved, before it's heard of" {
 test "a tap on a card that another tab has just changed is refused, and saves nothing" {
   tab = start_shift()
   tab.click("Start call, Di")
-  theirs = tab.stored(:unsent, "night-line-board")
-  tab.click("Undo")
-  tab.store(:unsent, "night-line-board", theirs, is_heard: false)
+  theirs = make_last_tap_unheard(tab)
   tab.click("Start break, Di")
   expect tab.is_visible("They’re on a call.") and doing(tab)[3] == "On a call"
-  expect tab.stored(:unsent, "night-line-board") == theirs and tab.is_disabled("Undo")
+  expect saved_text(tab) == theirs and tab.is_disabled("Undo")
 }
 
 test "the board's time waits at the last tap, if the device's clock is behind it" {
@@ -104,7 +102,7 @@ test "the board's time waits at the last tap, if the device's clock is behind it
   made.apply(:start_shift(["Ann", "Bo", "Cy", "Di"]), ahead - 60)
   made.apply(:enter(0, :start(:call)), ahead - 60)
   made.apply(:enter(0, :end_call(:heavy)), ahead)
-  tab.store(:unsent, "night-line-board", json.encode(made))
+  save_elsewhere(tab, json.encode(made))
   for name in ["Bo", "Cy", "Di"] { tab.click("{name} picked up") }
   come_back_after(tab, 30m)
   expect tab.is_visible("Nobody is free") and tab.texts(css(".timer"))[0] == "10:00 until 23:10"
@@ -119,7 +117,7 @@ test "the page says so while the board's time is waiting for the device's clock"
   var made = Board()
   made.apply(:start_shift(["Ann", "Bo", "Cy", "Di"]), Clock.now().seconds())
   made.apply(:enter(0, :start(:call)), Clock.now().seconds() + 24 * 3600)
-  tab.store(:unsent, "night-line-board", json.encode(made))
+  save_elsewhere(tab, json.encode(made))
   expect tab.count(css(".alert")) == 1
   expect tab.has_text(css(".alert"), "has stopped until 22:00 on Mar 2")
 }
@@ -131,7 +129,7 @@ test "a running board loses a minute only with a warning, and doesn't warn while
     var made = Board()
     made.apply(:start_shift(["Ann", "Bo", "Cy", "Di"]), Clock.now().seconds() + ahead)
     for seat in seats { made.apply(:enter(seat, :start(:call)), 0) }
-    tab.store(:unsent, "night-line-board", json.encode(made))
+    save_elsewhere(tab, json.encode(made))
     warnings = ["Board", "Log", "Handover"].map(section => {
       tab.click(section)
       tab.count(css(".alert"))
@@ -160,7 +158,7 @@ const first_layout: Text = `{"shift":{"team":[`
 
 test "a board in the first layout opens with its shift and its debriefs, and can be followed on" {
   tab = lead.open_board(at: "2027-03-02T03:15:00Z")
-  tab.store(:unsent, "night-line-board", first_layout)
+  save_elsewhere(tab, first_layout)
   tab.reload()
   expect doing(tab) == ["Recovering", "Free", "Recovering", "Away"]
   expect lead.owed(tab) == ["Bo"] and tab.is_visible("1 done")
@@ -172,7 +170,7 @@ test "a board in the first layout opens with its shift and its debriefs, and can
 
 test "a call on a board in the first layout has its own recovery, but not what was given by hand" {
   tab = lead.open_board(at: "2027-03-02T03:40:00Z")
-  tab.store(:unsent, "night-line-board", first_layout)
+  save_elsewhere(tab, first_layout)
   (from, names) = each(("22:12", "Bo"), ("22:22", "Bo, Ann"))
   tab.click("Log")
   tab.click("Correct: Heavy call, Ann, 22:00")
@@ -200,7 +198,7 @@ const second_layout: Text = `{"shift":{"team":[`
 
 test "a board from before it held debriefs opens with its shift and what's owed" {
   tab = lead.open_board(at: "2027-03-02T03:15:00Z")
-  tab.store(:unsent, "night-line-board", second_layout)
+  save_elsewhere(tab, second_layout)
   tab.reload()
   expect doing(tab) == ["Recovering", "Free", "Free", "On a break"]
   expect lead.owed(tab) == ["Bo", "Ann", "Ann"] and tab.is_visible("1 done")
@@ -220,7 +218,7 @@ const third_layout: Text = `{"shift":{"team":[`
 
 test "a board from before names could be corrected opens, and its names can be" {
   tab = lead.open_board(at: "2027-03-02T03:15:00Z")
-  tab.store(:unsent, "night-line-board", third_layout)
+  save_elsewhere(tab, third_layout)
   tab.reload()
   lead.rename(tab, "ann", "Anna")
   expect doing(tab) == ["In a debrief", "Free", "Free", "Free"] and lead.owed(tab) == ["Ann"]
@@ -240,7 +238,7 @@ const fourth_layout: Text = `{"shift":{"team":[`
 
 test "a board with two names that now match opens, and each keeps their own debrief" {
   tab = lead.open_board(at: "2027-03-02T03:15:00Z")
-  tab.store(:unsent, "night-line-board", fourth_layout)
+  save_elsewhere(tab, fourth_layout)
   tab.reload()
   expect tab.texts(css(".counselor h2")) == ["Mary Jo", "Mary Jo (2)", "Cy", "Di"]
   expect tab.texts(css(".owed strong, .owed small"))

@@ -1,5 +1,6 @@
 import test_tabs { BrowserTab, css, open_tab, wait }
 import ./lead { copy_handover, doing, end_shift, name_team, open_board, owed, start_shift, team }
+import ./other_tab { saved_text }
 
 with test_tabs
 
@@ -18,7 +19,7 @@ test "nothing that's done in the sample reaches the real board" {
   tab = start_shift()
   tab.click("Request support, Cy")
   for _ in 0..2 { tab.click("Undo") }
-  real = tab.stored(:unsent, "night-line-board")
+  real = saved_text(tab)
 
   tab.click("Try a sample night")
   tab.click("Request support, Kofi")
@@ -26,7 +27,7 @@ test "nothing that's done in the sample reaches the real board" {
   tab.click("Undo")
   expect doing(tab)[3] == "Free"
   tab.click("Leave the sample")
-  expect tab.stored(:unsent, "night-line-board") == real and owed(tab) == ["Cy"]
+  expect saved_text(tab) == real and owed(tab) == ["Cy"]
   expect tab.texts(css(".clock")) == ["22:00"] and tab.is_disabled("Undo")
 }
 

@@ -4,6 +4,7 @@ import ../lead {
   choose, come_back_after, copy_handover, end_shift, open_board, owed, start_shift, take_call,
   width_of,
 }
+import ../other_tab { save_elsewhere }
 import ../rules/board { Board }
 import ../rules/shift { seats }
 
@@ -119,7 +120,7 @@ test "a night of 400 calls adds up" {
     }
   }
 
-  tab.store(:unsent, "night-line-board", json.encode(busy))
+  save_elsewhere(tab, json.encode(busy))
   tab.click("Handover")
   expect tab.texts(css(".totals dd")) == ["400", "0", "7 h 30 min", "0"]
 }

@@ -4,6 +4,7 @@ import ../lead {
   breaks_listed, card, change_shift, choose, come_back_after, copy_handover, doing, end_shift,
   log_lines, owed, prospects, rename, start_shift, take_call,
 }
+import ../other_tab { make_last_tap_unheard, save_elsewhere, saved_text }
 
 with test_tabs
 
@@ -170,12 +171,10 @@ test "the form says so if a name would bring a debrief from an earlier shift" {
 test "two tabs can't give two people one name, even before one has heard of the other's" {
   tab = start_shift()
   rename(tab, "Bo", "Jo")
-  theirs = tab.stored(:unsent, "night-line-board")
-  tab.click("Undo")
-  tab.store(:unsent, "night-line-board", theirs, is_heard: false)
+  theirs = make_last_tap_unheard(tab)
   rename(tab, "Cy", "jo")
   expect tab.has_text(role(:alert), "Two names are the same.")
-  expect tab.stored(:unsent, "night-line-board") == theirs
+  expect saved_text(tab) == theirs
 }
 
 test "a form that's left open doesn't overwrite another tab's correction" {
@@ -192,11 +191,13 @@ test "it closes if another shift has replaced this one, though the end was never
   tab = start_shift()
   come_back_after(tab, 1m)
   change_shift(tab, ["Ann", "Flo", "Gus", "Hal"])
-  theirs = tab.stored(:unsent, "night-line-board")
+
+  // Undo goes back to the first shift, and the second then arrives whole, as another tab's save.
+  theirs = saved_text(tab)
   for _ in 0..2 { tab.click("Undo") }
   choose(tab, "Bo", "Correct the name")
   expect tab.count(css("dialog")) == 1
-  tab.store(:unsent, "night-line-board", theirs)
+  save_elsewhere(tab, theirs)
   expect tab.count(css("dialog")) == 0
 }
 

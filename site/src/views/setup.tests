@@ -2,6 +2,7 @@ import json
 import random
 import test_tabs { BrowserTab, css, open_tab, role, wait }
 import ../lead { come_back_after, end_shift, name_team, open_board }
+import ../other_tab { make_last_tap_unheard, save_elsewhere, saved_text }
 import ../rules/board { Board, Change }
 
 with test_tabs
@@ -60,12 +61,7 @@ test "a tab that slept through a shift offers that shift's names" {
   end_shift(other)
   come_back_after(other, 1m)
   is_heard = each(true, false)
-  tab.store(
-    :unsent,
-    "night-line-board",
-    other.stored(:unsent, "night-line-board"),
-    is_heard: is_heard,
-  )
+  save_elsewhere(tab, saved_text(other), is_heard: is_heard)
   if not is_heard {
     tab.click("Start the shift")
     expect tab.texts(role(:alert))
@@ -85,7 +81,7 @@ fn run_elsewhere(tab: BrowserTab, names: Names, is_heard: Bool) {
     board.apply(change, Clock.now().seconds())
   }
 
-  tab.store(:unsent, "night-line-board", json.encode(board), is_heard: is_heard)
+  save_elsewhere(tab, json.encode(board), is_heard: is_heard)
 }
 
 test "a shift starts only with the names on show, which are those typed or else the latest" {
@@ -141,9 +137,7 @@ test "the form follows the latest shift as soon as its tab wakes" {
 
 test "Start says so if another tab's shift is still running, and leaves it alone" {
   tab = lead.start_shift()
-  theirs = tab.stored(:unsent, "night-line-board")
-  tab.click("Undo")
-  tab.store(:unsent, "night-line-board", theirs, is_heard: false)
+  _ = make_last_tap_unheard(tab)
   name_team(tab, ["Ed", "Flo", "Gus", "Hal"])
   expect tab.is_visible("A shift is already running.")
   expect tab.texts(css(".counselor h2")) == lead.team
