@@ -1,8 +1,8 @@
 // What the page remembers when one shift follows on from another. The first starts at 22:00.
 import test_tabs { BrowserTab, css }
 import ./lead {
-  breaks_listed, change_shift, choose, come_back_after, doing, owed, reasons, start_shift,
-  take_call, team,
+  breaks_listed, card, change_shift, choose, come_back_after, doing, log_lines, owed, prospects,
+  reasons, start_shift, take_call, team,
 }
 
 with test_tabs
@@ -109,4 +109,45 @@ test "someone stays on though their name is typed with other spaces, or another 
   expect tab.texts(css(".timer"))[..2] == ["9:00 until 22:20", "9:00 until 22:20"]
   expect tab.texts(css(".points"))[..2] == ["Strain 27", "Strain 27"]
   expect tab.is_visible("Cy answers next")
+}
+
+test "someone who starts a shift away has their recovery and strain when they come back" {
+  tab = start_shift()
+  take_call(tab, "Di", 10m, "Harrowing")
+  choose(tab, "Di", "Mark as away")
+  come_back_after(tab, 5m)
+  change_shift(tab, team, gap: 5m)
+  expect card(tab, 3) == "Di, Away, 0:00 since 22:20, Strain 45, 0 calls"
+  expect prospects(tab) == ["Di", "No opening while they’re away"]
+
+  come_back_after(tab, 5m)
+  tab.click("Back now, Di")
+  expect card(tab, 3) == "Di, Recovering, 5:00 until 22:30, Strain 44, 0 calls"
+  tab.click("Log")
+  expect log_lines(tab) == ["Away, Di, 22:20, 22:25, 5 min", "Recovery, Di, 22:20, 22:30, 10 min"]
+}
+
+test "time away on each side of a change of shift doesn't add up to an hour's rest" {
+  tab = start_shift()
+  choose(tab, "Di", "Mark as away")
+  come_back_after(tab, 40m)
+  change_shift(tab, team)
+  come_back_after(tab, 40m)
+  tab.click("Back now, Di")
+  come_back_after(tab, 25m)
+  expect tab.texts(css(".breaks p")) == team.map(name => "{name} due at 00:30")
+}
+
+test "a request for support from the last shift goes ahead of the breaks that were overdue" {
+  tab = start_shift()
+  tab.click("Request support, Bo")
+  come_back_after(tab, 160m)
+  change_shift(tab, team)
+  expect prospects(tab) == ["Bo", "Can start now, with Ann free"]
+  expect breaks_listed(tab) == [
+    "Ann overdue by 10 min", "Likely opening at 00:55",
+    "Bo overdue by 10 min", "Likely opening at 01:10",
+    "Cy overdue by 10 min", "Likely opening at 01:25",
+    "Di overdue by 10 min", "Likely opening at 01:40",
+  ]
 }

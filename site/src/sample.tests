@@ -15,6 +15,18 @@ test "the sample opens in the small hours, and its time can be wound on" {
   expect tab.texts(css(".clock")) == ["03:55"] and doing(tab)[0] == "Free"
 }
 
+test "the sample has a suggestion, and a handover with gaps, loads and debriefs" {
+  tab = open_board()
+  tab.click("Try a sample night")
+  expect tab.is_visible("Kofi answers next")
+  expect tab.texts(css(".points")) == ["Strain 57", "Strain 50", "Strain 42", "Strain 11"]
+  tab.click("Handover")
+  expect tab.texts(css(".totals dd")) == ["20", "5", "31 min", "2"]
+  expect tab.texts(css(".gaps li > div")) == ["23:14–23:19", "01:20–01:41", "03:05–03:10"]
+  expect tab.texts(css(".loads tbody strong"))
+    == ["Maya", "118", "Tom", "96", "Ines", "87", "Kofi", "48"]
+}
+
 test "nothing that's done in the sample reaches the real board" {
   tab = start_shift()
   tab.click("Request support, Cy")

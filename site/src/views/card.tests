@@ -1,5 +1,7 @@
-import test_tabs { css, wait }
-import ../lead { choose, come_back_after, doing, start_shift, take_call, width_of }
+import test_tabs { BrowserTab, css, wait }
+import ../lead {
+  change_shift, choose, come_back_after, doing, reasons, rename, start_shift, take_call, width_of,
+}
 
 with test_tabs
 
@@ -49,4 +51,28 @@ test "a card in a debrief has a tone of its own, and its buttons stay level with
   expect tab.attribute(css(".counselor[aria-label=Bo]"), "data-tone") == "debrief"
   tab.resize(360, 800)
   expect tab.bounding_box("Finish debrief, Bo").y == tab.bounding_box("Start call, Ann").y
+}
+
+// What the last card says of support, and whether it has the + that requests it again.
+fn support(tab: BrowserTab) -> (Text, Bool) {
+  (tab.texts(css(".support"))[3], tab.count(css(".support .again")) == 1)
+}
+
+test "a card has a + while it's waiting for support only from an earlier shift" {
+  tab = start_shift()
+  tab.click("Request support, Di")
+  come_back_after(tab, 10m)
+  change_shift(tab, lead.team)
+  come_back_after(tab, 5m)
+  rename(tab, "Di", "DI")
+  expect support(tab) == ("Waiting for support", true)
+
+  tab.click("Request support, DI")
+  expect tab.texts(css(".owed strong")) == ["Di"]
+  expect reasons(tab) == ["Asked for support, 22:00 on Mar 1", "Asked for support, 22:15"]
+  expect support(tab) == ("Waiting for support", false)
+
+  tab.click("Mark done: DI, Asked for support")
+  expect reasons(tab) == ["Asked for support, 22:00 on Mar 1"]
+  expect support(tab) == ("Waiting for support", true)
 }

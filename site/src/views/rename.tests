@@ -2,7 +2,7 @@
 import test_tabs { BrowserTab, css, open_tab, role }
 import ../lead {
   breaks_listed, card, change_shift, choose, come_back_after, copy_handover, doing, end_shift,
-  log_lines, owed, prospects, rename, start_shift, take_call,
+  log_lines, owed, prospects, reasons, rename, start_shift, take_call,
 }
 import ../other_tab { make_last_tap_unheard, save_elsewhere, saved_text }
 
@@ -297,4 +297,32 @@ test "they stay on only from that moment, and nothing is counted twice" {
     rename(tab, wrong, right)
     expect card(tab, 1) == "{right}, Free, 10:00 since 22:20, Strain 24, 0 calls"
   }
+}
+
+test "two cards that swap names lose no recovery, and three Undos swap them back" {
+  tab = start_shift()
+  for name in ["Ann", "Bo"] { tab.click("Start call, {name}") }
+  come_back_after(tab, 10m)
+  for label in ["End call as Harrowing, Ann", "End call as Heavy, Bo"] { tab.click(label) }
+  change_shift(tab, ["Bo", "Ann", "Cy", "Di"], gap: 1m)
+  for (wrong, right) in [("Bo", "X"), ("Ann", "Bo"), ("X", "Ann")] { rename(tab, wrong, right) }
+  expect card(tab, 0) == "Ann, Recovering, 19:00 until 22:30, Strain 47, 0 calls"
+  expect card(tab, 1) == "Bo, Recovering, 19:00 until 22:30, Strain 27, 0 calls"
+  expect owed(tab) == ["Ann"] and reasons(tab) == ["Harrowing call, 22:00 on Mar 1"]
+
+  for _ in 0..3 { tab.click("Undo") }
+  expect card(tab, 0) == "Bo, Recovering, 9:00 until 22:20, Strain 27, 0 calls"
+  expect card(tab, 1) == "Ann, Recovering, 19:00 until 22:30, Strain 47, 0 calls"
+  expect owed(tab) == ["Ann"] and reasons(tab) == ["Harrowing call, 22:00 on Mar 1"]
+}
+
+test "a request from the last shift's final second keeps its name, and is listed with no date" {
+  tab = start_shift()
+  come_back_after(tab, 10m)
+  tab.click("Request support, Di")
+  change_shift(tab, lead.team)
+  rename(tab, "Di", "Flo")
+  expect prospects(tab) == ["Di", "No opening, as they aren’t on this shift"]
+  expect reasons(tab) == ["Asked for support, 22:10"]
+  expect copy_handover(tab).lines().last() == "- Di: Asked for support, 22:10 on Mar 1"
 }
