@@ -5,6 +5,7 @@ import widgets/toasts
 import ./rules/board { Board, Change }
 import ./rules/entry { Entry, Refusal }
 import ./rules/period { minute }
+import ./rules/renaming { listed_after, owed_after_undo }
 import ./rules/shift { Seat }
 import ./sample
 import ./steps { Step }
@@ -63,12 +64,14 @@ fn make(edit board: Board, wanted: Update) {
   claim if wanted is :go_back_to(earlier, _) { board.shift == earlier.shift }
 
   // Neither a tap nor Undo loses a debrief, on the saved board or the sample's.
+  spec was_owed = old board.debriefs.owed
   claim match wanted {
-    :apply(change, _) => every debrief in old board.debriefs.owed {
-      board.debriefs.owed.has(if fails { debrief } else { (old board).relabel(change, debrief) })
-        or (old board).signs_off(change, debrief)
+    :apply(change, _) => every debrief in was_owed {
+      board.debriefs.owed.has(
+        if fails { debrief } else { listed_after(old board, change, debrief) }
+      ) or (old board).signs_off(change, debrief)
     }
-    :go_back_to(earlier, undone) => every debrief in (old board).owed_before(earlier, undone) {
+    :go_back_to(earlier, undone) => every debrief in owed_after_undo(was_owed, earlier, undone) {
       board.debriefs.owed.has(debrief)
     }
   }
@@ -101,7 +104,7 @@ pub fn attempt(change: Change) -> Refusal? {
   (time, before) = (@clock, @current)
   update(:apply(change, time)) catch refusal { return refusal }
   @history.record(Step { before, change })
-  known = before.debriefs.owed.map(debrief => before.relabel(change, debrief))
+  known = before.debriefs.owed.map(debrief => listed_after(before, change, debrief))
   for debrief in @owed {
     if not known.has(debrief) { toasts.show("{debrief.name} is owed a debrief.") }
   }

@@ -5,6 +5,7 @@ import ./debriefs { Debrief, Ledger }
 import ./entry { Entry, Refusal }
 import ./old_boards { BoardV1 }
 import ./openings { Opening, plan }
+import ./renaming
 import ./shift { Names, Seat, Shift, is_same_name, team_size }
 import ./turns
 
@@ -24,8 +25,8 @@ pub type Board {
   // What the person who's in a debrief was owed when it began. The reasons' own times can't say,
   // since a correction or a reopening can list an old one later.
   pub readonly agenda: List<Debrief> = [],
-  // What was owed as this shift began, but bears a time that isn't before that, as it can if the
-  // clock was put back.
+  // The earlier shifts' debriefs whose times don't show it, since they were listed in the second
+  // that this one began, or the clock has been put back. See `is_from_earlier_shift`.
   pub readonly postdated: List<Debrief> = [],
 }
   // The lead holds one debrief at a time. This is also tested whenever a saved board is read.
@@ -53,8 +54,8 @@ pub Board is Json {
     names = saved.names_apart(old.debriefs.listed())
     Board {
       shift: Shift.upgraded(saved, names),
-      debriefs: old.debriefs.map(debrief => saved.relabel(debrief, names)),
-      agenda: old.agenda.map(debrief => saved.relabel(debrief, names)),
+      debriefs: old.debriefs.map(debrief => saved.with_number(debrief, names)),
+      agenda: old.agenda.map(debrief => saved.with_number(debrief, names)),
     }
   }
 }
@@ -68,28 +69,6 @@ pub fn Board.is_running(self) -> Bool { @shift is some(shift) and not shift.is_o
 // Whether a debrief was first listed before this shift began.
 pub fn Board.is_from_earlier_shift(self, debrief: Debrief) -> Bool {
   @shift is some(shift) and (debrief.at < shift.started_at or @postdated.has(debrief))
-}
-
-// A debrief as it's listed after this change. Only a corrected name makes any difference, and only
-// to this shift's debriefs, since an earlier one may be owed to someone else.
-pub fn Board.relabel(self, change: Change, debrief: Debrief) -> Debrief {
-  claim result.at == debrief.at and result.reason == debrief.reason
-
-  :rename(_, wrong, right) = change else return debrief
-  if @is_from_earlier_shift(debrief) { debrief } else { debrief.renamed(wrong, right) }
-}
-
-// Whether two debriefs would become one, as nothing but their names tells them apart.
-fn Board.would_merge(self, change: Change) -> Bool {
-  claim result == any a in @debriefs.listed() {
-    any b in @debriefs.listed() { a != b and @relabel(change, a) == @relabel(change, b) }
-  }
-
-  listed = @debriefs.listed()
-  moved = listed.filter(debrief => @relabel(change, debrief) != debrief)
-  moved.any(a => {
-    listed.any(b => a.at == b.at and a != b and @relabel(change, a) == @relabel(change, b))
-  })
 }
 
 // Everyone who could take the next call, with the best choice first. This is what the page shows.
@@ -132,8 +111,9 @@ pub spec fn Board.takes(self, change: Change, clock: Int) -> Bool {
     :enter(seat, entry) => @shift is some(shift) and shift.takes(seat, entry, shift.now(clock))
     :finish_debrief(seat) => @shift is some(shift) and shift.team[seat].is_in_debrief()
     :mark_done(_) | :reopen(_) => true
-    :rename(seat, wrong, right) =>
-      @shift is some(shift) and shift.takes_name(seat, wrong, right) and not @would_merge(change)
+    :rename(seat, wrong, right) => @shift is some(shift)
+      and shift.takes_name(seat, wrong, right)
+      and not renaming.would_merge(self, change)
   }
 }
 
@@ -164,7 +144,7 @@ pub fn Board.apply(edit self, change: Change, clock: Int) {
   // An owed debrief stays listed until it's marked done.
   claim every debrief in old @debriefs.owed {
     fails
-      or @debriefs.owed.has((old self).relabel(change, debrief))
+      or @debriefs.owed.has(renaming.listed_after(old self, change, debrief))
         == not (old self).signs_off(change, debrief)
   }
 
@@ -211,9 +191,9 @@ pub fn Board.apply(edit self, change: Change, clock: Int) {
       // The work is done on a copy, so that a refusal changes nothing.
       var shift = @shift else fail Refusal.no_shift
       shift.rename(seat, wrong, right, clock)
-      if @would_merge(change) { fail Refusal.same_debrief }
-      @debriefs = @debriefs.map(debrief => @relabel(change, debrief))
-      @agenda = @agenda.map(debrief => @relabel(change, debrief))
+      if renaming.would_merge(self, change) { fail Refusal.same_debrief }
+      @debriefs = @debriefs.map(debrief => renaming.listed_after(self, change, debrief))
+      @agenda = @agenda.map(debrief => renaming.listed_after(self, change, debrief))
       @shift = shift
     }
   }
@@ -224,55 +204,16 @@ pub fn Board.apply(edit self, change: Change, clock: Int) {
 // This is Undo, and `earlier` is the board just before `undone`. Even that can't take a debrief off
 // the list, though it puts back a name that was corrected.
 pub fn Board.go_back_to(edit self, earlier: Board, undone: Change) {
-  spec kept = (old self).owed_before(earlier, undone)
+  spec kept = renaming.owed_after_undo(old @debriefs.owed, earlier, undone)
   claim @shift == earlier.shift and @agenda == earlier.agenda and @postdated == earlier.postdated
   claim every debrief: Debrief {
     @debriefs.owed.has(debrief) == (earlier.debriefs.owed.has(debrief) or kept.has(debrief))
   }
 
   var ledger = earlier.debriefs
-  for debrief in @owed_before(earlier, undone) { ledger.owe(debrief) }
+  for debrief in renaming.owed_after_undo(@debriefs.owed, earlier, undone) { ledger.owe(debrief) }
   @shift = earlier.shift
   @debriefs = ledger
   @agenda = earlier.agenda
   @postdated = earlier.postdated
-}
-
-// All that's owed now, under the names from before `undone`. A debrief goes back to the name that
-// it had then, and one that's newer goes with the person.
-pub fn Board.owed_before(self, earlier: Board, undone: Change) -> List<Debrief> {
-  claim result.size == @debriefs.owed.size
-  claim every i, debrief in @debriefs.owed {
-    result[i].at == debrief.at
-      and result[i].reason == debrief.reason
-      and earlier.are_alike_after(undone, result[i], debrief)
-  }
-
-  if undone is not :rename(_, _, _) { return @debriefs.owed }
-  listed = earlier.debriefs.listed()
-  @debriefs.owed.map(debrief => {
-    former = earlier.former(listed, undone, debrief)
-
-    // If a later shift left the same debrief under the old name, these two stay apart.
-    if former != debrief and @debriefs.owed.has(former) { debrief } else { former }
-  })
-}
-
-// What a debrief was, or would have been, before `change` relabeled those in `listed`.
-fn Board.former(self, listed: [Debrief], change: Change, debrief: Debrief) -> Debrief {
-  claim result.at == debrief.at and result.reason == debrief.reason
-  claim @are_alike_after(change, result, debrief)
-
-  :rename(seat, wrong, right) = change else return debrief
-  original = listed.first_where(it => it.at == debrief.at and @relabel(change, it) == debrief)
-  former = original else @relabel(:rename(seat, right, wrong), debrief)
-
-  // A newer one mustn't become one that an earlier shift left under the old name.
-  if @is_from_earlier_shift(former) { debrief } else { former }
-}
-
-spec fn Board.are_alike_after(self, change: Change, a: Debrief, b: Debrief) -> Bool {
-  if @relabel(change, a) returns one {
-    if @relabel(change, b) returns other { one == other }
-  }
 }

@@ -20,13 +20,6 @@ Reason is Json
 pub data Debrief { name: Text, reason: Reason, at: Int }
 Debrief is Json
 
-// As it's listed once the name `wrong` is corrected to `right`. One that was already under that
-// name is now theirs too, so it takes the same capitals.
-pub fn Debrief.renamed(self, wrong: Str, right: Str) -> Debrief {
-  is_theirs = is_same_name(@name, wrong) or is_same_name(@name, right)
-  if is_theirs { Debrief { ..self, name: right } } else { self }
-}
-
 pub data Done { debrief: Debrief, at: Int }
 Done is Json
 

@@ -8,6 +8,7 @@ import ./counselor { Absence, Drain, Spell, protected_until_recovered }
 import ./coverage
 import ./debriefs { Debrief, Reason }
 import ./openings { Opening }
+import ./renaming
 import ./shift { Names, Seat, Shift, is_same_name, team_size }
 import ./status
 import ./strain
@@ -370,7 +371,12 @@ pub proof fn not_done_unless_finished(board: Board, change: Change, clock: Int, 
   require change is not :finish_debrief(_) and change != :mark_done(debrief)
   require board.debriefs.owed.has(debrief)
 
-  spec listed = if board.takes(change, clock) { board.relabel(change, debrief) } else { debrief }
+  spec listed = if board.takes(change, clock) {
+    renaming.listed_after(board, change, debrief)
+  } else {
+    debrief
+  }
+
   claim after(board, change, clock).debriefs.owed.has(listed)
 }
 
@@ -383,7 +389,7 @@ fn after_all(take board: Board, changes: [(Change, Int)]) -> Board {
 fn follow(theirs: [Debrief], board: Board, change: Change, clock: Int) -> List<Debrief> {
   var next = copy board
   next.apply(change, clock) catch _ { return theirs }
-  theirs.map(debrief => board.relabel(change, debrief))
+  theirs.map(debrief => renaming.listed_after(board, change, debrief))
 }
 
 fn follow_all(theirs: [Debrief], board: Board, changes: [(Change, Int)]) -> List<Debrief> {
@@ -636,14 +642,14 @@ pub proof fn name_is_taken_back(board: Board, change: Change, clock: Int, debrie
   spec listed = board.debriefs.listed()
   prove renamed.size == board.debriefs.owed.size
   prove every i, was in board.debriefs.owed {
-    renamed[i] == board.relabel(change, was) and listed.has(was)
+    renamed[i] == renaming.listed_after(board, change, was) and listed.has(was)
   }
 
   prove every i, was in board.debriefs.owed {
     if renamed.has(was) { renamed[i] == was }
   }
 
-  prove if after(board, change, clock).owed_before(board, change) returns kept {
+  prove if renaming.owed_after_undo(renamed, board, change) returns kept {
     kept.size == renamed.size and every i, was in board.debriefs.owed { kept[i] == was }
   }
 }

@@ -68,7 +68,7 @@ fn numbered(name: Str, names: [Text], listed: [Debrief]) -> Text {
 }
 
 // If a card has been given a number, so has each debrief that the older page took to be theirs.
-pub fn ShiftV1.relabel(self, debrief: Debrief, names: Names) -> Debrief {
+pub fn ShiftV1.with_number(self, debrief: Debrief, names: Names) -> Debrief {
   for seat in seats {
     was = @team[seat].name
     if names[seat] != was and unicode.name_key(debrief.name) == unicode.name_key(was) {

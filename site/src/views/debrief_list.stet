@@ -105,10 +105,12 @@ view Owed(debrief: Debrief) {
 // app.stet claims that this is the only way to mark a debrief done by hand.
 fn sign_off(debrief: Debrief) -> Change { :mark_done(debrief) }
 
-// A debrief from an earlier shift has its date too.
-pub fn cause(debrief: Debrief) -> Text {
-  is_recent = desk.current.shift is some(shift) and debrief.at >= shift.started_at
-  day = if is_recent { "" } else { " on {words.date(debrief.at)}" }
+// A time from before this shift began has its date too. Unlike `Board.is_from_earlier_shift`, this
+// goes by the time alone. So a debrief from an earlier shift has no date if it was listed in the
+// second that this one began, or if the clock has been put back past it.
+fn cause(debrief: Debrief) -> Text {
+  needs_no_date = desk.current.shift is some(shift) and debrief.at >= shift.started_at
+  day = if needs_no_date { "" } else { " on {words.date(debrief.at)}" }
   "{debrief.reason.label}, {words.clock(debrief.at)}{day}"
 }
 
