@@ -6,7 +6,8 @@ import ./entry { Entry, Refusal }
 import ./old_boards { BoardV1 }
 import ./openings { Opening, plan }
 import ./renaming
-import ./shift { Names, Seat, Shift, is_same_name, team_size }
+import ./shift { Names, Seat, Shift, team_size }
+import ./spelling { is_same_name }
 import ./turns
 
 pub type Change =

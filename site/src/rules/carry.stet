@@ -4,7 +4,8 @@ import ./breaks
 import ./counselor { Counselor, Ongoing, Spell }
 import ./debriefs
 import ./period { Period, hour }
-import ./shift { Shift, is_same_name, seats, team_size }
+import ./shift { Shift, seats, team_size }
+import ./spelling { is_same_name }
 import ./strain { weighed }
 
 // An older call can't count for anything, so it's dropped, or the saved board would grow forever.

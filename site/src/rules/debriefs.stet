@@ -3,7 +3,7 @@ import json { Json }
 import ./counselor { Counselor, Spell }
 import ./entry { Entry }
 import ./period { Period, minute }
-import ./shift { is_same_name }
+import ./spelling { is_same_name }
 
 pub const hard_run = 90 * minute
 

@@ -9,7 +9,8 @@ import ./coverage
 import ./debriefs { Debrief, Reason }
 import ./openings { Opening }
 import ./renaming
-import ./shift { Names, Seat, Shift, is_same_name, team_size }
+import ./shift { Names, Seat, Shift, team_size }
+import ./spelling { is_same_name }
 import ./status
 import ./strain
 import ./taps { after, are_a_pair }

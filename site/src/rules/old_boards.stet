@@ -3,7 +3,8 @@
 import json { Json }
 import unicode
 import ./debriefs { Debrief, Ledger }
-import ./shift { Names, Team, is_same_name, longest_name, seats, team_size }
+import ./shift { Names, Team, longest_name, seats, team_size }
+import ./spelling { is_same_name }
 
 pub type BoardV1 {
   pub readonly shift: ShiftV1? = none,

@@ -3,7 +3,8 @@ import ./breaks { break_length, due_at, due_soon, is_overdue, needs_break }
 import ./counselor { Absence, Counselor }
 import ./debriefs { Debrief }
 import ./period { Period, minute }
-import ./shift { Seat, Shift, is_same_name, seats, team_size }
+import ./shift { Seat, Shift, seats, team_size }
+import ./spelling { is_same_name }
 
 // The plan has to guess when a call will end.
 const usual_call = 20 * minute

@@ -1,7 +1,7 @@
 // Whose each debrief is when the name on a card is corrected, and when that's undone.
 import ./board { Board, Change }
 import ./debriefs { Debrief }
-import ./shift { is_same_name }
+import ./spelling { is_same_name }
 
 // This shift's debriefs follow the card, whichever of its two names they're under. One from an
 // earlier shift stays under its name, since it may be owed to someone else.
@@ -57,11 +57,12 @@ pub fn owed_after_undo(owed: [Debrief], earlier: Board, undone: Change) -> List<
     // It goes back to the name that it had. One that's been listed since goes back with the card.
     original =
       listed.first_where(it => it.at == debrief.at and listed_after(earlier, undone, it) == debrief)
-    restored = original else if follows_card(earlier, debrief, wrong, right) {
-      Debrief { ..debrief, name: wrong }
-    } else {
-      debrief
-    }
+    restored = original
+      else if follows_card(earlier, debrief, wrong, right) {
+        Debrief { ..debrief, name: wrong }
+      } else {
+        debrief
+      }
 
     if restored == debrief { return debrief }
 

@@ -5,7 +5,7 @@ import ./counselor { Counselor }
 import ./entry { Entry, Refusal, end_absence, enter, fits }
 import ./old_boards { ShiftV1 }
 import ./period { Period }
-import ./spelling
+import ./spelling { is_same_name }
 
 pub const team_size = 4
 pub const longest_name = 24
@@ -75,12 +75,6 @@ pub fn Shift.namesakes(self, name: Str) -> List<Counselor> {
 
 pub fn Shift.seat_of(self, name: Str) -> Seat? {
   seats.first_where(seat => is_same_name(@team[seat].name, name))
-}
-
-pub fn is_same_name(a: Str, b: Str) -> Bool {
-  claim if a == b { result }
-
-  spelling.key(a) == spelling.key(b)
 }
 
 fn are_all_different(names: [Text]) -> Bool {

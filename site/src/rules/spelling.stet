@@ -1,8 +1,16 @@
-// Which differences in how a name is typed don't make it another name.
+// Matches names, by leaving out the differences in how one is typed that don't make it another.
 import unicode
 
 const dot_above = '\u{307}'
 const blank_braille = '\u{2800}'
+
+pub fn is_same_name(a: Str, b: Str) -> Bool {
+  claim if a == b { result }
+
+  key(a) == key(b)
+}
+
+pub fn is_blank(name: Str) -> Bool { key(name) is none }
 
 // Two names match if they have the same key. One with nothing visible has none.
 pub fn key(name: Str) -> Text? {
@@ -39,8 +47,6 @@ fn is_plain(name: Str) -> Bool {
 
   true
 }
-
-pub fn is_blank(name: Str) -> Bool { key(name) is none }
 
 fn is_invisible(char: Char) -> Bool {
   if char is '!'..='~' { return false }

@@ -7,7 +7,8 @@ import ./counselor { Counselor, Drain, Grant, Ongoing, Spell, SpellKind, protect
 import ./debriefs { Debrief, Reason }
 import ./entry { Entry, without }
 import ./period { Period }
-import ./shift { Names, Seat, Shift, is_same_name, team_size }
+import ./shift { Names, Seat, Shift, team_size }
+import ./spelling { is_same_name }
 
 pub fn after(take board: Board, change: Change, clock: Int) -> Board {
   board.apply(change, clock) catch _ {}

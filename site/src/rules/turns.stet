@@ -1,6 +1,7 @@
 // Decides who should answer the next call.
 import ./debriefs { Debrief }
-import ./shift { Seat, Shift, is_same_name, seats, team_size }
+import ./shift { Seat, Shift, seats, team_size }
+import ./spelling { is_same_name }
 import ./status
 import ./strain
 
