@@ -64,16 +64,15 @@ pub fn Shift.next(self, names: Names, now: Int) -> Shift {
   claim carry.are_all_carried(result.last_team, self, now)
   claim every seat in 0..team_size { carry.has_arrived(result.team[seat], self, names[seat], now) }
 
-  last_team = @team.map(counselor => carry.of(self, counselor.name, now))
+  last_team = @team.map(counselor => carry.of(self, counselor, now))
   team = names.map(name => carry.arrive(self, last_team, name, now))
   Shift { team, started_at: now, changed_at: now, last_team }
 }
 
-pub fn Shift.namesakes(self, name: Str) -> List<Counselor> {
-  @team.filter(counselor => is_same_name(counselor.name, name))
-}
-
+// No two of the four have the same name, so at most one has this.
 pub fn Shift.seat_of(self, name: Str) -> Seat? {
+  claim every seat in 0..team_size { (result == seat) == is_same_name(@team[seat].name, name) }
+
   seats.first_where(seat => is_same_name(@team[seat].name, name))
 }
 

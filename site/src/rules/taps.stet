@@ -298,10 +298,16 @@ pub proof fn work_is_carried(board: Board, names: Names, clock: Int, next: Shift
 
   spec calls = next.team[seat].earlier_calls
   spec since = next.team[seat].working_since
-  claim match board.shift {
-    some(last) => carry.are_carried(calls, last, names[seat], clock)
-      and carry.is_count_carried(since, last, names[seat], clock)
-    none => calls.is_empty() and since is none
+  spec stays_on = board.shift is some(last)
+    and any earlier in last.team { is_same_name(earlier.name, names[seat]) }
+  claim stays_on or (calls.is_empty() and since is none)
+  claim if board.shift is some(last) {
+    every earlier in last.team {
+      if is_same_name(earlier.name, names[seat]) {
+        carry.are_calls_carried(calls, last, earlier, clock)
+          and carry.is_count_carried(since, last, earlier, clock)
+      }
+    }
   }
 }
 
@@ -343,8 +349,6 @@ pub proof fn absence_is_carried(
 
     end_is_stored(board, last, end, seat)
     prove carry.has_arrived(next.team[seat], ended, names[seat], clock)
-    prove carry.is_still_away(ended, names[seat], clock)
-      == (was_away and clock - last.now(end) < 3600)
   }
 }
 
