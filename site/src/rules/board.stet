@@ -72,6 +72,12 @@ pub fn Board.is_from_earlier_shift(self, debrief: Debrief) -> Bool {
   @shift is some(shift) and (debrief.at < shift.started_at or @postdated.has(debrief))
 }
 
+// They can unless a request of this shift's is still owed. One from an earlier shift stays with the
+// name, so whoever has the card now may make their own.
+pub fn Board.can_request_support(self, name: Str) -> Bool {
+  not @debriefs.owed.any(debrief => debrief.is_request_by(name) and not @is_from_earlier_shift(debrief))
+}
+
 // Everyone who could take the next call, with the best choice first. This is what the page shows.
 pub fn Board.order(self, clock: Int) -> List<Seat> {
   claim every seat in 0..team_size {

@@ -20,6 +20,10 @@ Reason is Json
 pub data Debrief { name: Text, reason: Reason, at: Int }
 Debrief is Json
 
+pub fn Debrief.is_request_by(self, name: Str) -> Bool {
+  @reason == :asked and is_same_name(@name, name)
+}
+
 pub data Done { debrief: Debrief, at: Int }
 Done is Json
 
@@ -73,6 +77,11 @@ pub fn owed_to(owed: [Debrief], name: Str) -> List<Debrief> {
   owed.filter(debrief => is_same_name(debrief.name, name))
 }
 
+// Whether they've asked for support, in this shift or any other, and haven't had it yet.
+pub fn is_waiting(owed: [Debrief], name: Str) -> Bool {
+  owed.any(debrief => debrief.is_request_by(name))
+}
+
 // All that one person is owed, oldest first.
 pub data Row { name: Text, reasons: List<Debrief> }
 
@@ -106,7 +115,7 @@ pub fn rows(owed: [Debrief]) -> List<Row> {
     }
   }
 
-  found.sorted_by(row => not row.reasons.any(debrief => debrief.reason == :asked))
+  found.sorted_by(row => not is_waiting(row.reasons, row.name))
 }
 
 // The debrief that an entry calls for. `counselor` is as they were before it.

@@ -190,8 +190,9 @@ fn debrief_need(shift: Shift, owed: [Debrief], seat: Seat) -> Need? {
   claim if result is some(need) { need.seat == seat and need.purpose == :debrief }
 
   if shift.team[seat].ongoing?.activity is some(:absent(:debrief | :away)) { return none }
-  reasons = debriefs.owed_to(owed, shift.team[seat].name)
-  urgency: Urgency = if reasons.any(it => it.reason == :asked) { :support } else { :other_debrief }
+  name = shift.team[seat].name
+  reasons = debriefs.owed_to(owed, name)
+  urgency: Urgency = if debriefs.is_waiting(reasons, name) { :support } else { :other_debrief }
   Need { seat, purpose: :debrief, urgency, since: try reasons.map(it => it.at).min() }
 }
 

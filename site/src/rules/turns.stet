@@ -1,7 +1,6 @@
 // Decides who should answer the next call.
-import ./debriefs { Debrief }
+import ./debriefs { Debrief, is_waiting }
 import ./shift { Seat, Shift, seats, team_size }
-import ./spelling { is_same_name }
 import ./status
 import ./strain
 
@@ -23,7 +22,9 @@ pub fn order(shift: Shift, owed: [Debrief], now: Int) -> List<Seat> {
 
   claim every later in 0..result.size {
     every earlier in 0..later {
-      if wants_support(shift, owed, result[earlier]) { wants_support(shift, owed, result[later]) }
+      if is_waiting(owed, shift.team[result[earlier]].name) {
+        is_waiting(owed, shift.team[result[later]].name)
+      }
     }
   }
 
@@ -35,10 +36,6 @@ pub fn order(shift: Shift, owed: [Debrief], now: Int) -> List<Seat> {
 // Whoever is waiting for support goes last. Otherwise the least strained is first, and then whoever
 // has been free the longest.
 fn rank(shift: Shift, owed: [Debrief], seat: Seat, now: Int) -> (Bool, Int, Int) {
-  (wants_support(shift, owed, seat), strain.of(shift, seat, now), status.free_since(shift, seat))
-}
-
-// Whether they've asked for support, in this shift or any other, and haven't had it yet.
-pub fn wants_support(shift: Shift, owed: [Debrief], seat: Seat) -> Bool {
-  owed.any(it => it.reason == :asked and is_same_name(it.name, shift.team[seat].name))
+  goes_last = is_waiting(owed, shift.team[seat].name)
+  (goes_last, strain.of(shift, seat, now), status.free_since(shift, seat))
 }

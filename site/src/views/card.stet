@@ -9,7 +9,6 @@ import ../rules/entry { extra_recovery }
 import ../rules/shift { Seat, Shift }
 import ../rules/status { Status }
 import ../rules/strain
-import ../rules/turns
 import ../words
 import ./tap { Tap }
 
@@ -43,7 +42,7 @@ pub view Card(shift: Shift, seat: Seat, is_next: Bool, on.rename) {
     </div>
     <StrainMeter points={strain.of(shift, seat, desk.now)} calls={shift.team[seat].calls().size}/>
     <Buttons name={@name} seat={seat} doing={@doing}/>
-    <Support name={@name} seat={seat} is_waiting={turns.wants_support(shift, desk.owed, seat)}/>
+    <Support name={@name} seat={seat}/>
   </article>
 }
 
@@ -150,32 +149,28 @@ view MoreEntries(seat: Seat, doing: Status) {
   }
 }
 
-view Support(name: Str, seat: Seat, is_waiting: Bool) {
-  live has_asked_this_shift = debriefs.owed_to(desk.owed, name)
-    .any(debrief => debrief.reason == :asked and not desk.current.is_from_earlier_shift(debrief))
+view Support(name: Str, seat: Seat) {
+  live is_waiting = debriefs.is_waiting(desk.owed, name)
+  live can_request = desk.current.can_request_support(name)
 
-  if not is_waiting {
-    <Tap
-      class="support ghost"
-      aria-label="Request support, {name}"
-      on.tap={desk.enter(seat, :ask_for_support)}
-    >
+  if not @is_waiting {
+    <RequestButton class="support ghost" name={name} seat={seat}>
       <Icon name={icons.hand}/>"Request support"
-    </Tap>
-  } else if @has_asked_this_shift {
-    <p class="support waiting"><Icon name={icons.hand}/>"Waiting for support"</p>
-  } else {
-    // An earlier shift's request stays with the name, so whoever has the card can make their own.
+    </RequestButton>
+  } else if @can_request {
     <p class="support waiting">
       "Waiting for support"
-      <Tap
-        class="again"
-        aria-label="Request support, {name}"
-        data-tip="Request support again"
-        on.tap={desk.enter(seat, :ask_for_support)}
-      >
+      <RequestButton class="again" data-tip="Request support again" name={name} seat={seat}>
         <Icon name={icons.plus}/>
-      </Tap>
+      </RequestButton>
     </p>
+  } else {
+    <p class="support waiting"><Icon name={icons.hand}/>"Waiting for support"</p>
   }
+}
+
+view RequestButton(name: Str, seat: Seat, children: view(), ...button) {
+  <Tap aria-label="Request support, {name}" on.tap={desk.enter(seat, :ask_for_support)} ...>
+    children()
+  </Tap>
 }

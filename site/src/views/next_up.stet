@@ -2,10 +2,10 @@
 import icons { Icon }
 import ../desk
 import ../rules/coverage
+import ../rules/debriefs
 import ../rules/shift { Seat, Shift }
 import ../rules/status
 import ../rules/strain
-import ../rules/turns
 import ../words
 import ./tap { Tap }
 
@@ -37,12 +37,12 @@ pub view NextUp(shift: Shift, order: List<Seat>) {
 // Explains the choice by comparing it with the runner-up.
 fn reason(shift: Shift, order: [Seat]) -> Text {
   first = order[0]
-  if turns.wants_support(shift, desk.owed, first) {
+  if debriefs.is_waiting(desk.owed, shift.team[first].name) {
     return "Everyone who’s free has asked for support. Check in first if you can."
   }
 
   second = order.get(1) else return "Nobody else is free."
-  if turns.wants_support(shift, desk.owed, second) {
+  if debriefs.is_waiting(desk.owed, shift.team[second].name) {
     return "Everyone else who’s free has asked for support."
   }
 
