@@ -1,16 +1,16 @@
 // Says when each counselor is due a break.
 // The claims spell out their own numbers of seconds, so that they catch a slip in a constant.
 import ./counselor { Counselor, Spell }
+import ./openings { opening_length }
 import ./period { hour, minute }
 import ./shift { Seat, Shift, seats, team_size }
 
 pub const work_limit = 2 * hour + 30 * minute
-pub const break_length = 15 * minute
 pub const shortest_break = 10 * minute
 
 // Everyone starts together, so their first breaks fall due together. Planning this far ahead lets
 // all four begin one in time.
-pub const planning_horizon = 3 * break_length
+pub const planning_horizon = 3 * opening_length
 
 // When the next break is due. It's none for someone who's on a break or away.
 pub fn due_at(shift: Shift, seat: Seat) -> Int? {

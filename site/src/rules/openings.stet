@@ -1,12 +1,15 @@
 // Finds openings for breaks and debriefs, in one queue, that leave the line covered.
-import ./breaks { break_length, due_at, due_soon, is_overdue, needs_break }
+import ./breaks { due_at, due_soon, is_overdue, needs_break }
 import ./counselor { Absence, Counselor }
 import ./debriefs { Debrief }
 import ./period { Period, minute }
 import ./shift { Seat, Shift, seats, team_size }
 import ./spelling { is_same_name }
 
-// The plan has to guess when a call will end.
+// The time that's set aside for each break and each debrief.
+pub const opening_length = 15 * minute
+
+// The plan has to guess when whatever is going on will end.
 const usual_call = 20 * minute
 const expected_overrun = 5 * minute
 
@@ -15,7 +18,7 @@ fn expected_end(counselor: Counselor, now: Int) -> Int? {
   ongoing = counselor.ongoing else return now
   length = match ongoing.activity {
     :call => usual_call
-    :absent(:on_break | :debrief) => break_length
+    :absent(:on_break | :debrief) => opening_length
     :absent(:away) => return none
   }
 
@@ -32,7 +35,7 @@ pub type Purpose = rest | debrief
 
 pub data Opening { seat: Seat, purpose: Purpose, start: Int, cover: Seat }
 
-pub fn Opening.period(self) -> Period { Period { from: @start, to: @start + break_length } }
+pub fn Opening.period(self) -> Period { Period { from: @start, to: @start + opening_length } }
 
 spec fn is_absent(counselor: Counselor, absence: Absence) -> Bool {
   counselor.ongoing is some(ongoing) and ongoing.activity == :absent(absence)
@@ -93,7 +96,7 @@ spec fn is_clear(shift: Shift) -> Bool {
 // cover is left out.
 pub fn plan(shift: Shift, owed: [Debrief], now: Int) -> List<Opening> {
   claim every opening in result { is_safe(opening, shift, now) }
-  claim every i in 1..result.size { result[i - 1].start + break_length <= result[i].start }
+  claim every i in 1..result.size { result[i - 1].start + opening_length <= result[i].start }
 
   // Each need has one opening, unless all of the others are away.
   claim every seat in 0..team_size {
@@ -149,7 +152,7 @@ pub fn plan(shift: Shift, owed: [Debrief], now: Int) -> List<Opening> {
     }
 
     waiting.retain(need => need.seat != next.seat or need.purpose != next.purpose)
-    earliest = next.start + break_length
+    earliest = next.start + opening_length
     openings.push(next)
   }
 }

@@ -3,6 +3,7 @@ import widgets/dialog
 import ../rules/breaks
 import ../rules/counselor { Drain }
 import ../rules/debriefs
+import ../rules/openings { opening_length }
 import ../rules/strain
 import ../words { length }
 
@@ -33,7 +34,7 @@ pub view Help(on.close, children: view()) {
     <h3 data-tone="on_break">"Breaks"</h3>
     <p>
       "One is due after {length(breaks.work_limit)}, and counts if it lasts {length(breaks.shortest_break)}. "
-      "Openings are {length(breaks.break_length)} long, one at a time, and begin with someone else free."
+      "Openings are {length(opening_length)} long, one at a time, and begin with someone else free."
     </p>
     <h3 data-tone="harrowing">"Debriefs"</h3>
     <p>
@@ -56,7 +57,7 @@ pub view Help(on.close, children: view()) {
     </p>
     <h3 data-tone="debrief">"Openings"</h3>
     <p>
-      "Each person who’s owed a debrief gets {length(breaks.break_length)} for it, with someone else free. It may begin during their own recovery. "
+      "Each person who’s owed a debrief gets {length(opening_length)} for it, with someone else free. It may begin during their own recovery. "
       "There’s none if they’re away or not on this shift, or if everyone else is away."
     </p>
     <p>
