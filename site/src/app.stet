@@ -10,7 +10,7 @@ import ./views/debrief_list
 import ./views/handover { Handover }
 import ./views/help { Help }
 import ./views/log { ShiftLog }
-import ./views/practice_bar { PracticeBar }
+import ./views/sample_bar { SampleBar }
 import ./views/tonight { Tonight }
 import ./views/welcome { Welcome }
 import ./words
@@ -75,7 +75,7 @@ view Page() {
   >
     <Header/>
     <main>
-      if desk.is_practice { <PracticeBar/> }
+      if desk.is_sample { <SampleBar/> }
       if desk.is_unreadable {
         <p class="alert danger" role="alert">
           "The saved board couldn’t be read. Check the last handover for debriefs that are still owed."

@@ -19,11 +19,11 @@ var history = undo.History<Step>.new(max_steps: 100)
 pub var clock = Clock.now().seconds()
 
 // A sample night stands in for the saved board, and keeps a time of its own.
-var practice: Board? = none
+var sample_board: Board? = none
 var clock_offset = 0
 
-pub live current = @practice else @saved.value
-pub live is_practice = @practice is not none
+pub live current = @sample_board else @saved.value
+pub live is_sample = @sample_board is not none
 pub live can_undo = @history.can_undo()
 pub live is_unreadable = @saved.is_unreadable
 pub live owed = @current.debriefs.owed
@@ -83,15 +83,15 @@ fn make(edit board: Board, wanted: Update) {
 }
 
 fn update(wanted: Update) {
-  claim if old @practice is none { save(wanted) called }
+  claim if old @sample_board is none { save(wanted) called }
 
-  if edit @practice is some(board) { make(edit board, wanted) } else { save(wanted) }
+  if edit @sample_board is some(board) { make(edit board, wanted) } else { save(wanted) }
 }
 
 // app.stet claims that nothing else writes the saved board.
 fn save(wanted: Update) {
   // Nothing is saved during the sample night.
-  proved require @practice is none
+  proved require @sample_board is none
   claim if succeeds { make(_, wanted) returned _ }
 
   @saved.change(it => make(edit it, wanted))
@@ -133,13 +133,13 @@ pub fn take_back() {
   toasts.show("Undid {step.describe()}.{caveat}")
 }
 
-pub fn start_practice() {
+pub fn start_sample() {
   real_time = Clock.now().seconds()
   start = real_time - words.time_of_day(real_time) - words.day + sample.starts_at
   switch_to(sample.night(start), start + sample.elapsed - real_time)
 }
 
-pub fn leave_practice() { switch_to(none, 0) }
+pub fn leave_sample() { switch_to(none, 0) }
 
 pub fn skip_ahead(seconds: Int) {
   @clock_offset += seconds
@@ -147,7 +147,7 @@ pub fn skip_ahead(seconds: Int) {
 }
 
 fn switch_to(board: Board?, offset: Int) {
-  (@practice, @clock_offset) = (board, offset)
+  (@sample_board, @clock_offset) = (board, offset)
   @history.clear()
   read_clock()
 }

@@ -109,7 +109,7 @@ fn minutes_in(length: Str) -> Int {
   })
 }
 
-type Move = ask | mark_done | undo | reload | switch_tab | change_shift | practice
+type Move = ask | mark_done | undo | reload | switch_tab | change_shift | sample
 
 // Two tabs, and the debriefs that both should list. Each person asks for support only once.
 data Office {
@@ -161,7 +161,7 @@ fn Office.make(edit self, tab: BrowserTab, move: Move) {
 
       @record(none)
     }
-    :practice => {
+    :sample => {
       if is_running { @make(tab, :change_shift) }
       for label in [
         "Try a sample night",

@@ -8,7 +8,7 @@ import ../rules/shift { Shift }
 
 pub view HandoverButtons(shift: Shift) {
   <div class="row screen-only">
-    <button on.click={copy_text(report.write(shift, desk.owed, desk.now, desk.is_practice))}>
+    <button on.click={copy_text(report.write(shift, desk.owed, desk.now, desk.is_sample))}>
       <Icon name={icons.clipboard}/>"Copy as text"
     </button>
     <button on.click={Window.print()}><Icon name={icons.printer}/>"Print"</button>

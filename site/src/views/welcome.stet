@@ -23,7 +23,7 @@ pub view Welcome() {
           <Icon name={icons.heart_handshake}/>"Lists each debrief until it’s done"
         </li>
       </ul>
-      <button on.click={desk.start_practice()}>
+      <button on.click={desk.start_sample()}>
         <Icon name={icons.play}/>"Try a sample night"
       </button>
       <small class="muted">
@@ -31,10 +31,10 @@ pub view Welcome() {
       </small>
     </section>
     <div class="stack">
-      if desk.is_practice {
+      if desk.is_sample {
         <div class="panel">
           <h2>"The sample night is over"</h2>
-          <button class="primary" on.click={desk.leave_practice()}>"Set up a real shift"</button>
+          <button class="primary" on.click={desk.leave_sample()}>"Set up a real shift"</button>
         </div>
       } else {
         <Setup/>

@@ -1,4 +1,4 @@
-.practice {
+.sample {
   display: flex;
   flex-wrap: wrap;
   align-items: center;
