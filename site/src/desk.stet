@@ -3,8 +3,9 @@ import storage
 import extra/undo
 import widgets/toasts
 import ./rules/board { Board, Change }
-import ./rules/entry { Entry, Refusal }
+import ./rules/entry { Entry }
 import ./rules/period { minute }
+import ./rules/refusal { Refusal }
 import ./rules/renaming { listed_after, owed_after_undo }
 import ./rules/shift { Seat }
 import ./sample

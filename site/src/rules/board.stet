@@ -2,9 +2,10 @@
 // everything that the lead can do.
 import json { Json }
 import ./debriefs { Debrief, Ledger }
-import ./entry { Entry, Refusal }
+import ./entry { Entry }
 import ./old_boards { BoardV1 }
 import ./openings { Opening, plan }
+import ./refusal { Refusal }
 import ./renaming
 import ./shift { Names, Seat, Shift, team_size }
 import ./spelling { is_same_name }
@@ -75,7 +76,9 @@ pub fn Board.is_from_earlier_shift(self, debrief: Debrief) -> Bool {
 // They can unless a request of this shift's is still owed. One from an earlier shift stays with the
 // name, so whoever has the card now may make their own.
 pub fn Board.can_request_support(self, name: Str) -> Bool {
-  not @debriefs.owed.any(debrief => debrief.is_request_by(name) and not @is_from_earlier_shift(debrief))
+  not @debriefs.owed.any(
+    debrief => debrief.is_request_by(name) and not @is_from_earlier_shift(debrief)
+  )
 }
 
 // Everyone who could take the next call, with the best choice first. This is what the page shows.

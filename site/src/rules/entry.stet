@@ -1,7 +1,7 @@
 // What the shift lead can record about one counselor.
 import ./counselor { Activity, Counselor, Drain, Grant, Ongoing, Spell }
 import ./period { Period, minute }
-import ./shift { longest_name }
+import ./refusal { Refusal }
 
 pub const extra_recovery = 10 * minute
 
@@ -13,27 +13,6 @@ pub type Entry =
   | ask_for_support
   // With no `wrong` this adds a spell that was missed, and with no `right` it removes one.
   | correct(wrong: Spell?, right: Spell?)
-
-pub table Refusal   | message: Str {
-  no_shift          | "No shift is running."
-  shift_running     | "A shift is already running."
-  calls_in_progress | "End the calls in progress first."
-  on_call           | "They’re on a call."
-  not_on_call       | "They aren’t on a call."
-  not_absent        | "They’re already back."
-  debrief_running   | "Another debrief is running."
-  not_ready         | "They have to be free or recovering."
-  nothing_owed      | "They aren’t owed a debrief."
-  not_in_debrief    | "They aren’t in a debrief."
-  changed_meanwhile | "That entry has been changed since you opened it."
-  outside_shift     | "Those times aren’t within the shift so far."
-  overlap           | "That overlaps another call, break or debrief of theirs."
-  no_name           | "A name can’t be empty."
-  long_name         | "A name can have {longest_name} characters at most."
-  same_name         | "Two names are the same. Add an initial to tell them apart."
-  same_debrief      | "Both names have a debrief for the same reason and time. Add an initial to keep them apart."
-  renamed_meanwhile | "That name has been changed since you opened it."
-}
 
 // Whether it's a correction of what was going on at that time.
 pub spec fn Entry.corrects(self, time: Int) -> Bool {

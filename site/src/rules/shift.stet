@@ -2,9 +2,10 @@
 import json { Json }
 import ./carry { Carried }
 import ./counselor { Counselor }
-import ./entry { Entry, Refusal, end_absence, enter, fits }
+import ./entry { Entry, end_absence, enter, fits }
 import ./old_boards { ShiftV1 }
 import ./period { Period }
+import ./refusal { Refusal }
 import ./spelling { is_same_name }
 
 pub const team_size = 4

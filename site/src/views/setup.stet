@@ -2,7 +2,7 @@
 import unicode
 import widgets/toasts
 import ../desk
-import ../rules/entry { Refusal }
+import ../rules/refusal { Refusal }
 import ../rules/shift { Names, longest_name, seats, team_size }
 import ../rules/spelling
 
