@@ -1,25 +1,23 @@
 // What must never happen to a counselor, stated from their side. Each of these follows a tap all
 // the way through the board, and spells out its own numbers, so that it doesn't share a rule's
 // mistake.
+import ../claims/log { entry_is_logged, new_shift_has_an_empty_log, shift_end_is_logged }
+import ../claims/replay { after, after_all, after_undo, may_be_suggested }
 import ./board { Board, Change }
 import ./breaks
 import ./carry
 import ./counselor { Absence, Drain, Spell, protected_until_recovered }
 import ./coverage
 import ./debriefs { Debrief, Reason }
+import ./entry { Entry }
 import ./openings { Opening }
 import ./renaming
 import ./shift { Names, Seat, Shift, team_size }
 import ./spelling { is_same_name }
 import ./status
 import ./strain
-import ./taps { after, are_a_pair }
+import ./taps { absence_is_carried, are_a_pair, debrief_is_stored, grant_is_stored, last_shift_is_stored, recovery_is_carried, recovery_is_stored, work_is_carried }
 import ./turns
-import ./entry { Entry }
-
-fn may_be_suggested(board: Board, seat: Seat, now: Int) -> Bool {
-  board.shift is some(shift) and turns.order(shift, board.debriefs.owed, now).has(seat)
-}
 
 pub proof fn not_sent_straight_back(
   board: Board,
@@ -65,7 +63,7 @@ pub proof fn recovery_outlasts_the_shift(
   claim not may_be_suggested(after(board, :start_shift(names), clock), seat, later)
 
   if after(board, :start_shift(names), clock).shift is some(next) {
-    taps.recovery_is_carried(board, names, clock, next, seat, later)
+    recovery_is_carried(board, names, clock, next, seat, later)
   }
 }
 
@@ -91,10 +89,10 @@ pub proof fn night_not_forgotten(
     and due - clock <= was_due - last.now(clock)
 
   spec ended = after(board, :end_shift, clock)
-  taps.end_is_stored(board, last, clock, old_seat)
-  taps.start_is_stored(ended, names, clock, seat)
-  taps.work_is_carried(ended, names, clock, next, seat)
-  taps.absence_is_carried(board, last, clock, names, clock, next, seat)
+  shift_end_is_logged(board, last, clock, old_seat)
+  new_shift_has_an_empty_log(ended, names, clock, seat)
+  work_is_carried(ended, names, clock, next, seat)
+  absence_is_carried(board, last, clock, names, clock, next, seat)
   prove next.team[seat].ongoing is none
 
   spec was = last.team[old_seat]
@@ -129,7 +127,7 @@ pub proof fn not_brought_back(
 
   claim not next.team[seat].is_available(next.now(later)) and not started.order(later).has(seat)
 
-  taps.absence_is_carried(board, last, clock, names, clock, next, seat)
+  absence_is_carried(board, last, clock, names, clock, next, seat)
 }
 
 // A change of shift between two hard calls doesn't hide that they were within 90 minutes.
@@ -156,11 +154,11 @@ pub proof fn hard_call_not_forgotten(
     .has(Debrief { name: names[seat], reason, at: from })
 
   spec started = after(board, :start_shift(names), clock)
-  taps.start_is_stored(board, names, clock, seat)
+  new_shift_has_an_empty_log(board, names, clock, seat)
   if started.shift is some(next) and answered.shift is some(on_call) {
-    taps.work_is_carried(board, names, clock, next, seat)
+    work_is_carried(board, names, clock, next, seat)
     prove next.team[seat].earlier_calls.has(first)
-    taps.debrief_is_stored(answered, on_call, seat, :end_call(drain), to, Debrief {
+    debrief_is_stored(answered, on_call, seat, :end_call(drain), to, Debrief {
       name: names[seat],
       reason,
       at: from,
@@ -223,8 +221,8 @@ pub proof fn no_harrowing_call_slips_in(
     }
 
     expected = Debrief { name: shift.team[seat].name, reason: :harrowing_call, at }
-    taps.entry_is_stored(board, shift, seat, entry, clock, changed)
-    taps.debrief_is_stored(board, shift, seat, entry, clock, expected)
+    entry_is_logged(board, shift, seat, entry, clock, changed)
+    debrief_is_stored(board, shift, seat, entry, clock, expected)
   }
 }
 
@@ -277,37 +275,12 @@ pub proof fn not_blamed_for_own_recovery(
 
   spec correction = Entry.correct(call, moved)
   if ended.shift is some(changed) and ended.takes(:enter(seat, correction), later) {
-    taps.entry_is_stored(board, shift, seat, :end_call(drain), clock, changed)
-    taps.recovery_is_stored(board, shift, seat, :end_call(drain), clock, changed, moved.period.from)
-    taps.grant_is_stored(board, shift, seat, :end_call(drain), clock, changed)
+    entry_is_logged(board, shift, seat, :end_call(drain), clock, changed)
+    recovery_is_stored(board, shift, seat, :end_call(drain), clock, changed, moved.period.from)
+    grant_is_stored(board, shift, seat, :end_call(drain), clock, changed)
     prove if changed.team[seat].is_protected(moved.period.from) {
       changed.team[seat].is_protected_only_by(call, moved.period.from)
     }
-  }
-}
-
-// Only a correction changes who was available earlier in the night, and only at the times it names.
-pub proof fn past_not_rewritten(
-  board: Board,
-  shift: Shift,
-  change: Change,
-  clock: Int,
-  changed: Shift,
-  seat: Seat,
-  earlier: Int,
-) {
-  require board.shift == shift and after(board, change, clock).shift == changed
-  require change is not :start_shift(_) and earlier < shift.now(clock)
-  claim (change is :enter(whose, entry) and whose == seat and entry.corrects(earlier))
-    or changed.team[seat].is_available(earlier) == shift.team[seat].is_available(earlier)
-
-  if change == :end_shift and board.takes(change, clock) {
-    taps.end_is_stored(board, shift, clock, seat)
-  }
-
-  // A corrected name leaves what they're doing as it was.
-  if change is :rename(_, _, _) and board.takes(change, clock) {
-    prove changed.team[seat].ongoing == shift.team[seat].ongoing
   }
 }
 
@@ -381,11 +354,6 @@ pub proof fn not_done_unless_finished(board: Board, change: Change, clock: Int, 
   claim after(board, change, clock).debriefs.owed.has(listed)
 }
 
-fn after_all(take board: Board, changes: [(Change, Int)]) -> Board {
-  (change, clock) = changes.last() else return board
-  after(after_all(board, changes[..changes.size - 1]), change, clock)
-}
-
 // The same debriefs after a tap, which may have corrected their name.
 fn follow(theirs: [Debrief], board: Board, change: Change, clock: Int) -> List<Debrief> {
   var next = copy board
@@ -452,7 +420,7 @@ proof fn agenda_follows(board: Board, change: Change, clock: Int) {
   // Nobody starts a shift in a debrief.
   if change is :start_shift(names) and board.takes(change, clock) and next.shift is some(started) {
     prove every seat in 0..team_size { not started.team[seat].is_in_debrief() } by {
-      taps.start_is_stored(board, names, clock, seat)
+      new_shift_has_an_empty_log(board, names, clock, seat)
     }
   }
 }
@@ -581,7 +549,7 @@ pub proof fn recovery_follows_the_name(
 
   spec started = after(board, :start_shift(names), clock)
   if started.shift is some(first) and board.shift is some(ended) {
-    taps.last_shift_is_stored(board, names, clock, first)
+    last_shift_is_stored(board, names, clock, first)
     last_shift_is_remembered(started, first, meanwhile)
     name_has_its_recovery(shift, seat, ended, old_seat, clock, later)
   }
@@ -623,11 +591,6 @@ proof fn last_shift_is_remembered(board: Board, shift: Shift, changes: [(Change,
   if changes.last() is some((change, clock)) {
     last_shift_is_remembered(board, shift, changes[..changes.size - 1])
   }
-}
-
-fn after_undo(take board: Board, earlier: Board, undone: Change) -> Board {
-  board.go_back_to(earlier, undone)
-  board
 }
 
 // Undoing a corrected name at once leaves the shift as it was, and each owed debrief under the name

@@ -1,126 +1,16 @@
 // What each tap writes down. coverage.stet is exact about what's stored, and these claims say that
 // what's stored is what happened. Each follows a tap all the way through the board, and spells out
 // its own numbers, so that it doesn't share a rule's mistake.
+import ../claims/log { shift_end_is_logged }
+import ../claims/replay { after }
 import ./board { Board, Change }
 import ./carry
-import ./counselor { Counselor, Drain, Grant, Ongoing, Spell, SpellKind, protected_until_recovered }
+import ./counselor { Counselor, Drain, Grant, Ongoing, Spell, protected_until_recovered }
 import ./debriefs { Debrief, Reason }
-import ./entry { Entry, without }
+import ./entry { Entry }
 import ./period { Period }
 import ./shift { Names, Seat, Shift, team_size }
 import ./spelling { is_same_name }
-
-pub fn after(take board: Board, change: Change, clock: Int) -> Board {
-  board.apply(change, clock) catch _ {}
-  board
-}
-
-// `next` has one more spell, from the tap that began it until `now`.
-spec fn has_logged(was: Counselor, next: Counselor, kind: SpellKind, now: Int) -> Bool {
-  was.ongoing is some(ongoing)
-    and ongoing.since <= now
-    and next.spells
-      == was.spells + [Spell { kind, period: Period { from: ongoing.since, to: now } }]
-}
-
-spec fn has_logged_any_absence(was: Counselor, next: Counselor, now: Int) -> Bool {
-  match was.ongoing?.activity {
-    some(:absent(absence)) => has_logged(was, next, :absent(absence), now)
-    else => next.spells == was.spells
-  }
-}
-
-pub proof fn entry_is_stored(
-  board: Board,
-  shift: Shift,
-  seat: Seat,
-  entry: Entry,
-  clock: Int,
-  changed: Shift,
-) {
-  require board.shift == shift and board.takes(:enter(seat, entry), clock)
-  require after(board, :enter(seat, entry), clock).shift == changed
-
-  spec now = shift.now(clock)
-  spec was = shift.team[seat]
-  spec next = changed.team[seat]
-  claim match entry {
-    :start(_) | :come_back => has_logged_any_absence(was, next, now)
-    :end_call(drain) => has_logged(was, next, :call(drain), now)
-    :give_recovery | :ask_for_support => next.spells == was.spells
-    :correct(wrong, some(right)) => next.spells == without(was.spells, wrong) + [right]
-    :correct(wrong, none) => next.spells == without(was.spells, wrong)
-  }
-
-  claim match entry {
-    :start(activity) => next.ongoing == Ongoing { activity, since: now }
-    :end_call(_) | :come_back => next.ongoing is none
-    else => next.ongoing == was.ongoing
-  }
-
-  claim next.name == was.name
-  claim next.earlier_calls == was.earlier_calls and next.working_since == was.working_since
-  claim every other in 0..team_size { other == seat or changed.team[other] == shift.team[other] }
-  claim changed.started_at == shift.started_at and changed.is_over == shift.is_over
-  claim changed.changed_at == now
-}
-
-pub proof fn start_is_stored(board: Board, names: Names, clock: Int, seat: Seat) {
-  require board.takes(:start_shift(names), clock)
-  claim after(board, :start_shift(names), clock).shift is some(shift)
-    and shift.started_at == clock
-    and shift.changed_at == clock
-    and not shift.is_over
-    and shift.team[seat].name == names[seat]
-    and (shift.team[seat].ongoing is none
-      or shift.team[seat].ongoing == Ongoing { activity: :absent(:away), since: clock })
-    and shift.team[seat].spells.is_empty()
-    and every grant in shift.team[seat].grants { grant.call is none }
-}
-
-pub proof fn end_is_stored(board: Board, shift: Shift, clock: Int, seat: Seat) {
-  require board.shift == shift and board.takes(:end_shift, clock)
-  claim after(board, :end_shift, clock).shift is some(ended)
-    and ended.is_over
-    and ended.started_at == shift.started_at
-    and ended.changed_at == shift.now(clock)
-    and ended.team[seat].name == shift.team[seat].name
-    and ended.team[seat].recoveries == shift.team[seat].recoveries
-    and ended.team[seat].grants == shift.team[seat].grants
-    and ended.team[seat].earlier_calls == shift.team[seat].earlier_calls
-    and ended.team[seat].working_since == shift.team[seat].working_since
-    and has_logged_any_absence(shift.team[seat], ended.team[seat], shift.now(clock))
-    and ended.just_back.has(seat)
-      == (shift.team[seat].was_away_until(shift.now(clock)) and not shift.team[seat].is_away())
-
-  ending_is_stored(shift, clock, seat)
-}
-
-fn after_end(take shift: Shift, clock: Int) -> Shift {
-  shift.end(clock) catch _ {}
-  shift
-}
-
-// This is apart from the board, whose own claims would only slow the search.
-proof fn ending_is_stored(shift: Shift, clock: Int, seat: Seat) {
-  require not shift.is_over and every counselor in shift.team { not counselor.is_on_call() }
-
-  spec ended = after_end(shift, clock)
-  spec was = shift.team[seat]
-  spec now = shift.now(clock)
-  claim ended.is_over and ended.started_at == shift.started_at and ended.changed_at == now
-  claim ended.team[seat] == Counselor { ..was, ongoing: none, spells: ended.team[seat].spells }
-  claim has_logged_any_absence(was, ended.team[seat], now)
-  claim ended.just_back.has(seat) == (was.was_away_until(now) and not was.is_away())
-}
-
-// Finishing leaves the shift just as cutting the debrief short would.
-pub proof fn finish_is_stored(board: Board, seat: Seat, clock: Int) {
-  require board.takes(:finish_debrief(seat), clock)
-  claim board.takes(:enter(seat, :come_back), clock)
-  claim after(board, :finish_debrief(seat), clock).shift
-    == after(board, :enter(seat, :come_back), clock).shift
-}
 
 // Correcting a name changes that, and nothing else in the shift, unless the last shift had the new
 // name. Then they also get what that name brings, from now on.
@@ -153,11 +43,6 @@ pub proof fn name_is_stored(
   claim every other in 0..team_size { other == seat or changed.team[other] == shift.team[other] }
 
   protected_until_recovered(next, now, time)
-}
-
-pub proof fn shift_is_kept(board: Board, change: Change, clock: Int) {
-  claim if board.shift is not none { after(board, change, clock).shift is not none }
-  claim if change is :mark_done(_) | :reopen(_) { after(board, change, clock).shift == board.shift }
 }
 
 // What a shift knows of the one before stays as it was, until the next begins.
@@ -344,10 +229,10 @@ pub proof fn absence_is_carried(
         and (ended.team[other].was_away_until(ended.changed_at) and not ended.just_back.has(other))
           == last.team[other].is_away()
     } by {
-      end_is_stored(board, last, end, other)
+      shift_end_is_logged(board, last, end, other)
     }
 
-    end_is_stored(board, last, end, seat)
+    shift_end_is_logged(board, last, end, seat)
     prove carry.has_arrived(next.team[seat], ended, names[seat], clock)
   }
 }
