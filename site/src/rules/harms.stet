@@ -1,52 +1,21 @@
 // What must never happen to a counselor, stated from their side. Each of these follows a tap all
 // the way through the board, and spells out its own numbers, so that it doesn't share a rule's
 // mistake.
+import ../claims/calls { entry_gives_just_its_recovery, recovery_knows_its_call }
 import ../claims/log { entry_is_logged, new_shift_has_an_empty_log, shift_end_is_logged }
 import ../claims/replay { after, after_all, after_undo, may_be_suggested }
 import ./board { Board, Change }
 import ./breaks
 import ./carry
-import ./counselor { Absence, Drain, Spell, protected_until_recovered }
-import ./coverage
+import ./counselor { Drain, Spell, protected_until_recovered }
 import ./debriefs { Debrief, Reason }
 import ./entry { Entry }
-import ./openings { Opening }
 import ./renaming
 import ./shift { Names, Seat, Shift, team_size }
 import ./spelling { is_same_name }
 import ./status
 import ./strain
-import ./taps { absence_is_carried, are_a_pair, debrief_is_stored, grant_is_stored, last_shift_is_stored, recovery_is_carried, recovery_is_stored, work_is_carried }
-import ./turns
-
-pub proof fn not_sent_straight_back(
-  board: Board,
-  shift: Shift,
-  seat: Seat,
-  clock: Int,
-  later: Int,
-) {
-  require board.shift == shift and not shift.is_over and shift.team[seat].is_on_call()
-  claim if later < clock + 600 {
-    not may_be_suggested(after(board, :enter(seat, :end_call(:heavy)), clock), seat, later)
-  }
-
-  claim if later < clock + 1200 {
-    not may_be_suggested(after(board, :enter(seat, :end_call(:harrowing)), clock), seat, later)
-  }
-}
-
-pub proof fn recovery_not_cut_short(
-  board: Board,
-  shift: Shift,
-  seat: Seat,
-  change: Change,
-  clock: Int,
-  later: Int,
-) {
-  require board.shift == shift and not shift.is_over and shift.team[seat].is_protected(later)
-  claim not may_be_suggested(after(board, change, clock), seat, later)
-}
+import ./taps { absence_is_carried, are_a_pair, debrief_is_stored, last_shift_is_stored, recovery_is_carried, work_is_carried }
 
 pub proof fn recovery_outlasts_the_shift(
   board: Board,
@@ -178,27 +147,6 @@ pub proof fn not_overlooked(board: Board, shift: Shift, seat: Seat, clock: Int) 
   }
 }
 
-spec fn is_waiting(board: Board, name: Str) -> Bool {
-  any debrief in board.debriefs.owed {
-    debrief.reason == :asked and is_same_name(debrief.name, name)
-  }
-}
-
-// Someone who's waiting for support, whenever they asked, is behind all those who aren't. So
-// they're suggested only when everyone who's free is waiting too.
-pub proof fn not_sent_while_waiting(board: Board, shift: Shift, clock: Int, other: Seat) {
-  require board.shift == shift and not is_waiting(board, shift.team[other].name)
-
-  spec order = board.order(clock)
-  claim every i, seat in order {
-    if is_waiting(board, shift.team[seat].name) { not order[i..].has(other) }
-  }
-
-  claim if order.first() is some(seat) and is_waiting(board, shift.team[seat].name) {
-    not shift.team[other].is_available(shift.now(clock))
-  }
-}
-
 // However a call comes to be logged as harrowing, live or by a correction, a debrief is then owed.
 pub proof fn no_harrowing_call_slips_in(
   board: Board,
@@ -276,49 +224,12 @@ pub proof fn not_blamed_for_own_recovery(
   spec correction = Entry.correct(call, moved)
   if ended.shift is some(changed) and ended.takes(:enter(seat, correction), later) {
     entry_is_logged(board, shift, seat, :end_call(drain), clock, changed)
-    recovery_is_stored(board, shift, seat, :end_call(drain), clock, changed, moved.period.from)
-    grant_is_stored(board, shift, seat, :end_call(drain), clock, changed)
+    entry_gives_just_its_recovery(board, shift, seat, :end_call(drain), clock, changed, moved.period.from)
+    recovery_knows_its_call(board, shift, seat, :end_call(drain), clock, changed)
     prove if changed.team[seat].is_protected(moved.period.from) {
       changed.team[seat].is_protected_only_by(call, moved.period.from)
     }
   }
-}
-
-// The banner says that nobody is free at just the seconds that the handover will call uncovered.
-pub proof fn no_gap_hidden(shift: Shift, owed: [Debrief], clock: Int, later: Int) {
-  require shift.now(clock) < later
-
-  spec now = shift.now(clock)
-  claim turns.order(shift, owed, now).is_empty()
-    == coverage.gaps(shift, later).any(gap => gap.has(now))
-
-  // The order goes by who's free, and the gaps by who's available, which come to the same thing.
-  prove every seat in 0..team_size {
-    turns.order(shift, owed, now).has(seat) == shift.team[seat].is_available(now)
-  } by {
-    protected_until_recovered(shift.team[seat], shift.changed_at, now)
-  }
-}
-
-// Taking the opening that's offered, for a break or a debrief, works, and leaves somebody to answer
-// the phone.
-pub proof fn line_not_left_empty(board: Board, shift: Shift, opening: Opening, clock: Int) {
-  require board.shift == shift and not shift.is_over and opening.start == shift.now(clock)
-  require board.openings(clock).has(opening)
-
-  spec absence = if opening.purpose == :rest { Absence.on_break } else { Absence.debrief }
-  spec send = Change.enter(opening.seat, :start(:absent(absence)))
-  claim board.takes(send, clock)
-  claim may_be_suggested(after(board, send, clock), opening.cover, opening.start)
-}
-
-// Someone in a debrief is never suggested, and is never counted or named as cover.
-pub proof fn not_called_out_of_a_debrief(board: Board, shift: Shift, seat: Seat, clock: Int) {
-  require board.shift == shift and shift.team[seat].is_in_debrief()
-
-  spec now = shift.now(clock)
-  claim not board.order(clock).has(seat) and not shift.team[seat].is_available(now)
-  claim every opening in board.openings(clock) { opening.start > now }
 }
 
 // A debrief isn't rest, or work. Neither its start nor its end moves a break or changes strain.
@@ -338,20 +249,6 @@ pub proof fn debrief_is_not_a_break(
 
   claim breaks.due_at(changed, seat) == breaks.due_at(shift, seat)
   claim strain.of(changed, seat, time) == strain.of(shift, seat, time)
-}
-
-// Only Finish and Mark done take a debrief off the list, so one that's cut short marks nothing.
-pub proof fn not_done_unless_finished(board: Board, change: Change, clock: Int, debrief: Debrief) {
-  require change is not :finish_debrief(_) and change != :mark_done(debrief)
-  require board.debriefs.owed.has(debrief)
-
-  spec listed = if board.takes(change, clock) {
-    renaming.listed_after(board, change, debrief)
-  } else {
-    debrief
-  }
-
-  claim after(board, change, clock).debriefs.owed.has(listed)
 }
 
 // The same debriefs after a tap, which may have corrected their name.

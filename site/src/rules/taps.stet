@@ -5,7 +5,7 @@ import ../claims/log { shift_end_is_logged }
 import ../claims/replay { after }
 import ./board { Board, Change }
 import ./carry
-import ./counselor { Counselor, Drain, Grant, Ongoing, Spell, protected_until_recovered }
+import ./counselor { Counselor, Ongoing, Spell, protected_until_recovered }
 import ./debriefs { Debrief, Reason }
 import ./entry { Entry }
 import ./period { Period }
@@ -54,87 +54,6 @@ pub proof fn last_shift_is_kept(board: Board, shift: Shift, change: Change, cloc
   claim next.shift is some(changed)
     and changed.started_at == shift.started_at
     and changed.last_team == shift.last_team
-}
-
-spec fn seconds_earned(drain: Drain) -> Int {
-  match drain {
-    :light | :steady => 0
-    :heavy => 600
-    :harrowing => 1200
-  }
-}
-
-// An entry protects every second from now until the end of what it earns, and no other.
-pub proof fn recovery_is_stored(
-  board: Board,
-  shift: Shift,
-  seat: Seat,
-  entry: Entry,
-  clock: Int,
-  changed: Shift,
-  time: Int,
-) {
-  require board.shift == shift and board.takes(:enter(seat, entry), clock)
-  require after(board, :enter(seat, entry), clock).shift == changed
-
-  spec now = shift.now(clock)
-  spec until = match entry {
-    :end_call(drain) => now + seconds_earned(drain)
-    :give_recovery => shift.team[seat].recovered_at(now) + 600
-    :correct(_, some(Spell { kind: :call(drain), period })) => period.to + seconds_earned(drain)
-    else => now
-  }
-
-  claim changed.team[seat].is_protected(time)
-    == (shift.team[seat].is_protected(time) or now <= time < until)
-
-  // Before and after, what's left is one stretch, so it's enough to know where that ends.
-  prove changed.team[seat].recovered_at(now) == max(shift.team[seat].recovered_at(now), until)
-  protected_until_recovered(shift.team[seat], now, time)
-  protected_until_recovered(changed.team[seat], now, time)
-}
-
-// Each grant of recovery names the call that earned it, as that call now stands in the log.
-pub proof fn grant_is_stored(
-  board: Board,
-  shift: Shift,
-  seat: Seat,
-  entry: Entry,
-  clock: Int,
-  changed: Shift,
-) {
-  require board.shift == shift and board.takes(:enter(seat, entry), clock)
-  require after(board, :enter(seat, entry), clock).shift == changed
-
-  spec now = shift.now(clock)
-  spec was = shift.team[seat].grants
-  spec next = changed.team[seat].grants
-  claim was.size <= next.size <= was.size + 1
-  claim every i, grant in was {
-    next[i].period == grant.period
-      and next[i].call == match entry {
-        :correct(some(wrong), right) if grant.call == wrong => right
-        else => grant.call
-      }
-  }
-
-  spec added = next.get(was.size)
-  claim match entry {
-    :end_call(_) =>
-      changed.team[seat].spells.last() is some(call) and is_earned_by(added, call, now)
-    :correct(_, some(right)) => is_earned_by(added, right, now)
-    :give_recovery => added is some(Grant { period, call: none })
-      and period.from == shift.team[seat].recovered_at(now)
-      and period.to == period.from + 600
-    else => added is none
-  }
-}
-
-spec fn is_earned_by(added: Grant?, spell: Spell, now: Int) -> Bool {
-  :call(drain) = spell.kind else return added is none
-  until = spell.period.to + seconds_earned(drain)
-  grant = added else return until <= now
-  grant.call == spell and grant.period.from == now and grant.period.to == until
 }
 
 // A new shift protects someone for just as long as the last had left for someone of their name.
