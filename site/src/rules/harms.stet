@@ -1,21 +1,20 @@
 // What must never happen to a counselor, stated from their side. Each of these follows a tap all
 // the way through the board, and spells out its own numbers, so that it doesn't share a rule's
 // mistake.
-import ../claims/calls { entry_gives_just_its_recovery, recovery_knows_its_call }
-import ../claims/log { entry_is_logged, new_shift_has_an_empty_log, shift_end_is_logged }
+import ../claims/log { new_shift_has_an_empty_log, shift_end_is_logged }
+import ../claims/owing { entry_lists_just_its_debrief }
 import ../claims/replay { after, after_all, after_undo, may_be_suggested }
 import ./board { Board, Change }
 import ./breaks
 import ./carry
 import ./counselor { Drain, Spell, protected_until_recovered }
 import ./debriefs { Debrief, Reason }
-import ./entry { Entry }
 import ./renaming
 import ./shift { Names, Seat, Shift, team_size }
 import ./spelling { is_same_name }
 import ./status
 import ./strain
-import ./taps { absence_is_carried, are_a_pair, debrief_is_stored, last_shift_is_stored, recovery_is_carried, work_is_carried }
+import ./taps { absence_is_carried, last_shift_is_stored, recovery_is_carried, work_is_carried }
 
 pub proof fn recovery_outlasts_the_shift(
   board: Board,
@@ -127,198 +126,11 @@ pub proof fn hard_call_not_forgotten(
   if started.shift is some(next) and answered.shift is some(on_call) {
     work_is_carried(board, names, clock, next, seat)
     prove next.team[seat].earlier_calls.has(first)
-    debrief_is_stored(answered, on_call, seat, :end_call(drain), to, Debrief {
+    entry_lists_just_its_debrief(answered, on_call, seat, :end_call(drain), to, Debrief {
       name: names[seat],
       reason,
       at: from,
     })
-  }
-}
-
-pub proof fn not_overlooked(board: Board, shift: Shift, seat: Seat, clock: Int) {
-  require board.shift == shift and not shift.is_over
-
-  spec name = shift.team[seat].name
-  claim after(board, :enter(seat, :ask_for_support), clock).debriefs.owed
-    .has(Debrief { name, reason: :asked, at: shift.now(clock) })
-  claim if shift.team[seat].ongoing is some(ongoing) and ongoing.activity == :call {
-    after(board, :enter(seat, :end_call(:harrowing)), clock).debriefs.owed
-      .has(Debrief { name, reason: :harrowing_call, at: ongoing.since })
-  }
-}
-
-// However a call comes to be logged as harrowing, live or by a correction, a debrief is then owed.
-pub proof fn no_harrowing_call_slips_in(
-  board: Board,
-  shift: Shift,
-  seat: Seat,
-  entry: Entry,
-  clock: Int,
-  changed: Shift,
-) {
-  require board.shift == shift and after(board, :enter(seat, entry), clock).shift == changed
-  require harrowing_calls(changed, seat) > harrowing_calls(shift, seat)
-  claim any debrief in after(board, :enter(seat, entry), clock).debriefs.owed {
-    debrief.name == shift.team[seat].name and debrief.reason == :harrowing_call
-  }
-
-  if board.takes(:enter(seat, entry), clock) {
-    at = match entry {
-      :correct(_, some(right)) => right.period.from
-      else => shift.team[seat].ongoing?.since else clock
-    }
-
-    expected = Debrief { name: shift.team[seat].name, reason: :harrowing_call, at }
-    entry_is_logged(board, shift, seat, entry, clock, changed)
-    debrief_is_stored(board, shift, seat, entry, clock, expected)
-  }
-}
-
-spec fn harrowing_calls(shift: Shift, seat: Seat) -> Int {
-  shift.team[seat].spells.count(spell => spell.kind == :call(:harrowing))
-}
-
-// A call that's added or corrected, and so becomes close to a hard call that it wasn't close to
-// before, leaves a debrief owed. The other call may be from an earlier shift.
-pub proof fn no_pair_slips_in(
-  board: Board,
-  shift: Shift,
-  seat: Seat,
-  wrong: Spell?,
-  right: Spell,
-  other: Spell,
-  clock: Int,
-) {
-  require board.shift == shift and board.takes(:enter(seat, :correct(wrong, right)), clock)
-  require shift.team[seat].spells.has(other) or shift.team[seat].earlier_calls.has(other)
-  require are_a_pair(right, other) and not (wrong is some(was) and are_a_pair(was, other))
-  claim any debrief in after(board, :enter(seat, :correct(wrong, right)), clock).debriefs.owed {
-    debrief.name == shift.team[seat].name
-      and debrief.at == right.period.from
-      and debrief.reason is :hard_calls | :harrowing_call
-  }
-}
-
-// Wherever a call is moved to, it hasn't broken into recovery if it earned all that there was then.
-pub proof fn not_blamed_for_own_recovery(
-  board: Board,
-  shift: Shift,
-  seat: Seat,
-  drain: Drain,
-  clock: Int,
-  call: Spell,
-  moved: Spell,
-  later: Int,
-) {
-  require board.shift == shift and board.takes(:enter(seat, :end_call(drain)), clock)
-  require call.kind == :call(drain) and call.period.to == shift.now(clock)
-  require shift.team[seat].ongoing?.since == call.period.from
-  require not shift.team[seat].is_protected(moved.period.from)
-  require every grant in shift.team[seat].grants { not grant.period.has(moved.period.from) }
-
-  spec ended = after(board, :enter(seat, :end_call(drain)), clock)
-  claim every debrief in after(ended, :enter(seat, :correct(call, moved)), later).debriefs.owed {
-    debrief.reason != :recovery_broken or ended.debriefs.owed.has(debrief)
-  }
-
-  spec correction = Entry.correct(call, moved)
-  if ended.shift is some(changed) and ended.takes(:enter(seat, correction), later) {
-    entry_is_logged(board, shift, seat, :end_call(drain), clock, changed)
-    entry_gives_just_its_recovery(board, shift, seat, :end_call(drain), clock, changed, moved.period.from)
-    recovery_knows_its_call(board, shift, seat, :end_call(drain), clock, changed)
-    prove if changed.team[seat].is_protected(moved.period.from) {
-      changed.team[seat].is_protected_only_by(call, moved.period.from)
-    }
-  }
-}
-
-// A debrief isn't rest, or work. Neither its start nor its end moves a break or changes strain.
-pub proof fn debrief_is_not_a_break(
-  board: Board,
-  shift: Shift,
-  seat: Seat,
-  entry: Entry,
-  clock: Int,
-  changed: Shift,
-  time: Int,
-) {
-  require board.shift == shift and board.takes(:enter(seat, entry), clock)
-  require after(board, :enter(seat, entry), clock).shift == changed
-  require entry == :start(:absent(:debrief))
-    or (entry == :come_back and shift.team[seat].is_in_debrief())
-
-  claim breaks.due_at(changed, seat) == breaks.due_at(shift, seat)
-  claim strain.of(changed, seat, time) == strain.of(shift, seat, time)
-}
-
-// The same debriefs after a tap, which may have corrected their name.
-fn follow(theirs: [Debrief], board: Board, change: Change, clock: Int) -> List<Debrief> {
-  var next = copy board
-  next.apply(change, clock) catch _ { return theirs }
-  theirs.map(debrief => renaming.listed_after(board, change, debrief))
-}
-
-fn follow_all(theirs: [Debrief], board: Board, changes: [(Change, Int)]) -> List<Debrief> {
-  (change, clock) = changes.last() else return copy theirs
-  earlier = changes[..changes.size - 1]
-  follow(follow_all(theirs, board, earlier), after_all(copy board, earlier), change, clock)
-}
-
-// Whatever is tapped during a debrief, finishing it marks done just what that person was owed when
-// it began, under whatever name they now have.
-pub proof fn only_what_was_owed_is_finished(
-  board: Board,
-  shift: Shift,
-  seat: Seat,
-  clock: Int,
-  meanwhile: [(Change, Int)],
-  later: Int,
-  debrief: Debrief,
-) {
-  spec start = Change.enter(seat, :start(:absent(:debrief)))
-
-  require board.shift == shift and board.takes(start, clock)
-  require every tap in meanwhile { tap.0 is not :enter(_, :start(:absent(:debrief))) }
-
-  spec during = after_all(after(board, start, clock), meanwhile)
-  spec theirs = debriefs.owed_to(board.debriefs.owed, shift.team[seat].name)
-  spec was_theirs = follow_all(theirs, after(board, start, clock), meanwhile).has(debrief)
-  claim if during.takes(:finish_debrief(seat), later) {
-    after(during, :finish_debrief(seat), later).debriefs.owed.has(debrief)
-      == (during.debriefs.owed.has(debrief) and not was_theirs)
-  }
-
-  prove after(board, start, clock).agenda == theirs
-  agenda_is_kept(after(board, start, clock), meanwhile)
-}
-
-proof fn agenda_is_kept(board: Board, changes: [(Change, Int)]) {
-  require every tap in changes { tap.0 is not :enter(_, :start(:absent(:debrief))) }
-  claim if after_all(board, changes).shift is some(shift) and shift.is_debriefing() {
-    after_all(board, changes).agenda == follow_all(board.agenda, board, changes)
-  }
-
-  if changes.last() is some((change, clock)) {
-    agenda_is_kept(board, changes[..changes.size - 1])
-    agenda_follows(after_all(board, changes[..changes.size - 1]), change, clock)
-  }
-}
-
-proof fn agenda_follows(board: Board, change: Change, clock: Int) {
-  require change is not :enter(_, :start(:absent(:debrief)))
-
-  spec next = after(board, change, clock)
-  claim if next.shift is some(shift) and shift.is_debriefing() {
-    board.shift is some(before)
-      and before.is_debriefing()
-      and next.agenda == follow(board.agenda, board, change, clock)
-  }
-
-  // Nobody starts a shift in a debrief.
-  if change is :start_shift(names) and board.takes(change, clock) and next.shift is some(started) {
-    prove every seat in 0..team_size { not started.team[seat].is_in_debrief() } by {
-      new_shift_has_an_empty_log(board, names, clock, seat)
-    }
   }
 }
 

@@ -5,10 +5,7 @@ import ../claims/log { shift_end_is_logged }
 import ../claims/replay { after }
 import ./board { Board, Change }
 import ./carry
-import ./counselor { Counselor, Ongoing, Spell, protected_until_recovered }
-import ./debriefs { Debrief, Reason }
-import ./entry { Entry }
-import ./period { Period }
+import ./counselor { Counselor, Ongoing, protected_until_recovered }
 import ./shift { Names, Seat, Shift, team_size }
 import ./spelling { is_same_name }
 
@@ -153,88 +150,5 @@ pub proof fn absence_is_carried(
 
     shift_end_is_logged(board, last, end, seat)
     prove carry.has_arrived(next.team[seat], ended, names[seat], clock)
-  }
-}
-
-spec fn is_hard(spell: Spell) -> Bool { spell.kind is :call(:heavy | :harrowing) }
-
-pub spec fn are_a_pair(a: Spell, b: Spell) -> Bool {
-  is_hard(a)
-    and is_hard(b)
-    and a.period.from - b.period.to <= 5400
-    and b.period.from - a.period.to <= 5400
-}
-
-spec fn is_new_pair(wrong: Spell?, right: Spell, other: Spell) -> Bool {
-  are_a_pair(right, other) and not (wrong is some(was) and are_a_pair(was, other))
-}
-
-// Whether `right` is close to a hard call, of this shift or an earlier one, that `wrong` wasn't.
-spec fn has_new_pair(wrong: Spell?, right: Spell, counselor: Counselor) -> Bool {
-  is_earlier = any other in counselor.earlier_calls { is_new_pair(wrong, right, other) }
-  is_earlier or any other in counselor.spells { is_new_pair(wrong, right, other) }
-}
-
-spec fn is_harrowing(spell: Spell?) -> Bool { spell?.kind is some(:call(:harrowing)) }
-
-// Whether a call began in recovery, other than what only the call `own` earned.
-spec fn is_in_recovery(spell: Spell?, counselor: Counselor, own: Spell?) -> Bool {
-  some(Spell { kind: :call(_), period }) = spell else return false
-  is_own = any grant in counselor.grants { grant.period.has(period.from) and grant.call == own }
-  is_other = any grant in counselor.grants { grant.period.has(period.from) and grant.call != own }
-  counselor.is_protected(period.from) and (own is none or is_other or not is_own)
-}
-
-// The reason and the time of the debrief that an entry calls for, if it does.
-spec fn cause(counselor: Counselor, entry: Entry, now: Int) -> (Reason, Int)? {
-  match entry {
-    :ask_for_support => (:asked, now)
-    :start(:call) if counselor.is_protected(now) => (:recovery_broken, now)
-    :end_call(:harrowing) => (:harrowing_call, (try counselor.ongoing).since)
-    :end_call(:heavy) => {
-      since = (try counselor.ongoing).since
-      call = Spell { kind: :call(:heavy), period: Period.until(since, now) }
-      if has_new_pair(none, call, counselor) { (:hard_calls, since) } else { none }
-    }
-    :correct(wrong, some(right)) => {
-      at = right.period.from
-      if is_harrowing(right) and not is_harrowing(wrong) { return (:harrowing_call, at) }
-      if has_new_pair(wrong, right, counselor) { return (:hard_calls, at) }
-      if is_in_recovery(right, counselor, wrong) and not is_in_recovery(wrong, counselor, wrong) {
-        return (:recovery_broken, at)
-      }
-
-      none
-    }
-    else => none
-  }
-}
-
-// An entry lists the debrief that it calls for, and no other.
-pub proof fn debrief_is_stored(
-  board: Board,
-  shift: Shift,
-  seat: Seat,
-  entry: Entry,
-  clock: Int,
-  debrief: Debrief,
-) {
-  require board.shift == shift and board.takes(:enter(seat, entry), clock)
-
-  spec counselor = shift.team[seat]
-  spec is_called_for = debrief.name == counselor.name
-    and cause(counselor, entry, shift.now(clock)) == some((debrief.reason, debrief.at))
-  claim after(board, :enter(seat, entry), clock).debriefs.owed.has(debrief)
-    == (board.debriefs.owed.has(debrief) or is_called_for)
-
-  cause_is_called_for(counselor, entry, shift.now(clock), debrief)
-}
-
-// This is apart from the board, whose own claims would only slow the search.
-proof fn cause_is_called_for(counselor: Counselor, entry: Entry, now: Int, debrief: Debrief) {
-  claim if debriefs.called_for(counselor, entry, now) returns found {
-    (found == debrief)
-      == (debrief.name == counselor.name
-        and cause(counselor, entry, now) == some((debrief.reason, debrief.at)))
   }
 }
