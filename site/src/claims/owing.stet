@@ -115,7 +115,15 @@ pub proof fn not_blamed_for_own_recovery(
   spec correction = Entry.correct(call, moved)
   if ended.shift is some(changed) and ended.takes(:enter(seat, correction), later) {
     entry_is_logged(board, shift, seat, :end_call(drain), clock, changed)
-    entry_gives_just_its_recovery(board, shift, seat, :end_call(drain), clock, changed, moved.period.from)
+    entry_gives_just_its_recovery(
+      board,
+      shift,
+      seat,
+      :end_call(drain),
+      clock,
+      changed,
+      moved.period.from,
+    )
     recovery_knows_its_call(board, shift, seat, :end_call(drain), clock, changed)
     prove if changed.team[seat].is_protected(moved.period.from) {
       changed.team[seat].is_protected_only_by(call, moved.period.from)
