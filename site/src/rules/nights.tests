@@ -1,10 +1,13 @@
-// Builds shifts for the rules' tests. Each starts at time 0.
+// Builds shifts and boards for the rules' tests. Each starts at time 0.
+import ./board { Board }
 import ./counselor { Drain, Spell }
 import ./entry { Entry }
 import ./period { Period, minute }
-import ./shift { Seat, Shift }
+import ./shift { Names, Seat, Shift }
 
 pub const names: List<Text> = ["Ann", "Bo", "Cy", "Di"]
+
+pub const start_debrief = Entry.start(:absent(:debrief))
 
 pub data Step { minutes: Int, seat: Seat, entry: Entry }
 
@@ -33,6 +36,23 @@ pub fn night(steps: [List<Step>]) -> Shift {
   }
 
   shift
+}
+
+// Unlike `night`, this takes the steps in the order that they're given.
+pub fn board_after(steps: [List<Step>]) -> Board {
+  var board = Board()
+  board.apply(:start_shift(names), 0)
+  for next in steps.flat_map(it => it) {
+    board.apply(:enter(next.seat, next.entry), next.minutes * minute)
+  }
+
+  board
+}
+
+// Ends the shift, and at once starts another.
+pub fn follow_on(edit board: Board, team: Names, clock: Int) {
+  board.apply(:end_shift, clock)
+  board.apply(:start_shift(team), clock)
 }
 
 pub type Pause = Int where 0 <= it <= 200
