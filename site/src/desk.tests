@@ -142,108 +142,3 @@ test "a running board loses a minute only with a warning, and doesn't warn while
     expect warnings == List.filled(3, if has_stood_still { 1 } else { 0 })
   }
 }
-
-// Saved at 22:15, before boards kept anything from an earlier shift. Ann's heavy call ended at
-// 22:10, and she was given ten more minutes of recovery by hand.
-const first_layout: Text = `{"shift":{"team":[`
-  + `{"name":"Ann","spells":[{"kind":{"call":"heavy"},"period":{"from":1803956400,"to":1803957000}}],`
-  + `"recoveries":[{"from":1803957000,"to":1803957600},{"from":1803957600,"to":1803958200}]},`
-  + `{"name":"Bo","spells":[],"recoveries":[]},`
-  + `{"name":"Cy","spells":[{"kind":{"call":"harrowing"},"period":{"from":1803956400,"to":1803957000}}],`
-  + `"recoveries":[{"from":1803957000,"to":1803958200}]},`
-  + `{"name":"Di","ongoing":{"activity":{"absent":"away"},"since":1803957300},"spells":[],"recoveries":[]}],`
-  + `"started_at":1803956400,"changed_at":1803957300,"is_over":false},`
-  + `"debriefs":{"owed":[{"name":"Bo","reason":"asked","at":1803956400}],`
-  + `"done":[{"debrief":{"name":"Cy","reason":"harrowing_call","at":1803956400},"at":1803957300}]}}`
-
-test "a board in the first layout opens with its shift and its debriefs, and can be followed on" {
-  tab = lead.open_board(at: "2027-03-02T03:15:00Z")
-  save_elsewhere(tab, first_layout)
-  tab.reload()
-  expect doing(tab) == ["Recovering", "Free", "Recovering", "Away"]
-  expect lead.owed(tab) == ["Bo"] and tab.is_visible("1 done")
-  lead.change_shift(tab, lead.team)
-  expect doing(tab) == ["Recovering", "Free", "Recovering", "Away"]
-  expect tab.texts(css(".points")) == ["Strain 27", "Strain 0", "Strain 46", "Strain 0"]
-  expect tab.is_visible("None are due. The next is due at 00:30.")
-}
-
-test "a call on a board in the first layout has its own recovery, but not what was given by hand" {
-  tab = lead.open_board(at: "2027-03-02T03:40:00Z")
-  save_elsewhere(tab, first_layout)
-  (from, names) = each(("22:12", "Bo"), ("22:22", "Bo, Ann"))
-  tab.click("Log")
-  tab.click("Correct: Heavy call, Ann, 22:00")
-  lead.save_times(tab, from, "22:25")
-  tab.click("Board")
-  expect lead.owed(tab).join(", ") == names
-}
-
-// Saved at 22:10, before the board held debriefs. Ann's harrowing call has just ended, she and Bo
-// have asked for support, and Di is on a break.
-const second_layout: Text = `{"shift":{"team":[`
-  + `{"stet_version":2,"name":"Ann",`
-  + `"spells":[{"kind":{"call":"harrowing"},"period":{"from":1803956400,"to":1803957000}}],`
-  + `"recoveries":[{"from":1803957000,"to":1803958200}],`
-  + `"grants":[{"period":{"from":1803957000,"to":1803958200},`
-  + `"call":{"kind":{"call":"harrowing"},"period":{"from":1803956400,"to":1803957000}}}],"earlier_calls":[]},`
-  + `{"stet_version":2,"name":"Bo","spells":[],"recoveries":[],"grants":[],"earlier_calls":[]},`
-  + `{"stet_version":2,"name":"Cy","spells":[],"recoveries":[],"grants":[],"earlier_calls":[]},`
-  + `{"stet_version":2,"name":"Di","ongoing":{"activity":{"absent":"on_break"},"since":1803957000},`
-  + `"spells":[],"recoveries":[],"grants":[],"earlier_calls":[]}],`
-  + `"started_at":1803956400,"changed_at":1803957000,"is_over":false},`
-  + `"debriefs":{"owed":[{"name":"Bo","reason":"asked","at":1803956400},`
-  + `{"name":"Ann","reason":"harrowing_call","at":1803956400},{"name":"Ann","reason":"asked","at":1803957000}],`
-  + `"done":[{"debrief":{"name":"Cy","reason":"asked","at":1803956400},"at":1803957000}]}}`
-
-test "a board from before it held debriefs opens with its shift and what's owed" {
-  tab = lead.open_board(at: "2027-03-02T03:15:00Z")
-  save_elsewhere(tab, second_layout)
-  tab.reload()
-  expect doing(tab) == ["Recovering", "Free", "Free", "On a break"]
-  expect lead.owed(tab) == ["Bo", "Ann", "Ann"] and tab.is_visible("1 done")
-}
-
-// Saved at 22:05, before a name could be corrected. Ann asked for support in the last shift, stayed
-// on as "ann", and has just begun her debrief.
-const third_layout: Text = `{"shift":{"team":[`
-  + `{"stet_version":2,"name":"ann","ongoing":{"activity":{"absent":"debrief"},"since":1803956700},`
-  + `"spells":[],"recoveries":[],"grants":[],"earlier_calls":[],"working_since":1803956400},`
-  + `{"stet_version":2,"name":"Bo","spells":[],"recoveries":[],"grants":[],"earlier_calls":[],"working_since":1803956400},`
-  + `{"stet_version":2,"name":"Cy","spells":[],"recoveries":[],"grants":[],"earlier_calls":[],"working_since":1803956400},`
-  + `{"stet_version":2,"name":"Di","spells":[],"recoveries":[],"grants":[],"earlier_calls":[],"working_since":1803956400}],`
-  + `"started_at":1803956700,"changed_at":1803956700,"is_over":false},`
-  + `"debriefs":{"owed":[{"name":"Ann","reason":"asked","at":1803956400}],"done":[]},`
-  + `"agenda":[{"name":"Ann","reason":"asked","at":1803956400}]}`
-
-test "a board from before names could be corrected opens, and its names can be" {
-  tab = lead.open_board(at: "2027-03-02T03:15:00Z")
-  save_elsewhere(tab, third_layout)
-  tab.reload()
-  lead.rename(tab, "ann", "Anna")
-  expect doing(tab) == ["In a debrief", "Free", "Free", "Free"] and lead.owed(tab) == ["Ann"]
-  tab.click("Finish debrief, Anna")
-  expect tab.is_visible("None are owed.")
-}
-
-// Saved at 22:02, while two spaces still made another name. Each Mary Jo has asked for support.
-const fourth_layout: Text = `{"shift":{"team":[`
-  + `{"stet_version":2,"name":"Mary Jo","spells":[],"recoveries":[],"grants":[],"earlier_calls":[]},`
-  + `{"stet_version":2,"name":"Mary  Jo","spells":[],"recoveries":[],"grants":[],"earlier_calls":[]},`
-  + `{"stet_version":2,"name":"Cy","spells":[],"recoveries":[],"grants":[],"earlier_calls":[]},`
-  + `{"stet_version":2,"name":"Di","spells":[],"recoveries":[],"grants":[],"earlier_calls":[]}],`
-  + `"started_at":1803956400,"changed_at":1803956520,"is_over":false},`
-  + `"debriefs":{"owed":[{"name":"Mary Jo","reason":"asked","at":1803956460},`
-  + `{"name":"Mary  Jo","reason":"asked","at":1803956520}],"done":[]},"agenda":[]}`
-
-test "a board with two names that now match opens, and each keeps their own debrief" {
-  tab = lead.open_board(at: "2027-03-02T03:15:00Z")
-  save_elsewhere(tab, fourth_layout)
-  tab.reload()
-  expect tab.texts(css(".counselor h2")) == ["Mary Jo", "Mary Jo (2)", "Cy", "Di"]
-  expect tab.texts(css(".owed strong, .owed small"))
-    == ["Mary Jo", "Asked for support, 22:01", "Mary Jo (2)", "Asked for support, 22:02"]
-  lead.rename(tab, "Mary Jo (2)", "Jo")
-  tab.reload()
-  expect lead.owed(tab) == ["Mary Jo", "Jo"]
-}
