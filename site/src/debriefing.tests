@@ -61,7 +61,7 @@ test "the end of the shift cuts a debrief short, and someone who has left can't 
   expect owed(tab).is_empty()
 }
 
-test "marking its reasons done doesn't end a debrief, but being marked away does" {
+test "a debrief isn't ended by marking its reasons done, but is by being marked away" {
   tab = start_shift()
   for label in ["Request support, Cy", "Start debrief, Cy", "Mark done: Cy, Asked for support"] {
     tab.click(label)
@@ -76,7 +76,7 @@ test "marking its reasons done doesn't end a debrief, but being marked away does
   expect logged_debriefs(tab) == ["Debrief, Cy, 22:00, 22:04, 4 min"]
 }
 
-test "one Undo takes back a start or an end, with all that it marked done" {
+test "one Undo takes back a debrief's start or end, with all that it marked done" {
   tab = start_shift()
   take_call(tab, "Ann", 10m, "Harrowing")
   for label in ["Request support, Ann", "Start debrief, Ann"] { tab.click(label) }

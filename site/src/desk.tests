@@ -40,7 +40,7 @@ test "Undo can't erase what another tab has done" {
   expect tab.is_disabled("Undo")
 }
 
-test "nor can it if the other tab's save hasn't been heard of yet" {
+test "Undo can't erase another tab's save that hasn't been heard of yet" {
   tab = start_shift()
   tab.click("Start call, Di")
   _ = make_last_tap_unheard(tab)

@@ -26,7 +26,7 @@ test "answering during recovery calls for a debrief" {
   expect reasons([call(0, 0, 10, :heavy), step(0, 20, :start(:call))]).is_empty()
 }
 
-test "so does a call during recovery that's only added later" {
+test "a call during recovery calls for a debrief, even if it's only added later" {
   missed = past_call(12, 15, :light)
   expect reasons([call(0, 0, 10, :heavy), step(0, 50, :correct(none, missed))])
     == [:recovery_broken]

@@ -22,7 +22,7 @@ test "a debrief starts only for someone who's owed one and isn't busy, and only 
   expect board.apply(:finish_debrief(1), 600) fails Refusal.not_in_debrief
 }
 
-test "finishing goes by what was owed when it began, and not by the reasons' times" {
+test "finishing a debrief goes by what was owed when it began, and not by the reasons' times" {
   var board = board_after([
     step(0, 1, :ask_for_support), step(0, 2, :ask_for_support), step(1, 3, :ask_for_support),
   ])

@@ -4,6 +4,19 @@ import ./refusal { Refusal }
 
 fn owed_names(board: Board) -> List<Text> { board.debriefs.owed.map(debrief => debrief.name) }
 
+test "a name is corrected only in a running shift, and only to one that could have started it" {
+  var board = board_after([])
+  expect board.apply(:rename(0, "Ann", ""), 0) fails Refusal.no_name
+  expect board.apply(:rename(0, "Ann", "é".repeat(25)), 0) fails Refusal.long_name
+  expect board.apply(:rename(2, "Cy", each("ann", "Bo", "DI")), 0) fails Refusal.same_name
+  board.apply(:rename(0, "Ann", "é".repeat(24)), 0)
+  board.apply(:rename(1, "Bo", "BO"), 0)
+  expect board.apply(:rename(1, "Bo", "Beau"), 0) fails Refusal.renamed_meanwhile
+  board.apply(:end_shift, 0)
+  expect board.apply(:rename(2, "Cy", "Sy"), 0) fails Refusal.no_shift
+  expect board.shift?.team.map(it => it.name) == some(["é".repeat(24), "BO", "Cy", "Di"])
+}
+
 test "this shift's debriefs take a corrected name, whether owed, done or in progress" {
   var board = board_after([step(0, 1, :ask_for_support), step(1, 2, :ask_for_support)])
   follow_on(edit board, ["Bo", "ANN", "Cy", "Di"], 180)
@@ -62,7 +75,7 @@ test "a corrected name never makes two debriefs into one" {
   expect board.shift?.team[0].name == "Ann"
 }
 
-test "nor does taking it back, though a later shift had both names" {
+test "undoing a corrected name keeps two debriefs apart, though a later shift had both names" {
   (earlier, change) = (board_after([]), Change.rename(0, "Ann", "Anna"))
   var board = copy earlier
   board.apply(change, 0)
@@ -72,7 +85,7 @@ test "nor does taking it back, though a later shift had both names" {
   expect owed_names(board) == ["Anna", "Ann"]
 }
 
-test "nor does it reopen one that an earlier shift left under the old name" {
+test "undoing a corrected name doesn't reopen an earlier shift's debrief under the old name" {
   var earlier = board_after([step(3, 10, :ask_for_support)])
   follow_on(edit earlier, names, 10 * minute)
   earlier.apply(:mark_done(earlier.debriefs.owed[0]), 10 * minute)

@@ -31,7 +31,7 @@ test "recovery can be lengthened, and ends by itself" {
   expect doing(tab)[1] == "Free"
 }
 
-test "a double tap counts once" {
+test "a double tap adds recovery only once" {
   tab = start_shift()
   choose(tab, "Ann", "Give 10 min of recovery")
   tab.double_click("Add 10 min, Ann")

@@ -80,7 +80,7 @@ test "a shift doesn't end if the lead thinks better of it, or during a call" {
   expect tab.is_visible("End the calls in progress first.") and tab.is_visible("End the shift")
 }
 
-test "the next shift starts afresh, apart from the debriefs that are owed" {
+test "the next shift counts its calls from none, and still lists the debriefs that are owed" {
   tab = work_a_night()
   end_shift(tab)
   come_back_after(tab, 23h)

@@ -10,7 +10,7 @@ with test_tabs
 
 fn cards(tab: BrowserTab) -> List<Text> { tab.texts(css(".counselor h2")) }
 
-test "the new name has the whole shift's calls, everywhere, and a reload keeps it" {
+test "a corrected name has the whole shift's calls, everywhere, and a reload keeps it" {
   tab = start_shift()
   take_call(tab, "Ann", 10m, "Steady")
   rename(tab, "Ann", " Anna ")
@@ -27,7 +27,7 @@ test "the new name has the whole shift's calls, everywhere, and a reload keeps i
   expect tab.texts(css(".loads tbody strong")) == ["Anna", "12", "Bo", "0", "Cy", "0", "Di", "0"]
 }
 
-test "a call goes on through a correction, which is all that the menu offers then" {
+test "a call goes on as its counselor's name is corrected, which is all that the menu offers then" {
   tab = start_shift()
   tab.click("Start call, Bo")
   come_back_after(tab, 5m)
@@ -42,7 +42,7 @@ test "a call goes on through a correction, which is all that the menu offers the
   expect log_lines(tab) == ["Light call, Beau, 22:00, 22:10, 10 min"]
 }
 
-test "recovery goes on through a correction" {
+test "recovery goes on as a name is corrected" {
   tab = start_shift()
   take_call(tab, "Cy", 10m, "Heavy")
   come_back_after(tab, 2m)
@@ -51,7 +51,7 @@ test "recovery goes on through a correction" {
   expect tab.is_visible("Ann answers next")
 }
 
-test "a refusal gives its reason, and neither that nor Cancel is a step for Undo" {
+test "a name that's refused gets a reason, and neither that nor Cancel is a step for Undo" {
   tab = start_shift()
   tab.reload()  // Undo now has no steps.
   choose(tab, "Ann", "Correct the name")
@@ -74,13 +74,13 @@ test "a refusal gives its reason, and neither that nor Cancel is a step for Undo
   expect tab.is_visible("ANN answers next") and not tab.is_disabled("Undo")
 }
 
-test "the field takes 24 characters, as it does at the start of a shift" {
+test "a corrected name can have 24 characters, as one can at the start of a shift" {
   tab = start_shift()
   rename(tab, "Ann", "W".repeat(25))
   expect cards(tab)[0] == "W".repeat(24)
 }
 
-test "one Undo takes it back, and saving the name as it was isn't a step" {
+test "one Undo takes back a corrected name, and saving the name as it was isn't a step" {
   tab = start_shift()
   come_back_after(tab, 5m)
   tab.click("Start break, Di")
@@ -94,7 +94,7 @@ test "one Undo takes it back, and saving the name as it was isn't a step" {
   expect tab.is_visible("Undid the start of a break for Di.") and doing(tab)[3] == "Free"
 }
 
-test "the next shift offers the new name, and they stay on under it" {
+test "the next shift offers a corrected name, and that person stays on under it" {
   tab = start_shift()
   take_call(tab, "Ann", 10m, "Steady")
   rename(tab, "Ann", "Anna")
@@ -107,7 +107,7 @@ test "the next shift offers the new name, and they stay on under it" {
   expect tab.texts(css(".breaks p"))[0] == "Anna due at 00:30"
 }
 
-test "they keep their place in the turns and the breaks" {
+test "someone whose name is corrected keeps their place in the turns and the breaks" {
   tab = start_shift()
   come_back_after(tab, 2h)
   rename(tab, "Ann", "Zoe")
@@ -115,7 +115,7 @@ test "they keep their place in the turns and the breaks" {
   expect breaks_listed(tab)[..2] == ["Zoe due at 00:30", "Can go now, with Bo free"]
 }
 
-test "someone who's waiting for support still is, and isn't announced as newly owed" {
+test "someone whose name is corrected is still waiting for support, and isn't announced again" {
   tab = start_shift()
   tab.click("Request support, Ann")
   expect tab.is_visible("Ann is owed a debrief.")
@@ -129,7 +129,7 @@ test "someone who's waiting for support still is, and isn't announced as newly o
   expect owed(tab) == ["Ann"]
 }
 
-test "a debrief that's in progress is finished under the new name, and can be reopened" {
+test "a debrief that's in progress is finished under a corrected name, and can be reopened" {
   tab = start_shift()
   take_call(tab, "Ann", 10m, "Harrowing")
   tab.click("Start debrief, Ann")
@@ -142,7 +142,7 @@ test "a debrief that's in progress is finished under the new name, and can be re
   expect owed(tab) == ["Hanna", "Hanna"]
 }
 
-test "a debrief that outlasts Undo goes back to the old name with them" {
+test "a debrief that outlasts the Undo of a corrected name goes back to the old one" {
   tab = start_shift()
   rename(tab, "Ann", "Anna")
   for label in ["Request support, Anna", "Undo", "Undo"] { tab.click(label) }
@@ -187,7 +187,7 @@ test "a form that's left open doesn't overwrite another tab's correction" {
   expect cards(other)[0] == "Anna"
 }
 
-test "it closes if another shift has replaced this one, though the end was never seen" {
+test "the form for a name closes if another shift replaces this one, though its end wasn't seen" {
   tab = start_shift()
   come_back_after(tab, 1m)
   change_shift(tab, ["Ann", "Flo", "Gus", "Hal"])
@@ -209,7 +209,7 @@ test "a name that's left in the form, and then corrected, keeps last night's deb
   expect owed(tab) == ["Di"]
 }
 
-test "last night's reasons stay owed to Di, and tonight's request goes to Flo" {
+test "last night's reasons keep their name through a correction, and tonight's take the new one" {
   tab = start_shift()
   take_call(tab, "Di", 10m, "Harrowing")
   tab.click("Request support, Di")
@@ -239,7 +239,7 @@ test "last night's reasons stay owed to Di, and tonight's request goes to Flo" {
     == "- Di: Harrowing call, 22:00 on Mar 1; Asked for support, 22:10 on Mar 1"
 }
 
-test "a debrief that has begun is finished whole, and the form says so" {
+test "a debrief that began before a name was corrected is finished whole, and the form says so" {
   tab = start_shift()
   tab.click("Request support, Di")
   change_shift(tab, lead.team)
@@ -283,7 +283,7 @@ test "someone whose name is mended to the one that they had in the last shift st
   expect tab.texts(css(".breaks p")).has("Bo due at 00:30")
 }
 
-test "they stay on only from that moment, and nothing is counted twice" {
+test "someone whose name is mended stays on only from that moment, and nothing counts twice" {
   tab = start_with_a_slip()
   for name in ["Ann", "Cy", "Di"] { tab.click("Start call, {name}") }
   come_back_after(tab, 4m)
