@@ -38,6 +38,53 @@ pub proof fn recovery_is_carried(
   protected_until_recovered(next.team[seat], clock, time)
 }
 
+// A new shift gives someone the recent calls, and the count toward a break, that the last had for
+// someone of their name. Anyone else starts afresh.
+pub proof fn work_is_carried(board: Board, names: Names, clock: Int, next: Shift, seat: Seat) {
+  require board.takes(:start_shift(names), clock)
+  require after(board, :start_shift(names), clock).shift == next
+
+  spec calls = next.team[seat].earlier_calls
+  spec since = next.team[seat].working_since
+  spec stays_on = board.shift is some(last)
+    and any earlier in last.team { is_same_name(earlier.name, names[seat]) }
+  claim stays_on or (calls.is_empty() and since is none)
+  claim if board.shift is some(last) {
+    every earlier in last.team {
+      if is_same_name(earlier.name, names[seat]) {
+        carry.are_calls_carried(calls, last, earlier, clock)
+          and carry.is_count_carried(since, last, earlier, clock)
+      }
+    }
+  }
+}
+
+// A new shift keeps what each name in the last one brings, for a card that's corrected to it later.
+pub proof fn each_name_is_carried(board: Board, names: Names, clock: Int, next: Shift) {
+  require board.takes(:start_shift(names), clock)
+  require after(board, :start_shift(names), clock).shift == next
+
+  claim match board.shift {
+    some(last) => carry.are_all_carried(next.last_team, last, clock)
+    none => next.last_team.is_empty()
+  }
+}
+
+// What a shift knows of the one before stays as it was, whatever is tapped until the next begins.
+pub proof fn no_tap_changes_what_was_carried(board: Board, shift: Shift, changes: [(Change, Int)]) {
+  require board.shift == shift and every tap in changes { tap.0 is not :start_shift(_) }
+
+  spec next = after_all(board, changes)
+  claim next.postdated == board.postdated
+  claim next.shift is some(changed)
+    and changed.started_at == shift.started_at
+    and changed.last_team == shift.last_team
+
+  if changes.last() is some((change, clock)) {
+    no_tap_changes_what_was_carried(board, shift, changes[..changes.size - 1])
+  }
+}
+
 // Starting a shift never lets someone be suggested during recovery that the last one gave them.
 pub proof fn recovery_outlasts_the_shift(
   board: Board,
@@ -58,24 +105,76 @@ pub proof fn recovery_outlasts_the_shift(
   }
 }
 
-// A new shift gives someone the recent calls, and the count toward a break, that the last had for
-// someone of their name. Anyone else starts afresh.
-pub proof fn work_is_carried(board: Board, names: Names, clock: Int, next: Shift, seat: Seat) {
-  require board.takes(:start_shift(names), clock)
-  require after(board, :start_shift(names), clock).shift == next
+// Someone whose card has their name from the last shift is never suggested during the recovery that
+// they had left, however the card came by that name, and whatever else has been tapped.
+pub proof fn recovery_follows_the_name(
+  board: Board,
+  last: Shift,
+  old_seat: Seat,
+  names: Names,
+  clock: Int,
+  meanwhile: [(Change, Int)],
+  shift: Shift,
+  seat: Seat,
+  later: Int,
+) {
+  spec during = after_all(after(board, :start_shift(names), clock), meanwhile)
 
-  spec calls = next.team[seat].earlier_calls
-  spec since = next.team[seat].working_since
-  spec stays_on = board.shift is some(last)
-    and any earlier in last.team { is_same_name(earlier.name, names[seat]) }
-  claim stays_on or (calls.is_empty() and since is none)
-  claim if board.shift is some(last) {
-    every earlier in last.team {
-      if is_same_name(earlier.name, names[seat]) {
-        carry.are_calls_carried(calls, last, earlier, clock)
-          and carry.is_count_carried(since, last, earlier, clock)
-      }
+  require board.shift == last and last.is_over and during.shift == shift
+  require every tap in meanwhile { tap.0 is not :start_shift(_) }
+  require is_same_name(last.team[old_seat].name, shift.team[seat].name)
+
+  // This only supposes that matching their name doesn't run out of memory.
+  require carry.find(shift.last_team, shift.team[seat].name) returns _
+
+  // If the clock was put back, what they had left counts from the new shift's start.
+  claim every recovery in last.team[old_seat].recoveries {
+    if shift.now(later) - clock < recovery.to - max(clock, last.changed_at) {
+      not during.order(later).has(seat)
     }
+  }
+
+  spec started = after(board, :start_shift(names), clock)
+  if started.shift is some(first) and board.shift is some(ended) {
+    each_name_is_carried(board, names, clock, first)
+    no_tap_changes_what_was_carried(started, first, meanwhile)
+    name_has_its_recovery(shift, seat, ended, old_seat, clock, later)
+  }
+}
+
+// A change of shift between two hard calls doesn't hide that they were within 90 minutes.
+pub proof fn hard_call_not_forgotten(
+  board: Board,
+  last: Shift,
+  old_seat: Seat,
+  first: Spell,
+  names: Names,
+  seat: Seat,
+  clock: Int,
+  from: Int,
+  to: Int,
+  drain: Drain,
+) {
+  require board.shift == last and last.is_over and last.changed_at <= clock <= from <= to
+  require is_same_name(last.team[old_seat].name, names[seat])
+  require last.team[old_seat].spells.has(first) and first.kind is :call(:heavy | :harrowing)
+  require drain is :heavy | :harrowing and from - first.period.to <= 5400
+
+  spec answered = after(after(board, :start_shift(names), clock), :enter(seat, :start(:call)), from)
+  spec reason = if drain == :heavy { Reason.hard_calls } else { Reason.harrowing_call }
+  claim after(answered, :enter(seat, :end_call(drain)), to).debriefs.owed
+    .has(Debrief { name: names[seat], reason, at: from })
+
+  spec started = after(board, :start_shift(names), clock)
+  new_shift_has_an_empty_log(board, names, clock, seat)
+  if started.shift is some(next) and answered.shift is some(on_call) {
+    work_is_carried(board, names, clock, next, seat)
+    prove next.team[seat].earlier_calls.has(first)
+    entry_lists_just_its_debrief(answered, on_call, seat, :end_call(drain), to, Debrief {
+      name: names[seat],
+      reason,
+      at: from,
+    })
   }
 }
 
@@ -117,105 +216,6 @@ pub proof fn night_not_forgotten(
   // Their last rest is no more recent, so a break that was overdue still adds to their strain.
   prove breaks.exact_rested_at(next, next.team[seat]) - clock
     <= breaks.exact_rested_at(last, was) - now
-}
-
-// A change of shift between two hard calls doesn't hide that they were within 90 minutes.
-pub proof fn hard_call_not_forgotten(
-  board: Board,
-  last: Shift,
-  old_seat: Seat,
-  first: Spell,
-  names: Names,
-  seat: Seat,
-  clock: Int,
-  from: Int,
-  to: Int,
-  drain: Drain,
-) {
-  require board.shift == last and last.is_over and last.changed_at <= clock <= from <= to
-  require is_same_name(last.team[old_seat].name, names[seat])
-  require last.team[old_seat].spells.has(first) and first.kind is :call(:heavy | :harrowing)
-  require drain is :heavy | :harrowing and from - first.period.to <= 5400
-
-  spec answered = after(after(board, :start_shift(names), clock), :enter(seat, :start(:call)), from)
-  spec reason = if drain == :heavy { Reason.hard_calls } else { Reason.harrowing_call }
-  claim after(answered, :enter(seat, :end_call(drain)), to).debriefs.owed
-    .has(Debrief { name: names[seat], reason, at: from })
-
-  spec started = after(board, :start_shift(names), clock)
-  new_shift_has_an_empty_log(board, names, clock, seat)
-  if started.shift is some(next) and answered.shift is some(on_call) {
-    work_is_carried(board, names, clock, next, seat)
-    prove next.team[seat].earlier_calls.has(first)
-    entry_lists_just_its_debrief(answered, on_call, seat, :end_call(drain), to, Debrief {
-      name: names[seat],
-      reason,
-      at: from,
-    })
-  }
-}
-
-// A new shift keeps what each name in the last one brings, for a card that's corrected to it later.
-pub proof fn each_name_is_carried(board: Board, names: Names, clock: Int, next: Shift) {
-  require board.takes(:start_shift(names), clock)
-  require after(board, :start_shift(names), clock).shift == next
-
-  claim match board.shift {
-    some(last) => carry.are_all_carried(next.last_team, last, clock)
-    none => next.last_team.is_empty()
-  }
-}
-
-// What a shift knows of the one before stays as it was, whatever is tapped until the next begins.
-pub proof fn no_tap_changes_what_was_carried(board: Board, shift: Shift, changes: [(Change, Int)]) {
-  require board.shift == shift and every tap in changes { tap.0 is not :start_shift(_) }
-
-  spec next = after_all(board, changes)
-  claim next.postdated == board.postdated
-  claim next.shift is some(changed)
-    and changed.started_at == shift.started_at
-    and changed.last_team == shift.last_team
-
-  if changes.last() is some((change, clock)) {
-    no_tap_changes_what_was_carried(board, shift, changes[..changes.size - 1])
-  }
-}
-
-// Someone whose card has their name from the last shift is never suggested during the recovery that
-// they had left, however the card came by that name, and whatever else has been tapped.
-pub proof fn recovery_follows_the_name(
-  board: Board,
-  last: Shift,
-  old_seat: Seat,
-  names: Names,
-  clock: Int,
-  meanwhile: [(Change, Int)],
-  shift: Shift,
-  seat: Seat,
-  later: Int,
-) {
-  spec during = after_all(after(board, :start_shift(names), clock), meanwhile)
-
-  require board.shift == last and last.is_over and during.shift == shift
-  require every tap in meanwhile { tap.0 is not :start_shift(_) }
-  require is_same_name(last.team[old_seat].name, shift.team[seat].name)
-
-  // This only supposes that matching their name doesn't run out of memory.
-  require carry.find(shift.last_team, shift.team[seat].name) returns _
-
-  // If the clock was put back, what they had left counts from the new shift's start.
-  claim every recovery in last.team[old_seat].recoveries {
-    if shift.now(later) - clock < recovery.to - max(clock, last.changed_at) {
-      not during.order(later).has(seat)
-    }
-  }
-
-  spec started = after(board, :start_shift(names), clock)
-  if started.shift is some(first) and board.shift is some(ended) {
-    each_name_is_carried(board, names, clock, first)
-    no_tap_changes_what_was_carried(started, first, meanwhile)
-    name_has_its_recovery(shift, seat, ended, old_seat, clock, later)
-  }
 }
 
 // Someone starts a shift away just if they were away when the last one ended, less than an hour
