@@ -1,8 +1,8 @@
 // Holding a debrief on the page. Each shift starts at 22:00.
 import test_tabs { BrowserTab, css, open_tab }
 import ./lead {
-  breaks_listed, change_shift, choose, come_back_after, copy_handover, doing, end_shift, log_lines,
-  owed, prospects, reasons, save_times, start_shift, take_call,
+  breaks_listed, choose, come_back_after, copy_handover, doing, end_shift, log_lines, owed,
+  prospects, reasons, save_times, start_shift, take_call,
 }
 import ./other_tab { make_last_tap_unheard }
 

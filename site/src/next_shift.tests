@@ -1,5 +1,5 @@
 // What the page remembers when one shift follows on from another. The first starts at 22:00.
-import test_tabs { BrowserTab, css }
+import test_tabs { css }
 import ./lead {
   breaks_listed, card, change_shift, choose, come_back_after, doing, log_lines, owed, prospects,
   reasons, start_shift, take_call, team,

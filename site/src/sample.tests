@@ -1,4 +1,4 @@
-import test_tabs { BrowserTab, css, open_tab, wait }
+import test_tabs { css, open_tab, wait }
 import ./lead { copy_handover, doing, end_shift, name_team, open_board, owed, start_shift, team }
 import ./other_tab { saved_text }
 

@@ -4,7 +4,7 @@ import ./breaks
 import ./counselor { Counselor, Ongoing, Spell }
 import ./debriefs
 import ./period { Period, hour }
-import ./shift { Seat, Shift, team_size }
+import ./shift { Seat, Shift }
 import ./spelling { is_same_name }
 import ./strain { weighed }
 

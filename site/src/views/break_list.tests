@@ -1,4 +1,4 @@
-import test_tabs { BrowserTab, css }
+import test_tabs { css }
 import ../lead { breaks_listed, choose, come_back_after, doing, start_shift }
 
 with test_tabs
